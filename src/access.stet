@@ -1,0 +1,64 @@
+// Who is calling, and which rows they may reach. A statement takes each table from one of these
+// functions, which asks for a caller who may use it.
+
+import json { Json }
+import keys
+import sql { Row }
+import server/auth
+import server/http { SignedIn, Staff }
+import server/row_ids
+import server/tables
+
+// ## Callers
+
+// In order of rank, since the library knows a role by its number.
+pub type Role = volunteer | technician | staff
+pub Role is Json
+pub Role is Row
+
+// The first migration adds this account, which is staff.
+const admin_id: Str = "1"
+
+data TokenOwner is Row { id: Int, role: Role }
+
+// The admin's token is a setting. Every other is stored, as its hash.
+pub fn sign_in(request: http.SignInRequest, admin_token: keys.Key) -> auth.SignIn<Text> {
+  proof = auth.verify_key("ADMIN_TOKEN", request.bearer(), admin_token) catch e {
+    return auth.key_unavailable(e)
+  }
+
+  if proof is not none {
+    return auth.by_proof_lookup(proof, _ => :found(copy admin_id, Int(Role.staff)))
+  }
+
+  auth.by_hash(request.bearer(), hash => {
+    owner = Accounts.whole().find_by_token<TokenOwner>("token_hash", hash) else return :unknown
+    :found("{owner.id}", Int(owner.role))
+  })
+}
+
+// ## Tables
+// The charity has one parts bin, so only an account has an owner.
+
+pub type Accounts {}
+
+Accounts is tables.OfMember {
+  name = "account"
+  member_column = "id"
+}
+
+pub fn accounts_for_staff(staff: Staff<Text>) -> sql.Writable<Accounts, sql.Everyone> {
+  Accounts.whole().for_staff(staff)
+}
+
+pub type Items {}
+Items is tables.Shared { name = "item" }
+
+// This allows an `Id<Items>`. A change that replies with a row's text needs one, so that the reply
+// isn't repeated after the row has been deleted.
+pub Items is row_ids.Table {
+  Key = Int
+  fn column() -> row_ids.Column { Items.whole().ids_in("id") }
+}
+
+pub fn items(_: SignedIn<Text>) -> sql.Writable<Items, sql.Everyone> { Items.rows() }

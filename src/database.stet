@@ -1,0 +1,39 @@
+// The tables. The tests check every statement in the program against them.
+import server/db
+import server/idempotency_sql
+
+pub type Migrations {}
+
+// At startup the server runs any of these that it hasn't run before. To change a table, add a step
+// at the end, and never edit one that has run.
+pub Migrations is db.Schema {
+  steps = [
+    // Another app has another id, so neither starts on the other's database. Only change it if you
+    // copy this project to begin a new app.
+    db.app_id("48b3ce1891c377e0"),
+    idempotency_sql.create_table,
+    db.step(
+      "create_account",
+      """
+        create table account (
+          id bigserial primary key,
+          name text not null,
+          role text not null,
+          token_hash bytea unique);
+        insert into account (name, role) values ('admin', 'staff')
+        """,
+    ),
+    db.step(
+      "create_item",
+      """
+        create table item (
+          id bigserial primary key,
+          kind text not null,
+          label text not null,
+          ends jsonb not null,
+          resolution text not null,
+          needs_power boolean not null)
+        """,
+    ),
+  ]
+}

@@ -1,0 +1,82 @@
+// What volunteers record about a computer, a screen or an adapter.
+import error
+import json { Json }
+import sql { Row }
+
+// A cable is an adapter whose ends are plugs.
+pub type Kind = computer | screen | adapter
+pub Kind is Json
+pub Kind is Row
+
+pub type Connector =
+  | vga
+  | hdmi
+  | dvi_d
+  | dvi_i
+  | displayport
+  | usb_c
+  | mini_displayport
+  | mini_hdmi
+  | micro_hdmi
+  | mini_vga
+  | mini_dvi
+  | dms_59
+
+pub type Gender = plug | socket
+
+// Which way the picture may pass through an end, as seen from the item that has it.
+pub type Direction = input | output | both
+
+// One of an item's plugs or sockets.
+pub data End { connector: Connector, gender: Gender, direction: Direction }
+pub End is Json { is_saved = true }
+
+pub fn End.can_receive(self) -> Bool { @direction != :output }
+pub fn End.can_send(self) -> Bool { @direction != :input }
+
+pub type Pixels = Int where 1 <= it <= 65_535
+
+// It's written as "1920x1080".
+pub data Resolution { width: Pixels, height: Pixels }
+
+// Of two resolutions, the weaker is the one with fewer pixels.
+pub fn Resolution.pixels(self) -> Int { @width * @height }
+
+pub Resolution is Shown {
+  fn text(self) -> Text { "{@width}x{@height}" }
+}
+
+pub Resolution is FromText {
+  misfit = "must be a width and a height of 1 to 65535, such as 1920x1080"
+
+  fn read(text: Str) -> Resolution? {
+    (width, height) = text.cut('x')
+    Resolution { width: try read_pixels(width), height: try read_pixels(try height) }
+  }
+}
+
+fn read_pixels(digits: Str) -> Pixels? {
+  if not digits.bytes.all(byte => byte.is_digit()) { return none }
+  Pixels.of(try digits.to_int())
+}
+
+// Says why an item with these ends could never be part of a chain, or returns none if it could.
+pub fn problem_with_ends(kind: Kind, ends: [End]) -> error.Sentence? {
+  match kind {
+    :computer => if ends.is_empty() or ends.any(end => end.direction != :output) {
+      return "A computer needs at least one end, and each has to be an output."
+    }
+    :screen => if ends.is_empty() or ends.any(end => end.direction != :input) {
+      return "A screen needs at least one end, and each has to be an input."
+    }
+    :adapter => {
+      passes =
+        ends.size >= 2 and ends.any(end => end.can_receive()) and ends.any(end => end.can_send())
+      if not passes {
+        return "An adapter needs one end that takes a picture in, and another that sends it out."
+      }
+    }
+  }
+
+  none
+}
