@@ -80,3 +80,6 @@ pub fn problem_with_ends(kind: Kind, ends: [End]) -> error.Sentence? {
 
   none
 }
+
+// One physical item, with all that matters for putting it in a chain.
+pub data Part { id: Int, kind: Kind, ends: List<End>, resolution: Resolution, needs_power: Bool }
