@@ -1,4 +1,6 @@
 // Parts for the other tests to use.
+import random
+import ./chain { Needs }
 import ./hardware { Connector, Direction, End, Gender, Kind, Part, Resolution }
 
 pub const xga = Resolution { width: 1024, height: 768 }
@@ -33,3 +35,58 @@ pub fn converter(from: Connector, to: Connector) -> Part {
 
 pub fn powered(part: Part) -> Part { Part { ..copy part, needs_power: true } }
 pub fn rated(part: Part, resolution: Resolution) -> Part { Part { ..copy part, resolution } }
+
+// Gives each part its position as its id.
+pub fn numbered(parts: [Part]) -> List<Part> {
+  List.filled_by(parts.size, id => Part { ..copy parts[id], id })
+}
+
+pub const modest = Needs { min_resolution: xga, outlets: none }
+
+fn random_end(edit rng: random.Rng, direction: Direction) -> End {
+  // With only three connectors, most bins have chains, and parts that several of them want.
+  End { connector: Connector.all[rng.below(3)], gender: Gender.all[rng.below(2)], direction }
+}
+
+fn random_part(edit rng: random.Rng, kind: Kind) -> Part {
+  is_two_way = rng.below(3) > 0
+  var ends: List<End> = match kind {
+    :computer => [random_end(edit rng, :output)]
+    :screen => [random_end(edit rng, :input)]
+    :adapter => [
+      random_end(edit rng, if is_two_way { :both } else { :input }),
+      random_end(edit rng, if is_two_way { :both } else { :output }),
+    ]
+  }
+
+  if rng.below(4) == 0 {
+    direction = if kind == :adapter { Direction.all[rng.below(3)] } else { ends[0].direction }
+    ends.push(random_end(edit rng, direction))
+  }
+
+  resolution = if rng.below(5) == 0 { xga } else { full_hd }
+  Part { id: 0, kind, ends, resolution, needs_power: rng.below(3) == 0 }
+}
+
+pub fn random_parts(
+  edit rng: random.Rng,
+  computers: Int,
+  screens: Int,
+  adapters: Int,
+) -> List<Part> {
+  var parts = List<Part>()
+  for (kind, count) in [
+    (Kind.computer, computers),
+    (Kind.screen, screens),
+    (Kind.adapter, adapters),
+  ] {
+    for _ in 0..count { parts.push(random_part(edit rng, kind)) }
+  }
+
+  numbered(parts)
+}
+
+pub fn random_needs(edit rng: random.Rng) -> Needs {
+  min_resolution = if rng.below(3) == 0 { full_hd } else { xga }
+  Needs { min_resolution, outlets: if rng.below(2) == 0 { none } else { rng.below(4) } }
+}

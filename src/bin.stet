@@ -1,0 +1,62 @@
+// The parts bin, sorted onto shelves. A search tries each shelf once, however many parts it holds.
+import ./hardware { End, Kind, Part, Resolution }
+
+// Parts of one design differ only in their resolution.
+pub data Design { kind: Kind, ends: List<End>, needs_power: Bool }
+
+// Simpler designs come first. They win ties, which saves the versatile ones for later.
+fn Design.rank(self) -> (Int, Bool, Int, List<(Int, Int, Int)>) {
+  ends = @ends.map(end => (Int(end.connector), Int(end.gender), Int(end.direction)))
+  (@ends.size, @needs_power, Int(@kind), ends)
+}
+
+data Unit { id: Int, resolution: Resolution }
+
+// The units are in order of strength, and then of age.
+pub type Shelf { pub readonly design: Design, units: List<Unit> }
+
+// The order of the shelves doesn't depend on when their parts arrived, and so nor does a plan's
+// shape. The wishlist relies on that to foresee what a donation will do.
+pub type Bin { pub readonly shelves: List<Shelf> }
+
+pub fn Bin.of(parts: [Part]) -> Bin {
+  var by_design = Map<Design, List<Unit>>()
+  for part in parts {
+    design = Design { kind: part.kind, ends: part.ends, needs_power: part.needs_power }
+    by_design.get_or_insert(design, []).push(Unit { id: part.id, resolution: part.resolution })
+  }
+
+  var shelves = List<Shelf>()
+  for design, units in by_design {
+    shelves.push(Shelf {
+      design,
+      units: units.sorted_by(unit => (unit.resolution.pixels(), unit.id)),
+    })
+  }
+
+  shelves.sort_by(shelf => shelf.design.rank())
+  Bin { shelves }
+}
+
+fn Shelf.count_weaker(self, resolution: Resolution) -> Int {
+  @units.partition_point(unit => unit.resolution.pixels() < resolution.pixels())
+}
+
+pub fn Shelf.count_at_least(self, resolution: Resolution) -> Int {
+  @units.size - @count_weaker(resolution)
+}
+
+// Takes the weakest part that's good enough, which saves the better ones for orders that need them.
+pub fn Bin.take_from(edit self, shelf_index: Size, at_least: Resolution) -> Part {
+  edit shelf = @shelves[shelf_index]
+  at = shelf.count_weaker(at_least)
+  unit = shelf.units[at]
+  shelf.units.remove(at)
+  Part {
+    id: unit.id,
+    kind: shelf.design.kind,
+    ends: shelf.design.ends,
+    resolution: unit.resolution,
+    needs_power: shelf.design.needs_power,
+  }
+}

@@ -1,0 +1,38 @@
+// A slow and obvious search, written from the spec's words. It shares no code with the real one.
+import ./chain { Needs }
+import ./hardware { Part }
+
+// Returns every working chain from the computer, as the parts that it uses.
+pub fn every_chain(parts: [Part], computer: Part, needs: Needs) -> List<List<Part>> {
+  var found = List<List<Part>>()
+  extend(parts, [copy computer], none, needs, edit found)
+  found
+}
+
+fn extend(
+  parts: [Part],
+  so_far: List<Part>,
+  way_in: Int?,
+  needs: Needs,
+  edit found: List<List<Part>>,
+) {
+  last = so_far[so_far.size - 1]
+  wanted = needs.min_resolution
+  if last.resolution.width * last.resolution.height < wanted.width * wanted.height { return }
+  if needs.outlets is some(most) and so_far.count(part => part.needs_power) > most { return }
+  if last.kind == :screen { return found.push(so_far) }
+
+  for way_out, near in last.ends {
+    if way_in == way_out or near.direction == :input { continue }
+    for next in parts {
+      if next.kind == :computer or so_far.any(used => used.id == next.id) { continue }
+      for next_way_in, far in next.ends {
+        if far.connector == near.connector
+            and far.gender != near.gender
+            and far.direction != :output {
+          extend(parts, so_far + [copy next], next_way_in, needs, edit found)
+        }
+      }
+    }
+  }
+}

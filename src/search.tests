@@ -1,0 +1,76 @@
+import random
+import ./chain { Chain, Piece }
+import ./hardware { Part }
+import ./model
+import ./samples { cable, computer, converter, coupler, modest, numbered, powered, screen, xga }
+
+// Returns the cheapest chain from the first part to each design of screen.
+fn chains(parts: [Part], needs: Needs) -> List<Chain> {
+  bin = Bin.of(parts)
+  stock = Stock.new(bin, needs)
+  start = bin.shelves.find_where(shelf => shelf.design.kind == :computer) else panic("no computer")
+  if stock.left[start] == 0 { return [] }
+
+  stock.routes_from(start).map(route => {
+    var rest = copy bin, pieces = List<Piece>()
+    for step in route.steps {
+      part = rest.take_from(step.shelf, needs.min_resolution)
+      pieces.push(Piece { part, way_in: step.way_in, way_out: step.way_out })
+    }
+
+    Chain.of(pieces) else panic("the route doesn't work")
+  })
+}
+
+fn ids(parts: [Part], needs: Needs = modest) -> List<List<Int>> {
+  chains(numbered(parts), needs).map(found => found.pieces.map(piece => piece.part.id))
+}
+
+test "a converter is used forward, and never backward" {
+  adapters: List<Part> = [converter(:hdmi, :vga), cable(:vga, :vga)]
+  expect ids(adapters + [computer([:hdmi]), screen([:vga])]) == [[2, 0, 1, 3]]
+  expect ids(adapters + [computer([:vga]), screen([:hdmi])]).is_empty()
+}
+
+test "going out and back takes two cables" {
+  parts: List<Part> = [computer([:hdmi]), screen([:hdmi]), coupler(:dvi_d), cable(:hdmi, :dvi_d)]
+  expect ids(parts).is_empty()
+  expect ids(parts + [cable(:hdmi, :dvi_d)]) == [[0, 3, 2, 4, 1]]
+  expect ids(parts + [cable(:dvi_d, :vga), coupler(:vga), cable(:vga, :hdmi)])[0].size == 7
+}
+
+test "a longer chain is taken when the short one needs too many outlets" {
+  parts = [
+    computer([:hdmi]),
+    screen([:vga]),
+    powered(cable(:hdmi, :vga)),
+    converter(:hdmi, :vga),
+    cable(:vga, :vga),
+  ]
+  expect ids(parts, Needs { min_resolution: xga, outlets: 3 }) == [[0, 2, 1]]
+  expect ids(parts, Needs { min_resolution: xga, outlets: 2 }) == [[0, 3, 4, 1]]
+  expect ids(parts, Needs { min_resolution: xga, outlets: 1 }).is_empty()
+}
+
+test "each screen that trying every chain can reach is found, by a chain as cheap" (seed: u64) {
+  var rng = random.new(seed)
+  for _ in 0..10 {
+    parts = samples.random_parts(edit rng, computers: 1, screens: 3, adapters: 7)
+    needs = samples.random_needs(edit rng)
+    found = chains(parts, needs)
+    expected = model.every_chain(parts, parts[0], needs)
+
+    for goal in parts[1..4] {
+      best = expected
+        .filter(way => is_like(way[way.size - 1], goal))
+        .map(way => (way.size, way.count(part => part.needs_power)))
+        .min()
+      got = found.first_where(way => is_like(way.pieces[way.pieces.size - 1].part, goal))
+      expect got.map(way => (way.pieces.size, way.outlets())) == best
+    }
+  }
+}
+
+fn is_like(one: Part, other: Part) -> Bool {
+  one.ends == other.ends and one.needs_power == other.needs_power
+}
