@@ -36,3 +36,7 @@ fn extend(
     }
   }
 }
+
+pub fn count_screens_in_reach(parts: [Part], computer: Part, needs: Needs) -> Int {
+  Set.of(every_chain(parts, computer, needs).map(way => way[way.size - 1].id)).size
+}

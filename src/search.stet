@@ -50,6 +50,10 @@ pub fn Stock.new(bin: Bin, needs: Needs) -> Stock {
   Stock { shelves: bin.shelves, left, outlets: needs.outlets, inlets }
 }
 
+pub fn Stock.reserve(edit self, route: Route) {
+  for step in route.steps { @left[step.shelf] -= 1 }
+}
+
 // Returns the cheapest route from a computer's shelf to each shelf of screens that it can reach.
 pub fn Stock.routes_from(self, computer: Size) -> List<Route> {
   @sweep(computer, []).filter_map(route => @without_reuse(route, []))

@@ -1,0 +1,68 @@
+// The rules for a plan as a whole. The planner may be as clever as it likes, since nothing that it
+// proposes gets past here unless it keeps them.
+import ./bin { Bin }
+import ./chain { Chain, Needs, Piece }
+import ./hardware { Part }
+import ./planner
+
+// Returns the chains for up to `wanted` desks, hardest first. The parts' ids have to be unique.
+pub fn make(parts: [Part], needs: Needs, wanted: Size) -> List<Chain> {
+  claim result.size <= wanted
+  claim every desk in result { suits(desk, needs) }
+  claim every desk in result {
+    every piece in desk.pieces { parts.has(piece.part) }
+  }
+
+  claim shares_no_item(result)
+
+  var bin = Bin.of(parts)
+  proposed = planner.fill(edit bin, needs, wanted)
+  desks = proposed.map(pieces => Chain.of(pieces) else panic("a proposed chain doesn't work"))
+  if not is_sound(desks, parts, needs, wanted) { panic("a proposed plan breaks a rule") }
+  desks
+}
+
+// No piece lets the school down, and everything can be plugged in.
+spec fn suits(desk: Chain, needs: Needs) -> Bool {
+  least = needs.min_resolution.width * needs.min_resolution.height
+  (every piece in desk.pieces {
+    piece.part.resolution.width * piece.part.resolution.height >= least
+  })
+    and if needs.outlets is some(most) {
+      desk.pieces.count(piece => piece.part.needs_power) <= most
+    }
+}
+
+spec fn shares_no_item(desks: [Chain]) -> Bool {
+  ids = desks.flat_map(desk => desk.pieces.map(piece => piece.part.id))
+  every later in 0..ids.size {
+    every earlier in 0..later { ids[earlier] != ids[later] }
+  }
+}
+
+fn is_sound(desks: [Chain], parts: [Part], needs: Needs, wanted: Size) -> Bool {
+  desks.size <= wanted
+    and desks.all(desk => meets(desk, needs))
+    and desks.all(desk => desk.pieces.all(piece => parts.has(piece.part)))
+    and uses_each_item_once(desks)
+}
+
+fn meets(desk: Chain, needs: Needs) -> Bool {
+  claim result == suits(desk, needs)
+
+  if needs.outlets is some(most) and desk.outlets() > most { return false }
+  desk.resolution().pixels() >= needs.min_resolution.pixels()
+}
+
+fn uses_each_item_once(desks: [Chain]) -> Bool {
+  claim if result { shares_no_item(desks) }
+
+  ids = desks.flat_map(desk => desk.pieces.map(piece => piece.part.id))
+  var seen = Set<Int>()
+  for id in ids {
+    if seen.has(id) { return false }
+    seen.add(id)
+  }
+
+  true
+}

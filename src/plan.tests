@@ -1,0 +1,69 @@
+import random
+import ./model
+import ./samples { cable, computer, converter, full_hd, modest, numbered, rated, screen, xga }
+
+fn ids(parts: [Part], needs: Needs = modest, wanted: Size = 9) -> List<List<Int>> {
+  make(numbered(parts), needs, wanted).map(desk => desk.pieces.map(piece => piece.part.id))
+}
+
+test "a computer with one choice of screen is served before one with two" {
+  parts = [
+    computer([:vga, :hdmi]),
+    computer([:vga]),
+    screen([:vga]),
+    screen([:hdmi]),
+    cable(:vga, :vga),
+    cable(:hdmi, :hdmi),
+  ]
+  expect ids(parts) == [[1, 4, 2], [0, 5, 3]]
+  expect ids(parts, wanted: 1) == [[1, 4, 2]]
+  expect ids(parts, wanted: 0).is_empty()
+}
+
+test "of two computers with the same choice, the one that needs more adapters is served" {
+  parts = [
+    computer([:vga]),
+    computer([:hdmi]),
+    screen([:vga]),
+    cable(:vga, :vga),
+    converter(:hdmi, :vga),
+  ]
+  expect ids(parts) == [[1, 4, 3, 2]]
+}
+
+test "the weakest part that's good enough is used" {
+  parts = [computer([:vga]), screen([:vga]), cable(:vga, :vga), rated(cable(:vga, :vga), xga)]
+  expect ids(parts) == [[0, 3, 1]]
+  expect ids(parts, Needs { min_resolution: full_hd, outlets: none }) == [[0, 2, 1]]
+}
+
+expect ids([]).is_empty()
+
+test "the first desk goes to a computer that reaches the fewest screens" (seed: u64) {
+  var rng = random.new(seed)
+  parts = samples.random_parts(edit rng, computers: 4, screens: 4, adapters: 6)
+  needs = samples.random_needs(edit rng)
+  reaches = parts[..4].map(part => model.count_screens_in_reach(parts, part, needs))
+  served = make(parts, needs, 1).first().map(desk => reaches[desk.pieces[0].part.id])
+  expect served == reaches.filter(count => count > 0).min()
+}
+
+test "no desk can be made from what a short plan leaves" (seed: u64) {
+  var rng = random.new(seed)
+  parts = samples.random_parts(edit rng, computers: 6, screens: 6, adapters: 8)
+  needs = samples.random_needs(edit rng)
+  used = make(parts, needs, 6).flat_map(desk => desk.pieces.map(piece => piece.part.id))
+  rest = parts.filter(part => not used.has(part.id))
+  expect rest.all(part => part.kind != :computer or model.every_chain(rest, part, needs).is_empty())
+}
+
+test "the check refuses a plan that breaks any rule" {
+  parts = numbered([computer([:vga]), screen([:vga]), rated(cable(:vga, :vga), xga)])
+  desks = make(parts, modest, 1)
+  expect is_sound(desks, parts, modest, 1)
+  expect not is_sound(desks, parts, modest, 0)
+  expect not is_sound(desks + desks, parts, modest, 2)
+  expect not is_sound(desks, parts[..2], modest, 1)
+  expect not is_sound(desks, parts, Needs { min_resolution: full_hd, outlets: none }, 1)
+  expect not is_sound(desks, parts, Needs { min_resolution: xga, outlets: 1 }, 1)
+}
