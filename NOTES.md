@@ -7,7 +7,8 @@
   an order for 1366x768, although it's narrower.
 - **What does a need for power change?** An order may say how many outlets a desk has, and each piece
   that needs power takes one, including the computer and the screen.
-- **Which case is hardest?** The computer that can reach the fewest free screens.
+- **Which case is hardest?** The computer that can reach the fewest free screens. It's served even if
+  two easier ones could have used its adapters, so a plan doesn't always have the most desks possible.
 - **How can one adapter complete several desks?** Donors are shown kinds of adapter, each with how
   many are needed.
 

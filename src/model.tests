@@ -40,3 +40,15 @@ fn extend(
 pub fn count_screens_in_reach(parts: [Part], computer: Part, needs: Needs) -> Int {
   Set.of(every_chain(parts, computer, needs).map(way => way[way.size - 1].id)).size
 }
+
+// The most desks that any plan could make.
+pub fn most_desks(parts: [Part], needs: Needs) -> Int {
+  computer = parts.first_where(part => part.kind == :computer) else return 0
+  var most = most_desks(parts.filter(part => part.id != computer.id), needs)
+  for way in every_chain(parts, computer, needs) {
+    rest = parts.filter(part => way.all(used => used.id != part.id))
+    most = max(most, 1 + most_desks(rest, needs))
+  }
+
+  most
+}

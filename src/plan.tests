@@ -67,3 +67,32 @@ test "the check refuses a plan that breaks any rule" {
   expect not is_sound(desks, parts, Needs { min_resolution: full_hd, outlets: none }, 1)
   expect not is_sound(desks, parts, Needs { min_resolution: xga, outlets: 1 }, 1)
 }
+
+test "an earlier desk takes another cable, so that a later one can be made" {
+  both = screen([:vga, :hdmi])
+  parts = [
+    computer([:vga, :hdmi]),
+    computer([:vga, :dvi_d]),
+    both,
+    both,
+    cable(:vga, :vga),
+    cable(:hdmi, :hdmi),
+  ]
+  expect ids(parts) == [[0, 5, 2], [1, 4, 3]]
+}
+
+// The planner doesn't promise the most desks, since a hard case may take parts that two easy ones
+// could have used. It's a desk short in 17 of these bins, and this notices if it gets worse.
+test "nearly every small bin gives as many desks as the best plan would" {
+  set_time_limit(120s)
+  var rng = random.new(1), short = 0
+  for _ in 0..1000 {
+    parts = samples.random_parts(edit rng, computers: 4, screens: 4, adapters: 5)
+    needs = samples.random_needs(edit rng)
+    gap = model.most_desks(parts, needs) - make(parts, needs, 4).size
+    expect 0 <= gap <= 1
+    short += gap
+  }
+
+  expect short <= 17
+}

@@ -23,9 +23,10 @@ pub fn fill(edit bin: Bin, needs: Needs, wanted: Size) -> List<List<Piece>> {
 fn choose_routes(bin: Bin, needs: Needs, wanted: Size) -> List<Route> {
   var stock = Stock.new(bin, needs), chosen = List<Route>()
   for computer in hardest_first(stock) {
-    while chosen.size < wanted and stock.left[computer] > 0 {
-      route = cheapest_route(stock, computer) else break
-      stock.reserve(route)
+    while chosen.size < wanted and stock.left[computer] > 0 and stock.has_any(:screen) {
+      route = reserve_cheapest(edit stock, computer)
+        else make_room(edit stock, edit chosen, computer)
+        else break
       chosen.push(route)
     }
   }
@@ -33,8 +34,34 @@ fn choose_routes(bin: Bin, needs: Needs, wanted: Size) -> List<Route> {
   chosen
 }
 
-fn cheapest_route(stock: Stock, computer: Size) -> Route? {
-  stock.routes_from(computer).min_by(route => route.cost())
+fn reserve_cheapest(edit stock: Stock, computer: Size) -> Route? {
+  route = try stock.routes_from(computer).min_by(candidate => candidate.cost())
+  stock.reserve(route)
+  route
+}
+
+// Looks for an earlier desk that holds a part which this computer needs, and can do without it.
+// That desk gets another route and keeps its computer, so a harder case never loses out.
+fn make_room(edit stock: Stock, edit chosen: List<Route>, computer: Size) -> Route? {
+  var tried = Set<Route>()
+  for edit earlier in chosen {
+    if tried.has(earlier) { continue }
+    tried.add(earlier)
+
+    stock.release(earlier)
+    if reserve_cheapest(edit stock, computer) is some(route) {
+      if reserve_cheapest(edit stock, earlier.computer()) is some(detour) {
+        earlier = detour
+        return route
+      }
+
+      stock.release(route)
+    }
+
+    stock.reserve(earlier)
+  }
+
+  none
 }
 
 data Case { computer: Size, screens: Int, fewest_pieces: Int }

@@ -1,7 +1,7 @@
 // Finds the shortest ways from a computer to the screens, through the adapters that are left.
 import ./bin { Bin, Shelf }
 import ./chain { Needs }
-import ./hardware { Connector, Direction, End, Gender }
+import ./hardware { Connector, Direction, End, Gender, Kind }
 
 // A route is a chain whose pieces are still only shelves.
 pub data Step { shelf: Size, way_in: Size?, way_out: Size? }
@@ -52,6 +52,14 @@ pub fn Stock.new(bin: Bin, needs: Needs) -> Stock {
 
 pub fn Stock.reserve(edit self, route: Route) {
   for step in route.steps { @left[step.shelf] -= 1 }
+}
+
+pub fn Stock.release(edit self, route: Route) {
+  for step in route.steps { @left[step.shelf] += 1 }
+}
+
+pub fn Stock.has_any(self, kind: Kind) -> Bool {
+  any at in 0..@shelves.size { @shelves[at].design.kind == kind and @left[at] > 0 }
 }
 
 // Returns the cheapest route from a computer's shelf to each shelf of screens that it can reach.
