@@ -8,6 +8,7 @@ import server/auth
 import server/http { SignedIn, Staff }
 import server/row_ids
 import server/tables
+import server/verbs
 
 // ## Callers
 
@@ -15,6 +16,9 @@ import server/tables
 pub type Role = volunteer | technician | staff
 pub Role is Json
 pub Role is Row
+
+// A technician, or one of the staff.
+pub type Technician = verbs.HasRole<Text, 1>
 
 // The first migration adds this account, which is staff.
 const admin_id: Str = "1"
@@ -62,3 +66,14 @@ pub Items is row_ids.Table {
 }
 
 pub fn items(_: SignedIn<Text>) -> sql.Writable<Items, sql.Everyone> { Items.rows() }
+
+pub type Orders {}
+Orders is tables.Shared { name = "school_order" }
+
+pub Orders is row_ids.Table {
+  Key = Int
+  fn column() -> row_ids.Column { Orders.whole().ids_in("id") }
+}
+
+pub fn orders(_: SignedIn<Text>) -> sql.Rows<Orders> { Orders.rows().read_only() }
+pub fn orders_to_edit(_: Technician) -> sql.Writable<Orders, sql.Everyone> { Orders.rows() }

@@ -35,5 +35,16 @@ pub Migrations is db.Schema {
           needs_power boolean not null)
         """,
     ),
+    db.step(
+      "create_school_order",
+      """
+        create table school_order (
+          id bigserial primary key,
+          school text not null,
+          desks_wanted bigint not null check (desks_wanted > 0),
+          min_resolution text not null,
+          outlets_per_desk bigint check (outlets_per_desk >= 0))
+        """,
+    ),
   ]
 }

@@ -13,10 +13,12 @@ import ./access { Role }
 import ./accounts
 import ./database
 import ./items
+import ./orders
 
 fn add_routes(edit router: http.Router<Text>) {
   accounts.add_routes(edit router)
   items.add_routes(edit router)
+  orders.add_routes(edit router)
   router.health("/healthz", () => true)
 }
 

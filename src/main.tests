@@ -83,3 +83,26 @@ test "an item that makes no sense is refused" {
     }
   })
 }
+
+fn order_json(desks: Int, min_resolution: Str = "1024x768", outlets: Int? = none) -> Text {
+  json.object()
+    .text("school", "Gulu Primary")
+    .int("desks_wanted", desks)
+    .text("min_resolution", min_resolution)
+    .put("outlets_per_desk", outlets)
+    .finish()
+}
+
+test "a technician places an order, and a volunteer can only read it" {
+  with_server(() => {
+    (tom, val) = (add_account("tom", :technician), add_account("val", :volunteer))
+    expect val.post("/orders", order_json(20)).status() == 403
+    expect tom.post("/orders", order_json(each(0, 1001))).status() == 400
+    expect tom.post("/orders", order_json(20, outlets: -1)).status() == 400
+
+    id = tom.post("/orders", order_json(20, outlets: 2)).int_at("id")
+    expect val.get("/orders/{id}").int_at("outlets_per_desk") == 2
+    expect val.get("/orders").text_at("items.0.school") == "Gulu Primary"
+    expect val.get("/orders/{id + 1}").status() == 404
+  })
+}

@@ -1,0 +1,55 @@
+// The routes for schools' orders.
+import error
+import json { Json }
+import sql { Row }
+import server/db { Page, Tx }
+import server/http { Created, SignedIn }
+import server/owned
+import server/row
+import server/row_ids { Id }
+import server/verbs { Verbs }
+import ./access { Orders, Technician }
+import ./hardware { Resolution }
+
+pub fn add_routes(edit router: http.Router<Text>) {
+  router.change("POST /orders", place)
+  router.read("GET /orders", list)
+  router.query("GET /orders/:id", show)
+}
+
+type School = Text where 1 <= it.char_count() <= 200
+type DeskCount = Int where 1 <= it <= 1000
+type OutletCount = Int where 0 <= it <= 100
+
+data NewOrder is Json {
+  school: School,
+  desks_wanted: DeskCount,
+  min_resolution: Resolution,
+  outlets_per_desk: OutletCount?,
+}
+
+pub data Order is Row {
+  id: Id<Orders>,
+  school: Text,
+  desks_wanted: Size,
+  min_resolution: Resolution,
+  outlets_per_desk: Size?,
+}
+
+pub Order is Json { writes_null = true }
+
+fn place(technician: Technician, edit tx: Tx, new: NewOrder) -> Created<Order> {
+  Created(row.required(tx.execute_one<Order>("""
+    insert into {access.orders_to_edit(technician)} (school, desks_wanted, min_resolution, outlets_per_desk)
+    values ({new.school}, {new.desks_wanted}, {new.min_resolution}, {new.outlets_per_desk})
+    returning *
+    """)))
+}
+
+fn list(caller: SignedIn<Text>, paging: owned.Wanted<100>) -> Page<Order> {
+  db.page<Order>(access.orders(caller), "id", paging.page())
+}
+
+fn show(caller: SignedIn<Text>, edit tx: Tx, id: Id<Orders>) -> Order {
+  error.found(tx.find<Order>(access.orders(caller), id))
+}
