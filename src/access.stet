@@ -77,3 +77,16 @@ pub Orders is row_ids.Table {
 
 pub fn orders(_: SignedIn<Text>) -> sql.Rows<Orders> { Orders.rows().read_only() }
 pub fn orders_to_edit(_: Technician) -> sql.Writable<Orders, sql.Everyone> { Orders.rows() }
+
+pub type Pieces {}
+Pieces is tables.Shared { name = "piece" }
+
+pub fn pieces(_: SignedIn<Text>) -> sql.Rows<Pieces> { Pieces.rows().read_only() }
+pub fn pieces_to_edit(_: Technician) -> sql.Writable<Pieces, sql.Everyone> { Pieces.rows() }
+
+// What's in the bin, and on no desk.
+pub fn free_items() -> sql.Rows<Items> {
+  Items.rows()
+    .where("not exists (select 1 from {Pieces.rows()} where piece.item_id = item.id)")
+    .read_only()
+}

@@ -1,5 +1,6 @@
 // The tables. The tests check every statement in the program against them.
 import server/db
+import server/db_rules
 import server/idempotency_sql
 
 pub type Migrations {}
@@ -45,6 +46,25 @@ pub Migrations is db.Schema {
           min_resolution text not null,
           outlets_per_desk bigint check (outlets_per_desk >= 0))
         """,
+    ),
+    db.step(
+      "create_piece",
+      // An item's id is the key, so no route or race can put it on two desks.
+      """
+        create table piece (
+          item_id bigint primary key references item,
+          order_id bigint not null references school_order on delete cascade,
+          desk bigint not null check (desk > 0),
+          position bigint not null,
+          way_in bigint,
+          way_out bigint,
+          unique (order_id, desk, position))
+        """,
+    ),
+    db_rules.always(
+      "desks_were_ordered",
+      "school_order",
+      "not exists (select 1 from piece where order_id = school_order.id and desk > school_order.desks_wanted)",
     ),
   ]
 }

@@ -8,7 +8,7 @@ import server/row
 import server/row_ids { Id }
 import server/verbs { Verbs }
 import ./access { Items }
-import ./hardware { End, Kind, Resolution }
+import ./hardware { End, Kind, Part, Resolution }
 
 pub fn add_routes(edit router: http.Router<Text>) { router.change("POST /items", record) }
 
@@ -23,13 +23,23 @@ data NewItem is Json {
   needs_power: Bool,
 }
 
-data Item is Json, Row {
+pub data Item is Json, Row {
   id: Id<Items>,
   kind: Kind,
   label: Text,
   ends: json.AsText<List<End>>,
   resolution: Resolution,
   needs_power: Bool,
+}
+
+pub fn Item.part(self) -> Part {
+  Part {
+    id: @id.value,
+    kind: @kind,
+    ends: @ends.value,
+    resolution: @resolution,
+    needs_power: @needs_power,
+  }
 }
 
 fn record(caller: SignedIn<Text>, edit tx: Tx, new: NewItem) -> Created<Item> {

@@ -106,3 +106,87 @@ test "a technician places an order, and a volunteer can only read it" {
     expect val.get("/orders/{id + 1}").status() == 404
   })
 }
+
+fn record(body: Str) -> Int { admin().post("/items", body).int_at("id") }
+fn place(body: Str) -> Int { admin().post("/orders", body).int_at("id") }
+fn plan_order(id: Int) -> Int { admin().post("/orders/{id}/plan", "").int_at("desks_added") }
+fn packing_list(id: Int) -> Reply { admin().get("/orders/{id}/packing-list") }
+
+fn vga_screen() -> Text { item_json(:screen, "Monitor", ["vga socket input"]) }
+
+fn vga_cable() -> Text {
+  item_json(:adapter, "VGA cable", ["vga plug both", "vga plug both"])
+}
+
+fn record_vga_sets(count: Int) {
+  for _ in 0..count {
+    for body in [vga_computer(), vga_cable(), vga_screen()] { _ = record(body) }
+  }
+}
+
+fn packed_items(order_id: Int) -> List<Int> {
+  list = json.parse(packing_list(order_id).body)
+  var ids = List<Int>()
+  for desk in list.at("desks").items() {
+    for piece in desk.at("pieces").items() { ids.push(piece.at("item_id").int()) }
+  }
+
+  ids
+}
+
+test "a packing list says what to join to what, and how good the picture is" {
+  with_server(() => {
+    _ = record(vga_screen())
+    _ = record(vga_cable())
+    _ = record(
+      item_json(:adapter, "Converter", ["vga socket output", "hdmi plug input"], "1280x720")
+    )
+    _ = record(item_json(:computer, "Laptop", ["usb_c socket output", "hdmi socket output"]))
+    expect plan_order(place(order_json(1, "1920x1080"))) == 0
+    expect plan_order(place(order_json(1, outlets: 1))) == 0
+
+    id = place(order_json(3, outlets: 2))
+    expect admin().post("/orders/{id}/plan", "").body == `{"desks_added":1,"desks_missing":2}`
+    pieces = [
+      `{"item_id":4,"kind":"computer","label":"Laptop","needs_power":true,"joins_next_by":"hdmi socket"}`,
+      `{"item_id":3,"kind":"adapter","label":"Converter","needs_power":false,"joins_previous_by":"hdmi plug","joins_next_by":"vga socket"}`,
+      `{"item_id":2,"kind":"adapter","label":"VGA cable","needs_power":false,"joins_previous_by":"vga plug","joins_next_by":"vga plug"}`,
+      `{"item_id":1,"kind":"screen","label":"Monitor","needs_power":true,"joins_previous_by":"vga socket"}`,
+    ]
+    expect packing_list(id).json_at("desks")
+      == `[{"number":1,"resolution":"1280x720","outlets":2,"pieces":[` + pieces.join(",") + "]}]"
+  })
+}
+
+test "planning again fills only the desks that are missing" {
+  with_server(() => {
+    id = place(order_json(2))
+    record_vga_sets(1)
+    expect plan_order(id) == 1 and plan_order(id) == 0
+    record_vga_sets(2)
+    expect plan_order(id) == 1 and plan_order(id) == 0
+    expect packed_items(id) == [1, 2, 3, 4, 5, 6]
+  })
+}
+
+test "orders that are planned at once share no item, and get no extra desk" {
+  with_server(() => {
+    record_vga_sets(3)
+    ids = [place(order_json(2)), place(order_json(2))]
+    added = simulate(only: [], () => tasks.map_index(3, at => plan_order(ids[at % 2])))
+    expect added.sorted() == [0, 1, 2]
+    expect ids.flat_map(id => packed_items(id)).sorted() == [1, 2, 3, 4, 5, 6, 7, 8, 9]
+  })
+}
+
+test "whatever fails, a plan is saved whole or not at all, and a retry gets its answer" {
+  set_time_limit(5m)
+  with_server(() => {
+    record_vga_sets(3)
+    (id, client) = (place(order_json(2)), admin().with_header("idempotency-key", "k"))
+    _ = simulate(() => client.post("/orders/{id}/plan", ""))
+    expect packed_items(id).size is 0 | 6
+    expect client.post("/orders/{id}/plan", "").int_at("desks_added") == 2
+    expect packed_items(id) == [1, 2, 3, 4, 5, 6]
+  })
+}

@@ -9,6 +9,7 @@ import server/row
 import server/row_ids { Id }
 import server/verbs { Verbs }
 import ./access { Orders, Technician }
+import ./chain { Needs }
 import ./hardware { Resolution }
 
 pub fn add_routes(edit router: http.Router<Text>) {
@@ -37,6 +38,10 @@ pub data Order is Row {
 }
 
 pub Order is Json { writes_null = true }
+
+pub fn Order.needs(self) -> Needs {
+  Needs { min_resolution: @min_resolution, outlets: @outlets_per_desk }
+}
 
 fn place(technician: Technician, edit tx: Tx, new: NewOrder) -> Created<Order> {
   Created(row.required(tx.execute_one<Order>("""

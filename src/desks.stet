@@ -1,0 +1,112 @@
+// Sets parts aside for an order's desks, and tells technicians what to pack for each.
+import error
+import json { Json }
+import sql { Row }
+import server/db { Tx }
+import server/http { SignedIn }
+import server/row_ids { Id }
+import server/verbs { Verbs }
+import ./access { Orders, Technician }
+import ./chain { Chain, Piece }
+import ./hardware { End, Kind, Resolution }
+import ./items { Item }
+import ./orders { Order }
+import ./plan
+
+pub fn add_routes(edit router: http.Router<Text>) {
+  router.with(http.Options { cpu: 2s }, group => group.change("POST /orders/:id/plan", plan_order))
+  router.query("GET /orders/:id/packing-list", packing_list)
+}
+
+data PieceRow is Row {
+  item_id: Int,
+  order_id: Id<Orders>,
+  desk: Int,
+  position: Int,
+  way_in: Size?,
+  way_out: Size?,
+}
+
+data Planned is Json { desks_added: Int, desks_missing: Int }
+
+// Fills as many of the order's missing desks as the bin allows, and leaves its other desks alone.
+fn plan_order(technician: Technician, edit tx: Tx, id: Id<Orders>) -> Planned {
+  order = error.found(tx.find_for_update<Order>(access.orders_to_edit(technician), id))
+  pieces = access.pieces_to_edit(technician)
+  filled = Set.of(tx.all<Int>("select distinct desk from {pieces} where order_id = {id}"))
+  missing =
+    List.filled_by(order.desks_wanted, at => at + 1).filter(number => not filled.has(number))
+
+  free = tx.all<Item>("select * from {access.free_items()} order by id")
+  desks = plan.make(free.map(item => item.part()), order.needs(), missing.size)
+
+  var rows = List<PieceRow>()
+  for at, desk in desks {
+    for position, piece in desk.pieces {
+      rows.push(PieceRow {
+        item_id: piece.part.id,
+        order_id: id,
+        desk: missing[at],
+        position,
+        way_in: piece.way_in,
+        way_out: piece.way_out,
+      })
+    }
+  }
+
+  _ = tx.insert_all(pieces, rows)
+  Planned { desks_added: desks.size, desks_missing: missing.size - desks.size }
+}
+
+data PackingList is Json { order: Order, desks: List<Desk> }
+
+// The pieces are in the order that they're joined, from the computer to the screen.
+data Desk is Json { number: Int, resolution: Resolution, outlets: Int, pieces: List<Line> }
+
+data Line {
+  item_id: Int,
+  kind: Kind,
+  label: Text,
+  needs_power: Bool,
+  joins_previous_by: Text?,
+  joins_next_by: Text?,
+}
+
+data PackedItem is Row { desk: Int, way_in: Size?, way_out: Size?, item: Item }
+
+fn packing_list(caller: SignedIn<Text>, edit tx: Tx, id: Id<Orders>) -> PackingList {
+  order = error.found(tx.find<Order>(access.orders(caller), id))
+  packed = tx.all<PackedItem>("""
+    select piece.desk, piece.way_in, piece.way_out, item.*
+    from {access.pieces(caller)} join {access.items(caller)} on item.id = piece.item_id
+    where piece.order_id = {id} order by piece.desk, piece.position
+    """)
+  PackingList { order, desks: packed.chunks_by(each => each.desk).map(rows => describe_desk(rows)) }
+}
+
+fn describe_desk(rows: [PackedItem]) -> Desk {
+  pieces =
+    rows.map(each => Piece { part: each.item.part(), way_in: each.way_in, way_out: each.way_out })
+  chain = Chain.of(pieces) else panic("a saved desk doesn't work")
+
+  var lines = List<Line>()
+  for at, piece in chain.pieces {
+    lines.push(Line {
+      item_id: piece.part.id,
+      kind: piece.part.kind,
+      label: rows[at].item.label,
+      needs_power: piece.part.needs_power,
+      joins_previous_by: piece.end_in().map(end => describe_end(end)),
+      joins_next_by: piece.end_out().map(end => describe_end(end)),
+    })
+  }
+
+  Desk {
+    number: rows[0].desk,
+    resolution: chain.resolution(),
+    outlets: chain.outlets(),
+    pieces: lines,
+  }
+}
+
+fn describe_end(end: End) -> Text { "{end.connector.name} {end.gender.name}" }
