@@ -66,5 +66,10 @@ pub Migrations is db.Schema {
       "school_order",
       "not exists (select 1 from piece where order_id = school_order.id and desk > school_order.desks_wanted)",
     ),
+    db_rules.on_update(
+      "item_on_a_desk_is_fixed",
+      "item",
+      "not exists (select 1 from piece where item_id = new.id)",
+    ),
   ]
 }

@@ -2,15 +2,22 @@
 import error
 import json { Json }
 import sql { Row }
-import server/db { Tx }
+import server/db { Page, Tx }
 import server/http { Created, SignedIn }
+import server/owned
 import server/row
 import server/row_ids { Id }
 import server/verbs { Verbs }
 import ./access { Items }
 import ./hardware { End, Kind, Part, Resolution }
 
-pub fn add_routes(edit router: http.Router<Text>) { router.change("POST /items", record) }
+pub fn add_routes(edit router: http.Router<Text>) {
+  router.change("POST /items", record)
+  router.read("GET /items", list)
+  router.query("GET /items/:id", show)
+  router.change("PUT /items/:id", correct)
+  router.change("DELETE /items/:id", discard)
+}
 
 type Label = Text where 1 <= it.char_count() <= 200
 type Ends = List<End> where it.size <= 12, "can't be more than 12"
@@ -21,6 +28,10 @@ data NewItem is Json {
   ends: Ends,
   resolution: Resolution,
   needs_power: Bool,
+}
+
+fn NewItem.validate(self) {
+  if hardware.problem_with_ends(@kind, @ends) is some(problem) { fail error.bad_request(problem) }
 }
 
 pub data Item is Json, Row {
@@ -43,13 +54,57 @@ pub fn Item.part(self) -> Part {
 }
 
 fn record(caller: SignedIn<Text>, edit tx: Tx, new: NewItem) -> Created<Item> {
-  if hardware.problem_with_ends(new.kind, new.ends) is some(problem) {
-    fail error.bad_request(problem)
-  }
-
+  new.validate()
   Created(row.required(tx.execute_one<Item>("""
     insert into {access.items(caller)} (kind, label, ends, resolution, needs_power)
     values ({new.kind}, {new.label}, {json.AsText(new.ends)}, {new.resolution}, {new.needs_power})
     returning *
     """)))
+}
+
+// The order and the desk are none while the item is in the bin.
+data Located is Row { item: Item, order_id: Int?, desk: Int? }
+Located is Json { writes_null = true }
+
+fn located(caller: SignedIn<Text>) -> sql.Rows<Located> {
+  """
+    select item.*, piece.order_id, piece.desk
+    from {access.items(caller)} left join {access.pieces(caller)} on piece.item_id = item.id
+    """
+}
+
+data Filter is http.Query { kind: Kind?, is_free: Bool? }
+
+fn list(caller: SignedIn<Text>, filter: Filter, paging: owned.Wanted<100>) -> Page<Located> {
+  var rows = located(caller)
+  if filter.kind is some(kind) { rows = rows.where("kind = {kind}") }
+  if filter.is_free is some(is_free) { rows = rows.where("(desk is null) = {is_free}") }
+  db.page<Located>(rows, "id", paging.page())
+}
+
+fn show(caller: SignedIn<Text>, edit tx: Tx, id: Id<Items>) -> Located {
+  error.found(tx.find<Located>(located(caller), id))
+}
+
+// A packing list has to stay true, so an item can only change while it's in the bin.
+fn insist_is_free(caller: SignedIn<Text>, edit tx: Tx, id: Id<Items>) {
+  if show(caller, edit tx, id).desk is not none {
+    fail error.conflict("That item is on a desk.", code: "on_a_desk")
+  }
+}
+
+fn correct(caller: SignedIn<Text>, edit tx: Tx, id: Id<Items>, new: NewItem) -> Item {
+  new.validate()
+  insist_is_free(caller, edit tx, id)
+  row.required(tx.execute_one<Item>("""
+    update {access.items(caller)}
+    set kind = {new.kind}, label = {new.label}, ends = {json.AsText(new.ends)},
+      resolution = {new.resolution}, needs_power = {new.needs_power}
+    where id = {id} returning *
+    """))
+}
+
+fn discard(caller: SignedIn<Text>, edit tx: Tx, id: Id<Items>) {
+  insist_is_free(caller, edit tx, id)
+  tx.must_change("delete from {access.items(caller)} where id = {id}")
 }

@@ -190,3 +190,74 @@ test "whatever fails, a plan is saved whole or not at all, and a retry gets its 
     expect packed_items(id) == [1, 2, 3, 4, 5, 6]
   })
 }
+
+test "volunteers see where each item is" {
+  with_server(() => {
+    record_vga_sets(2)
+    id = place(order_json(1))
+    _ = plan_order(id)
+
+    val = add_account("val", :volunteer)
+    expect val.get("/items/2").int_at("order_id") == id and val.get("/items/2").int_at("desk") == 1
+    expect val.get("/items/5").json_at("desk") == "null" and val.get("/items/7").status() == 404
+    expect val.get("/items?is_free=false").int_at("items.size") == 3
+
+    screens = val.get("/items?kind=screen&is_free=true")
+    expect screens.int_at("items.size") == 1 and screens.int_at("items.0.item.id") == 6
+    next = val.get("/items?limit=4").text_at("next")
+    expect val.get("/items?after={next}").int_at("items.0.item.id") == 5
+  })
+}
+
+test "an item can be corrected or thrown away, unless it's on a desk" {
+  with_server(() => {
+    record_vga_sets(2)
+    _ = plan_order(place(order_json(1)))
+
+    val = add_account("val", :volunteer)
+    expect val.put("/items/2", vga_screen()).status() == 409
+      and val.delete("/items/2").status() == 409
+    expect val.put("/items/5", item_json(:screen, "No ends", [])).status() == 400
+    expect val.put("/items/5", vga_screen()).status() == 200
+    expect val.get("/items/5").text_at("item.kind") == "screen"
+    expect val.delete("/items/5").status() == 204 and val.delete("/items/5").status() == 404
+  })
+}
+
+test "an item that changes during planning is either packed as it was, or not at all" {
+  with_server(() => {
+    record_vga_sets(1)
+    (id, is_discarded) = (place(order_json(1)), each(true, false))
+    answers = simulate(only: [], () => tasks.map_index(2, at => {
+      if at == 0 { return plan_order(id) }
+      if is_discarded {
+        admin().delete("/items/2").status()
+      } else {
+        admin().put("/items/2", vga_screen()).status()
+      }
+    }))
+
+    expect answers == [1, 409] or answers == [0, if is_discarded { 204 } else { 200 }]
+    expect packed_items(id).size == 3 * answers[0]
+  })
+}
+
+test "the database itself refuses to reuse or change a packed item, or to add a desk" {
+  with_server(() => {
+    record_vga_sets(2)
+    _ = plan_order(place(order_json(1)))
+    _ = place(order_json(1))
+
+    with db.Pool = db.new_pool(), db.Db = test_db.of_scene() {
+      expect db.transaction(tx => tx.execute("insert into piece values (2, 2, 1, 1, 0, 1)")) fails _
+      expect db.transaction(tx => tx.execute("insert into piece values (5, 1, 2, 1, 0, 1)")) fails _
+      expect db.transaction(
+        tx => tx.execute("update item set resolution = '1x1' where id = 2")
+      ) fails _
+      expect db.transaction(tx => tx.execute("delete from item where id = 2")) fails _
+      expect db.transaction(
+        tx => tx.execute("insert into piece values (5, 2, 1, 1, 0, 1)")
+      ) succeeds
+    }
+  })
+}
