@@ -71,5 +71,13 @@ pub Migrations is db.Schema {
       "item",
       "not exists (select 1 from piece where item_id = new.id)",
     ),
+    db.step("add_shipped_at", "alter table school_order add column shipped_at timestamptz"),
+    db_rules.on_update("shipped_order_is_fixed", "school_order", "old.shipped_at is null"),
+    db_rules.on_delete("shipped_order_is_kept", "school_order", "old.shipped_at is null"),
+    db_rules.on_delete(
+      "shipped_item_stays_gone",
+      "piece",
+      "not exists (select 1 from school_order where id = old.order_id and shipped_at is not null)",
+    ),
   ]
 }

@@ -16,6 +16,7 @@ import ./plan
 pub fn add_routes(edit router: http.Router<Text>) {
   router.with(http.Options { cpu: 2s }, group => group.change("POST /orders/:id/plan", plan_order))
   router.query("GET /orders/:id/packing-list", packing_list)
+  router.change("DELETE /orders/:id/desks/:number", take_apart)
 }
 
 data PieceRow is Row {
@@ -31,7 +32,7 @@ data Planned is Json { desks_added: Int, desks_missing: Int }
 
 // Fills as many of the order's missing desks as the bin allows, and leaves its other desks alone.
 fn plan_order(technician: Technician, edit tx: Tx, id: Id<Orders>) -> Planned {
-  order = error.found(tx.find_for_update<Order>(access.orders_to_edit(technician), id))
+  order = orders.lock_unshipped(technician, edit tx, id)
   pieces = access.pieces_to_edit(technician)
   filled = Set.of(tx.all<Int>("select distinct desk from {pieces} where order_id = {id}"))
   missing =
@@ -56,6 +57,14 @@ fn plan_order(technician: Technician, edit tx: Tx, id: Id<Orders>) -> Planned {
 
   _ = tx.insert_all(pieces, rows)
   Planned { desks_added: desks.size, desks_missing: missing.size - desks.size }
+}
+
+// Puts a desk's items back in the bin, as when one of them turns out to be broken.
+fn take_apart(technician: Technician, edit tx: Tx, id: Id<Orders>, number: Int) {
+  _ = orders.lock_unshipped(technician, edit tx, id)
+  tx.must_change(
+    "delete from {access.pieces_to_edit(technician)} where order_id = {id} and desk = {number}"
+  )
 }
 
 data PackingList is Json { order: Order, desks: List<Desk> }

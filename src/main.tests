@@ -261,3 +261,60 @@ test "the database itself refuses to reuse or change a packed item, or to add a 
     }
   })
 }
+
+test "a desk with a broken part is taken apart, and planned again under its number" {
+  with_server(() => {
+    record_vga_sets(2)
+    id = place(order_json(2))
+    _ = plan_order(id)
+
+    expect admin().delete("/orders/{id}/desks/1").status() == 204
+    expect admin().delete("/orders/{id}/desks/1").status() == 404
+    expect admin().delete("/items/2").status() == 204
+    expect plan_order(id) == 0 and packed_items(id) == [4, 5, 6]
+
+    spare = record(vga_cable())
+    expect plan_order(id) == 1 and packed_items(id) == [1, spare, 3, 4, 5, 6]
+  })
+}
+
+test "a canceled order's items go back in the bin, and a shipped order's never do" {
+  with_server(() => {
+    record_vga_sets(1)
+    (first, second, third) = (place(order_json(1)), place(order_json(2)), place(order_json(1)))
+    expect plan_order(first) == 1 and plan_order(second) == 0
+    expect admin().post("/orders/{second}/ship", "").status() == 409
+    expect admin().delete("/orders/{first}").status() == 204 and plan_order(second) == 1
+
+    expect admin().post("/orders/{second}/ship", "").text_at("shipped_at").starts_with("2027-03-01")
+    for path in ["/ship", "/plan"] {
+      expect admin().post("/orders/{second}{path}", "").status() == 409
+    }
+
+    for path in ["", "/desks/1"] {
+      expect admin().delete("/orders/{second}{path}").status() == 409
+    }
+
+    with db.Pool = db.new_pool(), db.Db = test_db.of_scene() {
+      expect db.transaction(tx => tx.execute("delete from piece")) fails _
+      expect db.transaction(tx => tx.execute("delete from school_order")) fails _
+      expect db.transaction(tx => tx.execute("update school_order set shipped_at = null")) fails _
+    }
+
+    expect plan_order(third) == 0 and packed_items(second) == [1, 2, 3]
+  })
+}
+
+test "a volunteer can't change an order, and a stranger can't see one" {
+  with_server(() => {
+    record_vga_sets(1)
+    _ = plan_order(place(order_json(1)))
+
+    val = add_account("val", :volunteer)
+    for path in ["/orders/1/plan", "/orders/1/ship"] { expect val.post(path, "").status() == 403 }
+    for path in ["/orders/1", "/orders/1/desks/1"] { expect val.delete(path).status() == 403 }
+    for path in ["/items", "/items/1", "/orders", "/orders/1", "/orders/1/packing-list"] {
+      expect val.get(path).status() == 200 and anonymous().get(path).status() == 401
+    }
+  })
+}

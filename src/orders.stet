@@ -16,6 +16,8 @@ pub fn add_routes(edit router: http.Router<Text>) {
   router.change("POST /orders", place)
   router.read("GET /orders", list)
   router.query("GET /orders/:id", show)
+  router.change("POST /orders/:id/ship", ship)
+  router.change("DELETE /orders/:id", cancel)
 }
 
 type School = Text where 1 <= it.char_count() <= 200
@@ -35,6 +37,7 @@ pub data Order is Row {
   desks_wanted: Size,
   min_resolution: Resolution,
   outlets_per_desk: Size?,
+  shipped_at: Moment?,
 }
 
 pub Order is Json { writes_null = true }
@@ -57,4 +60,35 @@ fn list(caller: SignedIn<Text>, paging: owned.Wanted<100>) -> Page<Order> {
 
 fn show(caller: SignedIn<Text>, edit tx: Tx, id: Id<Orders>) -> Order {
   error.found(tx.find<Order>(access.orders(caller), id))
+}
+
+// Every change to an order or its desks begins here, so that changes to one order take turns.
+pub fn lock_unshipped(technician: Technician, edit tx: Tx, id: Id<Orders>) -> Order {
+  order = error.found(tx.find_for_update<Order>(access.orders_to_edit(technician), id))
+  if order.shipped_at is not none {
+    fail error.conflict("That order has been shipped.", code: "shipped")
+  }
+
+  order
+}
+
+// Closes the order with the desks that it has. Their items have left the building for good.
+fn ship(technician: Technician, edit tx: Tx, id: Id<Orders>) -> Order {
+  _ = lock_unshipped(technician, edit tx, id)
+  pieces = access.pieces(technician.caller)
+  if tx.one<Int>("select desk from {pieces} where order_id = {id} limit 1") is none {
+    fail error.conflict("That order has no desks to ship.", code: "no_desks")
+  }
+
+  row.required(
+    tx.execute_one<Order>(
+      "update {access.orders_to_edit(technician)} set shipped_at = now() where id = {id} returning *"
+    )
+  )
+}
+
+// The order's pieces are deleted with it, which puts their items back in the bin.
+fn cancel(technician: Technician, edit tx: Tx, id: Id<Orders>) {
+  _ = lock_unshipped(technician, edit tx, id)
+  tx.must_change("delete from {access.orders_to_edit(technician)} where id = {id}")
 }
