@@ -22,12 +22,18 @@ pub fn fill(edit bin: Bin, needs: Needs, wanted: Size) -> List<List<Piece>> {
 
 fn choose_routes(bin: Bin, needs: Needs, wanted: Size) -> List<Route> {
   var stock = Stock.new(bin, needs), chosen = List<Route>()
-  for computer in hardest_first(stock) {
-    while chosen.size < wanted and stock.left[computer] > 0 and stock.has_any(:screen) {
-      route = reserve_cheapest(edit stock, computer)
-        else make_room(edit stock, edit chosen, computer)
-        else break
-      chosen.push(route)
+  computers = hardest_first(stock)
+
+  // Rerouting a desk can free a part that a computer already passed over could use. So a last
+  // round, which frees nothing, makes sure that no desk can be made from what's left.
+  for may_reroute in [true, false] {
+    for computer in computers {
+      while chosen.size < wanted and stock.left[computer] > 0 and stock.has_any(:screen) {
+        route = reserve_cheapest(edit stock, computer)
+          else (if may_reroute { make_room(edit stock, edit chosen, computer) } else { none })
+          else break
+        chosen.push(route)
+      }
     }
   }
 
