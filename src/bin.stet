@@ -12,7 +12,12 @@ fn Design.rank(self) -> (Int, Bool, Int, List<(Int, Int, Int)>) {
 
 data Unit { id: Int, resolution: Resolution }
 
-// The units are in order of strength, and then of age.
+pub const imagined_id = Int.max_value()
+
+// Weaker units come first, and then older ones.
+fn Unit.rank(self) -> (Int, Int) { (@resolution.pixels(), @id) }
+
+// The units are in order of rank.
 pub type Shelf { pub readonly design: Design, units: List<Unit> }
 
 // The order of the shelves doesn't depend on when their parts arrived, and so nor does a plan's
@@ -28,14 +33,25 @@ pub fn Bin.of(parts: [Part]) -> Bin {
 
   var shelves = List<Shelf>()
   for design, units in by_design {
-    shelves.push(Shelf {
-      design,
-      units: units.sorted_by(unit => (unit.resolution.pixels(), unit.id)),
-    })
+    shelves.push(Shelf { design, units: units.sorted_by(unit => unit.rank()) })
   }
 
   shelves.sort_by(shelf => shelf.design.rank())
   Bin { shelves }
+}
+
+// Adds parts that don't exist yet, to see what they would do. They go where newly recorded ones
+// would.
+pub fn Bin.imagine(edit self, design: Design, resolution: Resolution, count: Size) {
+  rank = design.rank()
+  at = @shelves.partition_point(shelf => shelf.design.rank() < rank)
+  if at == @shelves.size or @shelves[at].design != design {
+    @shelves.insert(at, Shelf { design, units: [] })
+  }
+
+  edit units = @shelves[at].units
+  units.grow_by(count, Unit { id: imagined_id, resolution })
+  units.sort_by(unit => unit.rank())
 }
 
 fn Shelf.count_weaker(self, resolution: Resolution) -> Int {

@@ -1,0 +1,84 @@
+// Works out which missing adapters would complete the most desks, by running the real planner as if
+// each had been donated.
+import json { Json }
+import ./bin { Bin, Design, imagined_id }
+import ./catalog
+import ./chain { Needs }
+import ./hardware { End, Part, Resolution }
+import ./planner
+
+// An order that's waiting for desks.
+pub data Demand { needs: Needs, desks: Size }
+
+// `quantity` adapters like this would complete `desks` more desks.
+pub data Wish {
+  desks: Int,
+  quantity: Size,
+  ends: List<End>,
+  resolution: Resolution,
+  needs_power: Bool,
+}
+
+// The wishes are alternatives, best first, so their desks don't add up.
+pub data Wishlist is Json { desks_missing: Int, wishes: List<Wish> }
+
+// The demands are served in order, and first from the parts that are already here.
+pub fn make(parts: [Part], demands: [Demand]) -> Wishlist {
+  var bin = Bin.of(parts), unmet = List<Demand>()
+  for demand in demands {
+    desks = demand.desks - planner.fill(edit bin, demand.needs, demand.desks).size
+    if desks > 0 { unmet.push(Demand { ..demand, desks }) }
+  }
+
+  useful = catalog.designs().filter(design => could_be_joined(design, bin))
+  var wishes = useful.filter_map(design => wish_for(design, bin, unmet))
+  wishes.sort_by(wish => (-wish.desks, wish.quantity, wish.needs_power))
+  Wishlist { desks_missing: unmet.sum(demand => demand.desks), wishes }
+}
+
+// This only saves time, by ruling out an adapter that has an end which fits nothing.
+fn could_be_joined(design: Design, bin: Bin) -> Bool {
+  design.ends.all(end => bin.shelves.any(shelf => {
+    shelf.design.ends.any(other => other.connector == end.connector and other.gender != end.gender)
+  }))
+}
+
+// A trial with plenty of the best adapters shows how many are needed, and how good they have to be.
+// A second with just those gives the number of desks that a donor can count on.
+fn wish_for(design: Design, bin: Bin, unmet: [Demand]) -> Wish? {
+  highest = try unmet.map(demand => demand.needs.min_resolution).max_by(each => each.pixels())
+  plenty = 2 * unmet.sum(demand => demand.desks)  // A chain has at most two of one design.
+  generous = try trial(design, highest, plenty, bin, unmet)
+  exact = try trial(design, generous.resolution, generous.used, bin, unmet)
+  Wish {
+    desks: exact.desks,
+    quantity: generous.used,
+    ends: design.ends,
+    resolution: generous.resolution,
+    needs_power: design.needs_power,
+  }
+}
+
+// `resolution` is the highest that's asked for by an order which gained a desk.
+data Outcome { desks: Int, used: Size, resolution: Resolution }
+
+// Returns none if the donation completes no desk.
+fn trial(
+  design: Design,
+  resolution: Resolution,
+  quantity: Size,
+  bin: Bin,
+  unmet: [Demand],
+) -> Outcome? {
+  var imagined = copy bin, desks = 0, used = 0, served = List<Resolution>()
+  imagined.imagine(design, resolution, quantity)
+  for demand in unmet {
+    for pieces in planner.fill(edit imagined, demand.needs, demand.desks) {
+      desks += 1
+      used += pieces.count(piece => piece.part.id == imagined_id)
+      served.push(demand.needs.min_resolution)
+    }
+  }
+
+  Outcome { desks, used, resolution: try served.max_by(each => each.pixels()) }
+}
