@@ -9,6 +9,7 @@ import server/http { SignedIn, Staff }
 import server/row_ids
 import server/tables
 import server/verbs
+import ./hardware { Resolution }
 
 // ## Callers
 
@@ -89,4 +90,21 @@ pub fn free_items() -> sql.Rows<Items> {
   Items.rows()
     .where("not exists (select 1 from {Pieces.rows()} where piece.item_id = item.id)")
     .read_only()
+}
+
+// What the public wishlist may know of an order.
+pub data OpenOrder is Row {
+  id: Int,
+  min_resolution: Resolution,
+  outlets_per_desk: Size?,
+  desks_missing: Size,
+}
+
+pub fn open_orders() -> sql.Rows<OpenOrder> {
+  """
+    select id, min_resolution, outlets_per_desk, desks_wanted - (
+      select count(distinct desk) from {Pieces.rows()} where piece.order_id = school_order.id
+    ) as desks_missing
+    from {Orders.rows()} where shipped_at is null
+    """
 }

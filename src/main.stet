@@ -13,6 +13,7 @@ import ./access { Role }
 import ./accounts
 import ./database
 import ./desks
+import ./donors
 import ./items
 import ./orders
 
@@ -21,6 +22,7 @@ fn add_routes(edit router: http.Router<Text>) {
   items.add_routes(edit router)
   orders.add_routes(edit router)
   desks.add_routes(edit router)
+  donors.add_routes(edit router)
   router.health("/healthz", () => true)
 }
 

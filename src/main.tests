@@ -318,3 +318,49 @@ test "a volunteer can't change an order, and a stranger can't see one" {
     }
   })
 }
+
+test "a donor sees what's missing, and giving it completes those desks" {
+  with_server(() => {
+    record_vga_sets(1)
+    for _ in 0..3 {
+      _ = (record(item_json(:computer, "Laptop", ["hdmi socket output"])), record(vga_screen()))
+    }
+
+    id = place(order_json(3, "1280x720"))
+
+    before = anonymous().get("/wishlist")
+    expect before.int_at("desks_missing") == 2 and not before.contains("Gulu")
+    expect before.int_at("wishes.0.desks") == 2 and before.int_at("wishes.0.quantity") == 2
+    expect before.text_at("wishes.0.resolution") == "1280x720"
+    expect plan_order(id) == 1 and anonymous().get("/wishlist").body == before.body
+
+    ends = before.json_at("wishes.0.ends")
+    for _ in 0..2 {
+      _ = record(
+        `{"kind":"adapter","label":"Gift","resolution":"1280x720","needs_power":false,"ends":`
+          + ends
+          + "}"
+      )
+    }
+
+    expect plan_order(id) == 2
+    expect anonymous().get("/wishlist").body == `{"desks_missing":0,"wishes":[]}`
+  })
+}
+
+test "an order that was shipped short no longer waits for desks" {
+  with_server(() => {
+    record_vga_sets(1)
+    id = place(order_json(5))
+    expect plan_order(id) == 1 and anonymous().get("/wishlist").int_at("desks_missing") == 4
+    _ = admin().post("/orders/{id}/ship", "")
+    expect anonymous().get("/wishlist").int_at("desks_missing") == 0
+  })
+}
+
+test "one address can't ask for the wishlist without end" {
+  with_server(() => {
+    statuses = List.filled_by(40, _ => anonymous().get("/wishlist").status())
+    expect statuses[..30].all(status => status == 200) and statuses[39] == 429
+  })
+}
