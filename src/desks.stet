@@ -55,6 +55,7 @@ fn plan_order(technician: Technician, edit tx: Tx, id: Id<Orders>) -> Planned {
     }
   }
 
+  rows.sort_by(each => each.item_id)  // so that two plans which want the same items can't deadlock
   _ = tx.insert_all(pieces, rows)
   Planned { desks_added: desks.size, desks_missing: missing.size - desks.size }
 }
