@@ -54,6 +54,10 @@ pub fn Bin.imagine(edit self, design: Design, resolution: Resolution, count: Siz
   units.sort_by(unit => unit.rank())
 }
 
+pub fn Bin.count(self, kind: Kind) -> Int {
+  @shelves.sum(shelf => if shelf.design.kind == kind { shelf.units.size } else { 0 })
+}
+
 fn Shelf.count_weaker(self, resolution: Resolution) -> Int {
   @units.partition_point(unit => unit.resolution.pixels() < resolution.pixels())
 }

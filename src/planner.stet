@@ -2,6 +2,7 @@
 // answer.
 import ./bin { Bin }
 import ./chain { Needs, Piece }
+import ./jacks { Jack, JackSet, fitting, jack }
 import ./search { Route, Stock }
 
 // Takes the parts for up to `wanted` desks out of the bin, and returns each desk's pieces.
@@ -23,16 +24,18 @@ pub fn fill(edit bin: Bin, needs: Needs, wanted: Size) -> List<List<Piece>> {
 fn choose_routes(bin: Bin, needs: Needs, wanted: Size) -> List<Route> {
   var stock = Stock.new(bin, needs), chosen = List<Route>()
   computers = hardest_first(stock)
+  most = min(wanted, stock.shelves_of(:screen).sum(at => stock.left[at]))
 
   // Rerouting a desk can free a part that a computer already passed over could use. So a last
   // round, which frees nothing, makes sure that no desk can be made from what's left.
   for may_reroute in [true, false] {
+    var stuck = JackSet.empty()  // A computer that has only these needn't be tried.
     for computer in computers {
-      while chosen.size < wanted and stock.left[computer] > 0 and stock.has_any(:screen) {
-        route = reserve_cheapest(edit stock, computer)
-          else (if may_reroute { make_room(edit stock, edit chosen, computer) } else { none })
-          else break
-        chosen.push(route)
+      jacks = JackSet.of(stock.shelves[computer].design)
+      while chosen.size < most and stock.left[computer] > 0 and not stuck.has_all(jacks) {
+        var route = reserve_cheapest(edit stock, computer)
+        if route is none and may_reroute { route = make_room(edit stock, edit chosen, computer) }
+        if route is some(found) { chosen.push(found) } else { stuck.add_all(jacks) }
       }
     }
   }
@@ -41,7 +44,7 @@ fn choose_routes(bin: Bin, needs: Needs, wanted: Size) -> List<Route> {
 }
 
 fn reserve_cheapest(edit stock: Stock, computer: Size) -> Route? {
-  route = try stock.routes_from(computer).min_by(candidate => candidate.cost())
+  route = try stock.cheapest_route(computer)
   stock.reserve(route)
   route
 }
@@ -70,21 +73,44 @@ fn make_room(edit stock: Stock, edit chosen: List<Route>, computer: Size) -> Rou
   none
 }
 
+// The screens' jacks that can be reached, and the length of the shortest chain to any of them.
+data Reach { jacks: JackSet = JackSet.empty(), fewest_pieces: Int = Int.max_value() }
+
+// `known` keeps the answer for each jack, since most computers have the same few.
+fn reach_of(stock: Stock, computer: Size, edit known: Map<Jack, Reach>) -> Reach {
+  design = stock.shelves[computer].design
+  var total = Reach {}
+  for way_out, end in design.ends {
+    reach = known.get_or_insert_by(jack(fitting(end), design.needs_power), () => {
+      var found = Reach {}
+      for route in stock.routes_from(computer, way_out) {
+        found.jacks.add(route.arrival)
+        found.fewest_pieces = min(found.fewest_pieces, route.steps.size)
+      }
+
+      found
+    })
+
+    total.jacks.add_all(reach.jacks)
+    total.fewest_pieces = min(total.fewest_pieces, reach.fewest_pieces)
+  }
+
+  total
+}
+
 data Case { computer: Size, screens: Int, fewest_pieces: Int }
 
 // Returns the shelves of the computers that can reach a screen. The hardest reaches the fewest, and
 // of two that reach as many, the harder needs the longer chain.
 fn hardest_first(stock: Stock) -> List<Size> {
-  var cases = List<Case>()
-  for computer, shelf in stock.shelves {
-    if shelf.design.kind != :computer or stock.left[computer] == 0 { continue }
-    routes = stock.routes_from(computer)
-    fewest_pieces = routes.map(route => route.steps.size).min() else continue
-    cases.push(Case {
-      computer,
-      screens: routes.sum(route => stock.left[route.screen()]),
-      fewest_pieces,
-    })
+  screens =
+    stock.shelves_of(:screen).map(at => (JackSet.of(stock.shelves[at].design), stock.left[at]))
+  var cases = List<Case>(), known = Map<Jack, Reach>()
+  for computer in stock.shelves_of(:computer) {
+    reach = reach_of(stock, computer, edit known)
+    if reach.jacks == JackSet.empty() { continue }
+    in_reach = screens.sum(((jacks, count)) => if reach.jacks.has_any(jacks) { count } else { 0 })
+    cases.push(Case { computer, screens: in_reach, fewest_pieces: reach.fewest_pieces })
   }
 
   cases.sort_by(case => (case.screens, -case.fewest_pieces))

@@ -1,11 +1,12 @@
 // Finds the shortest ways from a computer to the screens, through the adapters that are left.
 import ./bin { Bin, Shelf }
 import ./chain { Needs }
-import ./hardware { Connector, Direction, End, Gender, Kind }
+import ./hardware { Direction, End, Kind }
+import ./jacks { Jack, fitting, fitting_count, fitting_that_mates, jack, jack_count }
 
 // A route is a chain whose pieces are still only shelves.
 pub data Step { shelf: Size, way_in: Size?, way_out: Size? }
-pub data Route { steps: List<Step>, outlets: Int }
+pub data Route { steps: List<Step>, outlets: Int, arrival: Jack }
 
 pub fn Route.computer(self) -> Size { @steps[0].shelf }
 pub fn Route.screen(self) -> Size { @steps[@steps.size - 1].shelf }
@@ -13,15 +14,7 @@ pub fn Route.screen(self) -> Size { @steps[@steps.size - 1].shelf }
 // A lower cost is better: fewer pieces, then fewer outlets, and then a simpler screen.
 pub fn Route.cost(self) -> (Int, Int, Int) { (@steps.size, @outlets, @screen()) }
 
-// A fitting is a connector of one gender, as a number.
-const fitting_count = Connector.all.size * 2
-
-fn fitting(connector: Connector, gender: Gender) -> Size { Int(connector) * 2 + Int(gender) }
-
-fn fitting_that_mates(end: End) -> Size {
-  fitting(end.connector, if end.gender == :plug { :socket } else { :plug })
-}
-
+// An end that takes a picture in.
 data Inlet { shelf: Size, end: Size }
 
 // What one order can use of the bin.
@@ -29,25 +22,38 @@ pub type Stock {
   pub readonly shelves: [Shelf],
   pub readonly left: List<Int>,  // how many on each shelf are free, and strong enough
   outlets: Size?,
-  inlets: List<List<Inlet>>,  // for each fitting, the ends of that kind that take a picture in
+  adapter_inlets: List<List<Inlet>>,  // by fitting
+  screen_inlets: List<List<Inlet>>,   // by jack
 }
 
 pub fn Stock.new(bin: Bin, needs: Needs) -> Stock {
   left = bin.shelves.map(shelf => shelf.count_at_least(needs.min_resolution))
-  var inlets = List.filled(fitting_count, List<Inlet>())
+  var adapter_inlets = List.filled(fitting_count, List<Inlet>())
+  var screen_inlets = List.filled(jack_count, List<Inlet>())
   for shelf_index, shelf in bin.shelves {
-    if left[shelf_index] == 0 or shelf.design.kind == :computer { continue }
+    if left[shelf_index] == 0 { continue }
     for end_index, end in shelf.design.ends {
-      if end.can_receive() {
-        inlets[fitting(end.connector, end.gender)].push(Inlet {
-          shelf: shelf_index,
-          end: end_index,
-        })
+      if not end.can_receive() { continue }
+      inlet = Inlet { shelf: shelf_index, end: end_index }
+      match shelf.design.kind {
+        :adapter => adapter_inlets[fitting(end)].push(inlet)
+        :screen => screen_inlets[jack(fitting(end), shelf.design.needs_power)].push(inlet)
+        :computer => {}
       }
     }
   }
 
-  Stock { shelves: bin.shelves, left, outlets: needs.outlets, inlets }
+  Stock { shelves: bin.shelves, left, outlets: needs.outlets, adapter_inlets, screen_inlets }
+}
+
+// Leaves out those that have nothing left.
+pub fn Stock.shelves_of(self, kind: Kind) -> List<Size> {
+  var found = List<Size>()
+  for at, shelf in @shelves {
+    if shelf.design.kind == kind and @left[at] > 0 { found.push(at) }
+  }
+
+  found
 }
 
 pub fn Stock.reserve(edit self, route: Route) {
@@ -58,13 +64,19 @@ pub fn Stock.release(edit self, route: Route) {
   for step in route.steps { @left[step.shelf] += 1 }
 }
 
-pub fn Stock.has_any(self, kind: Kind) -> Bool {
-  any at in 0..@shelves.size { @shelves[at].design.kind == kind and @left[at] > 0 }
+// Returns the cheapest route from one end of a computer to each screen's jack that it can reach.
+pub fn Stock.routes_from(self, computer: Size, way_out: Size) -> List<Route> {
+  start = Step { shelf: computer, way_in: none, way_out }
+  @sweep(start, []).filter_map(route => @without_reuse(route, []))
 }
 
-// Returns the cheapest route from a computer's shelf to each shelf of screens that it can reach.
-pub fn Stock.routes_from(self, computer: Size) -> List<Route> {
-  @sweep(computer, []).filter_map(route => @without_reuse(route, []))
+pub fn Stock.cheapest_route(self, computer: Size) -> Route? {
+  var routes = List<Route>()
+  for way_out in 0..@shelves[computer].design.ends.size {
+    routes.append(@routes_from(computer, way_out))
+  }
+
+  routes.min_by(route => route.cost())
 }
 
 // A two-way end that a sweep may use only as an input, or only as an output.
@@ -85,8 +97,8 @@ fn Stock.without_reuse(self, route: Route, one_way: [OneWay]) -> Route? {
   for direction in [Direction.input, :output] {
     var narrowed = copy one_way
     narrowed.push(OneWay { shelf: reused.shelf, end, direction })
-    routes = @sweep(route.computer(), narrowed)
-    retry = routes.first_where(other => other.screen() == route.screen()) else continue
+    routes = @sweep(route.steps[0], narrowed)
+    retry = routes.first_where(other => other.arrival == route.arrival) else continue
     found.push(@without_reuse(retry, narrowed) else continue)
   }
 
@@ -97,39 +109,55 @@ fn Stock.without_reuse(self, route: Route, one_way: [OneWay]) -> Route? {
 data Trail { last: Step, previous: Size?, pieces: Int, outlets: Int }
 
 // Searches breadth first. A fitting is visited again only by a trail that needs fewer outlets.
-fn Stock.sweep(self, computer: Size, one_way: [OneWay]) -> List<Route> {
-  var trails = List<Trail>(), arrivals = Map<Size, Trail>()
+fn Stock.sweep(self, start: Step, one_way: [OneWay]) -> List<Route> {
+  first = Trail { last: start, previous: none, pieces: 1, outlets: @outlets_for(start.shelf) }
+  var trails: List<Trail> = [first], arrivals = Map<Jack, Trail>()
   var fewest_outlets = [Int.max_value(); fitting_count]
-
-  start = Step { shelf: computer, way_in: none, way_out: none }
-  first = Trail { last: start, previous: none, pieces: 1, outlets: @outlets_for(computer) }
-  @branch_out(first, one_way, edit trails, edit fewest_outlets)
+  fewest_outlets[fitting(@open_end(first))] = first.outlets
 
   var at = 0
   while at < trails.size {
     trail = trails[at]
-    open_end = trail.last.way_out else panic("a trail that's queued has a way out")
-    for inlet in @inlets[fitting_that_mates(@shelves[trail.last.shelf].design.ends[open_end])] {
-      if @left[inlet.shelf] == 0 { continue }
+    wanted = fitting_that_mates(@open_end(trail))
+    for arrival in [jack(wanted, false), jack(wanted, true)] {
+      inlet = @screen_inlets[arrival].first_where(each => @left[each.shelf] > 0) else continue
+      whole = @extend(trail, at, inlet) else continue
+      edit best = arrivals.get_or_insert(arrival, whole)
+      if whole.pieces == best.pieces and whole.outlets < best.outlets { best = whole }
+    }
+
+    for inlet in @adapter_inlets[wanted] {
       if one_way.has(OneWay { shelf: inlet.shelf, end: inlet.end, direction: :output }) { continue }
-
-      outlets = trail.outlets + @outlets_for(inlet.shelf)
-      if @outlets is some(most) and outlets > most { continue }
-
-      last = Step { shelf: inlet.shelf, way_in: inlet.end, way_out: none }
-      longer = Trail { last, previous: at, pieces: trail.pieces + 1, outlets }
-      if @shelves[inlet.shelf].design.kind == :adapter {
-        @branch_out(longer, one_way, edit trails, edit fewest_outlets)
-      } else {
-        edit best = arrivals.get_or_insert(inlet.shelf, longer)
-        if longer.pieces == best.pieces and longer.outlets < best.outlets { best = longer }
-      }
+      @branch_out(
+        @extend(trail, at, inlet) else continue,
+        one_way,
+        edit trails,
+        edit fewest_outlets,
+      )
     }
 
     at += 1
   }
 
-  arrivals.map((_, arrival) => retrace(arrival, trails))
+  arrivals.map((arrival, whole) => Route {
+    steps: retrace(whole, trails),
+    outlets: whole.outlets,
+    arrival,
+  })
+}
+
+fn Stock.open_end(self, trail: Trail) -> End {
+  @shelves[trail.last.shelf].design.ends[
+    trail.last.way_out else panic("a queued trail has a way out")
+  ]
+}
+
+// Returns none if there's no such part left, or no outlet for it.
+fn Stock.extend(self, trail: Trail, position: Size, inlet: Inlet) -> Trail? {
+  outlets = trail.outlets + @outlets_for(inlet.shelf)
+  if @left[inlet.shelf] == 0 or (@outlets is some(most) and outlets > most) { return none }
+  last = Step { shelf: inlet.shelf, way_in: inlet.end, way_out: none }
+  Trail { last, previous: position, pieces: trail.pieces + 1, outlets }
 }
 
 fn Stock.outlets_for(self, shelf: Size) -> Int {
@@ -149,7 +177,7 @@ fn Stock.branch_out(
     if not end.can_send() or trail.last.way_in == end_index { continue }
     if one_way.has(OneWay { shelf, end: end_index, direction: :input }) { continue }
 
-    edit fewest = fewest_outlets[fitting(end.connector, end.gender)]
+    edit fewest = fewest_outlets[fitting(end)]
     if trail.outlets < fewest {
       fewest = trail.outlets
       trails.push(Trail { ..trail, last: Step { ..trail.last, way_out: end_index } })
@@ -157,12 +185,12 @@ fn Stock.branch_out(
   }
 }
 
-fn retrace(arrival: Trail, trails: [Trail]) -> Route {
-  var steps = List.filled(arrival.pieces, arrival.last), trail = arrival
+fn retrace(whole: Trail, trails: [Trail]) -> List<Step> {
+  var steps = List.filled(whole.pieces, whole.last), trail = whole
   while trail.previous is some(at) {
     trail = trails[at]
     steps[trail.pieces - 1] = trail.last
   }
 
-  Route { steps, outlets: arrival.outlets }
+  steps
 }

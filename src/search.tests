@@ -4,14 +4,15 @@ import ./hardware { Part }
 import ./model
 import ./samples { cable, computer, converter, coupler, modest, numbered, powered, screen, xga }
 
-// Returns the cheapest chain from the first part to each design of screen.
+// Returns the cheapest chain from each end of the computer to each screen's jack.
 fn chains(parts: [Part], needs: Needs) -> List<Chain> {
   bin = Bin.of(parts)
   stock = Stock.new(bin, needs)
   start = bin.shelves.find_where(shelf => shelf.design.kind == :computer) else panic("no computer")
   if stock.left[start] == 0 { return [] }
 
-  stock.routes_from(start).map(route => {
+  ways_out = List.filled_by(bin.shelves[start].design.ends.size, way_out => way_out)
+  ways_out.flat_map(way_out => stock.routes_from(start, way_out)).map(route => {
     var rest = copy bin, pieces = List<Piece>()
     for step in route.steps {
       part = rest.take_from(step.shelf, needs.min_resolution)
@@ -62,15 +63,20 @@ test "each screen that trying every chain can reach is found, by a chain as chea
 
     for goal in parts[1..4] {
       best = expected
-        .filter(way => is_like(way[way.size - 1], goal))
+        .filter(way => way[way.size - 1].id == goal.id)
         .map(way => (way.size, way.count(part => part.needs_power)))
         .min()
-      got = found.first_where(way => is_like(way.pieces[way.pieces.size - 1].part, goal))
-      expect got.map(way => (way.pieces.size, way.outlets())) == best
+      got = found
+        .filter(way => could_end_at(way, goal, needs))
+        .map(way => (way.pieces.size, way.outlets()))
+      expect got.min() == best
     }
   }
 }
 
-fn is_like(one: Part, other: Part) -> Bool {
-  one.ends == other.ends and one.needs_power == other.needs_power
+fn could_end_at(way: Chain, goal: Part, needs: Needs) -> Bool {
+  last = way.pieces[way.pieces.size - 1]
+  goal.resolution.pixels() >= needs.min_resolution.pixels()
+    and goal.needs_power == last.part.needs_power
+    and goal.ends.any(end => end == last.end_in())
 }

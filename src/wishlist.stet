@@ -47,7 +47,9 @@ fn could_be_joined(design: Design, bin: Bin) -> Bool {
 // A second with just those gives the number of desks that a donor can count on.
 fn wish_for(design: Design, bin: Bin, unmet: [Demand]) -> Wish? {
   highest = try unmet.map(demand => demand.needs.min_resolution).max_by(each => each.pixels())
-  plenty = 2 * unmet.sum(demand => demand.desks)  // A chain has at most two of one design.
+
+  // A chain has at most two of one design.
+  plenty = 2 * min(bin.count(:computer), bin.count(:screen))
   generous = try trial(design, highest, plenty, bin, unmet)
   exact = try trial(design, generous.resolution, generous.used, bin, unmet)
   Wish {
