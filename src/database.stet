@@ -79,5 +79,6 @@ pub Migrations is db.Schema {
       "piece",
       "not exists (select 1 from school_order where id = old.order_id and shipped_at is not null)",
     ),
+    db_rules.on_update("piece_never_moves", "piece", "false"),
   ]
 }

@@ -297,6 +297,7 @@ test "a canceled order's items go back in the bin, and a shipped order's never d
 
     with db.Pool = db.new_pool(), db.Db = test_db.of_scene() {
       expect db.transaction(tx => tx.execute("delete from piece")) fails _
+      expect db.transaction(tx => tx.execute("update piece set order_id = {third}")) fails _
       expect db.transaction(tx => tx.execute("delete from school_order")) fails _
       expect db.transaction(tx => tx.execute("update school_order set shipped_at = null")) fails _
     }
