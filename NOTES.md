@@ -20,3 +20,22 @@
 5. A school gets no more desks than it ordered, and no desk needs more outlets than it has.
 6. A computer that's hard to connect doesn't lose its parts to one that's easy.
 7. If I donate the adapters that the wishlist asks for, they complete as many desks as it said.
+
+## Other rules that a user would notice
+- Of two computers that reach as many screens, the one whose shortest chain is longer is served first.
+  Computers are ranked once, when planning begins.
+- A computer gets the chain with the fewest pieces, and then the fewest outlets. Its desk may be given
+  another chain in the same plan, to make room for a later computer. A saved desk is never rerouted.
+- Of parts that differ only in resolution, the weakest that's good enough is used, oldest first.
+- An item with several outputs feeds only one screen, since it can't be on two desks.
+- A computer's ends are all outputs and a screen's all inputs. An adapter needs a way in and a way out.
+- Whichever order is planned first gets the parts. New desks take the lowest numbers that are free.
+- Taking a desk apart doesn't mark anything as broken, so discard the broken item before planning again.
+- An order can't be edited, or shipped with no desks. One that's shipped short stops waiting for the rest.
+- The wishlist supposes that waiting orders are planned oldest first, both before the donation arrives
+  and after it. Its wishes are alternatives, so their desks don't add up.
+- A wish is a two-way adapter if its connectors carry the same signal, and otherwise a one-way
+  converter. It's taken to need power if it converts from VGA, or from HDMI or DVI to DisplayPort or USB-C.
+- A wish's resolution is the highest that's asked for by the orders that it would serve.
+- An item has up to 12 ends, an order up to 1,000 desks of up to 100 outlets, and a label or a school's
+  name up to 200 characters. An address may ask for the wishlist 30 times a minute.
