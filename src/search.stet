@@ -99,6 +99,8 @@ fn Stock.without_reuse(self, route: Route, one_way: [OneWay]) -> Route? {
     narrowed.push(OneWay { shelf: reused.shelf, end, direction })
     routes = @sweep(route.steps[0], narrowed)
     retry = routes.first_where(other => other.arrival == route.arrival) else continue
+
+    // allow(may-not-terminate): each call makes another two-way end one-way, and those run out.
     found.push(@without_reuse(retry, narrowed) else continue)
   }
 
