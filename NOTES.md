@@ -9,6 +9,9 @@
   that needs power takes one, including the computer and the screen.
 - **Which case is hardest?** The computer that can reach the fewest free screens. It's served even if
   two easier ones could have used its adapters, so a plan doesn't always have the most desks possible.
+- **When has a hard computer lost its parts?** When it has no desk, though it could be connected with
+  what easier computers were given and what's left over. The desks of computers that are at least as
+  hard count as they were planned: the planner tries to reroute those, but not in every possible way.
 - **How can one adapter complete several desks?** Donors are shown kinds of adapter, each with how
   many are needed.
 
@@ -25,7 +28,8 @@
 - Of two computers that reach as many screens, the one whose shortest chain is longer is served first.
   Computers are ranked once, when planning begins.
 - A computer gets the chain with the fewest pieces, and then the fewest outlets. Its desk may be given
-  another chain in the same plan, to make room for a later computer. A saved desk is never rerouted.
+  another chain in the same plan, to make room for a later computer. What that frees goes to the
+  hardest computer that can use it. A saved desk is never rerouted.
 - Of parts that differ only in resolution, the weakest that's good enough is used, oldest first.
 - An item with several outputs feeds only one screen, since it can't be on two desks.
 - A computer's ends are all outputs and a screen's all inputs. An adapter needs a way in and a way out.

@@ -52,3 +52,27 @@ pub fn most_desks(parts: [Part], needs: Needs) -> Int {
 
   most
 }
+
+// A harder computer has a smaller answer: it reaches fewer screens, or as many by a longer chain.
+fn ease(parts: [Part], computer: Part, needs: Needs) -> (Int, Int) {
+  shortest = every_chain(parts, computer, needs).map(way => way.size).min() else 0
+  (count_screens_in_reach(parts, computer, needs), -shortest)
+}
+
+// Returns the ids of the computers that a plan wrongly leaves out. Such a computer could have a
+// desk made of what's left over and what easier computers were given, and the order has room for it
+// once those make way. Each desk is given as its ids, and each part's id is its position.
+pub fn passed_over(parts: [Part], needs: Needs, wanted: Int, desks: [List<Int>]) -> List<Int> {
+  eases = Map.of(
+    parts.filter(part => part.kind == :computer),
+    computer => (computer.id, ease(parts, computer, needs)),
+  )
+
+  eases.keys().filter(id => {
+    kept = desks.filter(desk => eases[desk[0]] <= eases[id])
+    rest = parts.filter(part => kept.all(desk => not desk.has(part.id)))
+    desks.all(desk => desk[0] != id)
+      and kept.size < wanted
+      and not every_chain(rest, parts[id], needs).is_empty()
+  })
+}

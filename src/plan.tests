@@ -1,6 +1,10 @@
 import random
+import ./hardware { End }
 import ./model
-import ./samples { cable, computer, converter, full_hd, modest, numbered, rated, screen, xga }
+import ./samples {
+  cable, computer, converter, full_hd, modest, numbered, part, powered, rated, screen, unpowered,
+  xga,
+}
 
 fn ids(parts: [Part], needs: Needs = modest, wanted: Size = 9) -> List<List<Int>> {
   make(numbered(parts), needs, wanted).map(desk => desk.pieces.map(piece => piece.part.id))
@@ -79,6 +83,65 @@ test "an earlier desk takes another cable, so that a later one can be made" {
     cable(:hdmi, :hdmi),
   ]
   expect ids(parts) == [[0, 5, 2], [1, 4, 3]]
+}
+
+// 0 takes 6 and 3, which leaves 1 stuck. Moving 0 to screen 4 makes room for 2, but then the harder
+// 1 could have screen 3 too.
+fn contested_screen() -> List<Part> {
+  [
+    computer([:hdmi]),
+    computer([:hdmi]),
+    part(:computer, [End { connector: :hdmi, gender: :plug, direction: :output }]),
+    unpowered(screen([:usb_c, :hdmi])),
+    screen([:usb_c]),
+    powered(cable(:hdmi, :hdmi)),
+    part(:adapter, [
+      End { connector: :hdmi, gender: :plug, direction: :both },
+      End { connector: :usb_c, gender: :plug, direction: :both },
+      End { connector: :hdmi, gender: :socket, direction: :both },
+    ]),
+  ]
+}
+
+test "a screen that rerouting frees goes to the harder computer, which had been passed over" {
+  expect ids(contested_screen(), wanted: each(2, 3)) == [[0, 6, 4], [1, 5, 3]]
+}
+
+// 0 takes 6 and 3, which leaves 1 stuck. 2 needs only 6, so moving 0 leaves screen 3 unused.
+fn abandoned_screen() -> List<Part> {
+  [
+    computer([:vga, :hdmi]),
+    computer([:dvi_d, :dvi_i]),
+    computer([:displayport, :vga]),
+    unpowered(screen([:displayport, :hdmi, :usb_c])),
+    screen([:dvi_d]),
+    unpowered(screen([:vga])),
+    cable(:vga, :displayport),
+    cable(:hdmi, :dvi_d),
+    powered(cable(:dvi_d, :usb_c)),
+    converter(:dvi_i, :displayport),
+  ]
+}
+
+test "a screen that rerouting leaves unused makes another desk, if the order has room for it" {
+  expect ids(abandoned_screen(), wanted: 3) == [[0, 7, 4], [1, 8, 3], [2, 6, 5]]
+  expect ids(abandoned_screen(), wanted: 2) == [[0, 7, 4], [1, 8, 3]]
+}
+
+test "no computer is left out while easier ones, or the bin, hold parts that would connect it" (
+  seed: u64,
+) {
+  var rng = random.new(seed)
+  for _ in 0..5 {
+    for parts in [
+      samples.random_parts(edit rng, computers: 6, screens: 5, adapters: 6),
+      samples.varied(edit rng, contested_screen()),
+      samples.varied(edit rng, abandoned_screen()),
+    ] {
+      (needs, wanted) = (samples.random_needs(edit rng), 1 + rng.below(6))
+      expect model.passed_over(parts, needs, wanted, ids(parts, needs, wanted)).is_empty()
+    }
+  }
 }
 
 // The planner doesn't promise the most desks, since a hard case may take parts that two easy ones

@@ -22,21 +22,52 @@ pub fn fill(edit bin: Bin, needs: Needs, wanted: Size) -> List<List<Piece>> {
 }
 
 fn choose_routes(bin: Bin, needs: Needs, wanted: Size) -> List<Route> {
-  var stock = Stock.new(bin, needs), chosen = List<Route>()
+  var stock = Stock.new(bin, needs)
   computers = hardest_first(stock)
   most = min(wanted, stock.shelves_of(:screen).sum(at => stock.left[at]))
 
-  // Rerouting a desk can free a part that a computer already passed over could use. So a last
-  // round, which frees nothing, makes sure that no desk can be made from what's left.
-  for may_reroute in [true, false] {
-    var stuck = JackSet.empty()  // A computer that has only these needn't be tried.
-    for computer in computers {
-      jacks = JackSet.of(stock.shelves[computer].design)
-      while chosen.size < most and stock.left[computer] > 0 and not stuck.has_all(jacks) {
-        var route = reserve_cheapest(edit stock, computer)
-        if route is none and may_reroute { route = make_room(edit stock, edit chosen, computer) }
-        if route is some(found) { chosen.push(found) } else { stuck.add_all(jacks) }
+  drafted = draft(edit stock, computers, most)
+  for route in drafted { stock.release(route) }
+  settle(edit stock, computers, most, drafted)
+}
+
+// Serves each computer in turn, and reroutes an earlier desk if that makes room for it.
+fn draft(edit stock: Stock, computers: [Size], most: Int) -> List<Route> {
+  var chosen = List<Route>()
+  var stuck = JackSet.empty()  // A computer that has only these needn't be tried.
+  for computer in computers {
+    jacks = JackSet.of(stock.shelves[computer].design)
+    while chosen.size < most and stock.left[computer] > 0 and not stuck.has_all(jacks) {
+      route =
+        reserve_cheapest(edit stock, computer) else make_room(edit stock, edit chosen, computer)
+      if route is some(found) { chosen.push(found) } else { stuck.add_all(jacks) }
+    }
+  }
+
+  chosen
+}
+
+// Rerouting a desk can free a part that a computer already passed over could use, and an easier one
+// may have taken it since. So this hands the parts out again from a full stock, in the same order,
+// and keeps each drafted route whose parts are still there. It mustn't reroute: a computer is then
+// only left out if what the harder desks finally leave can't connect it.
+fn settle(edit stock: Stock, computers: [Size], most: Int, drafted: [Route]) -> List<Route> {
+  drafts = drafted.group_by(route => route.computer())
+  var chosen = List<Route>(), stuck = JackSet.empty()
+  for computer in computers {
+    if drafts.get(computer) is some(routes) {
+      for route in routes {
+        if chosen.size < most and stock.can_supply(route) {
+          stock.reserve(route)
+          chosen.push(route)
+        }
       }
+    }
+
+    jacks = JackSet.of(stock.shelves[computer].design)
+    while chosen.size < most and stock.left[computer] > 0 and not stuck.has_all(jacks) {
+      route = reserve_cheapest(edit stock, computer)
+      if route is some(found) { chosen.push(found) } else { stuck.add_all(jacks) }
     }
   }
 

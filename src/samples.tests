@@ -34,6 +34,7 @@ pub fn converter(from: Connector, to: Connector) -> Part {
 }
 
 pub fn powered(part: Part) -> Part { Part { ..copy part, needs_power: true } }
+pub fn unpowered(part: Part) -> Part { Part { ..copy part, needs_power: false } }
 pub fn rated(part: Part, resolution: Resolution) -> Part { Part { ..copy part, resolution } }
 
 // Gives each part its position as its id.
@@ -89,4 +90,13 @@ pub fn random_parts(
 pub fn random_needs(edit rng: random.Rng) -> Needs {
   min_resolution = if rng.below(3) == 0 { full_hd } else { xga }
   Needs { min_resolution, outlets: if rng.below(2) == 0 { none } else { rng.below(4) } }
+}
+
+// Returns the bin with a few of its parts doubled, and a few random ones added. Only about one
+// random bin in 5,000 needs the planner's last round, but many of those near such a bin do.
+pub fn varied(edit rng: random.Rng, bin: [Part]) -> List<Part> {
+  var parts = copy bin
+  for _ in 0..rng.below(4) { parts.push(bin[rng.below(bin.size)]) }
+  for _ in 0..rng.below(5) { parts.push(random_part(edit rng, Kind.all[rng.below(3)])) }
+  numbered(parts)
 }

@@ -56,6 +56,15 @@ pub fn Stock.shelves_of(self, kind: Kind) -> List<Size> {
   found
 }
 
+pub fn Stock.can_supply(self, route: Route) -> Bool { @first_shortage(route) is none }
+
+// Returns the first step whose shelf has fewer parts left than the route takes from it.
+fn Stock.first_shortage(self, route: Route) -> Step? {
+  route.steps.first_where(step => {
+    route.steps.count(other => other.shelf == step.shelf) > @left[step.shelf]
+  })
+}
+
 pub fn Stock.reserve(edit self, route: Route) {
   for step in route.steps { @left[step.shelf] -= 1 }
 }
@@ -87,10 +96,7 @@ data OneWay { shelf: Size, end: Size, direction: Direction }
 // leaving by the end that it first entered, since it could otherwise skip what's in between. A real
 // chain uses that end in one direction at most, so this tries each and misses none.
 fn Stock.without_reuse(self, route: Route, one_way: [OneWay]) -> Route? {
-  reused = route.steps.first_where(step => {
-    route.steps.count(other => other.shelf == step.shelf) > @left[step.shelf]
-  }) else return copy route
-
+  reused = @first_shortage(route) else return copy route
   end = reused.way_in else panic("only an adapter can be reused")
 
   var found = List<Route>()
