@@ -23,6 +23,7 @@
 5. A school gets no more desks than it ordered, and no desk needs more outlets than it has.
 6. A computer that's hard to connect doesn't lose its parts to one that's easy.
 7. If I donate the adapters that the wishlist asks for, they complete as many desks as it said.
+   Every one is used, and one fewer would complete fewer desks.
 
 ## Other rules that a user would notice
 - Of two computers that reach as many screens, the one whose shortest chain is longer is served first.
@@ -40,6 +41,7 @@
   and after it. Its wishes are alternatives, so their desks don't add up.
 - A wish is a two-way adapter if its connectors carry the same signal, and otherwise a one-way
   converter. It's taken to need power if it converts from VGA, or from HDMI or DVI to DisplayPort or USB-C.
-- A wish's resolution is the highest that's asked for by the orders that it would serve.
+- A wish's resolution is the highest that's asked for by the orders that it would serve. A weaker
+  adapter might complete as many desks, but for other orders.
 - An item has up to 12 ends, an order up to 1,000 desks of up to 100 outlets, and a label or a school's
   name up to 200 characters. An address may ask for the wishlist 30 times a minute.

@@ -4,6 +4,7 @@ import ./chain { Needs }
 import ./hardware { Connector, Direction, End, Gender, Kind, Part, Resolution }
 
 pub const xga = Resolution { width: 1024, height: 768 }
+pub const hd = Resolution { width: 1280, height: 720 }
 pub const full_hd = Resolution { width: 1920, height: 1080 }
 
 pub fn part(kind: Kind, ends: [End]) -> Part {
@@ -99,4 +100,15 @@ pub fn varied(edit rng: random.Rng, bin: [Part]) -> List<Part> {
   for _ in 0..rng.below(4) { parts.push(bin[rng.below(bin.size)]) }
   for _ in 0..rng.below(5) { parts.push(random_part(edit rng, Kind.all[rng.below(3)])) }
   numbered(parts)
+}
+
+// Swaps the connectors around, so that a random bin's three may be any of the twelve.
+pub fn rewired(edit rng: random.Rng, bin: [Part]) -> List<Part> {
+  var connectors = copy Connector.all[..], parts = copy bin
+  rng.shuffle(edit connectors)
+  for edit each in parts {
+    for edit end in each.ends { end.connector = connectors[Int(end.connector)] }
+  }
+
+  parts
 }

@@ -43,21 +43,43 @@ fn could_be_joined(design: Design, bin: Bin) -> Bool {
   }))
 }
 
-// A trial with plenty of the best adapters shows how many are needed, and how good they have to be.
-// A second with just those gives the number of desks that a donor can count on.
+// A trial with plenty of the best adapters shows how many desks they could complete. But the
+// planner takes the shortest chain, which may have two of them where a longer one needs only one.
+// So this then asks for one fewer, for as long as that costs no desk.
 fn wish_for(design: Design, bin: Bin, unmet: [Demand]) -> Wish? {
   highest = try unmet.map(demand => demand.needs.min_resolution).max_by(each => each.pixels())
 
   // A chain has at most two of one design.
   plenty = 2 * min(bin.count(:computer), bin.count(:screen))
-  generous = try trial(design, highest, plenty, bin, unmet)
-  exact = try trial(design, generous.resolution, generous.used, bin, unmet)
-  Wish {
-    desks: exact.desks,
-    quantity: generous.used,
-    ends: design.ends,
-    resolution: generous.resolution,
-    needs_power: design.needs_power,
+  var wish = try wish_within(design, highest, plenty, bin, unmet)
+  while wish.quantity > wish.desks {  // Each desk takes at least one.
+    smaller = wish_within(design, wish.resolution, wish.quantity - 1, bin, unmet) else break
+    if smaller.desks < wish.desks { break }
+    wish = smaller
+  }
+
+  wish
+}
+
+// Cuts an offer down to what its desks use. A smaller offer may be planned differently, so the
+// desks that a donor is promised always come from a trial of exactly what's asked for.
+fn wish_within(design: Design, best: Resolution, most: Size, bin: Bin, unmet: [Demand]) -> Wish? {
+  var resolution = best, quantity = most
+  loop {
+    outcome = try trial(design, resolution, quantity, bin, unmet)
+    if outcome.used == quantity and outcome.resolution == resolution {
+      return Wish {
+        desks: outcome.desks,
+        quantity,
+        ends: design.ends,
+        resolution,
+        needs_power: design.needs_power,
+      }
+    }
+
+    // Each new desk has one of the gifts, so neither of these can rise.
+    resolution = outcome.resolution
+    quantity = outcome.used
   }
 }
 

@@ -1,6 +1,9 @@
 import random
+import ./hardware { Connector, Gender }
 import ./plan
-import ./samples { cable, computer, converter, coupler, full_hd, modest, numbered, screen, xga }
+import ./samples {
+  cable, computer, converter, coupler, full_hd, hd, modest, numbered, rated, screen, xga,
+}
 
 fn wishes(parts: [Part], needs: Needs = modest) -> List<Wish> {
   make(numbered(parts), [Demand { needs, desks: 9 }]).wishes
@@ -43,63 +46,139 @@ test "nothing is asked for if no order waits, or the bin can fill it, or screens
     == Wishlist { desks_missing: 1, wishes: [] }
 }
 
-// Plans each order as a technician would, and returns how many desks that added.
-fn serve(edit parts: List<Part>, edit demands: List<Demand>) -> Int {
-  var added = 0
+test "whatever a computer and a screen have, some adapter is asked for that joins them" {
+  from = End { connector: each(Connector.all), gender: each(Gender.all), direction: :output }
+  to = End { connector: each(Connector.all), gender: each(Gender.all), direction: :input }
+  found = wishes([samples.part(:computer, [from]), samples.part(:screen, [to])])
+  if from.connector == to.connector and from.gender != to.gender {
+    expect found.is_empty()
+  } else {
+    expect (found[0].desks, found[0].quantity) == (1, 1)
+    expect hardware.problem_with_ends(:adapter, found[0].ends) is none  // So it can be recorded.
+  }
+}
+
+// Given two HDMI-to-DVI cables, a desk goes out to a DVI coupler and back. One of the desks could
+// come back through VGA instead.
+fn spare_coupler(sets: Size) -> List<Part> {
+  [computer([:hdmi]), screen([:hdmi]), coupler(:dvi_d)].flat_map(
+    part => List.filled(sets, copy part)
+  ) + [cable(:dvi_d, :vga), coupler(:vga), cable(:vga, :hdmi)]
+}
+
+test "an adapter isn't asked for if a longer chain would do without it" {
+  sets = each(1, 2, 9)
+  ends = cable(:hdmi, :dvi_d).ends
+  wish =
+    wishes(spare_coupler(sets)).first_where(each => each.ends == ends) else panic("no such wish")
+  expect (wish.desks, wish.quantity) == (sets, 2 * sets - 1)
+}
+
+test "two adapters are asked for where a desk needs both" {
+  parts = [computer([:hdmi]), screen([:hdmi]), coupler(:dvi_d)]
+  ends = cable(:hdmi, :dvi_d).ends
+  expect wishes(parts).any(wish => wish.ends == ends and (wish.desks, wish.quantity) == (1, 2))
+}
+
+test "a wish is only as good as the orders that it would serve ask" {
+  parts = numbered(List.filled(2, rated(computer([:vga]), hd)) + List.filled(2, screen([:vga])))
+  demands = [full_hd, xga, hd].map(min_resolution => Demand {
+    needs: Needs { min_resolution, outlets: none },
+    desks: 1,
+  })
+
+  expect make(parts, demands).wishes[0].resolution == hd
+  expect make(parts, demands[..2]).wishes[0].resolution == xga
+}
+
+// Plans each order as a technician would, and returns how many desks each gained.
+fn serve(edit parts: List<Part>, edit demands: List<Demand>) -> List<Int> {
+  var added = List<Int>()
   for edit demand in demands {
     desks = plan.make(parts, demand.needs, demand.desks)
     parts.retain(part => desks.all(desk => desk.pieces.all(piece => piece.part.id != part.id)))
     demand.desks -= desks.size
-    added += desks.size
+    added.push(desks.size)
   }
 
   added
 }
 
-fn donate(parts: [Part], demands: [Demand], gift: Part, quantity: Int) -> Int {
-  var with_gift = copy parts, waiting = copy demands
-  for at in 0..quantity { with_gift.push(Part { ..copy gift, id: 1000 + at }) }
-  serve(edit with_gift, edit waiting)
+// `best_served` is the most pixels that were asked for by an order which gained a desk.
+data Donation { desks: Int, unused: Int, best_served: Int }
+
+const first_gift_id = 1000
+
+fn donate(parts: [Part], demands: [Demand], gift: Part, quantity: Int) -> Donation {
+  var with_gift = copy parts, waiting = copy demands, best_served = 0
+  for at in 0..quantity { with_gift.push(Part { ..copy gift, id: first_gift_id + at }) }
+  added = serve(edit with_gift, edit waiting)
+  for at, demand in demands {
+    if added[at] > 0 {
+      best_served = max(best_served, demand.needs.min_resolution.pixels())
+    }
+  }
+
+  unused = with_gift.count(part => part.id >= first_gift_id)
+  Donation { desks: added.sum(), unused, best_served }
 }
 
-test "each wish comes true when it's donated, and no other adapter would do better" (seed: u64) {
-  var rng = random.new(seed)
-  var parts = samples.random_parts(edit rng, computers: 5, screens: 5, adapters: 3)
-  var demands = List.filled_by(2, _ => Demand {
-    needs: samples.random_needs(edit rng),
+fn adapter(ends: [End], resolution: Resolution, needs_power: Bool) -> Part {
+  Part { id: 0, kind: :adapter, ends: copy ends, resolution, needs_power }
+}
+
+// A wishlist, with what's left of the bin and the orders once those have been planned.
+data Drawn { list: Wishlist, parts: List<Part>, demands: List<Demand> }
+
+fn draw(edit rng: random.Rng, bin: [Part]) -> Drawn {
+  var parts = samples.rewired(edit rng, bin)
+  var demands = List.filled_by(1 + rng.below(3), _ => Demand {
+    needs: Needs {
+      ..samples.random_needs(edit rng),
+      min_resolution: [xga, hd, full_hd][rng.below(3)],
+    },
     desks: 1 + rng.below(4),
   })
 
   list = make(parts, demands)
-
   _ = serve(edit parts, edit demands)
-  expect list.desks_missing == demands.sum(demand => demand.desks)
-  for wish in list.wishes {
-    gift = Part {
-      id: 0,
-      kind: :adapter,
-      ends: wish.ends,
-      resolution: wish.resolution,
-      needs_power: wish.needs_power,
-    }
+  Drawn { list, parts, demands }
+}
 
-    expect wish.desks > 0 and donate(parts, demands, gift, wish.quantity) == wish.desks
+test "each wish comes true, and asks for no more and no better than its desks need" (seed: u64) {
+  var rng = random.new(seed)
+  for bin in [
+    samples.random_parts(edit rng, computers: 5, screens: 5, adapters: 3),
+    samples.random_parts(edit rng, computers: 6, screens: 6, adapters: 8),
+    samples.varied(edit rng, spare_coupler(1 + rng.below(3))),
+  ] {
+    Drawn { list, parts, demands } = draw(edit rng, bin)
+    expect list.desks_missing == demands.sum(demand => demand.desks)
+    for wish in list.wishes {
+      gift = adapter(wish.ends, wish.resolution, wish.needs_power)
+      expect wish.desks > 0
+      expect donate(parts, demands, gift, wish.quantity)
+        == Donation { desks: wish.desks, unused: 0, best_served: wish.resolution.pixels() }
+      expect donate(parts, demands, gift, wish.quantity - 1).desks < wish.desks
+    }
+  }
+}
+
+test "each adapter that would complete a desk is listed, and none would beat the first" (
+  seed: u64,
+) {
+  set_time_limit(120s)
+  var rng = random.new(seed)
+  bin = samples.random_parts(edit rng, computers: 5, screens: 5, adapters: 3)
+  Drawn { list, parts, demands } = draw(edit rng, bin)
+
+  var most = 0
+  for design in catalog.designs() {
+    gain = donate(parts, demands, adapter(design.ends, full_hd, design.needs_power), 16).desks
+    expect (gain > 0) == list.wishes.any(wish => wish.ends == design.ends)
+    most = max(most, gain)
   }
 
-  // The random parts only have the first three connectors.
-  gains = catalog.designs()
-    .filter(design => design.ends.all(end => Int(end.connector) < 4))
-    .map(design => {
-      gift = Part {
-        id: 0,
-        kind: :adapter,
-        ends: design.ends,
-        resolution: full_hd,
-        needs_power: design.needs_power,
-      }
-
-      donate(parts, demands, gift, 16)
-    })
-
-  expect gains.max() == (list.wishes.first()?.desks else 0)
+  expect most == (list.wishes.first()?.desks else 0)
+  expect list.wishes.map(wish => -wish.desks).is_sorted()
 }
