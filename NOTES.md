@@ -27,11 +27,12 @@
 
 ## Other rules that a user would notice
 - Of two computers that reach as many screens, the one whose shortest chain is longer is served first.
-  Computers are ranked once, when planning begins.
+  After that, it's the one with fewer ends. Computers are ranked once, when planning begins.
 - A computer gets the chain with the fewest pieces, and then the fewest outlets. Its desk may be given
   another chain in the same plan, to make room for a later computer. What that frees goes to the
   hardest computer that can use it. A saved desk is never rerouted.
 - Of parts that differ only in resolution, the weakest that's good enough is used, oldest first.
+  The order in which an item's ends were recorded makes no difference.
 - An item with several outputs feeds only one screen, since it can't be on two desks.
 - A computer's ends are all outputs and a screen's all inputs. An adapter needs a way in and a way out.
 - Whichever order is planned first gets the parts. New desks take the lowest numbers that are free.

@@ -4,10 +4,15 @@ import ./hardware { End, Kind, Part, Resolution }
 // Parts of one design differ only in their resolution.
 pub data Design { kind: Kind, ends: List<End>, needs_power: Bool }
 
+// Volunteers record ends in any order, so a shelf has them in order of rank.
+fn Design.shelved(take self) -> Design {
+  @ends.sort_by(end => end.rank())
+  self
+}
+
 // Simpler designs come first. They win ties, which saves the versatile ones for later.
 fn Design.rank(self) -> (Int, Bool, Int, List<(Int, Int, Int)>) {
-  ends = @ends.map(end => (Int(end.connector), Int(end.gender), Int(end.direction)))
-  (@ends.size, @needs_power, Int(@kind), ends)
+  (@ends.size, @needs_power, Int(@kind), @ends.map(end => end.rank()))
 }
 
 data Unit { id: Int, resolution: Resolution }
@@ -27,7 +32,7 @@ pub type Bin { pub readonly shelves: List<Shelf> }
 pub fn Bin.of(parts: [Part]) -> Bin {
   var by_design = Map<Design, List<Unit>>()
   for part in parts {
-    design = Design { kind: part.kind, ends: part.ends, needs_power: part.needs_power }
+    design = Design { kind: part.kind, ends: part.ends, needs_power: part.needs_power }.shelved()
     by_design.get_or_insert(design, []).push(Unit { id: part.id, resolution: part.resolution })
   }
 
@@ -42,7 +47,8 @@ pub fn Bin.of(parts: [Part]) -> Bin {
 
 // Adds parts that don't exist yet, to see what they would do. They go where newly recorded ones
 // would.
-pub fn Bin.imagine(edit self, design: Design, resolution: Resolution, count: Size) {
+pub fn Bin.imagine(edit self, wanted: Design, resolution: Resolution, count: Size) {
+  design = wanted.shelved()
   rank = design.rank()
   at = @shelves.partition_point(shelf => shelf.design.rank() < rank)
   if at == @shelves.size or @shelves[at].design != design {
@@ -67,6 +73,7 @@ pub fn Shelf.count_at_least(self, resolution: Resolution) -> Int {
 }
 
 // Takes the weakest part that's good enough, which saves the better ones for orders that need them.
+// Its ends are in the shelf's order.
 pub fn Bin.take_from(edit self, shelf_index: Size, at_least: Resolution) -> Part {
   edit shelf = @shelves[shelf_index]
   at = shelf.count_weaker(at_least)

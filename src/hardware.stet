@@ -34,6 +34,9 @@ pub End is Json { is_saved = true }
 pub fn End.can_receive(self) -> Bool { @direction != :output }
 pub fn End.can_send(self) -> Bool { @direction != :input }
 
+// Gives ends an order that doesn't depend on how they were recorded.
+pub fn End.rank(self) -> (Int, Int, Int) { (Int(@connector), Int(@gender), Int(@direction)) }
+
 pub type Pixels = Int where 1 <= it <= 65_535
 
 // It's written as "1920x1080".

@@ -17,9 +17,24 @@ pub fn make(parts: [Part], needs: Needs, wanted: Size) -> List<Chain> {
 
   var bin = Bin.of(parts)
   proposed = planner.fill(edit bin, needs, wanted)
-  desks = proposed.map(pieces => Chain.of(pieces) else panic("a proposed chain doesn't work"))
+  positions = Map.of_pairs(List.filled_by(parts.size, at => (parts[at].id, at)))
+  desks = proposed.map(shelved => {
+    pieces = shelved.map(piece => as_recorded(piece, parts[positions[piece.part.id]]))
+    Chain.of(pieces) else panic("a proposed chain doesn't work")
+  })
+
   if not is_sound(desks, parts, needs, wanted) { panic("a proposed plan breaks a rule") }
   desks
+}
+
+// The planner numbers a part's ends in order of rank, and a saved desk as they were recorded.
+fn as_recorded(piece: Piece, part: Part) -> Piece {
+  recorded = List.filled_by(part.ends.size, at => at).sorted_by(at => part.ends[at].rank())
+  Piece {
+    part,
+    way_in: piece.way_in.map(at => recorded[at]),
+    way_out: piece.way_out.map(at => recorded[at]),
+  }
 }
 
 // No piece lets the school down, and everything can be plugged in.

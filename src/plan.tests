@@ -41,6 +41,21 @@ test "the weakest part that's good enough is used" {
   expect ids(parts, Needs { min_resolution: full_hd, outlets: none }) == [[0, 2, 1]]
 }
 
+test "a cable is the same part whichever end was recorded first" {
+  (one, other) = (cable(:vga, :dvi_i), cable(:dvi_i, :vga))
+  expect ids([computer([:vga]), screen([:dvi_i]), one, rated(other, xga)]) == [[0, 3, 1]]
+  expect ids([computer([:vga]), screen([:dvi_i]), other, rated(one, xga)]) == [[0, 3, 1]]
+}
+
+test "the order in which ends were recorded makes no difference to a plan" (seed: u64) {
+  var rng = random.new(seed)
+  parts = samples.random_parts(edit rng, computers: 6, screens: 6, adapters: 12)
+  needs = samples.random_needs(edit rng)
+  var shuffled = copy parts
+  for edit each in shuffled { rng.shuffle(edit each.ends) }
+  expect ids(shuffled, needs) == ids(parts, needs)
+}
+
 expect ids([]).is_empty()
 
 test "the first desk goes to a computer that reaches the fewest screens" (seed: u64) {
@@ -112,7 +127,7 @@ fn abandoned_screen() -> List<Part> {
   [
     computer([:vga, :hdmi]),
     computer([:dvi_d, :dvi_i]),
-    computer([:displayport, :vga]),
+    computer([:displayport, :vga, :dms_59]),  // It's as hard as 1, so its extra end puts it last.
     unpowered(screen([:displayport, :hdmi, :usb_c])),
     screen([:dvi_d]),
     unpowered(screen([:vga])),

@@ -155,7 +155,8 @@ test "each wish comes true, and asks for no more and no better than its desks ne
     Drawn { list, parts, demands } = draw(edit rng, bin)
     expect list.desks_missing == demands.sum(demand => demand.desks)
     for wish in list.wishes {
-      gift = adapter(wish.ends, wish.resolution, wish.needs_power)
+      var gift = adapter(wish.ends, wish.resolution, wish.needs_power)
+      rng.shuffle(edit gift.ends)  // A volunteer may record either end first.
       expect wish.desks > 0
       expect donate(parts, demands, gift, wish.quantity)
         == Donation { desks: wish.desks, unused: 0, best_served: wish.resolution.pixels() }
