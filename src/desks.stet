@@ -7,11 +7,11 @@ import server/http { SignedIn }
 import server/row_ids { Id }
 import server/verbs { Verbs }
 import ./access { Orders, Technician }
+import ./assignment
 import ./chain { Chain, Piece }
 import ./hardware { End, Kind, Resolution }
 import ./items { Item }
 import ./orders { Order }
-import ./plan
 
 pub fn add_routes(edit router: http.Router<Text>) {
   router.with(http.Options { cpu: 2s }, group => group.change("POST /orders/:id/plan", plan_order))
@@ -19,45 +19,32 @@ pub fn add_routes(edit router: http.Router<Text>) {
   router.change("DELETE /orders/:id/desks/:number", take_apart)
 }
 
-data PieceRow is Row {
-  item_id: Int,
-  order_id: Id<Orders>,
-  desk: Int,
-  position: Int,
-  way_in: Size?,
-  way_out: Size?,
-}
-
 data Planned is Json { desks_added: Int, desks_missing: Int }
 
 // Fills as many of the order's missing desks as the bin allows, and leaves its other desks alone.
 fn plan_order(technician: Technician, edit tx: Tx, id: Id<Orders>) -> Planned {
-  order = orders.lock_unshipped(technician, edit tx, id)
-  pieces = access.pieces_to_edit(technician)
-  filled = Set.of(tx.all<Int>("select distinct desk from {pieces} where order_id = {id}"))
-  missing =
-    List.filled_by(order.desks_wanted, at => at + 1).filter(number => not filled.has(number))
-
-  free = tx.all<Item>("select * from {access.free_items()} order by id")
-  desks = plan.make(free.map(item => item.part()), order.needs(), missing.size)
-
-  var rows = List<PieceRow>()
-  for at, desk in desks {
-    for position, piece in desk.pieces {
-      rows.push(PieceRow {
-        item_id: piece.part.id,
-        order_id: id,
-        desk: missing[at],
-        position,
-        way_in: piece.way_in,
-        way_out: piece.way_out,
-      })
+  // The rows that are inserted are the ones that were worked out for this order, once it was
+  // locked.
+  claim before assignment.make(order, _, _) {
+    any orders.lock_unshipped(_, _, asked) returned locked {
+      asked == id and identical(locked, order)
     }
   }
 
-  rows.sort_by(each => each.item_id)  // so that two plans which want the same items can't deadlock
-  _ = tx.insert_all(pieces, rows)
-  Planned { desks_added: desks.size, desks_missing: missing.size - desks.size }
+  claim before db.Tx.insert_all<access.Pieces, sql.Everyone, assignment.PieceRow>(_, _, saved) {
+    any assignment.make(_, _, _) returned added { added.rows == saved }
+  }
+
+  claim if succeeds { db.Tx.insert_all returned _ }
+
+  order = orders.lock_unshipped(technician, edit tx, id)
+  pieces = access.pieces_to_edit(technician)
+  filled = tx.all<Int>("select distinct desk from {pieces} where order_id = {id}")
+  free = tx.all<Item>("select * from {access.free_items()} order by id")
+
+  added = assignment.make(order, filled, free)
+  _ = tx.insert_all(pieces, added.rows)
+  Planned { desks_added: added.desks.size, desks_missing: added.numbers.size - added.desks.size }
 }
 
 // Puts a desk's items back in the bin, as when one of them turns out to be broken.

@@ -38,7 +38,7 @@ fn as_recorded(piece: Piece, part: Part) -> Piece {
 }
 
 // No piece lets the school down, and everything can be plugged in.
-spec fn suits(desk: Chain, needs: Needs) -> Bool {
+pub spec fn suits(desk: Chain, needs: Needs) -> Bool {
   least = needs.min_resolution.width * needs.min_resolution.height
   (every piece in desk.pieces {
     piece.part.resolution.width * piece.part.resolution.height >= least
@@ -48,7 +48,7 @@ spec fn suits(desk: Chain, needs: Needs) -> Bool {
     }
 }
 
-spec fn shares_no_item(desks: [Chain]) -> Bool {
+pub spec fn shares_no_item(desks: [Chain]) -> Bool {
   ids = desks.flat_map(desk => desk.pieces.map(piece => piece.part.id))
   every later in 0..ids.size {
     every earlier in 0..later { ids[earlier] != ids[later] }

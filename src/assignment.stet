@@ -1,0 +1,125 @@
+// Turns an order and the free items, as they're stored, into the rows that planning saves.
+import sql { Row }
+import server/row_ids { Id }
+import ./access { Orders }
+import ./chain { Chain, Needs, Piece }
+import ./items { Item }
+import ./orders { Order }
+import ./plan
+
+pub data PieceRow is Row {
+  item_id: Int,
+  order_id: Id<Orders>,
+  desk: Int,
+  position: Int,
+  way_in: Size?,
+  way_out: Size?,
+}
+
+// `numbers` are those of the order's missing desks, and the new desks take the first of them.
+pub data Assignment { desks: List<Chain>, numbers: List<Int>, rows: List<PieceRow> }
+
+// `filled` has the numbers of the desks that the order already has. These claims name the stored
+// fields, so they also cover how an order and an item are read for the planner.
+pub fn make(order: Order, filled: [Int], free: [Item]) -> Assignment {
+  claim saves_exactly(result.rows, order.id, result.numbers, result.desks)
+  claim are_missing(result.numbers, order.desks_wanted, filled)
+  claim plan.shares_no_item(result.desks)
+  claim every desk in result.desks {
+    plan.suits(desk, Needs {
+      min_resolution: order.min_resolution,
+      outlets: order.outlets_per_desk,
+    })
+  }
+
+  claim every desk in result.desks {
+    every piece in desk.pieces {
+      any item in free { is_item(piece, item) }
+    }
+  }
+
+  // Whatever the plan, no row joins a desk that's already packed, or one that wasn't ordered.
+  claim every row in result.rows {
+    1 <= row.desk <= order.desks_wanted and not filled.has(row.desk)
+  }
+
+  numbers = missing_numbers(order.desks_wanted, filled)
+  desks = plan.make(free.map(item => item.part()), order.needs(), numbers.size)
+  rows = rows_for(order.id, numbers, desks)
+  Assignment { desks, numbers, rows }
+}
+
+spec fn is_item(piece: Piece, item: Item) -> Bool {
+  piece.part.id == item.id.value
+    and piece.part.kind == item.kind
+    and piece.part.ends == item.ends.value
+    and piece.part.resolution == item.resolution
+    and piece.part.needs_power == item.needs_power
+}
+
+// Each missing number is there once, lowest first.
+spec fn are_missing(numbers: [Int], wanted: Int, filled: [Int]) -> Bool {
+  (every number in numbers { 1 <= number <= wanted and not filled.has(number) })
+    and (every number in 1..=wanted { filled.has(number) or numbers.has(number) })
+    and every later in 0..numbers.size {
+      every earlier in 0..later { numbers[earlier] < numbers[later] }
+    }
+}
+
+fn missing_numbers(wanted: Size, filled: [Int]) -> List<Int> {
+  claim are_missing(result, wanted, filled)
+
+  taken = Set.of(filled)
+  var numbers = List<Int>()
+  for number in 1..wanted + 1 {
+    if not taken.has(number) { numbers.push(number) }
+  }
+
+  numbers
+}
+
+spec fn saves(row: PieceRow, order: Id<Orders>, number: Int, position: Int, piece: Piece) -> Bool {
+  row.item_id == piece.part.id
+    and row.order_id == order
+    and row.desk == number
+    and row.position == position
+    and row.way_in == piece.way_in
+    and row.way_out == piece.way_out
+}
+
+// Each piece has its row, and there are no others.
+spec fn saves_exactly(rows: [PieceRow], order: Id<Orders>, numbers: [Int], desks: [Chain]) -> Bool {
+  desks.size <= numbers.size
+    and rows.size == desks.sum(desk => desk.pieces.size)
+    and every at, desk in desks {
+      every position, piece in desk.pieces {
+        any row in rows { saves(row, order, numbers[at], position, piece) }
+      }
+    }
+}
+
+fn rows_for(order_id: Id<Orders>, numbers: [Int], desks: [Chain]) -> List<PieceRow> {
+  require desks.size <= numbers.size
+  claim saves_exactly(result, order_id, numbers, desks)
+  claim every row in result { numbers.has(row.desk) }
+
+  // So two plans that want the same items can't deadlock.
+  claim every at in 1..result.size { result[at - 1].item_id <= result[at].item_id }
+
+  var rows = List<PieceRow>()
+  for at, desk in desks {
+    for position, piece in desk.pieces {
+      rows.push(PieceRow {
+        item_id: piece.part.id,
+        order_id,
+        desk: numbers[at],
+        position,
+        way_in: piece.way_in,
+        way_out: piece.way_out,
+      })
+    }
+  }
+
+  rows.sort_by(each => each.item_id)
+  rows
+}
