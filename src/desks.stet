@@ -8,10 +8,9 @@ import server/row_ids { Id }
 import server/verbs { Verbs }
 import ./access { Orders, Technician }
 import ./assignment
-import ./chain { Chain, Piece }
-import ./hardware { End, Kind, Resolution }
 import ./items { Item }
 import ./orders { Order }
+import ./packing { Desk, PackedItem }
 
 pub fn add_routes(edit router: http.Router<Text>) {
   router.with(http.Options { cpu: 2s }, group => group.change("POST /orders/:id/plan", plan_order))
@@ -57,20 +56,6 @@ fn take_apart(technician: Technician, edit tx: Tx, id: Id<Orders>, number: Int) 
 
 data PackingList is Json { order: Order, desks: List<Desk> }
 
-// The pieces are in the order that they're joined, from the computer to the screen.
-data Desk is Json { number: Int, resolution: Resolution, outlets: Int, pieces: List<Line> }
-
-data Line {
-  item_id: Int,
-  kind: Kind,
-  label: Text,
-  needs_power: Bool,
-  joins_previous_by: Text?,
-  joins_next_by: Text?,
-}
-
-data PackedItem is Row { desk: Int, way_in: Size?, way_out: Size?, item: Item }
-
 fn packing_list(caller: SignedIn<Text>, edit tx: Tx, id: Id<Orders>) -> PackingList {
   order = error.found(tx.find<Order>(access.orders(caller), id))
   packed = tx.all<PackedItem>("""
@@ -78,32 +63,8 @@ fn packing_list(caller: SignedIn<Text>, edit tx: Tx, id: Id<Orders>) -> PackingL
     from {access.pieces(caller)} join {access.items(caller)} on item.id = piece.item_id
     where piece.order_id = {id} order by piece.desk, piece.position
     """)
-  PackingList { order, desks: packed.chunks_by(each => each.desk).map(rows => describe_desk(rows)) }
-}
-
-fn describe_desk(rows: [PackedItem]) -> Desk {
-  pieces =
-    rows.map(each => Piece { part: each.item.part(), way_in: each.way_in, way_out: each.way_out })
-  chain = Chain.of(pieces) else panic("a saved desk doesn't work")
-
-  var lines = List<Line>()
-  for at, piece in chain.pieces {
-    lines.push(Line {
-      item_id: piece.part.id,
-      kind: piece.part.kind,
-      label: rows[at].item.label,
-      needs_power: piece.part.needs_power,
-      joins_previous_by: piece.end_in().map(end => describe_end(end)),
-      joins_next_by: piece.end_out().map(end => describe_end(end)),
-    })
-  }
-
-  Desk {
-    number: rows[0].desk,
-    resolution: chain.resolution(),
-    outlets: chain.outlets(),
-    pieces: lines,
+  PackingList {
+    order,
+    desks: packed.chunks_by(each => each.desk).map(rows => packing.describe_desk(rows)),
   }
 }
-
-fn describe_end(end: End) -> Text { "{end.connector.name} {end.gender.name}" }
