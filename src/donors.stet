@@ -18,6 +18,11 @@ type Donors {}
 Donors is http.Limit { rate = rate.Rate { name: "wishlist", n: 30, per: 1m } }
 
 fn demand_of(order: OpenOrder) -> Demand {
+  // These are the needs that assignment.make claims of the desks that are saved.
+  claim result.needs
+    == Needs { min_resolution: order.min_resolution, outlets: order.outlets_per_desk }
+  claim result.desks == order.desks_missing
+
   needs = Needs { min_resolution: order.min_resolution, outlets: order.outlets_per_desk }
   Demand { needs, desks: order.desks_missing }
 }

@@ -43,6 +43,9 @@ pub data Order is Row {
 pub Order is Json { writes_null = true }
 
 pub fn Order.needs(self) -> Needs {
+  // No less than the school asked for, and no more, which would cost it desks.
+  claim result.min_resolution == @min_resolution and result.outlets == @outlets_per_desk
+
   Needs { min_resolution: @min_resolution, outlets: @outlets_per_desk }
 }
 

@@ -47,6 +47,8 @@ fn could_be_joined(design: Design, bin: Bin) -> Bool {
 // planner takes the shortest chain, which may have two of them where a longer one needs only one.
 // So this then asks for one fewer, for as long as that costs no desk.
 fn wish_for(design: Design, bin: Bin, unmet: [Demand]) -> Wish? {
+  claim if result is some(wish) { comes_true(wish, design, bin, unmet) }
+
   highest = try unmet.map(demand => demand.needs.min_resolution).max_by(each => each.pixels())
 
   // A chain has at most two of one design.
@@ -64,6 +66,8 @@ fn wish_for(design: Design, bin: Bin, unmet: [Demand]) -> Wish? {
 // Cuts an offer down to what its desks use. A smaller offer may be planned differently, so the
 // desks that a donor is promised always come from a trial of exactly what's asked for.
 fn wish_within(design: Design, best: Resolution, most: Size, bin: Bin, unmet: [Demand]) -> Wish? {
+  claim if result is some(wish) { comes_true(wish, design, bin, unmet) }
+
   var resolution = best, quantity = most
   loop {
     outcome = try trial(design, resolution, quantity, bin, unmet)
@@ -81,6 +85,16 @@ fn wish_within(design: Design, best: Resolution, most: Size, bin: Bin, unmet: [D
     resolution = outcome.resolution
     quantity = outcome.used
   }
+}
+
+// Planning with just what the wish asks for completes its desks, and uses all of it.
+spec fn comes_true(wish: Wish, design: Design, bin: Bin, unmet: [Demand]) -> Bool {
+  wish.ends == design.ends
+    and wish.needs_power == design.needs_power
+    and trial(design, wish.resolution, wish.quantity, bin, unmet) is some(outcome)
+    and outcome.desks == wish.desks
+    and outcome.used == wish.quantity
+    and outcome.resolution == wish.resolution
 }
 
 // `resolution` is the highest that's asked for by an order which gained a desk.
