@@ -1,13 +1,18 @@
 // These tests run the real server beside an empty database, on a simulated network and clock.
 import json
 import keys { FakeKeys }
+import random
 import tasks
 import server/db { Schema }
 import server/scenarios {
   Reply, TestClient, anonymous, as_user, becomes_true, day, kill, start, wait,
 }
 import server/test_db
-import ./hardware { Kind }
+import ./chain { Chain, Needs }
+import ./hardware { End, Kind, Part }
+import ./plan
+import ./samples
+import ./wishlist { Demand }
 
 with scenarios
 
@@ -349,6 +354,23 @@ test "a donor sees what's missing, and giving it completes those desks" {
   })
 }
 
+test "the wishlist allows for an order's outlets, as planning does" {
+  with_server(() => {
+    _ = (record(vga_computer()), record(item_json(:screen, "Monitor", ["hdmi socket input"])))
+
+    // The computer and the screen take an outlet each, and a converter from VGA needs a third.
+    outlets = each<Int?>(0, 2, 3, none)
+    id = place(order_json(1, outlets: outlets))
+    desks = if outlets == 0 or outlets == 2 { 0 } else { 1 }
+    expect anonymous().get("/wishlist").int_at("wishes.size") == desks
+
+    converter = item_json(:adapter, "Gift", ["vga plug input", "hdmi plug output"])
+    _ = record(converter.replace(`"needs_power":false`, `"needs_power":true`))
+    expect anonymous().get("/wishlist").int_at("desks_missing") == 1 - desks
+    expect plan_order(id) == desks
+  })
+}
+
 test "an order that was shipped short no longer waits for desks" {
   with_server(() => {
     record_vga_sets(1)
@@ -363,5 +385,177 @@ test "one address can't ask for the wishlist without end" {
   with_server(() => {
     statuses = List.filled_by(40, _ => anonymous().get("/wishlist").status())
     expect statuses[..30].all(status => status == 200) and statuses[39] == 429
+  })
+}
+
+// ## The server against plain lists
+// The lists use the real planner, which has its own model. What's compared here is all that lies
+// between it and a reply.
+
+// Each desk is at its number less one, and is none while it's missing.
+data ListedOrder { id: Int, needs: Needs, desks: List<Chain?>, is_shipped: Bool = false }
+data Lists { parts: List<Part> = [], orders: List<ListedOrder> = [] }
+
+fn Lists.free(self) -> List<Part> {
+  packed = @orders.flat_map(order => order.desks.filter_map(desk => copy desk))
+  @parts.filter(part => packed.all(desk => desk.pieces.all(piece => piece.part.id != part.id)))
+}
+
+fn part_json(part: Part) -> Text {
+  json.object()
+    .text("kind", part.kind.name)
+    .text("label", "Donated")
+    .put("ends", part.ends)
+    .text("resolution", "{part.resolution}")
+    .put("needs_power", part.needs_power)
+    .finish()
+}
+
+fn Lists.donate(edit self, parts: [Part]) {
+  for part in parts {
+    @parts.push(Part { ..copy part, id: record(part_json(part)) })
+  }
+}
+
+fn Lists.place(edit self, needs: Needs, desks: Size) {
+  id = place(order_json(desks, "{needs.min_resolution}", needs.outlets))
+  @orders.push(ListedOrder { id, needs, desks: List.filled(desks, none) })
+}
+
+fn Lists.plan(edit self, at: Size) {
+  free = @free()
+  edit order = @orders[at]
+  reply = admin().post("/orders/{order.id}/plan", "")
+  if order.is_shipped {
+    expect reply.status() == 409
+    return
+  }
+
+  planned = plan.make(free, order.needs, order.desks.count(desk => desk is none))
+  for desk in planned {
+    gap = order.desks.find_where(each => each is none) else panic("too many desks")
+    order.desks[gap] = desk
+  }
+
+  expect reply.int_at("desks_added") == planned.size
+  expect reply.int_at("desks_missing") == order.desks.count(desk => desk is none)
+}
+
+type Action = donate | correct | place | plan | take_apart | ship | cancel
+
+// Planning is drawn most often, since the other actions mostly matter once there are desks.
+const actions: [Action] = [
+  :donate,
+  :correct,
+  :place,
+  :plan,
+  :plan,
+  :plan,
+  :take_apart,
+  :take_apart,
+  :ship,
+  :cancel,
+]
+
+fn Lists.act(edit self, edit rng: random.Rng) {
+  action = if @orders.is_empty() { Action.place } else { actions[rng.below(actions.size)] }
+  at = rng.below(max(@orders.size, 1))
+  match action {
+    :donate => @donate(samples.random_parts(edit rng, computers: 1, screens: 1, adapters: 1))
+    :correct => {
+      which = rng.below(@parts.size)
+      id = @parts[which].id
+      corrected = Part { ..samples.random_parts(edit rng, 0, 0, adapters: 1)[0], id }
+      is_free = @free().any(part => part.id == id)
+      expect admin().put("/items/{id}", part_json(corrected)).status()
+        == if is_free { 200 } else { 409 }
+      if is_free { @parts[which] = corrected }
+    }
+    :place => @place(samples.random_needs(edit rng), 1 + rng.below(4))
+    :plan => @plan(at)
+    :take_apart => {
+      edit order = @orders[at]
+      gap = rng.below(order.desks.size)
+      status = admin().delete("/orders/{order.id}/desks/{gap + 1}").status()
+      expect status
+        == if order.is_shipped { 409 } else if order.desks[gap] is none { 404 } else { 204 }
+      if status == 204 { order.desks[gap] = none }
+    }
+    :ship => {
+      edit order = @orders[at]
+      can_ship = not order.is_shipped and order.desks.any(desk => desk is not none)
+      expect admin().post("/orders/{order.id}/ship", "").status()
+        == if can_ship { 200 } else { 409 }
+      if can_ship { order.is_shipped = true }
+    }
+    :cancel => {
+      is_shipped = @orders[at].is_shipped
+      expect admin().delete("/orders/{@orders[at].id}").status()
+        == if is_shipped { 409 } else { 204 }
+      if not is_shipped { _ = @orders.remove(at) }
+    }
+  }
+}
+
+data ShownPiece is json.Json { item_id: Int, joins_previous_by: Text?, joins_next_by: Text? }
+
+data ShownDesk is json.Json {
+  number: Int,
+  resolution: Text,
+  outlets: Int,
+  pieces: List<ShownPiece>,
+}
+
+fn name_of(end: End?) -> Text? { end.map(each => "{each.connector.name} {each.gender.name}") }
+
+fn ListedOrder.shown_desks(self) -> List<ShownDesk> {
+  var shown = List<ShownDesk>()
+  for at, slot in @desks {
+    desk = slot else continue
+    pieces = desk.pieces.map(piece => ShownPiece {
+      item_id: piece.part.id,
+      joins_previous_by: name_of(piece.end_in()),
+      joins_next_by: name_of(piece.end_out()),
+    })
+
+    shown.push(ShownDesk {
+      number: at + 1,
+      resolution: "{desk.resolution()}",
+      outlets: desk.outlets(),
+      pieces,
+    })
+  }
+
+  shown
+}
+
+fn Lists.compare_with_server(self) {
+  for order in @orders {
+    expect json.decode<List<ShownDesk>>(packing_list(order.id).json_at("desks"))
+      == order.shown_desks()
+  }
+
+  waiting = @orders
+    .filter(order => not order.is_shipped)
+    .map(order => Demand { needs: order.needs, desks: order.desks.count(desk => desk is none) })
+
+  expect anonymous().get("/wishlist").body == json.encode(wishlist.make(@free(), waiting))
+}
+
+test "packing lists are the desks that were planned, and the wishlist is for what's left" (
+  seed: u64,
+) {
+  set_time_limit(5m)
+  with_server(() => {
+    var rng = random.new(seed), lists = Lists {}
+    lists.donate(samples.random_parts(edit rng, computers: 6, screens: 6, adapters: 5))
+    for _ in 0..2 {
+      lists.place(samples.random_needs(edit rng), 1 + rng.below(4))
+    }
+
+    for _ in 0..12 {
+      lists.act(edit rng)
+      lists.compare_with_server()
+    }
   })
 }
