@@ -8,3 +8,6 @@ limits src/main.stet
   // One file says which rows a statement can reach. Plain SQL can reach any.
   only src/access may use server/tables
   nobody may use db.unchecked
+
+  // One file changes desks, so none is saved without the checks in src/assignment.
+  only src/desks may use src/access.pieces_to_edit

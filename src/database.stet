@@ -80,5 +80,16 @@ pub Migrations is db.Schema {
       "not exists (select 1 from school_order where id = old.order_id and shipped_at is not null)",
     ),
     db_rules.on_update("piece_never_moves", "piece", "false"),
+    db_rules.on_update(
+      "order_keeps_its_needs",
+      "school_order",
+      // Its desks were only checked against these when they were planned.
+      "new.min_resolution = old.min_resolution and new.outlets_per_desk is not distinct from old.outlets_per_desk",
+    ),
+    db_rules.on_insert(
+      "shipped_order_gains_nothing",
+      "piece",
+      "not exists (select 1 from school_order where id = new.order_id and shipped_at is not null)",
+    ),
   ]
 }

@@ -267,6 +267,56 @@ test "the database itself refuses to reuse or change a packed item, or to add a 
   })
 }
 
+test "the database itself refuses to change what an order needs, or to add to a shipped one" {
+  with_server(() => {
+    record_vga_sets(2)
+    (open, shipped) = (place(order_json(1)), place(order_json(2)))
+    expect plan_order(open) == 1 and plan_order(shipped) == 1
+    expect admin().post("/orders/{shipped}/ship", "").status() == 200
+    spare = record(vga_computer())
+
+    with db.Pool = db.new_pool(), db.Db = test_db.of_scene() {
+      expect db.transaction(
+        tx => tx.execute("update school_order set min_resolution = '3840x2160' where id = {open}")
+      ) fails _
+      expect db.transaction(
+        tx => tx.execute("update school_order set outlets_per_desk = 1 where id = {open}")
+      ) fails _
+      expect db.transaction(
+        tx => tx.execute("insert into piece values ({spare}, {shipped}, 2, 0, null, 0)")
+      ) fails _
+      expect db.transaction(
+        tx => tx.execute("update school_order set school = 'Lira' where id = {open}")
+      ) succeeds
+    }
+  })
+}
+
+test "an order that's shipped while it's changed leaves with the desks that the answers say" {
+  with_server(() => {
+    record_vga_sets(1)
+    id = place(order_json(2))
+    _ = plan_order(id)
+    record_vga_sets(1)
+
+    // Each rival has its outcome if it goes first, and gets a 409 if it doesn't.
+    (method, path, statuses, items) = each(
+      ("POST", "/plan", [200, 200], 6),
+      ("DELETE", "/desks/1", [409, 204], 0),
+      ("DELETE", "", [404, 204], 0),
+    )
+
+    answers = simulate(only: [], () => tasks.map_index(2, at => {
+      if at == 0 { return admin().post("/orders/{id}/ship", "").status() }
+      rival = "/orders/{id}{path}"
+      (if method == "POST" { admin().post(rival, "") } else { admin().delete(rival) }).status()
+    }))
+
+    packed = admin().get("/items?is_free=false").int_at("items.size")
+    expect (answers == statuses and packed == items) or (answers == [200, 409] and packed == 3)
+  })
+}
+
 test "a desk with a broken part is taken apart, and planned again under its number" {
   with_server(() => {
     record_vga_sets(2)
