@@ -3,11 +3,13 @@ import json
 import keys { FakeKeys }
 import random
 import tasks
+import server/access_test { Customer }
 import server/db { Schema }
 import server/scenarios {
   Reply, TestClient, anonymous, as_user, becomes_true, day, kill, start, wait,
 }
 import server/test_db
+import server/two_worlds
 import ./chain { Chain, Needs }
 import ./hardware { End, Kind, Part }
 import ./plan
@@ -372,6 +374,51 @@ test "a volunteer can't change an order, and a stranger can't see one" {
     for path in ["/items", "/items/1", "/orders", "/orders/1", "/orders/1/packing-list"] {
       expect val.get(path).status() == 200 and anonymous().get(path).status() == 401
     }
+  })
+}
+
+// Everyone who's signed in shares one bin, so this is about roles. It covers routes that are added
+// later too.
+test "by no route can a volunteer change an order or a desk, or anyone but staff an account" {
+  set_time_limit(5m)
+  access_test.run(with_server, set_up_team, [:shared("/*")], read_rows: test_db.rows)
+}
+
+fn set_up_team(name: Str) -> Customer {
+  (tom, val) = (add_account("{name} tom", :technician), add_account("{name} val", :volunteer))
+  for _ in 0..2 {
+    for body in [vga_computer(), vga_cable(), vga_screen()] { _ = val.post("/items", body) }
+  }
+
+  id = tom.post("/orders", order_json(1).replace("Gulu", name)).int_at("id")
+  _ = tom.post("/orders/{id}/plan", "")
+  for person in [tom, val] {
+    spare = person.post("/items", vga_screen()).int_at("id")
+    _ = (person.put("/items/{spare}", vga_cable()), person.delete("/items/{spare}"))
+  }
+
+  Customer {
+    people: [tom, val],
+    staff: [admin()],
+    staff_only: ["/accounts", "/accounts/*"],
+    never_changes: [
+      ([val], "select * from school_order"),
+      ([val], "select * from piece"),
+      ([tom, val], "select id, name, role, token_hash::text from account"),
+    ],
+  }
+}
+
+test "a stranger can't tell which school is waiting" {
+  set_time_limit(5m)
+  two_worlds.run(with_server, worlds => {
+    _ = (record(vga_computer()), record(vga_screen()))
+    _ = worlds.secretly_either(
+      owner: admin(),
+      outsiders: [anonymous()],
+      () => admin().post("/orders", order_json(2)),
+      () => admin().post("/orders", order_json(2).replace("Gulu Primary", "Lira Girls' School")),
+    )
   })
 }
 
