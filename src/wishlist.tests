@@ -1,4 +1,5 @@
 import random
+import tasks
 import ./hardware { Connector, Gender }
 import ./plan
 import ./samples {
@@ -89,6 +90,17 @@ test "a wish is only as good as the orders that it would serve ask" {
 
   expect make(parts, demands).wishes[0].resolution == hd
   expect make(parts, demands[..2]).wishes[0].resolution == xga
+}
+
+test "odd cables that lead nowhere don't keep donors from the wishlist" {
+  others = Connector.all.filter(connector => connector != :hdmi)
+  parts = List.filled(30, computer([:hdmi]))
+    + List.filled(30, screen([:hdmi]))
+    + others.flat_map(connector => [cable(:hdmi, connector), coupler(connector)])
+  demands = List.filled(5, Demand { needs: modest, desks: 20 })
+  list =
+    tasks.isolated(limits: tasks.Limits { cpu: :total(5s) }, () => make(numbered(parts), demands))
+  expect list.wishes[0].desks == 30 and list.wishes[0].ends == cable(:hdmi, :hdmi).ends
 }
 
 // Plans each order as a technician would, and returns how many desks each gained.
