@@ -112,3 +112,33 @@ pub fn rewired(edit rng: random.Rng, bin: [Part]) -> List<Part> {
 
   parts
 }
+
+// Returns a computer, a screen and one-off adapters, many of which lead from one of a few
+// connectors to a place where the picture can only turn around and come back.
+pub fn dead_ends(edit rng: random.Rng) -> List<Part> {
+  var connectors = copy Connector.all[..]
+  rng.shuffle(edit connectors)
+  roots = connectors[..1 + rng.below(3)]
+  var parts: List<Part> = [computer(roots[..1]), screen([roots[rng.below(roots.size)]])]
+  for root in roots[1..] { parts.push(converter(roots[0], root)) }
+  for far in connectors[roots.size..] {
+    root = End { connector: roots[rng.below(roots.size)], gender: :plug, direction: :both }
+    (one, other) = if rng.below(2) == 0 { (Gender.plug, Gender.socket) } else { (:socket, :plug) }
+    parts.push(part(:adapter, [root, End { connector: far, gender: one, direction: :both }]))
+    parts.push(two_way(other, [far, far]))
+
+    // With this, the picture seems to have another way into the dead end.
+    if rng.below(2) == 0 {
+      parts.push(part(:adapter, [
+        End { ..root, gender: :socket, direction: :input },
+        End { connector: far, gender: other, direction: :output },
+      ]))
+    }
+  }
+
+  for _ in 0..rng.below(3) {
+    parts.push(cable(connectors[rng.below(connectors.size)], connectors[rng.below(connectors.size)]))
+  }
+
+  numbered(parts)
+}

@@ -1,4 +1,5 @@
 import random
+import tasks
 import ./chain { Chain, Piece }
 import ./hardware { Part }
 import ./model
@@ -57,21 +58,34 @@ test "each screen that trying every chain can reach is found, by a chain as chea
   var rng = random.new(seed)
   for _ in 0..10 {
     parts = samples.random_parts(edit rng, computers: 1, screens: 3, adapters: 7)
-    needs = samples.random_needs(edit rng)
-    found = chains(parts, needs)
-    expected = model.every_chain(parts, parts[0], needs)
-
-    for goal in parts[1..4] {
-      best = expected
-        .filter(way => way[way.size - 1].id == goal.id)
-        .map(way => (way.size, way.count(part => part.needs_power)))
-        .min()
-      got = found
-        .filter(way => could_end_at(way, goal, needs))
-        .map(way => (way.pieces.size, way.outlets()))
-      expect got.min() == best
-    }
+    compare_with_model(parts, samples.random_needs(edit rng))
   }
+
+  compare_with_model(samples.dead_ends(edit rng), modest)
+}
+
+fn compare_with_model(parts: [Part], needs: Needs) {
+  found = chains(parts, needs)
+  expected = model.every_chain(parts, parts[0], needs)
+  for goal in parts.filter(part => part.kind == :screen) {
+    best = expected
+      .filter(way => way[way.size - 1].id == goal.id)
+      .map(way => (way.size, way.count(part => part.needs_power)))
+      .min()
+    got = found
+      .filter(way => could_end_at(way, goal, needs))
+      .map(way => (way.pieces.size, way.outlets()))
+    expect got.min() == best
+  }
+}
+
+// A wishlist takes thousands of searches, and has 30 s for them.
+test "however many adapters lead nowhere, a search takes under 5 ms" (seed: u64) {
+  var rng = random.new(seed)
+  parts = samples.dead_ends(edit rng)
+  tasks.isolated(limits: tasks.Limits { cpu: :total(50ms) }, () => {
+    for _ in 0..10 { _ = chains(parts, modest) }
+  })
 }
 
 fn could_end_at(way: Chain, goal: Part, needs: Needs) -> Bool {
