@@ -137,7 +137,9 @@ pub fn dead_ends(edit rng: random.Rng) -> List<Part> {
   }
 
   for _ in 0..rng.below(3) {
-    parts.push(cable(connectors[rng.below(connectors.size)], connectors[rng.below(connectors.size)]))
+    parts.push(
+      cable(connectors[rng.below(connectors.size)], connectors[rng.below(connectors.size)])
+    )
   }
 
   numbered(parts)

@@ -1,7 +1,7 @@
 // Finds the shortest ways from a computer to the screens, through the adapters that are left.
 import ./bin { Bin, Shelf }
 import ./chain { Needs }
-import ./hardware { Direction, End, Kind }
+import ./hardware { End, Kind }
 import ./jacks { Jack, fitting, fitting_count, fitting_that_mates, jack, jack_count }
 
 // A route is a chain whose pieces are still only shelves.
@@ -88,36 +88,49 @@ pub fn Stock.cheapest_route(self, computer: Size) -> Route? {
   routes.min_by(route => route.cost())
 }
 
-// A two-way end that a sweep may use only as an input, or only as an output.
-data OneWay { shelf: Size, end: Size, direction: Direction }
+// What a sweep is to assume about whether the picture goes in by a two-way end.
+type Guess = enters(Inlet) | avoids(Inlet)
 
 // A sweep doesn't count parts, so it may go out along a cable, turn around in a coupler, and come
 // back along the same cable when there's only one. A shortest route reuses a shelf only like that,
 // leaving by the end that it first entered, since it could otherwise skip what's in between. A real
-// chain uses that end in one direction at most, so this tries each and misses none.
-fn Stock.without_reuse(self, route: Route, one_way: [OneWay]) -> Route? {
+// chain either goes in by that end or doesn't, so this tries each and misses none.
+fn Stock.without_reuse(self, route: Route, guesses: [Guess]) -> Route? {
   reused = @first_shortage(route) else return copy route
   end = reused.way_in else panic("only an adapter can be reused")
+  inlet = Inlet { shelf: reused.shelf, end }
 
   var found = List<Route>()
-  for direction in [Direction.input, :output] {
-    var narrowed = copy one_way
-    narrowed.push(OneWay { shelf: reused.shelf, end, direction })
+  for guess in [Guess.enters(inlet), :avoids(inlet)] {
+    narrowed = guesses + [guess]
     routes = @sweep(route.steps[0], narrowed)
     retry = routes.first_where(other => other.arrival == route.arrival) else continue
 
-    // allow(may-not-terminate): each call makes another two-way end one-way, and those run out.
+    // allow(may-not-terminate): each call has a guess about another end, and those run out.
     found.push(@without_reuse(retry, narrowed) else continue)
   }
 
   found.min_by(candidate => candidate.cost())
 }
 
+// A shortest chain never goes in by the same fitting twice, so entering one end rules out its
+// rivals. Without that, each cable that leads nowhere would double the number of guesses.
+fn Stock.may_enter(self, inlet: Inlet, guesses: [Guess]) -> Bool {
+  guesses.all(guess => match guess {
+    :enters(other) => other == inlet or @fitting_of(other) != @fitting_of(inlet)
+    :avoids(other) => other != inlet
+  })
+}
+
+fn Stock.fitting_of(self, inlet: Inlet) -> Size {
+  fitting(@shelves[inlet.shelf].design.ends[inlet.end])
+}
+
 // The start of a route, as its last step and the position of the trail that it extends.
 data Trail { last: Step, previous: Size?, pieces: Int, outlets: Int }
 
 // Searches breadth first. A fitting is visited again only by a trail that needs fewer outlets.
-fn Stock.sweep(self, start: Step, one_way: [OneWay]) -> List<Route> {
+fn Stock.sweep(self, start: Step, guesses: [Guess]) -> List<Route> {
   first = Trail { last: start, previous: none, pieces: 1, outlets: @outlets_for(start.shelf) }
   var trails: List<Trail> = [first], arrivals = Map<Jack, Trail>()
   var fewest_outlets = [Int.max_value(); fitting_count]
@@ -135,10 +148,10 @@ fn Stock.sweep(self, start: Step, one_way: [OneWay]) -> List<Route> {
     }
 
     for inlet in @adapter_inlets[wanted] {
-      if one_way.has(OneWay { shelf: inlet.shelf, end: inlet.end, direction: :output }) { continue }
+      if not @may_enter(inlet, guesses) { continue }
       @branch_out(
         @extend(trail, at, inlet) else continue,
-        one_way,
+        guesses,
         edit trails,
         edit fewest_outlets,
       )
@@ -176,14 +189,14 @@ fn Stock.outlets_for(self, shelf: Size) -> Int {
 fn Stock.branch_out(
   self,
   trail: Trail,
-  one_way: [OneWay],
+  guesses: [Guess],
   edit trails: List<Trail>,
   edit fewest_outlets: [Int; fitting_count],
 ) {
   shelf = trail.last.shelf
   for end_index, end in @shelves[shelf].design.ends {
     if not end.can_send() or trail.last.way_in == end_index { continue }
-    if one_way.has(OneWay { shelf, end: end_index, direction: :input }) { continue }
+    if guesses.has(:enters(Inlet { shelf, end: end_index })) { continue }
 
     edit fewest = fewest_outlets[fitting(end)]
     if trail.outlets < fewest {
