@@ -165,6 +165,22 @@ test "a packing list says what to join to what, and how good the picture is" {
   })
 }
 
+test "a DVI-I socket that's recorded as two ends takes either plug, but not both at once" {
+  with_server(() => {
+    _ = record(item_json(:computer, "Tower", ["dvi_i plug output"]))
+    _ = record(item_json(:screen, "Monitor", ["dvi_d plug input"]))
+    ends = ["hdmi plug both", "dvi_i socket both", "dvi_d socket both"]
+    _ = record(item_json(:adapter, "HDMI to DVI-I", ends))
+    id = place(order_json(1))
+    expect plan_order(id) == 0
+
+    _ = record(item_json(:adapter, "Coupler", ["hdmi socket both", "hdmi socket both"]))
+    expect plan_order(id) == 0
+    _ = record(item_json(:adapter, "HDMI to DVI-I", ends))
+    expect plan_order(id) == 1 and packed_items(id) == [1, 3, 4, 5, 2]
+  })
+}
+
 test "planning again fills only the desks that are missing" {
   with_server(() => {
     id = place(order_json(2))
