@@ -1,6 +1,7 @@
 // A slow and obvious search, written from the spec's words. It shares no code with the real one.
+// Each end here is one physical plug or socket, however volunteers would record it.
 import ./chain { Needs }
-import ./hardware { Part }
+import ./hardware { End, Part }
 
 // Returns every working chain from the computer, as the parts that it uses.
 pub fn every_chain(parts: [Part], computer: Part, needs: Needs) -> List<List<Part>> {
@@ -27,14 +28,18 @@ fn extend(
     for next in parts {
       if next.kind == :computer or so_far.any(used => used.id == next.id) { continue }
       for next_way_in, far in next.ends {
-        if far.connector == near.connector
-            and far.gender != near.gender
-            and far.direction != :output {
+        if (goes_into(near, far) or goes_into(far, near)) and far.direction != :output {
           extend(parts, so_far + [copy next], next_way_in, needs, edit found)
         }
       }
     }
   }
+}
+
+fn goes_into(plug: End, socket: End) -> Bool {
+  plug.gender == :plug
+    and socket.gender == :socket
+    and (plug.connector == socket.connector or (plug.connector == :dvi_d and socket.connector == :dvi_i))
 }
 
 pub fn count_screens_in_reach(parts: [Part], computer: Part, needs: Needs) -> Int {

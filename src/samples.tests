@@ -113,6 +113,24 @@ pub fn rewired(edit rng: random.Rng, bin: [Part]) -> List<Part> {
   parts
 }
 
+// Puts DVI-I in place of VGA, so that a random bin has both kinds of DVI.
+pub fn with_dvi_i(bin: [Part]) -> List<Part> {
+  var parts = copy bin
+  for edit each in parts {
+    for edit end in each.ends {
+      if end.connector == :vga { end.connector = :dvi_i }
+    }
+  }
+
+  parts
+}
+
+// Follows README.md, which has volunteers record a DVI-I socket as two ends.
+pub fn recorded(physical: Part) -> Part {
+  sockets = physical.ends.filter(end => end.connector == :dvi_i and end.gender == :socket)
+  Part { ..copy physical, ends: physical.ends + sockets.map(end => End { ..end, connector: :dvi_d }) }
+}
+
 // Returns a computer, a screen and one-off adapters, many of which lead from one of a few
 // connectors to a place where the picture can only turn around and come back.
 pub fn dead_ends(edit rng: random.Rng) -> List<Part> {

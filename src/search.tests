@@ -58,15 +58,19 @@ test "each screen that trying every chain can reach is found, by a chain as chea
   var rng = random.new(seed)
   for _ in 0..10 {
     parts = samples.random_parts(edit rng, computers: 1, screens: 3, adapters: 7)
-    compare_with_model(parts, samples.random_needs(edit rng))
+    needs = samples.random_needs(edit rng)
+    compare_with_model(parts, needs)
+    compare_with_model(samples.with_dvi_i(parts), needs)
   }
 
   compare_with_model(samples.dead_ends(edit rng), modest)
 }
 
-fn compare_with_model(parts: [Part], needs: Needs) {
+// The search is given the parts as they're recorded, and the model has them as they are.
+fn compare_with_model(physical: [Part], needs: Needs) {
+  parts = physical.map(part => samples.recorded(part))
   found = chains(parts, needs)
-  expected = model.every_chain(parts, parts[0], needs)
+  expected = model.every_chain(physical, physical[0], needs)
   for goal in parts.filter(part => part.kind == :screen) {
     best = expected
       .filter(way => way[way.size - 1].id == goal.id)
