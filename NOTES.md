@@ -16,7 +16,7 @@
   many are needed.
 
 ## Rules that must always hold
-1. Every joint on my packing list is a plug and a socket that fit.
+1. Every joint on my packing list is a plug and a socket that fit, and no socket gets two plugs.
 2. The picture gets from the computer to the screen: no converter is used backward.
 3. A desk's resolution is that of its weakest piece, and is at least what the school asked for.
 4. No item is on two desks, or twice on one.
@@ -34,6 +34,8 @@
 - Of parts that differ only in resolution, the weakest that's good enough is used, oldest first.
   The order in which an item's ends were recorded makes no difference.
 - An item with several outputs feeds only one screen, since it can't be on two desks.
+- An adapter's two-way `dvi_i` and `dvi_d` sockets count as one socket, unless it has a further
+  two-way DVI socket, or no other end. A saved desk isn't checked for that again.
 - A computer's ends are all outputs and a screen's all inputs. An adapter needs a way in and a way out.
 - Whichever order is planned first gets the parts. New desks take the lowest numbers that are free.
 - Taking a desk apart doesn't mark anything as broken, so discard the broken item before planning again.

@@ -37,6 +37,20 @@ pub fn End.can_send(self) -> Bool { @direction != :input }
 // Gives ends an order that doesn't depend on how they were recorded.
 pub fn End.rank(self) -> (Int, Int, Int) { (Int(@connector), Int(@gender), Int(@direction)) }
 
+const dvi_i_socket = End { connector: :dvi_i, gender: :socket, direction: :both }
+const dvi_d_socket = End { connector: :dvi_d, gender: :socket, direction: :both }
+
+// Whether two positions in an item's ends are the same plug or socket, so that a picture can't go
+// in by one and out by the other. A DVI-I socket is recorded as two ends, `dvi_i` and `dvi_d`.
+// Those are separate if the item has a second DVI socket, or no other end.
+pub fn are_one_end(ends: [End], one: Size, other: Size) -> Bool {
+  if one == other { return true }
+  pair = (ends[one], ends[other])
+  (pair == (dvi_i_socket, dvi_d_socket) or pair == (dvi_d_socket, dvi_i_socket))
+    and ends.count(end => end == dvi_i_socket or end == dvi_d_socket) == 2
+    and ends.size > 2
+}
+
 pub type Pixels = Int where 1 <= it <= 65_535
 
 // It's written as "1920x1080".

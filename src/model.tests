@@ -39,7 +39,8 @@ fn extend(
 fn goes_into(plug: End, socket: End) -> Bool {
   plug.gender == :plug
     and socket.gender == :socket
-    and (plug.connector == socket.connector or (plug.connector == :dvi_d and socket.connector == :dvi_i))
+    and (plug.connector == socket.connector
+      or (plug.connector == :dvi_d and socket.connector == :dvi_i))
 }
 
 pub fn count_screens_in_reach(parts: [Part], computer: Part, needs: Needs) -> Int {

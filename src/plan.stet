@@ -14,6 +14,9 @@ pub fn make(parts: [Part], needs: Needs, wanted: Size) -> List<Chain> {
   }
 
   claim shares_no_item(result)
+  claim every desk in result {
+    every piece in desk.pieces { not joins_one_end_twice(piece) }
+  }
 
   var bin = Bin.of(parts)
   proposed = planner.fill(edit bin, needs, wanted)
@@ -59,7 +62,15 @@ fn is_sound(desks: [Chain], parts: [Part], needs: Needs, wanted: Size) -> Bool {
   desks.size <= wanted
     and desks.all(desk => meets(desk, needs))
     and desks.all(desk => desk.pieces.all(piece => parts.has(piece.part)))
+    and desks.all(desk => desk.pieces.all(piece => not joins_one_end_twice(piece)))
     and uses_each_item_once(desks)
+}
+
+// This isn't one of a Chain's rules, since a desk that's already saved has to stay readable.
+fn joins_one_end_twice(piece: Piece) -> Bool {
+  piece.way_in is some(way_in)
+    and piece.way_out is some(way_out)
+    and hardware.are_one_end(piece.part.ends, way_in, way_out)
 }
 
 fn meets(desk: Chain, needs: Needs) -> Bool {

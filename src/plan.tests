@@ -87,6 +87,23 @@ test "the check refuses a plan that breaks any rule" {
   expect not is_sound(desks, parts, Needs { min_resolution: xga, outlets: 1 }, 1)
 }
 
+test "the check refuses a desk with two plugs in one DVI-I socket" {
+  plug = End { connector: :dvi_i, gender: :plug, direction: :output }
+  socket = End { ..plug, gender: :socket, direction: :both }
+  parts = numbered([
+    part(:computer, [plug]),
+    samples.recorded(part(:adapter, [socket, End { ..socket, connector: :hdmi }])),
+    part(:screen, [End { ..plug, connector: :dvi_d, direction: :input }]),
+  ])
+
+  desk = Chain.of([
+    Piece { part: parts[0], way_in: none, way_out: 0 },
+    Piece { part: parts[1], way_in: 0, way_out: 2 },
+    Piece { part: parts[2], way_in: 0, way_out: none },
+  ]) else panic("each joint fits")
+  expect not is_sound([desk], parts, modest, 1)
+}
+
 test "an earlier desk takes another cable, so that a later one can be made" {
   both = screen([:vga, :hdmi])
   parts = [

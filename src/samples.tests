@@ -128,7 +128,10 @@ pub fn with_dvi_i(bin: [Part]) -> List<Part> {
 // Follows README.md, which has volunteers record a DVI-I socket as two ends.
 pub fn recorded(physical: Part) -> Part {
   sockets = physical.ends.filter(end => end.connector == :dvi_i and end.gender == :socket)
-  Part { ..copy physical, ends: physical.ends + sockets.map(end => End { ..end, connector: :dvi_d }) }
+  Part {
+    ..copy physical,
+    ends: physical.ends + sockets.map(end => End { ..end, connector: :dvi_d }),
+  }
 }
 
 // Returns a computer, a screen and one-off adapters, many of which lead from one of a few

@@ -1,7 +1,7 @@
 // Finds the shortest ways from a computer to the screens, through the adapters that are left.
 import ./bin { Bin, Shelf }
 import ./chain { Needs }
-import ./hardware { End, Kind }
+import ./hardware { End, Kind, are_one_end }
 import ./jacks { Jack, fitting, fitting_count, fitting_that_mates, jack, jack_count }
 
 // A route is a chain whose pieces are still only shelves.
@@ -122,6 +122,15 @@ fn Stock.may_enter(self, inlet: Inlet, guesses: [Guess]) -> Bool {
   })
 }
 
+// The picture can't leave by an end that it goes in by, here or anywhere else in the chain.
+fn Stock.may_leave(self, step: Step, way_out: Size, guesses: [Guess]) -> Bool {
+  ends = @shelves[step.shelf].design.ends
+  if step.way_in is some(way_in) and are_one_end(ends, way_in, way_out) { return false }
+  not guesses.any(guess => {
+    guess is :enters(inlet) and inlet.shelf == step.shelf and are_one_end(ends, inlet.end, way_out)
+  })
+}
+
 fn Stock.fitting_of(self, inlet: Inlet) -> Size {
   fitting(@shelves[inlet.shelf].design.ends[inlet.end])
 }
@@ -193,13 +202,9 @@ fn Stock.branch_out(
   edit trails: List<Trail>,
   edit fewest_outlets: [Int; fitting_count],
 ) {
-  shelf = trail.last.shelf
-  for end_index, end in @shelves[shelf].design.ends {
-    if not end.can_send() or trail.last.way_in == end_index { continue }
-    if guesses.has(:enters(Inlet { shelf, end: end_index })) { continue }
-
+  for end_index, end in @shelves[trail.last.shelf].design.ends {
     edit fewest = fewest_outlets[fitting(end)]
-    if trail.outlets < fewest {
+    if trail.outlets < fewest and end.can_send() and @may_leave(trail.last, end_index, guesses) {
       fewest = trail.outlets
       trails.push(Trail { ..trail, last: Step { ..trail.last, way_out: end_index } })
     }
