@@ -27,6 +27,14 @@ test "a two-way adapter is counted for the desks that it completes in both direc
   expect wishes(parts)[0].desks == 2 and wishes(parts)[1].desks == 1
 }
 
+test "an adapter with a DVI-I socket is counted for both of the plugs that it takes" {
+  screens = [Connector.dvi_i, :dvi_d].map(connector => {
+    samples.part(:screen, [End { connector, gender: :plug, direction: :input }])
+  })
+
+  expect wishes(List.filled(2, computer([:hdmi])) + screens)[0].desks == 2
+}
+
 test "an adapter may complete a chain that's partly in the bin" {
   parts = [computer([:hdmi]), screen([:vga]), cable(:vga, :vga)]
   expect wishes(parts).any(wish => wish.ends == converter(:hdmi, :vga).ends)
