@@ -203,3 +203,25 @@ test "each adapter that would complete a desk is listed, and none would beat the
   expect most == (list.wishes.first()?.desks else 0)
   expect list.wishes.map(wish => -wish.desks).is_sorted()
 }
+
+// These gifts don't come from the catalog. HDMI and DVI carry one signal, so each is plain wire.
+test "no real adapter, once it's recorded, completes more desks than the first wish" (seed: u64) {
+  var rng = random.new(seed)
+  physical =
+    samples.with_dvi_i(samples.random_parts(edit rng, computers: 5, screens: 5, adapters: 2))
+  var parts = physical.map(part => samples.recorded(part))
+  var demands: List<Demand> = [Demand { needs: samples.random_needs(edit rng), desks: 5 }]
+  promised = make(parts, demands).wishes.first()?.desks else 0
+  _ = serve(edit parts, edit demands)
+
+  ends = [Connector.hdmi, :dvi_d, :dvi_i].flat_map(connector => {
+    Gender.all.map(gender => End { connector, gender, direction: :both })
+  })
+
+  for at, one in ends {
+    for other in ends[at..] {
+      gift = samples.recorded(samples.part(:adapter, [one, other]))
+      expect donate(parts, demands, gift, 10).desks <= promised
+    }
+  }
+}
