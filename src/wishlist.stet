@@ -36,11 +36,13 @@ pub fn make(parts: [Part], demands: [Demand]) -> Wishlist {
   Wishlist { desks_missing: unmet.sum(demand => demand.desks), wishes }
 }
 
-// This only saves time, by ruling out an adapter that has an end which fits nothing.
+// This only saves time, by ruling out an adapter that doesn't have two ends which fit something.
 fn could_be_joined(design: Design, bin: Bin) -> Bool {
-  design.ends.all(end => bin.shelves.any(shelf => {
+  fitting = design.ends.count(end => bin.shelves.any(shelf => {
     shelf.design.ends.any(other => other.connector == end.connector and other.gender != end.gender)
   }))
+
+  fitting >= 2
 }
 
 // A trial with plenty of the best adapters shows how many desks they could complete. But the
