@@ -3,7 +3,7 @@ import tasks
 import ./hardware { Connector, Gender }
 import ./plan
 import ./samples {
-  cable, computer, converter, coupler, full_hd, hd, modest, numbered, rated, screen, xga,
+  cable, computer, converter, coupler, full_hd, hd, modest, numbered, rated, screen, unpowered, xga,
 }
 
 fn wishes(parts: [Part], needs: Needs = modest) -> List<Wish> {
@@ -98,6 +98,21 @@ test "a wish is only as good as the orders that it would serve ask" {
 
   expect make(parts, demands).wishes[0].resolution == hd
   expect make(parts, demands[..2]).wishes[0].resolution == xga
+}
+
+// The older order would take both unpowered pieces for one desk. The other can use one on each.
+test "a weaker adapter is asked for if it completes more desks" {
+  parts = numbered([computer([:vga]), screen([:vga])].flat_map(part => [
+    unpowered(part),
+    rated(part, xga),
+  ]))
+  demands = [
+    Demand { needs: Needs { min_resolution: full_hd, outlets: none }, desks: 1 },
+    Demand { needs: Needs { min_resolution: xga, outlets: 1 }, desks: 2 },
+  ]
+
+  best = make(parts, demands).wishes[0]
+  expect (best.desks, best.quantity, best.resolution) == (2, 2, xga)
 }
 
 test "odd cables that lead nowhere don't keep donors from the wishlist" {
