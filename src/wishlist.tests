@@ -100,18 +100,19 @@ test "a wish is only as good as the orders that it would serve ask" {
   expect make(parts, demands[..2]).wishes[0].resolution == xga
 }
 
-// The older order would take both unpowered pieces for one desk. The other can use one on each.
+// An order for full HD would take both unpowered pieces for one desk. One that asks for less, and
+// has one outlet, can use them for two.
+fn contested_outlets() -> List<Part> {
+  numbered([computer([:vga]), screen([:vga])].flat_map(part => [unpowered(part), rated(part, xga)]))
+}
+
 test "a weaker adapter is asked for if it completes more desks" {
-  parts = numbered([computer([:vga]), screen([:vga])].flat_map(part => [
-    unpowered(part),
-    rated(part, xga),
-  ]))
   demands = [
     Demand { needs: Needs { min_resolution: full_hd, outlets: none }, desks: 1 },
     Demand { needs: Needs { min_resolution: xga, outlets: 1 }, desks: 2 },
   ]
 
-  best = make(parts, demands).wishes[0]
+  best = make(contested_outlets(), demands).wishes[0]
   expect (best.desks, best.quantity, best.resolution) == (2, 2, xga)
 }
 
@@ -217,6 +218,32 @@ test "each adapter that would complete a desk is listed, and none would beat the
 
   expect most == (list.wishes.first()?.desks else 0)
   expect list.wishes.map(wish => -wish.desks).is_sorted()
+}
+
+test "no resolution or quantity of an adapter completes more desks than its wish" (seed: u64) {
+  var rng = random.new(seed)
+  for bin in [
+    samples.random_parts(edit rng, computers: 7, screens: 7, adapters: rng.below(4)),
+    samples.varied(edit rng, contested_outlets()),
+  ] {
+    // Older orders ask for more pixels, so a weaker gift passes them by.
+    var parts = copy bin
+    var demands = [full_hd, hd, xga].map(min_resolution => Demand {
+      needs: Needs { min_resolution, outlets: 1 + rng.below(2) },
+      desks: 1 + rng.below(3),
+    })
+
+    list = make(parts, demands)
+    _ = serve(edit parts, edit demands)
+    for wish in list.wishes {
+      for resolution in [xga, hd, full_hd] {
+        gift = adapter(wish.ends, resolution, wish.needs_power)
+        for quantity in 1..=8 {
+          expect donate(parts, demands, gift, quantity).desks <= wish.desks
+        }
+      }
+    }
+  }
 }
 
 // These gifts don't come from the catalog. HDMI and DVI carry one signal, so each is plain wire.
