@@ -44,7 +44,7 @@
   and after it. Its wishes are alternatives, so their desks don't add up.
 - A wish is a two-way adapter if its connectors carry the same signal, and otherwise a one-way
   converter. It's taken to need power if it converts from VGA, or from HDMI or DVI to DisplayPort or USB-C.
-- A wish's resolution is the highest that's asked for by the orders that it would serve. A weaker
-  adapter might complete as many desks, but for other orders.
+- A wish's resolution is the highest that's asked for by the orders that it would serve. It's for a
+  weaker adapter only if that completes more desks, which it may do by passing over an older order.
 - An item has up to 12 ends, an order up to 1,000 desks of up to 100 outlets, and a label or a school's
   name up to 200 characters. An address may ask for the wishlist 30 times a minute.

@@ -45,17 +45,13 @@ fn could_be_joined(design: Design, bin: Bin) -> Bool {
   fitting >= 2
 }
 
-// A trial with plenty of the best adapters shows how many desks they could complete. But the
-// planner takes the shortest chain, which may have two of them where a longer one needs only one.
-// So this then asks for one fewer, for as long as that costs no desk.
+// The planner takes the shortest chain, which may have two of the adapters where a longer one needs
+// only one. So this asks for one fewer, for as long as that costs no desk.
 fn wish_for(design: Design, bin: Bin, unmet: [Demand]) -> Wish? {
   claim if result is some(wish) { comes_true(wish, design, bin, unmet) }
 
-  highest = try unmet.map(demand => demand.needs.min_resolution).max_by(each => each.pixels())
-
-  // A chain has at most two of one design.
-  plenty = 2 * min(bin.count(:computer), bin.count(:screen))
-  var wish = try wish_within(design, highest, plenty, bin, unmet)
+  best = try best_outcome(design, bin, unmet)
+  var wish = try wish_within(design, best.resolution, best.used, bin, unmet)
   while wish.quantity > wish.desks {  // Each desk takes at least one.
     smaller = wish_within(design, wish.resolution, wish.quantity - 1, bin, unmet) else break
     if smaller.desks < wish.desks { break }
@@ -63,6 +59,23 @@ fn wish_for(design: Design, bin: Bin, unmet: [Demand]) -> Wish? {
   }
 
   wish
+}
+
+// Tries plenty of the adapter at each resolution that's asked for, best first. A weaker one can
+// complete more desks, by passing over an order that would take parts which go further in another.
+fn best_outcome(design: Design, bin: Bin, unmet: [Demand]) -> Outcome? {
+  // A chain has at most two of one design.
+  plenty = 2 * min(bin.count(:computer), bin.count(:screen))
+  var best: Outcome? = none, untried = copy unmet
+  while untried.sum(demand => demand.desks) > (best?.desks else 0) {
+    resolutions = untried.map(demand => demand.needs.min_resolution)
+    highest = resolutions.max_by(each => each.pixels()) else panic("some order wants those desks")
+    outcome = trial(design, highest, plenty, bin, unmet) else break
+    if outcome.desks > (best?.desks else 0) { best = outcome }
+    untried.retain(demand => demand.needs.min_resolution.pixels() < outcome.resolution.pixels())
+  }
+
+  best
 }
 
 // Cuts an offer down to what its desks use. A smaller offer may be planned differently, so the
