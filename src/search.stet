@@ -82,7 +82,14 @@ pub fn Stock.routes_from(self, computer: Size, way_out: Size) -> List<Route> {
 pub fn Stock.cheapest_route(self, computer: Size) -> Route? {
   var routes = List<Route>()
   for way_out in 0..@shelves[computer].design.ends.size {
-    routes.append(@routes_from(computer, way_out))
+    // The nearest screens nearly always settle it, so the rest are only searched if they don't.
+    start = Step { shelf: computer, way_in: none, way_out }
+    nearest = @sweep(start, [], stops_at_nearest: true).min_by(route => route.cost()) else continue
+    if @can_supply(nearest) {
+      routes.push(nearest)
+    } else {
+      routes.append(@routes_from(computer, way_out))
+    }
   }
 
   routes.min_by(route => route.cost())
@@ -139,7 +146,8 @@ fn Stock.fitting_of(self, inlet: Inlet) -> Size {
 data Trail { last: Step, previous: Size?, pieces: Int, outlets: Int }
 
 // Searches breadth first. A fitting is visited again only by a trail that needs fewer outlets.
-fn Stock.sweep(self, start: Step, guesses: [Guess]) -> List<Route> {
+// With `stops_at_nearest`, it leaves out the jacks that take more pieces to reach than another.
+fn Stock.sweep(self, start: Step, guesses: [Guess], stops_at_nearest: Bool = false) -> List<Route> {
   first = Trail { last: start, previous: none, pieces: 1, outlets: @outlets_for(start.shelf) }
   var trails: List<Trail> = [first], arrivals = Map<Jack, Trail>()
   var fewest_outlets = [Int.max_value(); fitting_count]
@@ -148,6 +156,7 @@ fn Stock.sweep(self, start: Step, guesses: [Guess]) -> List<Route> {
   var at = 0
   while at < trails.size {
     trail = trails[at]
+    if stops_at_nearest and arrivals.any((_, whole) => whole.pieces <= trail.pieces) { break }
     wanted = fitting_that_mates(@open_end(trail))
     for arrival in [jack(wanted, false), jack(wanted, true)] {
       inlet = @screen_inlets[arrival].first_where(each => @left[each.shelf] > 0) else continue

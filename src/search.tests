@@ -81,6 +81,12 @@ fn compare_with_model(physical: [Part], needs: Needs) {
       .map(way => (way.pieces.size, way.outlets()))
     expect got.min() == best
   }
+
+  bin = Bin.of(parts)
+  stock = Stock.new(bin, needs)
+  cheapest = stock.shelves_of(:computer).filter_map(at => stock.cheapest_route(at)).first()
+  expect cheapest.map(route => (route.steps.size, route.outlets))
+    == expected.map(way => (way.size, way.count(part => part.needs_power))).min()
 }
 
 // A wishlist takes thousands of searches, and has 30 s for them.
