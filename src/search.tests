@@ -93,9 +93,9 @@ fn compare_with_model(physical: [Part], needs: Needs) {
 test "however many adapters lead nowhere, a search takes under 5 ms" (seed: u64) {
   var rng = random.new(seed)
   parts = samples.dead_ends(edit rng)
-  tasks.isolated(limits: tasks.Limits { cpu: :total(50ms) }, () => {
+  expect tasks.isolated(limits: tasks.Limits { cpu: :total(50ms) }, () => {
     for _ in 0..10 { _ = chains(parts, modest) }
-  })
+  }) succeeds
 }
 
 fn could_end_at(way: Chain, goal: Part, needs: Needs) -> Bool {

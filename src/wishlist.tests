@@ -213,7 +213,11 @@ test "each adapter that would complete a desk is listed, and none would beat the
   for design in catalog.designs() {
     gain = donate(parts, demands, adapter(design.ends, full_hd, design.needs_power), 16).desks
     expect (gain > 0) == list.wishes.any(wish => wish.ends == design.ends)
-    most = max(most, gain)
+    if gain == 0 { continue }
+    for resolution in [xga, hd, full_hd] {
+      gift = adapter(design.ends, resolution, design.needs_power)
+      most = max(most, donate(parts, demands, gift, 16).desks)
+    }
   }
 
   expect most == (list.wishes.first()?.desks else 0)
