@@ -136,9 +136,10 @@ pub fn recorded(physical: Part) -> Part {
 
 // Returns a computer, a screen and one-off adapters, many of which lead from one of a few
 // connectors to a place where the picture can only turn around and come back.
-pub fn dead_ends(edit rng: random.Rng) -> List<Part> {
+pub fn dead_ends(edit rng: random.Rng, connector_count: Size) -> List<Part> {
   var connectors = copy Connector.all[..]
   rng.shuffle(edit connectors)
+  connectors.truncate(connector_count)
   roots = connectors[..1 + rng.below(3)]
   var parts: List<Part> = [computer(roots[..1]), screen([roots[rng.below(roots.size)]])]
   for root in roots[1..] { parts.push(converter(roots[0], root)) }

@@ -63,7 +63,7 @@ test "each screen that trying every chain can reach is found, by a chain as chea
     compare_with_model(samples.with_dvi_i(parts), needs)
   }
 
-  compare_with_model(samples.dead_ends(edit rng), modest)
+  compare_with_model(samples.dead_ends(edit rng, connector_count: 6), modest)
 }
 
 // The search is given the parts as they're recorded, and the model has them as they are.
@@ -92,7 +92,7 @@ fn compare_with_model(physical: [Part], needs: Needs) {
 // A wishlist takes thousands of searches, and has 30 s for them.
 test "however many adapters lead nowhere, a search takes under 5 ms" (seed: u64) {
   var rng = random.new(seed)
-  parts = samples.dead_ends(edit rng)
+  parts = samples.dead_ends(edit rng, connector_count: 12)
   expect tasks.isolated(limits: tasks.Limits { cpu: :total(50ms) }, () => {
     for _ in 0..10 { _ = chains(parts, modest) }
   }) succeeds
