@@ -65,7 +65,8 @@ fn wish_for(design: Design, bin: Bin, unmet: [Demand]) -> Wish? {
 // complete more desks, by passing over an order that would take parts which go further in another.
 fn best_outcome(design: Design, bin: Bin, unmet: [Demand]) -> Outcome? {
   // A chain has at most two of one design.
-  plenty = 2 * min(bin.count(:computer), bin.count(:screen))
+  most_desks = min(min(bin.count(:computer), bin.count(:screen)), unmet.sum(demand => demand.desks))
+  plenty = 2 * most_desks
   var best: Outcome? = none, untried = copy unmet
   while untried.sum(demand => demand.desks) > (best?.desks else 0) {
     resolutions = untried.map(demand => demand.needs.min_resolution)
