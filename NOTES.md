@@ -12,8 +12,17 @@
 - **When has a hard computer lost its parts?** When it has no desk, though it could be connected with
   what easier computers were given and what's left over. The desks of computers that are at least as
   hard count as they were planned: the planner tries to reroute those, but not in every possible way.
+  Trying every way would have saved a hard computer in 9 of 20,000 small random bins, and added a desk
+  at no computer's expense in 62. That takes exponential time, so it isn't done.
 - **How can one adapter complete several desks?** Donors are shown kinds of adapter, each with how
   many are needed.
+- **Should the wishlist wait for orders to be planned?** It doesn't: it supposes that they will be
+  before a gift is recorded. If the gift comes first, an older order may take it in place of parts that
+  were here, and about 1 wish in 25 then fell short on small random bins. The alternative is to list
+  only what planned orders still lack.
+- **How is someone's access ended?** Staff give the account a new token, and throw that away. Accounts
+  can't be listed or removed. A token that's issued for account 1, the admin, works beside ADMIN_TOKEN,
+  and outlasts a change to that.
 
 ## Rules that must always hold
 1. Every joint on my packing list is a plug and a socket that fit, and no socket gets two plugs.
@@ -22,7 +31,8 @@
 4. No item is on two desks, or twice on one.
 5. A school gets no more desks than it ordered, and no desk needs more outlets than it has.
 6. A computer that's hard to connect doesn't lose its parts to one that's easy.
-7. If I donate the adapters that the wishlist asks for, they complete as many desks as it said.
+7. If I donate the adapters that the wishlist asks for, they complete as many desks as it said,
+   provided that the waiting orders were planned first, and nothing else has changed.
    Every one is used, and one fewer would complete fewer desks.
 
 ## Other rules that a user would notice

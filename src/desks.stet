@@ -20,7 +20,7 @@ pub fn add_routes(edit router: http.Router<Text>) {
 
 data Planned is Json { desks_added: Int, desks_missing: Int }
 
-// Fills as many of the order's missing desks as the bin allows, and leaves its other desks alone.
+// Fills the order's missing desks until what's left can't make another, and leaves the rest alone.
 fn plan_order(technician: Technician, edit tx: Tx, id: Id<Orders>) -> Planned {
   // The rows that are inserted are the ones that were worked out for this order, once it was
   // locked.

@@ -177,7 +177,8 @@ test "no computer is left out while easier ones, or the bin, hold parts that wou
 }
 
 // The planner doesn't promise the most desks, since a hard case may take parts that two easy ones
-// could have used. It's a desk short in 17 of these bins, and this notices if it gets worse.
+// could have used, and it doesn't try every way of rerouting. It's a desk short in 17 of these
+// bins, and this notices if it gets worse.
 test "nearly every small bin gives as many desks as the best plan would" {
   set_time_limit(120s)
   var rng = random.new(1), short = 0
