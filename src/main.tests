@@ -181,6 +181,27 @@ test "a DVI-I socket that's recorded as two ends takes either plug, but not both
   })
 }
 
+test "a screen has to be as wide as the order asks, however many pixels it has" {
+  with_server(() => {
+    _ = (record(vga_computer()), record(vga_cable()))
+    _ = record(item_json(:screen, "Square", ["vga socket input"], "1280x1024"))
+    id = place(order_json(1, "1366x768"))
+    expect plan_order(id) == 0
+
+    wide = record(item_json(:screen, "Wide", ["vga socket input"], "1600x900"))
+    expect plan_order(id) == 1 and packed_items(id) == [1, 2, wide]
+    expect packing_list(id).text_at("desks.0.resolution") == "1600x900"
+  })
+}
+
+test "a screen has to be as tall as the order asks, however many pixels it has" {
+  with_server(() => {
+    _ = (record(vga_computer()), record(vga_cable()))
+    _ = record(item_json(:screen, "Wide", ["vga socket input"], "1600x900"))
+    expect plan_order(place(order_json(1, "1280x1024"))) == 0
+  })
+}
+
 test "planning again fills only the desks that are missing" {
   with_server(() => {
     id = place(order_json(2))
@@ -464,6 +485,25 @@ test "a donor sees what's missing, and giving it completes those desks" {
 
     expect plan_order(id) == 2
     expect anonymous().get("/wishlist").body == `{"desks_missing":0,"wishes":[]}`
+  })
+}
+
+test "a wish is as wide as one order asks, and as tall as another does" {
+  with_server(() => {
+    for _ in 0..2 {
+      _ = (record(item_json(:computer, "Laptop", ["hdmi socket output"])), record(vga_screen()))
+    }
+
+    ids = [place(order_json(1, "1280x1024")), place(order_json(1, "1366x768"))]
+    gift = item_json(:adapter, "Gift", ["hdmi plug input", "vga plug output"], "1366x1024")
+    list = anonymous().get("/wishlist")
+    expect list.text_at("wishes.0.resolution") == "1366x1024"
+    expect list.int_at("wishes.0.desks") == 2 and list.int_at("wishes.0.quantity") == 2
+    for _ in 0..2 {
+      expect admin().post("/items", gift).json_at("ends") == list.json_at("wishes.0.ends")
+    }
+
+    expect ids.map(id => plan_order(id)) == [1, 1]
   })
 }
 
