@@ -18,8 +18,8 @@ fn extend(
   edit found: List<List<Part>>,
 ) {
   last = so_far[so_far.size - 1]
-  wanted = needs.min_resolution
-  if last.resolution.width * last.resolution.height < wanted.width * wanted.height { return }
+  if last.resolution.width < needs.min_resolution.width { return }
+  if last.resolution.height < needs.min_resolution.height { return }
   if needs.outlets is some(most) and so_far.count(part => part.needs_power) > most { return }
   if last.kind == :screen { return found.push(so_far) }
 

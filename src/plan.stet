@@ -42,9 +42,9 @@ fn as_recorded(piece: Piece, part: Part) -> Piece {
 
 // No piece lets the school down, and everything can be plugged in.
 pub spec fn suits(desk: Chain, needs: Needs) -> Bool {
-  least = needs.min_resolution.width * needs.min_resolution.height
   (every piece in desk.pieces {
-    piece.part.resolution.width * piece.part.resolution.height >= least
+    piece.part.resolution.width >= needs.min_resolution.width
+      and piece.part.resolution.height >= needs.min_resolution.height
   })
     and if needs.outlets is some(most) {
       desk.pieces.count(piece => piece.part.needs_power) <= most

@@ -6,6 +6,11 @@ import ./hardware { Connector, Direction, End, Gender, Kind, Part, Resolution }
 pub const xga = Resolution { width: 1024, height: 768 }
 pub const hd = Resolution { width: 1280, height: 720 }
 pub const full_hd = Resolution { width: 1920, height: 1080 }
+pub const sxga = Resolution { width: 1280, height: 1024 }
+pub const wxga = Resolution { width: 1366, height: 768 }
+
+// Of two of these, one is often wider and the other taller.
+pub const shapes: [Resolution] = [xga, hd, wxga, sxga, full_hd]
 
 pub fn part(kind: Kind, ends: [End]) -> Part {
   Part { id: 0, kind, ends: copy ends, resolution: full_hd, needs_power: kind != :adapter }
@@ -100,6 +105,16 @@ pub fn varied(edit rng: random.Rng, bin: [Part]) -> List<Part> {
   for _ in 0..rng.below(4) { parts.push(bin[rng.below(bin.size)]) }
   for _ in 0..rng.below(5) { parts.push(random_part(edit rng, Kind.all[rng.below(3)])) }
   numbered(parts)
+}
+
+// Gives about half of the parts a resolution of any shape.
+pub fn reshaped(edit rng: random.Rng, bin: [Part]) -> List<Part> {
+  var parts = copy bin
+  for edit each in parts {
+    if rng.below(2) == 0 { each.resolution = shapes[rng.below(shapes.size)] }
+  }
+
+  parts
 }
 
 // Swaps the connectors around, so that a random bin's three may be any of the twelve.

@@ -61,6 +61,9 @@ test "each screen that trying every chain can reach is found, by a chain as chea
     needs = samples.random_needs(edit rng)
     compare_with_model(parts, needs)
     compare_with_model(samples.with_dvi_i(parts), needs)
+
+    min_resolution = samples.shapes[rng.below(samples.shapes.size)]
+    compare_with_model(samples.reshaped(edit rng, parts), Needs { ..needs, min_resolution })
   }
 
   compare_with_model(samples.dead_ends(edit rng, connector_count: 6), modest)
@@ -100,7 +103,8 @@ test "however many adapters lead nowhere, a search takes under 5 ms" (seed: u64)
 
 fn could_end_at(way: Chain, goal: Part, needs: Needs) -> Bool {
   last = way.pieces[way.pieces.size - 1]
-  goal.resolution.pixels() >= needs.min_resolution.pixels()
+  goal.resolution.width >= needs.min_resolution.width
+    and goal.resolution.height >= needs.min_resolution.height
     and goal.needs_power == last.part.needs_power
     and goal.ends.any(end => end == last.end_in())
 }

@@ -3,7 +3,7 @@ import tasks
 import ./hardware { Connector, Gender }
 import ./plan
 import ./samples {
-  cable, computer, converter, coupler, full_hd, hd, modest, numbered, rated, screen, unpowered, xga,
+  cable, computer, converter, coupler, full_hd, hd, modest, numbered, rated, screen, sxga, unpowered, wxga, xga,
 }
 
 fn wishes(parts: [Part], needs: Needs = modest) -> List<Wish> {
@@ -140,27 +140,35 @@ fn serve(edit parts: List<Part>, edit demands: List<Demand>) -> List<Int> {
   added
 }
 
-// `best_served` is the most pixels that were asked for by an order which gained a desk.
-data Donation { desks: Int, unused: Int, best_served: Int }
+// `width` and `height` are the greatest that were asked for by the orders which gained a desk.
+data Donation { desks: Int, unused: Int, width: Int, height: Int }
 
 const first_gift_id = 1000
 
 fn donate(parts: [Part], demands: [Demand], gift: Part, quantity: Int) -> Donation {
-  var with_gift = copy parts, waiting = copy demands, best_served = 0
+  var with_gift = copy parts, waiting = copy demands, width = 0, height = 0
   for at in 0..quantity { with_gift.push(Part { ..copy gift, id: first_gift_id + at }) }
   added = serve(edit with_gift, edit waiting)
   for at, demand in demands {
     if added[at] > 0 {
-      best_served = max(best_served, demand.needs.min_resolution.pixels())
+      width = max(width, demand.needs.min_resolution.width)
+      height = max(height, demand.needs.min_resolution.height)
     }
   }
 
   unused = with_gift.count(part => part.id >= first_gift_id)
-  Donation { desks: added.sum(), unused, best_served }
+  Donation { desks: added.sum(), unused, width, height }
 }
 
 fn adapter(ends: [End], resolution: Resolution, needs_power: Bool) -> Part {
   Part { id: 0, kind: :adapter, ends: copy ends, resolution, needs_power }
+}
+
+// Pairs each width that an order asks for with each height.
+fn gift_resolutions(demands: [Demand]) -> List<Resolution> {
+  asked = demands.map(demand => demand.needs.min_resolution)
+  pairs = asked.flat_map(one => asked.map(other => Resolution { ..one, height: other.height }))
+  Set.of(pairs).keys()
 }
 
 // A wishlist, with what's left of the bin and the orders once those have been planned.
@@ -171,7 +179,7 @@ fn draw(edit rng: random.Rng, bin: [Part]) -> Drawn {
   var demands = List.filled_by(1 + rng.below(3), _ => Demand {
     needs: Needs {
       ..samples.random_needs(edit rng),
-      min_resolution: [xga, hd, full_hd][rng.below(3)],
+      min_resolution: samples.shapes[rng.below(samples.shapes.size)],
     },
     desks: 1 + rng.below(4),
   })
@@ -195,7 +203,7 @@ test "each wish comes true, and asks for no more and no better than its desks ne
       rng.shuffle(edit gift.ends)  // A volunteer may record either end first.
       expect wish.desks > 0
       expect donate(parts, demands, gift, wish.quantity)
-        == Donation { desks: wish.desks, unused: 0, best_served: wish.resolution.pixels() }
+        == Donation { desks: wish.desks, unused: 0, width: wish.resolution.width, height: wish.resolution.height }
       expect donate(parts, demands, gift, wish.quantity - 1).desks < wish.desks
     }
   }
@@ -214,7 +222,7 @@ test "each adapter that would complete a desk is listed, and none would beat the
     gain = donate(parts, demands, adapter(design.ends, full_hd, design.needs_power), 16).desks
     expect (gain > 0) == list.wishes.any(wish => wish.ends == design.ends)
     if gain == 0 { continue }
-    for resolution in [xga, hd, full_hd] {
+    for resolution in gift_resolutions(demands) {
       gift = adapter(design.ends, resolution, design.needs_power)
       most = max(most, donate(parts, demands, gift, 16).desks)
     }
@@ -232,7 +240,8 @@ test "no resolution or quantity of an adapter completes more desks than its wish
   ] {
     // Older orders ask for more pixels, so a weaker gift passes them by.
     var parts = copy bin
-    var demands = [full_hd, hd, xga].map(min_resolution => Demand {
+    asked = if rng.below(2) == 0 { [full_hd, hd, xga] } else { [sxga, wxga, xga] }
+    var demands = asked.map(min_resolution => Demand {
       needs: Needs { min_resolution, outlets: 1 + rng.below(2) },
       desks: 1 + rng.below(3),
     })
@@ -240,7 +249,7 @@ test "no resolution or quantity of an adapter completes more desks than its wish
     list = make(parts, demands)
     _ = serve(edit parts, edit demands)
     for wish in list.wishes {
-      for resolution in [xga, hd, full_hd] {
+      for resolution in gift_resolutions(demands) {
         gift = adapter(wish.ends, resolution, wish.needs_power)
         for quantity in 1..=8 {
           expect donate(parts, demands, gift, quantity).desks <= wish.desks
