@@ -3,8 +3,6 @@
 ## Open questions about the spec
 - **What is a matching socket?** Here it's one of exactly the plug's connector. A DVI-I socket also
   takes a DVI-D plug, so volunteers record it as two ends, `dvi_i` and `dvi_d`.
-- **Which of two resolutions is weaker?** The one with fewer pixels. So a 1280x1024 screen satisfies
-  an order for 1366x768, although it's narrower.
 - **What does a need for power change?** An order may say how many outlets a desk has, and each piece
   that needs power takes one, including the computer and the screen.
 - **Which case is hardest?** The computer that can reach the fewest free screens. It's served even if
@@ -27,7 +25,8 @@
 ## Rules that must always hold
 1. Every joint on my packing list is a plug and a socket that fit, and no socket gets two plugs.
 2. The picture gets from the computer to the screen: no converter is used backward.
-3. A desk's resolution is that of its weakest piece, and is at least what the school asked for.
+3. Every piece of a newly planned desk is as wide and as tall as the school asked. A desk's resolution
+   is that of its weakest piece, which is the one with the fewest pixels.
 4. No item is on two desks, or twice on one.
 5. A school gets no more desks than it ordered, and no desk needs more outlets than it has.
 6. A computer that's hard to connect doesn't lose its parts to one that's easy.
@@ -43,6 +42,7 @@
   hardest computer that can use it. A saved desk is never rerouted.
 - Of parts that differ only in resolution, the weakest that's good enough is used, oldest first.
   The order in which an item's ends were recorded makes no difference.
+- A saved desk that's narrower or shorter than its order asks can still be listed and shipped.
 - An item with several outputs feeds only one screen, since it can't be on two desks.
 - An adapter's two-way `dvi_i` and `dvi_d` sockets count as one socket, unless it has a further
   two-way DVI socket, or no other end. A saved desk isn't checked for that again.
@@ -54,7 +54,8 @@
   and after it. Its wishes are alternatives, so their desks don't add up.
 - A wish is a two-way adapter if its connectors carry the same signal, and otherwise a one-way
   converter. It's taken to need power if it converts from VGA, or from HDMI or DVI to DisplayPort or USB-C.
-- A wish's resolution is the highest that's asked for by the orders that it would serve. It's for a
-  weaker adapter only if that completes more desks, which it may do by passing over an older order.
+- A wish's resolution is the greatest width and the greatest height that the orders it would serve ask
+  for. It's for a weaker adapter only if that completes more desks, which it may do by passing over
+  an older order.
 - An item has up to 12 ends, an order up to 1,000 desks of up to 100 outlets, and a label or a school's
   name up to 200 characters. An address may ask for the wishlist 30 times a minute.

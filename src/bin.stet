@@ -15,32 +15,39 @@ fn Design.rank(self) -> (Int, Bool, Int, List<(Int, Int, Int)>) {
   (@ends.size, @needs_power, Int(@kind), @ends.map(end => end.rank()))
 }
 
-data Unit { id: Int, resolution: Resolution }
-
 pub const imagined_id = Int.max_value()
 
-// Weaker units come first, and then older ones.
-fn Unit.rank(self) -> (Int, Int) { (@resolution.pixels(), @id) }
+// The ids of a shelf's parts that have one resolution, oldest first. There's at least one.
+data Lot { resolution: Resolution, ids: Deque<Int> }
 
-// The units are in order of rank.
-pub type Shelf { pub readonly design: Design, units: List<Unit> }
+pub type Shelf { pub readonly design: Design, lots: List<Lot> }
+
+// The part has to be newer than those that are here.
+fn Shelf.add(edit self, resolution: Resolution, id: Int) {
+  rank = (resolution.width, resolution.height)
+  at = @lots.partition_point(lot => (lot.resolution.width, lot.resolution.height) < rank)
+  if at == @lots.size or @lots[at].resolution != resolution {
+    @lots.insert(at, Lot { resolution, ids: Deque() })
+  }
+
+  @lots[at].ids.push_back(id)
+}
 
 // The order of the shelves doesn't depend on when their parts arrived, and so nor does a plan's
 // shape. The wishlist relies on that to foresee what a donation will do.
 pub type Bin { pub readonly shelves: List<Shelf> }
 
 pub fn Bin.of(parts: [Part]) -> Bin {
-  var by_design = Map<Design, List<Unit>>()
-  for part in parts {
+  var by_design = Map<Design, Shelf>()
+  for at in List.filled_by(parts.size, at => at).sorted_by(at => parts[at].id) {
+    part = parts[at]
     design = Design { kind: part.kind, ends: part.ends, needs_power: part.needs_power }.shelved()
-    by_design.get_or_insert(design, []).push(Unit { id: part.id, resolution: part.resolution })
+    by_design
+      .get_or_insert_by(design, () => Shelf { design, lots: [] })
+      .add(part.resolution, part.id)
   }
 
-  var shelves = List<Shelf>()
-  for design, units in by_design {
-    shelves.push(Shelf { design, units: units.sorted_by(unit => unit.rank()) })
-  }
-
+  var shelves = by_design.values()
   shelves.sort_by(shelf => shelf.design.rank())
   Bin { shelves }
 }
@@ -52,38 +59,40 @@ pub fn Bin.imagine(edit self, wanted: Design, resolution: Resolution, count: Siz
   rank = design.rank()
   at = @shelves.partition_point(shelf => shelf.design.rank() < rank)
   if at == @shelves.size or @shelves[at].design != design {
-    @shelves.insert(at, Shelf { design, units: [] })
+    @shelves.insert(at, Shelf { design, lots: [] })
   }
 
-  edit units = @shelves[at].units
-  units.grow_by(count, Unit { id: imagined_id, resolution })
-  units.sort_by(unit => unit.rank())
+  for _ in 0..count { @shelves[at].add(resolution, imagined_id) }
 }
 
 pub fn Bin.count(self, kind: Kind) -> Int {
-  @shelves.sum(shelf => if shelf.design.kind == kind { shelf.units.size } else { 0 })
-}
-
-fn Shelf.count_weaker(self, resolution: Resolution) -> Int {
-  @units.partition_point(unit => unit.resolution.pixels() < resolution.pixels())
+  @shelves.sum(shelf => if shelf.design.kind == kind {
+    shelf.lots.sum(lot => lot.ids.size)
+  } else {
+    0
+  })
 }
 
 pub fn Shelf.count_at_least(self, resolution: Resolution) -> Int {
-  @units.size - @count_weaker(resolution)
+  @lots.sum(lot => if lot.resolution.covers(resolution) { lot.ids.size } else { 0 })
 }
 
-// Takes the weakest part that's good enough, which saves the better ones for orders that need them.
-// Its ends are in the shelf's order.
+// Takes the weakest part that's good enough, which saves the better ones for orders that need them,
+// and the oldest of those. Its ends are in the shelf's order.
 pub fn Bin.take_from(edit self, shelf_index: Size, at_least: Resolution) -> Part {
   edit shelf = @shelves[shelf_index]
-  at = shelf.count_weaker(at_least)
-  unit = shelf.units[at]
-  shelf.units.remove(at)
+  at = shelf.lots.find_min_by(lot => {
+    (not lot.resolution.covers(at_least), lot.resolution.pixels(), lot.ids[0])
+  }) else panic("the shelf is empty")
+
+  resolution = shelf.lots[at].resolution
+  id = shelf.lots[at].ids.remove(0)
+  if shelf.lots[at].ids.is_empty() { shelf.lots.remove(at) }
   Part {
-    id: unit.id,
+    id,
     kind: shelf.design.kind,
     ends: shelf.design.ends,
-    resolution: unit.resolution,
+    resolution,
     needs_power: shelf.design.needs_power,
   }
 }

@@ -59,6 +59,19 @@ pub data Resolution { width: Pixels, height: Pixels }
 // Of two resolutions, the weaker is the one with fewer pixels.
 pub fn Resolution.pixels(self) -> Int { @width * @height }
 
+// Whether it's good enough for an order, which more pixels alone don't make it.
+pub fn Resolution.covers(self, asked: Resolution) -> Bool {
+  @width >= asked.width and @height >= asked.height
+}
+
+// Returns the least resolution that covers all of these, or none if there are none.
+pub fn Resolution.covering(asked: [Resolution]) -> Resolution? {
+  Resolution {
+    width: try asked.map(each => each.width).max(),
+    height: try asked.map(each => each.height).max(),
+  }
+}
+
 pub Resolution is Shown {
   fn text(self) -> Text { "{@width}x{@height}" }
 }

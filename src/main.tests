@@ -146,7 +146,7 @@ test "a packing list says what to join to what, and how good the picture is" {
     _ = record(vga_screen())
     _ = record(vga_cable())
     _ = record(
-      item_json(:adapter, "Converter", ["vga socket output", "hdmi plug input"], "1280x720")
+      item_json(:adapter, "Converter", ["vga socket output", "hdmi plug input"], "1366x768")
     )
     _ = record(item_json(:computer, "Laptop", ["usb_c socket output", "hdmi socket output"]))
     expect plan_order(place(order_json(1, "1920x1080"))) == 0
@@ -161,7 +161,7 @@ test "a packing list says what to join to what, and how good the picture is" {
       `{"item_id":1,"kind":"screen","label":"Monitor","needs_power":true,"joins_previous_by":"vga socket"}`,
     ]
     expect packing_list(id).json_at("desks")
-      == `[{"number":1,"resolution":"1280x720","outlets":2,"pieces":[` + pieces.join(",") + "]}]"
+      == `[{"number":1,"resolution":"1366x768","outlets":2,"pieces":[` + pieces.join(",") + "]}]"
   })
 }
 
@@ -199,6 +199,22 @@ test "a screen has to be as tall as the order asks, however many pixels it has" 
     _ = (record(vga_computer()), record(vga_cable()))
     _ = record(item_json(:screen, "Wide", ["vga socket input"], "1600x900"))
     expect plan_order(place(order_json(1, "1280x1024"))) == 0
+  })
+}
+
+test "a desk that was saved with too narrow a screen is still listed and shipped" {
+  with_server(() => {
+    _ = (record(vga_computer()), record(vga_cable()))
+    _ = record(item_json(:screen, "Square", ["vga socket input"], "1280x1024"))
+    id = place(order_json(1, "1366x768"))
+    with db.Pool = db.new_pool(), db.Db = test_db.of_scene() {
+      _ = db.transaction(tx => tx.execute("""
+        insert into piece values (1, 1, 1, 0, null, 0), (2, 1, 1, 1, 0, 1), (3, 1, 1, 2, 0, null)
+        """))
+    }
+
+    expect plan_order(id) == 0 and packing_list(id).text_at("desks.0.resolution") == "1280x1024"
+    expect admin().post("/orders/{id}/ship", "").status() == 200
   })
 }
 

@@ -77,7 +77,7 @@ fn meets(desk: Chain, needs: Needs) -> Bool {
   claim result == suits(desk, needs)
 
   if needs.outlets is some(most) and desk.outlets() > most { return false }
-  desk.resolution().pixels() >= needs.min_resolution.pixels()
+  desk.pieces.all(piece => piece.part.resolution.covers(needs.min_resolution))
 }
 
 fn uses_each_item_once(desks: [Chain]) -> Bool {

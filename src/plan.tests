@@ -1,5 +1,5 @@
 import random
-import ./hardware { End }
+import ./hardware { End, Resolution }
 import ./model
 import ./samples {
   cable, computer, converter, full_hd, modest, numbered, part, powered, rated, screen, unpowered,
@@ -39,6 +39,13 @@ test "the weakest part that's good enough is used" {
   parts = [computer([:vga]), screen([:vga]), cable(:vga, :vga), rated(cable(:vga, :vga), xga)]
   expect ids(parts) == [[0, 3, 1]]
   expect ids(parts, Needs { min_resolution: full_hd, outlets: none }) == [[0, 2, 1]]
+}
+
+test "of the parts that are wide and tall enough, the oldest with the fewest pixels is used" {
+  sizes = [(1200, 800), (1000, 768), (1600, 1200), (1600, 900), (1440, 1000), (1600, 900)]
+  cables = sizes.map(((width, height)) => rated(cable(:vga, :vga), Resolution { width, height }))
+  parts = cables + List.filled(6, computer([:vga])) + List.filled(6, screen([:vga]))
+  expect ids(parts).map(desk => desk[1]) == [0, 3, 4, 5, 2]
 }
 
 test "a cable is the same part whichever end was recorded first" {
@@ -84,6 +91,12 @@ test "the check refuses a plan that breaks any rule" {
   expect not is_sound(desks + desks, parts, modest, 2)
   expect not is_sound(desks, parts[..2], modest, 1)
   expect not is_sound(desks, parts, Needs { min_resolution: full_hd, outlets: none }, 1)
+  expect not is_sound(
+    desks,
+    parts,
+    Needs { min_resolution: Resolution { width: 1025, height: 1 }, outlets: none },
+    1,
+  )
   expect not is_sound(desks, parts, Needs { min_resolution: xga, outlets: 1 }, 1)
 }
 

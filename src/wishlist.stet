@@ -61,22 +61,36 @@ fn wish_for(design: Design, bin: Bin, unmet: [Demand]) -> Wish? {
   wish
 }
 
-// Tries plenty of the adapter at each resolution that's asked for, best first. A weaker one can
-// complete more desks, by passing over an order that would take parts which go further in another.
+// Tries plenty of the adapter at each width and height that would serve other orders, best first. A
+// weaker one can complete more desks, by passing over an order that would take parts which go
+// further in another.
 fn best_outcome(design: Design, bin: Bin, unmet: [Demand]) -> Outcome? {
   // A chain has at most two of one design.
   most_desks = min(min(bin.count(:computer), bin.count(:screen)), unmet.sum(demand => demand.desks))
   plenty = 2 * most_desks
-  var best: Outcome? = none, untried = copy unmet
-  while untried.sum(demand => demand.desks) > (best?.desks else 0) {
-    resolutions = untried.map(demand => demand.needs.min_resolution)
-    highest = resolutions.max_by(each => each.pixels()) else panic("some order wants those desks")
-    outcome = trial(design, highest, plenty, bin, unmet) else break
+  var best: Outcome? = none, untried: List<Resolution> = [try enough_for(unmet)]
+  while untried.max_by(each => each.pixels()) is some(offer) {
+    untried.retain(each => each != offer)
+    in_reach = unmet.filter(demand => offer.covers(demand.needs.min_resolution))
+    if min(most_desks, in_reach.sum(demand => demand.desks)) <= (best?.desks else 0) { continue }
+    outcome = trial(design, offer, plenty, bin, unmet) else continue
     if outcome.desks > (best?.desks else 0) { best = outcome }
-    untried.retain(demand => demand.needs.min_resolution.pixels() < outcome.resolution.pixels())
+
+    // A weaker offer only does anything else if it's too narrow or too short for one of these
+    // desks.
+    for rest in [
+      in_reach.filter(demand => demand.needs.min_resolution.width < outcome.resolution.width),
+      in_reach.filter(demand => demand.needs.min_resolution.height < outcome.resolution.height),
+    ] {
+      untried.push(enough_for(rest) else continue)
+    }
   }
 
   best
+}
+
+fn enough_for(demands: [Demand]) -> Resolution? {
+  Resolution.covering(demands.map(demand => demand.needs.min_resolution))
 }
 
 // Cuts an offer down to what its desks use. A smaller offer may be planned differently, so the
@@ -113,7 +127,7 @@ spec fn comes_true(wish: Wish, design: Design, bin: Bin, unmet: [Demand]) -> Boo
     and outcome.resolution == wish.resolution
 }
 
-// `resolution` is the highest that's asked for by an order which gained a desk.
+// `resolution` is the greatest width and height that are asked for by orders which gained a desk.
 data Outcome { desks: Int, used: Size, resolution: Resolution }
 
 // Returns none if the donation completes no desk.
@@ -134,5 +148,5 @@ fn trial(
     }
   }
 
-  Outcome { desks, used, resolution: try served.max_by(each => each.pixels()) }
+  Outcome { desks, used, resolution: try Resolution.covering(served) }
 }

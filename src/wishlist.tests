@@ -3,7 +3,8 @@ import tasks
 import ./hardware { Connector, Gender }
 import ./plan
 import ./samples {
-  cable, computer, converter, coupler, full_hd, hd, modest, numbered, rated, screen, sxga, unpowered, wxga, xga,
+  cable, computer, converter, coupler, full_hd, hd, modest, numbered, rated, screen, sxga,
+  unpowered, wxga, xga,
 }
 
 fn wishes(parts: [Part], needs: Needs = modest) -> List<Wish> {
@@ -90,13 +91,13 @@ test "two adapters are asked for where a desk needs both" {
 }
 
 test "a wish is only as good as the orders that it would serve ask" {
-  parts = numbered(List.filled(2, rated(computer([:vga]), hd)) + List.filled(2, screen([:vga])))
+  parts = numbered(List.filled(2, rated(computer([:vga]), wxga)) + List.filled(2, screen([:vga])))
   demands = [full_hd, xga, hd].map(min_resolution => Demand {
     needs: Needs { min_resolution, outlets: none },
     desks: 1,
   })
 
-  expect make(parts, demands).wishes[0].resolution == hd
+  expect make(parts, demands).wishes[0].resolution == Resolution { width: 1280, height: 768 }
   expect make(parts, demands[..2]).wishes[0].resolution == xga
 }
 
@@ -202,8 +203,13 @@ test "each wish comes true, and asks for no more and no better than its desks ne
       var gift = adapter(wish.ends, wish.resolution, wish.needs_power)
       rng.shuffle(edit gift.ends)  // A volunteer may record either end first.
       expect wish.desks > 0
-      expect donate(parts, demands, gift, wish.quantity)
-        == Donation { desks: wish.desks, unused: 0, width: wish.resolution.width, height: wish.resolution.height }
+      expect donate(parts, demands, gift, wish.quantity) == Donation {
+        desks: wish.desks,
+        unused: 0,
+        width: wish.resolution.width,
+        height: wish.resolution.height,
+      }
+
       expect donate(parts, demands, gift, wish.quantity - 1).desks < wish.desks
     }
   }

@@ -65,9 +65,13 @@ def random_item(kind):
     return {"kind": kind, "label": kind, "ends": ends, "resolution": resolution, "needs_power": needs_power}
 
 
+def sides(resolution):
+    return [int(side) for side in resolution.split("x")]
+
+
 def pixels(resolution):
-    width, height = resolution.split("x")
-    return int(width) * int(height)
+    width, height = sides(resolution)
+    return width * height
 
 
 def has_end(item, name, direction):
@@ -86,7 +90,9 @@ def check_desk(desk, order, items):
         assert has_end(parts[at - 1], near, "output") and has_end(parts[at], far, "input")
         assert near.split()[0] == far.split()[0] and near != far
     weakest = min(pixels(part["resolution"]) for part in parts)
-    assert pixels(desk["resolution"]) == weakest >= pixels(order["min_resolution"])
+    assert pixels(desk["resolution"]) == weakest
+    for part in parts:
+        assert all(has >= asked for has, asked in zip(sides(part["resolution"]), sides(order["min_resolution"])))
     assert desk["outlets"] == sum(part["needs_power"] for part in parts) <= order["outlets_per_desk"]
 
 
