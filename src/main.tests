@@ -165,6 +165,30 @@ test "a packing list says what to join to what, and how good the picture is" {
   })
 }
 
+fn dvi_cable(connector: Str) -> Text {
+  item_json(:adapter, "DVI cable", ["{connector} plug both", "{connector} plug both"])
+}
+
+test "a DVI-D plug fits a DVI-I socket either way, and a DVI-I plug doesn't fit a DVI-D one" {
+  with_server(() => {
+    (from, to) = each(("dvi_i", "dvi_d"), ("dvi_d", "dvi_i"))
+    _ = record(item_json(:computer, "Tower", ["{from} socket output"]))
+    _ = record(item_json(:screen, "Monitor", ["{to} socket input"]))
+    _ = record(dvi_cable("dvi_i"))
+    id = place(order_json(1))
+    expect plan_order(id) == 0
+
+    cable = record(dvi_cable("dvi_d"))
+    expect anonymous().get("/wishlist").body == `{"desks_missing":0,"wishes":[]}`
+    expect plan_order(id) == 1 and packed_items(id) == [1, cable, 2]
+    list = packing_list(id)
+    expect list.text_at("desks.0.pieces.0.joins_next_by") == "{from} socket"
+    expect list.text_at("desks.0.pieces.1.joins_previous_by") == "dvi_d plug"
+    expect list.text_at("desks.0.pieces.1.joins_next_by") == "dvi_d plug"
+    expect list.text_at("desks.0.pieces.2.joins_previous_by") == "{to} socket"
+  })
+}
+
 test "a DVI-I socket that's recorded as two ends takes either plug, but not both at once" {
   with_server(() => {
     _ = record(item_json(:computer, "Tower", ["dvi_i plug output"]))
@@ -178,6 +202,13 @@ test "a DVI-I socket that's recorded as two ends takes either plug, but not both
     expect plan_order(id) == 0
     _ = record(item_json(:adapter, "HDMI to DVI-I", ends))
     expect plan_order(id) == 1 and packed_items(id) == [1, 3, 4, 5, 2]
+
+    _ = record(item_json(:computer, "Laptop", ["hdmi socket output"]))
+    _ = record(item_json(:screen, "Monitor", ["dvi_d plug input"]))
+    _ = record(item_json(:adapter, "HDMI to DVI-I", ends))
+    next = place(order_json(1))
+    expect plan_order(next) == 1 and packed_items(next) == [6, 8, 7]
+    expect packing_list(next).text_at("desks.0.pieces.1.joins_next_by") == "dvi_d socket"
   })
 }
 

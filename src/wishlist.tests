@@ -33,7 +33,9 @@ test "an adapter with a DVI-I socket is counted for both of the plugs that it ta
     samples.part(:screen, [End { connector, gender: :plug, direction: :input }])
   })
 
-  expect wishes(List.filled(2, computer([:hdmi])) + screens)[0].desks == 2
+  best = wishes(List.filled(2, computer([:hdmi])) + screens)[0]
+  expect best.desks == 2
+  expect best.ends.map(end => (end.connector, end.gender)) == [(:hdmi, :plug), (:dvi_i, :socket)]
 }
 
 test "an adapter may complete a chain that's partly in the bin" {
