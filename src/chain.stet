@@ -30,9 +30,14 @@ spec fn joint(before: Piece, after: Piece) -> (End, End)? {
 
 spec fn is_plug_and_socket(before: Piece, after: Piece) -> Bool {
   (near, far) = joint(before, after) else return false
-  near.connector == far.connector
-    and ((near.gender == :plug and far.gender == :socket)
-      or (near.gender == :socket and far.gender == :plug))
+  goes_into(near, far) or goes_into(far, near)
+}
+
+pub spec fn goes_into(plug: End, socket: End) -> Bool {
+  plug.gender == :plug
+    and socket.gender == :socket
+    and (plug.connector == socket.connector
+      or (plug.connector == :dvi_d and socket.connector == :dvi_i))
 }
 
 spec fn runs_forward(before: Piece, after: Piece) -> Bool {

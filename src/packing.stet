@@ -75,8 +75,7 @@ spec fn can_be_joined(from: PackedItem, to: PackedItem, above: Line, below: Line
   far = to.item.ends.value.get(way_in) else return false
   above.joins_next_by == describe_end(near)
     and below.joins_previous_by == describe_end(far)
-    and near.connector == far.connector
-    and near.gender != far.gender
+    and (chain.goes_into(near, far) or chain.goes_into(far, near))
     and near.direction != :input
     and far.direction != :output
 }

@@ -105,7 +105,7 @@ test "the check refuses a desk with two plugs in one DVI-I socket" {
   socket = End { ..plug, gender: :socket, direction: :both }
   parts = numbered([
     part(:computer, [plug]),
-    samples.recorded(part(:adapter, [socket, End { ..socket, connector: :hdmi }])),
+    samples.recorded_the_old_way(part(:adapter, [socket, End { ..socket, connector: :hdmi }])),
     part(:screen, [End { ..plug, connector: :dvi_d, direction: :input }]),
   ])
 

@@ -140,13 +140,25 @@ pub fn with_dvi_i(bin: [Part]) -> List<Part> {
   parts
 }
 
-// Follows README.md, which has volunteers record a DVI-I socket as two ends.
-pub fn recorded(physical: Part) -> Part {
+// Records each DVI-I socket as two ends, as volunteers used to.
+pub fn recorded_the_old_way(physical: Part) -> Part {
   sockets = physical.ends.filter(end => end.connector == :dvi_i and end.gender == :socket)
   Part {
     ..copy physical,
     ends: physical.ends + sockets.map(end => End { ..end, connector: :dvi_d }),
   }
+}
+
+// Records some parts the old way, and the rest as they are. An adapter with two-way sockets for both
+// DVI-I and DVI-D can look like an old record, so it's always recorded the old way.
+pub fn recorded_either_way(edit rng: random.Rng, physical: [Part]) -> List<Part> {
+  physical.map(each => {
+    looks_old = each.ends.size > 2 and [Connector.dvi_i, :dvi_d].all(connector => {
+      each.ends.has(End { connector, gender: :socket, direction: :both })
+    })
+
+    if looks_old or rng.below(2) == 0 { recorded_the_old_way(each) } else { copy each }
+  })
 }
 
 // Returns a computer, a screen and one-off adapters, many of which lead from one of a few

@@ -59,19 +59,21 @@ test "each screen that trying every chain can reach is found, by a chain as chea
   for _ in 0..10 {
     parts = samples.random_parts(edit rng, computers: 1, screens: 3, adapters: 7)
     needs = samples.random_needs(edit rng)
-    compare_with_model(parts, needs)
-    compare_with_model(samples.with_dvi_i(parts), needs)
+    compare_with_model(edit rng, parts, needs)
+    compare_with_model(edit rng, samples.with_dvi_i(parts), needs)
 
     min_resolution = samples.shapes[rng.below(samples.shapes.size)]
-    compare_with_model(samples.reshaped(edit rng, parts), Needs { ..needs, min_resolution })
+    reshaped = samples.reshaped(edit rng, parts)
+    compare_with_model(edit rng, reshaped, Needs { ..needs, min_resolution })
   }
 
-  compare_with_model(samples.dead_ends(edit rng, connector_count: 6), modest)
+  dead_ends = samples.dead_ends(edit rng, connector_count: 6)
+  compare_with_model(edit rng, dead_ends, modest)
 }
 
 // The search is given the parts as they're recorded, and the model has them as they are.
-fn compare_with_model(physical: [Part], needs: Needs) {
-  parts = physical.map(part => samples.recorded(part))
+fn compare_with_model(edit rng: random.Rng, physical: [Part], needs: Needs) {
+  parts = samples.recorded_either_way(edit rng, physical)
   found = chains(parts, needs)
   expected = model.every_chain(physical, physical[0], needs)
   for goal in parts.filter(part => part.kind == :screen) {

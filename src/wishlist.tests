@@ -1,6 +1,7 @@
 import random
 import tasks
 import ./hardware { Connector, Gender }
+import ./model
 import ./plan
 import ./samples {
   cable, computer, converter, coupler, full_hd, hd, modest, numbered, rated, screen, sxga,
@@ -61,8 +62,9 @@ test "nothing is asked for if no order waits, or the bin can fill it, or screens
 test "whatever a computer and a screen have, some adapter is asked for that joins them" {
   from = End { connector: each(Connector.all), gender: each(Gender.all), direction: :output }
   to = End { connector: each(Connector.all), gender: each(Gender.all), direction: :input }
-  found = wishes([samples.part(:computer, [from]), samples.part(:screen, [to])])
-  if from.connector == to.connector and from.gender != to.gender {
+  parts = numbered([samples.part(:computer, [from]), samples.part(:screen, [to])])
+  found = wishes(parts)
+  if model.most_desks(parts, modest) == 1 {
     expect found.is_empty()
   } else {
     expect (found[0].desks, found[0].quantity) == (1, 1)
@@ -272,7 +274,7 @@ test "no real adapter, once it's recorded, completes more desks than the first w
   var rng = random.new(seed)
   physical =
     samples.with_dvi_i(samples.random_parts(edit rng, computers: 5, screens: 5, adapters: 2))
-  var parts = physical.map(part => samples.recorded(part))
+  var parts = samples.recorded_either_way(edit rng, physical)
   var demands: List<Demand> = [Demand { needs: samples.random_needs(edit rng), desks: 5 }]
   promised = make(parts, demands).wishes.first()?.desks else 0
   _ = serve(edit parts, edit demands)
@@ -283,7 +285,7 @@ test "no real adapter, once it's recorded, completes more desks than the first w
 
   for at, one in ends {
     for other in ends[at..] {
-      gift = samples.recorded(samples.part(:adapter, [one, other]))
+      gift = samples.part(:adapter, [one, other])
       expect donate(parts, demands, gift, 10).desks <= promised
     }
   }
