@@ -1,8 +1,6 @@
 # Notes
 
 ## Open questions about the spec
-- **What is a matching socket?** Here it's one of exactly the plug's connector. A DVI-I socket also
-  takes a DVI-D plug, so volunteers record it as two ends, `dvi_i` and `dvi_d`.
 - **What does a need for power change?** An order may say how many outlets a desk has, and each piece
   that needs power takes one, including the computer and the screen.
 - **Which case is hardest?** The computer that can reach the fewest free screens. It's served even if
@@ -23,7 +21,8 @@
   and outlasts a change to that.
 
 ## Rules that must always hold
-1. Every joint on my packing list is a plug and a socket that fit, and no socket gets two plugs.
+1. Every joint on my packing list is a plug and a socket that fit, and no socket gets two plugs,
+   however it was recorded.
 2. The picture gets from the computer to the screen: no converter is used backward.
 3. Every piece of a newly planned desk is as wide and as tall as the school asked. A desk's resolution
    is that of its weakest piece, which is the one with the fewest pixels.
@@ -44,8 +43,8 @@
   The order in which an item's ends were recorded makes no difference.
 - A saved desk that's narrower or shorter than its order asks can still be listed and shipped.
 - An item with several outputs feeds only one screen, since it can't be on two desks.
-- An adapter's two-way `dvi_i` and `dvi_d` sockets count as one socket, unless it has a further
-  two-way DVI socket, or no other end. A saved desk isn't checked for that again.
+- An adapter's two-way `dvi_i` and `dvi_d` sockets count as one socket that was recorded the old way,
+  unless it has a further two-way DVI socket, or no other end. A saved desk isn't checked for that again.
 - A computer's ends are all outputs and a screen's all inputs. An adapter needs a way in and a way out.
 - Whichever order is planned first gets the parts. New desks take the lowest numbers that are free.
 - Taking a desk apart doesn't mark anything as broken, so discard the broken item before planning again.

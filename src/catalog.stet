@@ -35,13 +35,13 @@ pub fn designs() -> List<Design> {
         needs_power = conversion_needs_power(signal(from.0), signal(to.0))
         found.push(Design {
           kind: :adapter,
-          ends: as_recorded(from, :input) + as_recorded(to, :output),
+          ends: [end(from, :input), end(to, :output)],
           needs_power,
         })
       } else if i <= j {
         found.push(Design {
           kind: :adapter,
-          ends: as_recorded(from, :both) + as_recorded(to, :both),
+          ends: [end(from, :both), end(to, :both)],
           needs_power: false,
         })
       }
@@ -51,8 +51,6 @@ pub fn designs() -> List<Design> {
   found
 }
 
-// A DVI-I socket is recorded as two ends, since it takes either plug.
-fn as_recorded(fitting: (Connector, Gender), direction: Direction) -> List<End> {
-  end = End { connector: fitting.0, gender: fitting.1, direction }
-  if fitting is (:dvi_i, :socket) { [end, End { ..end, connector: :dvi_d }] } else { [end] }
+fn end(fitting: (Connector, Gender), direction: Direction) -> End {
+  End { connector: fitting.0, gender: fitting.1, direction }
 }

@@ -78,10 +78,7 @@ fn are_joined(before: Piece, after: Piece) -> Bool {
 
   near = before.end_out() else return false
   far = after.end_in() else return false
-  near.connector == far.connector
-    and near.gender != far.gender
-    and near.can_send()
-    and far.can_receive()
+  near.fits(far) and near.can_send() and far.can_receive()
 }
 
 pub fn Chain.resolution(self) -> Resolution {

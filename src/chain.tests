@@ -10,11 +10,18 @@ fn join(from: hardware.Connector, adapters: [Piece], to: hardware.Connector) -> 
   Chain.of(pieces)
 }
 
-test "a plug has to meet a socket of its own connector" {
+test "a plug has to meet a socket that takes it" {
   expect join(:vga, [forward(cable(:vga, :vga))], :vga) is not none
   expect join(:vga, [], :vga) is none
   expect join(:vga, [forward(cable(:vga, :vga)), forward(cable(:vga, :vga))], :vga) is none
   expect join(:vga, [forward(cable(:vga, :vga))], :hdmi) is none
+}
+
+test "a DVI-I socket also takes a DVI-D plug, and no other socket takes another's" {
+  (plug, socket) = (each(hardware.Connector.all), each(hardware.Connector.all))
+  fits = plug == socket or (plug == :dvi_d and socket == :dvi_i)
+  expect (join(socket, [forward(cable(plug, :vga))], :vga) is not none) == fits
+  expect (join(:vga, [forward(cable(:vga, plug))], socket) is not none) == fits
 }
 
 test "a cable works either way, and a converter only forward" {

@@ -34,6 +34,14 @@ pub End is Json { is_saved = true }
 pub fn End.can_receive(self) -> Bool { @direction != :output }
 pub fn End.can_send(self) -> Bool { @direction != :input }
 
+// Whether one is a plug, and the other a socket that takes it.
+pub fn End.fits(self, other: End) -> Bool {
+  (plug, socket) = if @gender == :plug { (self, other) } else { (other, self) }
+  @gender != other.gender
+    and (plug.connector == socket.connector
+      or (plug.connector, socket.connector) is (:dvi_d, :dvi_i))
+}
+
 // Gives ends an order that doesn't depend on how they were recorded.
 pub fn End.rank(self) -> (Int, Int, Int) { (Int(@connector), Int(@gender), Int(@direction)) }
 
@@ -41,8 +49,8 @@ const dvi_i_socket = End { connector: :dvi_i, gender: :socket, direction: :both 
 const dvi_d_socket = End { connector: :dvi_d, gender: :socket, direction: :both }
 
 // Whether two positions in an item's ends are the same plug or socket, so that a picture can't go
-// in by one and out by the other. A DVI-I socket is recorded as two ends, `dvi_i` and `dvi_d`.
-// Those are separate if the item has a second DVI socket, or no other end.
+// in by one and out by the other. A DVI-I socket used to be recorded as two ends, `dvi_i` and
+// `dvi_d`. Those are separate if the item has a second DVI socket, or no other end.
 pub fn are_one_end(ends: [End], one: Size, other: Size) -> Bool {
   if one == other { return true }
   pair = (ends[one], ends[other])

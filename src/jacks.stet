@@ -8,8 +8,18 @@ pub const fitting_count = Connector.all.size * 2
 
 pub fn fitting(end: End) -> Size { Int(end.connector) * 2 + Int(end.gender) }
 
-pub fn fitting_that_mates(end: End) -> Size {
-  fitting(End { ..end, gender: if end.gender == :plug { Gender.socket } else { :plug } })
+// For each fitting, those that it fits. One of its own connector comes first.
+pub const mates: List<List<Size>> = list_mates()
+
+fn list_mates() -> List<List<Size>> {
+  ends = Connector.all.flat_map(connector => {
+    Gender.all.map(gender => End { connector, gender, direction: :both })
+  })
+
+  ends.map(end => {
+    others = ends.filter(other => end.fits(other))
+    others.sorted_by(other => other.connector != end.connector).map(other => fitting(other))
+  })
 }
 
 // A jack is a fitting on a computer or a screen, along with whether that needs power. Nothing else

@@ -149,8 +149,8 @@ pub fn recorded_the_old_way(physical: Part) -> Part {
   }
 }
 
-// Records some parts the old way, and the rest as they are. An adapter with two-way sockets for both
-// DVI-I and DVI-D can look like an old record, so it's always recorded the old way.
+// Records some parts the old way, and the rest as they are. An adapter with two-way sockets for
+// both DVI-I and DVI-D can look like an old record, so it's always recorded the old way.
 pub fn recorded_either_way(edit rng: random.Rng, physical: [Part]) -> List<Part> {
   physical.map(each => {
     looks_old = each.ends.size > 2 and [Connector.dvi_i, :dvi_d].all(connector => {

@@ -2,7 +2,7 @@
 import ./bin { Bin, Shelf }
 import ./chain { Needs }
 import ./hardware { End, Kind, are_one_end }
-import ./jacks { Jack, fitting, fitting_count, fitting_that_mates, jack, jack_count }
+import ./jacks { Jack, fitting, fitting_count, jack, jack_count, mates }
 
 // A route is a chain whose pieces are still only shelves.
 pub data Step { shelf: Size, way_in: Size?, way_out: Size? }
@@ -157,22 +157,19 @@ fn Stock.sweep(self, start: Step, guesses: [Guess], stops_at_nearest: Bool = fal
   while at < trails.size {
     trail = trails[at]
     if stops_at_nearest and arrivals.any((_, whole) => whole.pieces <= trail.pieces) { break }
-    wanted = fitting_that_mates(@open_end(trail))
-    for arrival in [jack(wanted, false), jack(wanted, true)] {
-      inlet = @screen_inlets[arrival].first_where(each => @left[each.shelf] > 0) else continue
-      whole = @extend(trail, at, inlet) else continue
-      edit best = arrivals.get_or_insert(arrival, whole)
-      if whole.pieces == best.pieces and whole.outlets < best.outlets { best = whole }
-    }
+    for wanted in mates[fitting(@open_end(trail))] {
+      for arrival in [jack(wanted, false), jack(wanted, true)] {
+        inlet = @screen_inlets[arrival].first_where(each => @left[each.shelf] > 0) else continue
+        whole = @extend(trail, at, inlet) else continue
+        edit best = arrivals.get_or_insert(arrival, whole)
+        if whole.pieces == best.pieces and whole.outlets < best.outlets { best = whole }
+      }
 
-    for inlet in @adapter_inlets[wanted] {
-      if not @may_enter(inlet, guesses) { continue }
-      @branch_out(
-        @extend(trail, at, inlet) else continue,
-        guesses,
-        edit trails,
-        edit fewest_outlets,
-      )
+      for inlet in @adapter_inlets[wanted] {
+        if not @may_enter(inlet, guesses) { continue }
+        entered = @extend(trail, at, inlet) else continue
+        @branch_out(entered, guesses, edit trails, edit fewest_outlets)
+      }
     }
 
     at += 1

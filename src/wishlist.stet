@@ -39,7 +39,7 @@ pub fn make(parts: [Part], demands: [Demand]) -> Wishlist {
 // This only saves time, by ruling out an adapter that doesn't have two ends which fit something.
 fn could_be_joined(design: Design, bin: Bin) -> Bool {
   fitting = design.ends.count(end => bin.shelves.any(shelf => {
-    shelf.design.ends.any(other => other.connector == end.connector and other.gender != end.gender)
+    shelf.design.ends.any(other => other.fits(end))
   }))
 
   fitting >= 2

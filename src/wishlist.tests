@@ -129,7 +129,10 @@ test "odd cables that lead nowhere don't keep donors from the wishlist" {
   demands = List.filled(5, Demand { needs: modest, desks: 20 })
   list =
     tasks.isolated(limits: tasks.Limits { cpu: :total(5s) }, () => make(numbered(parts), demands))
-  expect list.wishes[0].desks == 30 and list.wishes[0].ends == cable(:hdmi, :hdmi).ends
+
+  // One desk needs no gift. It goes out along the DVI-D cable, and back from the DVI-I coupler.
+  expect list.desks_missing == 99
+  expect list.wishes[0].desks == 29 and list.wishes[0].ends == cable(:hdmi, :hdmi).ends
 }
 
 // Plans each order as a technician would, and returns how many desks each gained.

@@ -88,7 +88,8 @@ def check_desk(desk, order, items):
     for at in range(1, len(lines)):
         near, far = lines[at - 1]["joins_next_by"], lines[at]["joins_previous_by"]
         assert has_end(parts[at - 1], near, "output") and has_end(parts[at], far, "input")
-        assert near.split()[0] == far.split()[0] and near != far
+        is_one_kind = near.split()[0] == far.split()[0] and near != far
+        assert is_one_kind or {near, far} == {"dvi_d plug", "dvi_i socket"}
     weakest = min(pixels(part["resolution"]) for part in parts)
     assert pixels(desk["resolution"]) == weakest
     for part in parts:
