@@ -68,6 +68,31 @@ test "only staff hand out tokens, and a new token ends the last one" {
   })
 }
 
+test "the admin's account can't be given a token" {
+  with_server(() => {
+    expect admin().post("/accounts/1/token", "").status() == 409
+    expect admin().get("/orders").status() == 200
+  })
+}
+
+test "a token that was stored for the admin's account doesn't work" {
+  with_server(() => {
+    _ = add_account("ann", :staff)
+    with db.Pool = db.new_pool(), db.Db = test_db.of_scene() {
+      _ = db.transaction(
+        tx => tx.execute("update account set token_hash = sha256('an old token') where id = 1")
+      )
+      _ = db.transaction(
+        tx => tx.execute("update account set token_hash = sha256('another old token') where id = 2")
+      )
+    }
+
+    expect with_token("ann", "another old token").get("/orders").status() == 200
+    expect with_token("old admin", "an old token").get("/orders").status() == 401
+    expect admin().get("/orders").status() == 200
+  })
+}
+
 test "a volunteer records an item" {
   with_server(() => {
     body = item_json(:adapter, "Converter", ["hdmi plug input", "vga socket output"], "1280x720")
