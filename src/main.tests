@@ -93,6 +93,34 @@ test "a token that was stored for the admin's account doesn't work" {
   })
 }
 
+type AccountId = Int where 1 <= it <= 3
+type AccountIds = List<AccountId> where it.size <= 6
+
+test "whatever tokens were asked for, new ones and a new ADMIN_TOKEN end them all" (
+  ids: AccountIds,
+) {
+  with_server(() => {
+    var earlier: List<TestClient> = [
+      admin(),
+      add_account("ann", :staff),
+      add_account("val", :volunteer),
+    ]
+    for id in ids {
+      reply = admin().post("/accounts/{id}/token", "")
+      if reply.status() == 201 { earlier.push(with_token("holder", reply.text_at("token"))) }
+    }
+
+    Keys.put("ADMIN_TOKEN", "the admin's next token".bytes)
+    start([])
+    next_admin = with_token("next admin", "the admin's next token")
+    for id in [2, 3] {
+      expect next_admin.post("/accounts/{id}/token", "").status() == 201
+    }
+
+    for holder in earlier { expect holder.get("/orders").status() == 401 }
+  })
+}
+
 test "a volunteer records an item" {
   with_server(() => {
     body = item_json(:adapter, "Converter", ["hdmi plug input", "vga socket output"], "1280x720")
