@@ -17,8 +17,7 @@
   were here, and about 1 wish in 25 then fell short on small random bins. The alternative is to list
   only what planned orders still lack.
 - **How is someone's access ended?** Staff give the account a new token, and throw that away. Accounts
-  can't be listed or removed. A token that's issued for account 1, the admin, works beside ADMIN_TOKEN,
-  and outlasts a change to that.
+  can't be listed or removed.
 
 ## Rules that must always hold
 1. Every joint on my packing list is a plug and a socket that fit, and no socket gets two plugs,
@@ -32,6 +31,7 @@
 7. If I donate the adapters that the wishlist asks for, they complete as many desks as it said,
    provided that the waiting orders were planned first, and nothing else has changed.
    Every one is used, and one fewer would complete fewer desks.
+8. Only ADMIN_TOKEN signs in as account 1, even if a token was stored for it.
 
 ## Other rules that a user would notice
 - Of two computers that reach as many screens, the one whose shortest chain is longer is served first.
