@@ -17,7 +17,7 @@
   were here, and about 1 wish in 25 then fell short on small random bins. The alternative is to list
   only what planned orders still lack.
 - **How is someone's access ended?** Staff give the account a new token, and throw that away. Accounts
-  can't be listed or removed.
+  can't be removed.
 
 ## Rules that must always hold
 1. Every joint on my packing list is a plug and a socket that fit, and no socket gets two plugs,

@@ -68,6 +68,21 @@ test "only staff hand out tokens, and a new token ends the last one" {
   })
 }
 
+test "only staff see who has access, a page at a time" {
+  with_server(() => {
+    ann = add_account("Ann", :technician)
+    first = `{"id":1,"name":"admin","role":"staff"}`
+    second = `{"id":2,"name":"Ann","role":"technician"}`
+    expect admin().get("/accounts").json_at("items") == "[{first},{second}]"
+
+    page = admin().get("/accounts?limit=1")
+    expect page.json_at("items") == "[{first}]"
+    next = page.text_at("next")
+    expect admin().get("/accounts?limit=1&after={next}").json_at("items") == "[{second}]"
+    expect ann.get("/accounts").status() == 403 and anonymous().get("/accounts").status() == 401
+  })
+}
+
 test "the admin's account can't be given a token" {
   with_server(() => {
     expect admin().post("/accounts/1/token", "").status() == 409
