@@ -130,6 +130,49 @@ test "an earlier desk takes another cable, so that a later one can be made" {
   expect ids(parts) == [[0, 5, 2], [1, 4, 3]]
 }
 
+test "a desk changes both its cable and its screen, so that a harder computer gets its place" {
+  parts: List<Part> = [
+    computer([:vga]),
+    computer([:vga, :dvi_d]),
+    screen([:vga, :dvi_d]),
+    screen([:vga, :displayport]),
+    cable(:vga, :vga),
+    cable(:dvi_d, :dvi_d),
+  ]
+  easier = [computer([:hdmi]), cable(:hdmi, :hdmi)] + List.filled(3, screen([:hdmi]))
+  expect ids(parts, wanted: 2) == [[0, 4, 3], [1, 5, 2]]
+  expect ids(parts + easier, wanted: 2) == [[0, 4, 3], [1, 5, 2]]
+}
+
+test "every computer of an office's pallet gets a desk, however its ends were recorded" {
+  copies = each(1, 100)
+  parts = List.filled(copies, samples.office_pallet()).flat_map(pallet => copy pallet)
+  planned = ids(parts, wanted: 5 * copies)
+  expect planned.size == 5 * copies
+
+  reversed = parts.map(each => Part { ..copy each, ends: each.ends.reversed() })
+  expect ids(reversed, wanted: 5 * copies) == planned
+}
+
+test "desks are rerouted around an HDMI-to-DVI cable, and within a limit on outlets" {
+  pallet = [
+    computer([:displayport, :displayport]),
+    computer([:vga, :displayport]),
+    computer([:vga, :hdmi]),
+    screen([:hdmi]),
+    screen([:hdmi, :vga]),
+    screen([:vga, :dvi_d]),
+    converter(:displayport, :dvi_d),
+    cable(:hdmi, :dvi_d),
+    cable(:hdmi, :hdmi),
+    cable(:vga, :vga),
+  ]
+  copies = each(1, 100)
+  parts = pallet.flat_map(each => List.filled(copies, copy each))
+  needs = Needs { min_resolution: xga, outlets: each<Size?>(none, 2) }
+  expect ids(parts, needs, 3 * copies).size == 3 * copies
+}
+
 // 0 takes 6 and 3, which leaves 1 stuck. Moving 0 to screen 4 makes room for 2, but then the harder
 // 1 could have screen 3 too.
 fn contested_screen() -> List<Part> {

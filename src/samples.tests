@@ -50,6 +50,16 @@ pub fn numbered(parts: [Part]) -> List<Part> {
 
 pub const modest = Needs { min_resolution: xga, outlets: none }
 
+// Five desks can be made of these, but only if an earlier desk leaves an HDMI screen for the last.
+pub fn office_pallet() -> List<Part> {
+  List.filled(2, computer([:vga]))
+    + [computer([:vga, :displayport]), computer([:vga, :dvi_d]), computer([:vga, :hdmi])]
+    + List.filled(2, screen([:hdmi, :vga]))
+    + List.filled(2, screen([:vga]))
+    + [screen([:vga, :dvi_d]), cable(:hdmi, :hdmi)]
+    + List.filled(4, cable(:vga, :vga))
+}
+
 fn random_end(edit rng: random.Rng, direction: Direction) -> End {
   // With only three connectors, most bins have chains, and parts that several of them want.
   End { connector: Connector.all[rng.below(3)], gender: Gender.all[rng.below(2)], direction }

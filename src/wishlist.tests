@@ -59,6 +59,14 @@ test "nothing is asked for if no order waits, or the bin can fill it, or screens
     == Wishlist { desks_missing: 1, wishes: [] }
 }
 
+test "nothing is asked for if rerouting would fill the order" {
+  var parts = numbered(samples.office_pallet())
+  var demands: List<Demand> = [Demand { needs: modest, desks: 5 }]
+  expect make(parts, demands) == Wishlist { desks_missing: 0, wishes: [] }
+  expect serve(edit parts, edit demands) == [5]
+  expect make(parts, demands) == Wishlist { desks_missing: 0, wishes: [] }
+}
+
 test "whatever a computer and a screen have, some adapter is asked for that joins them" {
   from = End { connector: each(Connector.all), gender: each(Gender.all), direction: :output }
   to = End { connector: each(Connector.all), gender: each(Gender.all), direction: :input }
