@@ -65,6 +65,36 @@ fn ease(parts: [Part], computer: Part, needs: Needs) -> (Int, Int) {
   (count_screens_in_reach(parts, computer, needs), -shortest)
 }
 
+// Returns the ids of the computers that should get desks. Hardest first, until the order is full,
+// each gets one if it and those already chosen can all be connected at once, by any chains.
+pub fn chosen_computers(parts: [Part], needs: Needs, wanted: Int) -> List<Int> {
+  ranked = parts.filter(part => part.kind == :computer).sorted_by(computer => {
+    ends = computer.ends.map(end => (Int(end.connector), Int(end.gender))).sorted()
+    pixels = computer.resolution.width * computer.resolution.height
+    (ease(parts, computer, needs), (ends.size, computer.needs_power, ends), (pixels, computer.id))
+  })
+
+  // Each way of connecting the chosen computers is the set of parts that it uses, as bits.
+  var chosen = List<Int>(), plans = Set.of([u64(0)])
+  for computer in ranked {
+    if chosen.size == wanted { break }
+    ways = every_chain(parts, computer, needs).map(way => way.sum(part => u64(1) << part.id))
+    var longer = Set<u64>()
+    for way in Set.of(ways) {
+      for used in plans {
+        if (used & way) == 0 { longer.add(used | way) }
+      }
+    }
+
+    if not longer.is_empty() {
+      chosen.push(computer.id)
+      plans = longer
+    }
+  }
+
+  chosen
+}
+
 // Returns the ids of the computers that a plan wrongly leaves out. Such a computer could have a
 // desk made of what's left over and what easier computers were given, and the order has room for it
 // once those make way. Each desk is given as its ids, and each part's id is its position.

@@ -232,6 +232,42 @@ test "no computer is left out while easier ones, or the bin, hold parts that wou
   }
 }
 
+fn computers(parts: [Part], needs: Needs, wanted: Size) -> List<Int> {
+  ids(parts, needs, wanted).map(desk => desk[0])
+}
+
+test "in a plain case, no other chains make more desks or serve a harder computer" (seed: u64) {
+  set_time_limit(120s)
+  var rng = random.new(seed)
+  for _ in 0..5 {
+    parts = samples.random_office(edit rng, desks: 6, is_plain: true)
+    wanted = 3 + rng.below(4)
+    expect computers(parts, modest, wanted) == model.chosen_computers(parts, modest, wanted)
+
+    few = samples.random_office(edit rng, desks: 4, is_plain: true)
+    expect ids(few).size == model.most_desks(few, modest)
+  }
+}
+
+test "in any small bin, a computer gets a desk if it and the harder ones can all have one" (
+  seed: u64,
+) {
+  set_time_limit(120s)
+  var rng = random.new(seed)
+  for _ in 0..3 {
+    for parts in [
+      samples.random_office(edit rng, desks: 6, is_plain: false),
+      samples.random_parts(edit rng, computers: 5, screens: 5, adapters: 6),
+      samples.varied(edit rng, contested_screen()),
+      samples.varied(edit rng, abandoned_screen()),
+    ] {
+      outlets = if rng.below(3) == 0 { none } else { 1 + rng.below(3) }
+      (needs, wanted) = (Needs { min_resolution: xga, outlets }, 2 + rng.below(5))
+      expect computers(parts, needs, wanted) == model.chosen_computers(parts, needs, wanted)
+    }
+  }
+}
+
 // The planner doesn't promise the most desks, since a hard case may take parts that two easy ones
 // could have used, and it doesn't try every way of rerouting. It's a desk short in 17 of these
 // bins, and this notices if it gets worse.

@@ -108,6 +108,30 @@ pub fn random_needs(edit rng: random.Rng) -> Needs {
   Needs { min_resolution, outlets: if rng.below(2) == 0 { none } else { rng.below(4) } }
 }
 
+// Returns ordinary office equipment, with about a cable for each computer. If it's plain, each cable
+// has one connector at both ends.
+pub fn random_office(edit rng: random.Rng, desks: Int, is_plain: Bool) -> List<Part> {
+  var parts = List<Part>()
+  for _ in 0..desks {
+    for each in [computer(office_connectors(edit rng, 1 + rng.below(2))), screen(office_connectors(edit rng, 1 + rng.below(2)))] {
+      parts.push(Part { ..copy each, needs_power: rng.below(4) > 0 })
+    }
+
+    [one, other] = office_connectors(edit rng, 2) else panic("two were drawn")
+    parts.push(cable(one, if is_plain or rng.below(3) > 0 { one } else { other }))
+    if rng.below(2) == 0 {
+      [from, to] = office_connectors(edit rng, 2) else panic("two were drawn")
+      parts.push(Part { ..converter(from, to), needs_power: rng.below(2) == 0 })
+    }
+  }
+
+  numbered(parts)
+}
+
+fn office_connectors(edit rng: random.Rng, count: Size) -> List<Connector> {
+  List.filled_by(count, _ => [Connector.vga, :hdmi, :dvi_d, :dvi_i][rng.below(4)])
+}
+
 // Returns the bin with a few of its parts doubled, and a few random ones added. Only about one
 // random bin in 5,000 needs the planner's last round, but many of those near such a bin do.
 pub fn varied(edit rng: random.Rng, bin: [Part]) -> List<Part> {
