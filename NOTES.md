@@ -4,12 +4,8 @@
 - **What does a need for power change?** An order may say how many outlets a desk has, and each piece
   that needs power takes one, including the computer and the screen.
 - **Which case is hardest?** The computer that can reach the fewest free screens. It's served even if
-  two easier ones could have used its adapters, so a plan doesn't always have the most desks possible.
-- **When has a hard computer lost its parts?** When it has no desk, though it could be connected with
-  what easier computers were given and what's left over. The desks of computers that are at least as
-  hard count as they were planned: the planner tries to reroute those, but not in every possible way.
-  Trying every way would have saved a hard computer in 9 of 20,000 small random bins, and added a desk
-  at no computer's expense in 62. That takes exponential time, so it isn't done.
+  two easier ones could have used its adapters, so outside a plain case a plan doesn't always have
+  the most desks possible.
 - **How can one adapter complete several desks?** Donors are shown kinds of adapter, each with how
   many are needed.
 - **Should the wishlist wait for orders to be planned?** It doesn't: it supposes that they will be
@@ -27,7 +23,9 @@
    is that of its weakest piece, which is the one with the fewest pixels.
 4. No item is on two desks, or twice on one.
 5. A school gets no more desks than it ordered, and no desk needs more outlets than it has.
-6. A computer that's hard to connect doesn't lose its parts to one that's easy.
+6. A computer that's hard to connect doesn't lose its parts to one that's easy. In a plain case
+   (see README.md), no other choice of chains makes more desks, or serves a harder computer in place of
+   an easier one.
 7. If I donate the adapters that the wishlist asks for, they complete as many desks as it said,
    provided that the waiting orders were planned first, and nothing else has changed.
    Every one is used, and one fewer would complete fewer desks.
@@ -37,8 +35,8 @@
 - Of two computers that reach as many screens, the one whose shortest chain is longer is served first.
   After that, it's the one with fewer ends. Computers are ranked once, when planning begins.
 - A computer gets the chain with the fewest pieces, and then the fewest outlets. Its desk may be given
-  another chain in the same plan, to make room for a later computer. What that frees goes to the
-  hardest computer that can use it. A saved desk is never rerouted.
+  another chain in the same plan, to make room for a later computer, but none that its own parts and
+  the spare ones could better.
 - Of parts that differ only in resolution, the weakest that's good enough is used, oldest first.
   The order in which an item's ends were recorded makes no difference.
 - A saved desk that's narrower or shorter than its order asks can still be listed and shipped.

@@ -10,6 +10,12 @@ fn ids(parts: [Part], needs: Needs = modest, wanted: Size = 9) -> List<List<Int>
   make(numbered(parts), needs, wanted).map(desk => desk.pieces.map(piece => piece.part.id))
 }
 
+// Plans with a search that gives up as soon as it may.
+fn hasty_ids(parts: [Part], needs: Needs, wanted: Size) -> List<List<Int>> {
+  var bin = Bin.of(numbered(parts))
+  planner.fill(edit bin, needs, wanted, effort: 0).map(desk => desk.map(piece => piece.part.id))
+}
+
 test "a computer with one choice of screen is served before one with two" {
   parts = [
     computer([:vga, :hdmi]),
@@ -173,8 +179,8 @@ test "desks are rerouted around an HDMI-to-DVI cable, and within a limit on outl
   expect ids(parts, needs, 3 * copies).size == 3 * copies
 }
 
-// 0 takes 6 and 3, which leaves 1 stuck. Moving 0 to screen 4 makes room for 2, but then the harder
-// 1 could have screen 3 too.
+// 0 and 1 are alike, and both have a desk only if adapter 6 goes to screen 4. That leaves screen 3,
+// which the easier 2 could use too.
 fn contested_screen() -> List<Part> {
   [
     computer([:hdmi]),
@@ -191,11 +197,11 @@ fn contested_screen() -> List<Part> {
   ]
 }
 
-test "a screen that rerouting frees goes to the harder computer, which had been passed over" {
-  expect ids(contested_screen(), wanted: each(2, 3)) == [[0, 6, 4], [1, 5, 3]]
+test "a screen that rerouting frees goes to the harder computer" {
+  expect ids(contested_screen(), wanted: each(2, 3)) == [[0, 5, 3], [1, 6, 4]]
 }
 
-// 0 takes 6 and 3, which leaves 1 stuck. 2 needs only 6, so moving 0 leaves screen 3 unused.
+// 0's cheapest chain has 6 and 3, but 1 needs screen 3, and 2 needs cable 6.
 fn abandoned_screen() -> List<Part> {
   [
     computer([:vga, :hdmi]),
@@ -228,6 +234,7 @@ test "no computer is left out while easier ones, or the bin, hold parts that wou
     ] {
       (needs, wanted) = (samples.random_needs(edit rng), 1 + rng.below(6))
       expect model.passed_over(parts, needs, wanted, ids(parts, needs, wanted)).is_empty()
+      expect model.passed_over(parts, needs, wanted, hasty_ids(parts, needs, wanted)).is_empty()
     }
   }
 }
@@ -243,6 +250,9 @@ test "in a plain case, no other chains make more desks or serve a harder compute
     parts = samples.random_office(edit rng, desks: 6, is_plain: true)
     wanted = 3 + rng.below(4)
     expect computers(parts, modest, wanted) == model.chosen_computers(parts, modest, wanted)
+
+    // So size is no obstacle.
+    expect hasty_ids(parts, modest, wanted) == ids(parts, modest, wanted)
 
     few = samples.random_office(edit rng, desks: 4, is_plain: true)
     expect ids(few).size == model.most_desks(few, modest)
@@ -268,9 +278,21 @@ test "in any small bin, a computer gets a desk if it and the harder ones can all
   }
 }
 
-// The planner doesn't promise the most desks, since a hard case may take parts that two easy ones
-// could have used, and it doesn't try every way of rerouting. It's a desk short in 17 of these
-// bins, and this notices if it gets worse.
+test "no desk could have a cheaper chain from its own parts and the spare ones" (seed: u64) {
+  var rng = random.new(seed)
+  parts = samples.random_office(edit rng, desks: 10, is_plain: false)
+  needs = samples.random_needs(edit rng)
+  desks = ids(parts, needs, 10)
+  for desk in desks {
+    rest = parts.filter(part => desk.has(part.id) or desks.all(other => not other.has(part.id)))
+    costs = model.every_chain(rest, parts[desk[0]], needs)
+      .map(way => (way.size, way.count(part => part.needs_power)))
+    expect costs.min() == (desk.size, desk.count(id => parts[id].needs_power))
+  }
+}
+
+// Outside a plain case, a hard computer may take parts that two easy ones could have used. That
+// costs a desk in 14 of these bins.
 test "nearly every small bin gives as many desks as the best plan would" {
   set_time_limit(120s)
   var rng = random.new(1), short = 0
@@ -282,5 +304,5 @@ test "nearly every small bin gives as many desks as the best plan would" {
     short += gap
   }
 
-  expect short <= 17
+  expect short <= 14
 }

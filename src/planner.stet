@@ -2,13 +2,23 @@
 // answer.
 import ./bin { Bin }
 import ./chain { Needs, Piece }
+import ./flow { Flow }
 import ./jacks { Jack, JackSet, fitting, jack }
+import ./reroute
 import ./search { Route, Stock }
 
+// How many nodes a search may visit to make room for one computer, unless the case is plain.
+const usual_effort = 20_000
+
 // Takes the parts for up to `wanted` desks out of the bin, and returns each desk's pieces.
-pub fn fill(edit bin: Bin, needs: Needs, wanted: Size) -> List<List<Piece>> {
+pub fn fill(
+  edit bin: Bin,
+  needs: Needs,
+  wanted: Size,
+  effort: Int = usual_effort,
+) -> List<List<Piece>> {
   var desks = List<List<Piece>>()
-  for route in choose_routes(bin, needs, wanted) {
+  for route in choose_routes(bin, needs, wanted, effort) {
     var pieces = List<Piece>()
     for step in route.steps {
       part = bin.take_from(step.shelf, needs.min_resolution)
@@ -21,36 +31,84 @@ pub fn fill(edit bin: Bin, needs: Needs, wanted: Size) -> List<List<Piece>> {
   desks
 }
 
-fn choose_routes(bin: Bin, needs: Needs, wanted: Size) -> List<Route> {
+fn choose_routes(bin: Bin, needs: Needs, wanted: Size, effort: Int) -> List<Route> {
   var stock = Stock.new(bin, needs)
   computers = hardest_first(stock)
   most = min(wanted, stock.shelves_of(:screen).sum(at => stock.left[at]))
 
-  drafted = draft(edit stock, computers, most)
-  for route in drafted { stock.release(route) }
+  drafted = draft(edit stock, computers, most, effort)
+  stock.refill()
   settle(edit stock, computers, most, drafted)
 }
 
-// Serves each computer in turn, and reroutes an earlier desk if that makes room for it.
-fn draft(edit stock: Stock, computers: [Size], most: Int) -> List<Route> {
-  var chosen = List<Route>()
+// Serves each computer in turn, by its cheapest route, or else by rerouting the earlier desks.
+fn draft(edit stock: Stock, computers: [Size], most: Int, effort: Int) -> List<Route> {
+  var flow = Flow.new(stock), direct = List<Route>(), desks = 0
   var stuck = JackSet.empty()  // A computer that has only these needn't be tried.
   for computer in computers {
     jacks = JackSet.of(stock.shelves[computer].design)
-    while chosen.size < most and stock.left[computer] > 0 and not stuck.has_all(jacks) {
-      route =
-        reserve_cheapest(edit stock, computer) else make_room(edit stock, edit chosen, computer)
-      if route is some(found) { chosen.push(found) } else { stuck.add_all(jacks) }
+    while desks < most and stock.left[computer] > 0 and not stuck.has_all(jacks) {
+      if stock.cheapest_route(computer) is some(route) {
+        added = flow.repeat(edit stock, flow.change_for(stock, route), most - desks)
+        direct.grow_by(added, route)
+        desks += added
+      } else if reroute.make_room(edit flow, edit stock, computer, effort) is some(change) {
+        desks += flow.repeat(edit stock, change, most - desks)
+      } else {
+        stuck.add_all(jacks)
+      }
     }
   }
 
-  chosen
+  if direct.size == desks { direct } else { routes_in(flow, edit stock, direct) }
 }
 
-// Rerouting a desk can free a part that a computer already passed over could use, and an easier one
-// may have taken it since. So this hands the parts out again from a full stock, in the same order,
-// and keeps each drafted route whose parts are still there. It mustn't reroute: a computer is then
-// only left out if what the harder desks finally leave can't connect it.
+// A desk keeps its first route if the flow still has that. Each of the others gets the cheapest
+// that can be made of its share of the flow's parts and what's spare.
+fn routes_in(take flow: Flow, edit stock: Stock, direct: [Route]) -> List<Route> {
+  var routes = direct.filter(route => flow.remove(edit stock, route)), moved = List<List<Size>>()
+  while flow.remove_any(edit stock) is some(shelves) { moved.push(shelves) }
+
+  stock.refill()
+  for route in routes { stock.reserve(route) }
+  for shelves in moved {
+    for shelf in shelves { stock.draw(shelf, 1) }
+  }
+
+  for shelves in moved {
+    for shelf in shelves { stock.draw(shelf, -1) }
+    routes.push(reserve_cheapest(edit stock, shelves[0]) else panic("its own parts make a chain"))
+  }
+
+  while shorten(edit stock, edit routes) {}
+  routes
+}
+
+// Gives a desk a cheaper route if rerouting has left the parts for one, and says whether any got
+// one.
+fn shorten(edit stock: Stock, edit routes: List<Route>) -> Bool {
+  var has_changed = false, kept = Set<Route>()
+  for edit route in routes {
+    if kept.has(route) { continue }
+    stock.release(route)
+    cheapest = stock.cheapest_route(route.computer()) else panic("its own parts make a chain")
+    if cheapest.cost() < route.cost() {
+      route = cheapest
+      has_changed = true
+    } else {
+      kept.add(route)
+    }
+
+    stock.reserve(route)
+  }
+
+  has_changed
+}
+
+// If the search gave up on a computer, later rerouting can free a part that it could use, and an
+// easier one may have taken that since. So this hands the parts out again from a full stock, in the
+// same order, and keeps each drafted route whose parts are still there. It mustn't reroute: a
+// computer is then only left out if what the harder desks finally leave can't connect it.
 fn settle(edit stock: Stock, computers: [Size], most: Int, drafted: [Route]) -> List<Route> {
   drafts = drafted.group_by(route => route.computer())
   var chosen = List<Route>(), stuck = JackSet.empty()
@@ -78,30 +136,6 @@ fn reserve_cheapest(edit stock: Stock, computer: Size) -> Route? {
   route = try stock.cheapest_route(computer)
   stock.reserve(route)
   route
-}
-
-// Looks for an earlier desk that holds a part which this computer needs, and can do without it.
-// That desk gets another route and keeps its computer, so a harder case never loses out.
-fn make_room(edit stock: Stock, edit chosen: List<Route>, computer: Size) -> Route? {
-  var tried = Set<Route>()
-  for edit earlier in chosen {
-    if tried.has(earlier) { continue }
-    tried.add(earlier)
-
-    stock.release(earlier)
-    if reserve_cheapest(edit stock, computer) is some(route) {
-      if reserve_cheapest(edit stock, earlier.computer()) is some(detour) {
-        earlier = detour
-        return route
-      }
-
-      stock.release(route)
-    }
-
-    stock.reserve(earlier)
-  }
-
-  none
 }
 
 // The screens' jacks that can be reached, and the length of the shortest chain to any of them.

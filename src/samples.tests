@@ -108,12 +108,15 @@ pub fn random_needs(edit rng: random.Rng) -> Needs {
   Needs { min_resolution, outlets: if rng.below(2) == 0 { none } else { rng.below(4) } }
 }
 
-// Returns ordinary office equipment, with about a cable for each computer. If it's plain, each cable
-// has one connector at both ends.
+// Returns ordinary office equipment, with about a cable for each computer. If it's plain, each
+// cable has one connector at both ends.
 pub fn random_office(edit rng: random.Rng, desks: Int, is_plain: Bool) -> List<Part> {
   var parts = List<Part>()
   for _ in 0..desks {
-    for each in [computer(office_connectors(edit rng, 1 + rng.below(2))), screen(office_connectors(edit rng, 1 + rng.below(2)))] {
+    for each in [
+      computer(office_connectors(edit rng, 1 + rng.below(2))),
+      screen(office_connectors(edit rng, 1 + rng.below(2))),
+    ] {
       parts.push(Part { ..copy each, needs_power: rng.below(4) > 0 })
     }
 

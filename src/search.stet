@@ -15,13 +15,14 @@ pub fn Route.screen(self) -> Size { @steps[@steps.size - 1].shelf }
 pub fn Route.cost(self) -> (Int, Int, Int) { (@steps.size, @outlets, @screen()) }
 
 // An end that takes a picture in.
-data Inlet { shelf: Size, end: Size }
+pub data Inlet { shelf: Size, end: Size }
 
 // What one order can use of the bin.
 pub type Stock {
   pub readonly shelves: [Shelf],
-  pub readonly left: List<Int>,  // how many on each shelf are free, and strong enough
-  outlets: Size?,
+  pub readonly supply: List<Int>,  // how many on each shelf are strong enough
+  pub readonly left: List<Int>,    // how many of those no desk has
+  pub readonly outlets: Size?,
   adapter_inlets: List<List<Inlet>>,  // by fitting
   screen_inlets: List<List<Inlet>>,   // by jack
 }
@@ -43,7 +44,14 @@ pub fn Stock.new(bin: Bin, needs: Needs) -> Stock {
     }
   }
 
-  Stock { shelves: bin.shelves, left, outlets: needs.outlets, adapter_inlets, screen_inlets }
+  Stock {
+    shelves: bin.shelves,
+    supply: left,
+    left,
+    outlets: needs.outlets,
+    adapter_inlets,
+    screen_inlets,
+  }
 }
 
 // Leaves out those that have nothing left.
@@ -56,6 +64,11 @@ pub fn Stock.shelves_of(self, kind: Kind) -> List<Size> {
   found
 }
 
+// Returns the ends of this fitting by which a screen or an adapter takes a picture in.
+pub fn Stock.inlets(self, wanted: Size) -> List<Inlet> {
+  @screen_inlets[jack(wanted, false)] + @screen_inlets[jack(wanted, true)] + @adapter_inlets[wanted]
+}
+
 pub fn Stock.can_supply(self, route: Route) -> Bool { @first_shortage(route) is none }
 
 // Returns the first step whose shelf has fewer parts left than the route takes from it.
@@ -64,6 +77,11 @@ fn Stock.first_shortage(self, route: Route) -> Step? {
     route.steps.count(other => other.shelf == step.shelf) > @left[step.shelf]
   })
 }
+
+// A negative count puts parts back.
+pub fn Stock.draw(edit self, shelf: Size, count: Int) { @left[shelf] -= count }
+
+pub fn Stock.refill(edit self) { @left = @supply }
 
 pub fn Stock.reserve(edit self, route: Route) {
   for step in route.steps { @left[step.shelf] -= 1 }
@@ -196,7 +214,7 @@ fn Stock.extend(self, trail: Trail, position: Size, inlet: Inlet) -> Trail? {
   Trail { last, previous: position, pieces: trail.pieces + 1, outlets }
 }
 
-fn Stock.outlets_for(self, shelf: Size) -> Int {
+pub fn Stock.outlets_for(self, shelf: Size) -> Int {
   if @shelves[shelf].design.needs_power { 1 } else { 0 }
 }
 
