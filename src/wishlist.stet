@@ -140,13 +140,24 @@ fn trial(
 ) -> Outcome? {
   var imagined = copy bin, desks = 0, used = 0, served = List<Resolution>()
   imagined.imagine(design, resolution, quantity)
+
+  // A plan that falls short leaves no chain for its needs. So an order gains nothing if it can't
+  // use the gift, or asks at least as much as one that has fallen short again.
+  var short = List<Needs>()
   for demand in unmet {
-    for pieces in planner.fill(edit imagined, demand.needs, demand.desks) {
-      desks += 1
-      used += pieces.count(piece => piece.part.id == imagined_id)
-      served.push(demand.needs.min_resolution)
-    }
+    if not resolution.covers(demand.needs.min_resolution) { continue }
+    if short.any(needs => asks_at_least(demand.needs, needs)) { continue }
+    added = planner.fill(edit imagined, demand.needs, demand.desks)
+    desks += added.size
+    used += added.sum(pieces => pieces.count(piece => piece.part.id == imagined_id))
+    if not added.is_empty() { served.push(demand.needs.min_resolution) }
+    if added.size < demand.desks { short.push(demand.needs) }
   }
 
   Outcome { desks, used, resolution: try Resolution.covering(served) }
+}
+
+fn asks_at_least(needs: Needs, other: Needs) -> Bool {
+  needs.min_resolution.covers(other.min_resolution)
+    and (needs.outlets else Int.max_value()) <= (other.outlets else Int.max_value())
 }
