@@ -1,5 +1,6 @@
 // A slow and obvious search, written from the spec's words. It shares no code with the real one.
 // Each end here is one physical plug or socket, however volunteers would record it.
+import graph
 import ./chain { Needs }
 import ./hardware { End, Part }
 
@@ -24,16 +25,22 @@ fn extend(
   if last.kind == :screen { return found.push(so_far) }
 
   for way_out, near in last.ends {
-    if way_in == way_out or near.direction == :input { continue }
+    if way_in == way_out { continue }
     for next in parts {
       if next.kind == :computer or so_far.any(used => used.id == next.id) { continue }
       for next_way_in, far in next.ends {
-        if (goes_into(near, far) or goes_into(far, near)) and far.direction != :output {
+        if leads_to(near, far) {
           extend(parts, so_far + [copy next], next_way_in, needs, edit found)
         }
       }
     }
   }
+}
+
+fn leads_to(near: End, far: End) -> Bool {
+  (goes_into(near, far) or goes_into(far, near))
+    and near.direction != :input
+    and far.direction != :output
 }
 
 fn goes_into(plug: End, socket: End) -> Bool {
@@ -57,6 +64,26 @@ pub fn most_desks(parts: [Part], needs: Needs) -> Int {
   }
 
   most
+}
+
+// The same for a plain case of any size, in which every part is good enough. Each part is an edge
+// that one picture can pass along, and each joint that could be made leads from one to the next.
+pub fn most_plain_desks(parts: [Part]) -> Int {
+  (source, sink) = (2 * parts.size, 2 * parts.size + 1)
+  var edges = List<(Int, Int)>()
+  for at, part in parts {
+    edges.push((2 * at, 2 * at + 1))
+    if part.kind == :computer { edges.push((source, 2 * at)) }
+    if part.kind == :screen { edges.push((2 * at + 1, sink)) }
+    for next_at, next in parts {
+      if part.ends.any(near => next.ends.any(far => leads_to(near, far))) {
+        edges.push((2 * at + 1, 2 * next_at))
+      }
+    }
+  }
+
+  network = graph.Network.from_edges(sink + 1, edges) else panic("each edge joins two nodes")
+  network.max_flow(source, sink, List.filled(edges.size, u32(1))).total
 }
 
 // A harder computer has a smaller answer: it reaches fewer screens, or as many by a longer chain.

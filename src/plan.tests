@@ -259,6 +259,12 @@ test "in a plain case, no other chains make more desks or serve a harder compute
   }
 }
 
+test "a plain pallet of 30 computers makes the most desks possible" (seed: u64) {
+  var rng = random.new(seed)
+  parts = samples.random_office(edit rng, desks: 30, is_plain: true)
+  expect ids(parts, wanted: 30).size == model.most_plain_desks(parts)
+}
+
 test "in any small bin, a computer gets a desk if it and the harder ones can all have one" (
   seed: u64,
 ) {

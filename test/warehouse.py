@@ -30,7 +30,7 @@ def call(method, path, body=None, copy=0):
         headers={"authorization": f"Bearer {TOKEN}", "content-type": "application/json"},
     )
     with urllib.request.urlopen(request, timeout=60) as reply:
-        return json.load(reply)
+        return None if reply.status == 204 else json.load(reply)
 
 
 def wait_until_listening(copy):
@@ -94,7 +94,8 @@ def check_desk(desk, order, items):
     assert pixels(desk["resolution"]) == weakest
     for part in parts:
         assert all(has >= asked for has, asked in zip(sides(part["resolution"]), sides(order["min_resolution"])))
-    assert desk["outlets"] == sum(part["needs_power"] for part in parts) <= order["outlets_per_desk"]
+    assert desk["outlets"] == sum(part["needs_power"] for part in parts)
+    assert order["outlets_per_desk"] is None or desk["outlets"] <= order["outlets_per_desk"]
 
 
 def run(pool):
@@ -141,7 +142,7 @@ def run(pool):
     print(f"{desk_count} desks from {len(packed)} items")
 
 
-def main():
+def main(run):
     servers = [
         subprocess.Popen(
             [os.environ["PROGRAM"]],
@@ -164,4 +165,4 @@ def main():
 
 
 if __name__ == "__main__":
-    main()
+    main(run)

@@ -1,0 +1,46 @@
+#!/usr/bin/env python3
+"""Times the built server on 10,000 items: the largest plan has 1 s, and the wishlist 3 s."""
+import time
+
+from warehouse import RESOLUTIONS, call, check_desk, main, random_item, rng
+
+
+def timed(method, path):
+    start = time.monotonic()
+    reply = call(method, path)
+    return time.monotonic() - start, reply
+
+
+def place(desks, resolution, outlets):
+    body = {"desks_wanted": desks, "min_resolution": resolution, "outlets_per_desk": outlets}
+    return call("POST", "/orders", {"school": "A school", **body})
+
+
+def run(pool):
+    kinds = ["computer"] * 4000 + ["screen"] * 4000 + ["adapter"] * 2000
+    bodies = [random_item(kind) for kind in kinds]
+    items = {item["id"]: item for item in pool.map(lambda body: call("POST", "/items", body), bodies)}
+
+    # Each time is the best of three, since other tests share the machine.
+    for outlets in [None, 3]:
+        times = []
+        for _ in range(3):
+            order = place(1000, "1366x768", outlets)
+            seconds, planned = timed("POST", f"/orders/{order['id']}/plan")
+            times.append(seconds)
+            desks = call("GET", f"/orders/{order['id']}/packing-list")["desks"]
+            assert len(desks) == planned["desks_added"] > 500
+            for desk in desks:
+                check_desk(desk, order, items)
+            call("DELETE", f"/orders/{order['id']}")
+        print(f"a plan of {len(desks)} desks took {min(times):.2f} s")
+        assert min(times) < 1
+
+    for _ in range(20):
+        place(150, rng.choice(RESOLUTIONS[:4]), rng.choice([None, 2, 3]))
+    seconds, wishlist = min((timed("GET", "/wishlist") for _ in range(3)), key=lambda pair: pair[0])
+    print(f"a wishlist of {len(wishlist['wishes'])} wishes took {seconds:.2f} s")
+    assert wishlist["wishes"] and seconds < 3
+
+
+main(run)
