@@ -179,6 +179,13 @@ test "desks are rerouted around an HDMI-to-DVI cable, and within a limit on outl
   expect ids(parts, needs, 3 * copies).size == 3 * copies
 }
 
+test "an adapter that has no way out from one of its ends isn't taken for a screen" {
+  way_in = End { connector: :vga, gender: :plug, direction: :both }
+  dead_end = part(:adapter, [way_in, End { ..way_in, connector: :hdmi, direction: :input }])
+  parts = List.filled(2, computer([:vga])) + List.filled(2, screen([:vga]))
+  expect ids(parts + [cable(:vga, :vga), dead_end]) == [[0, 4, 2]]
+}
+
 // 0 and 1 are alike, and both have a desk only if adapter 6 goes to screen 4. That leaves screen 3,
 // which the easier 2 could use too.
 fn contested_screen() -> List<Part> {
@@ -261,8 +268,11 @@ test "in a plain case, no other chains make more desks or serve a harder compute
 
 test "a plain pallet of 30 computers makes the most desks possible" (seed: u64) {
   var rng = random.new(seed)
-  parts = samples.random_office(edit rng, desks: 30, is_plain: true)
-  expect ids(parts, wanted: 30).size == model.most_plain_desks(parts)
+  office = samples.random_office(edit rng, desks: 30, is_plain: true)
+  one_way = samples.odd_adapters(edit rng, 6, [:input, :output])
+  for parts in [office, office + one_way] {
+    expect ids(parts, wanted: 30).size == model.most_plain_desks(parts)
+  }
 }
 
 test "in any small bin, a computer gets a desk if it and the harder ones can all have one" (
@@ -282,6 +292,18 @@ test "in any small bin, a computer gets a desk if it and the harder ones can all
       expect computers(parts, needs, wanted) == model.chosen_computers(parts, needs, wanted)
     }
   }
+}
+
+test "the same goes for adapters with any ends, and DVI-I sockets recorded either way" (seed: u64) {
+  set_time_limit(120s)
+  var rng = random.new(seed)
+  office = samples.random_office(edit rng, desks: 5, is_plain: false)
+  rest = office.filter(part => part.kind != :adapter or rng.below(2) == 0)
+  adapters = samples.odd_adapters(edit rng, 3, hardware.Direction.all)
+  recorded = samples.recorded_either_way(edit rng, adapters)
+  needs = samples.random_needs(edit rng)
+  expect computers(rest + recorded, needs, 5)
+    == model.chosen_computers(numbered(rest + adapters), needs, 5)
 }
 
 test "no desk could have a cheaper chain from its own parts and the spare ones" (seed: u64) {

@@ -135,6 +135,24 @@ fn office_connectors(edit rng: random.Rng, count: Size) -> List<Connector> {
   List.filled_by(count, _ => [Connector.vga, :hdmi, :dvi_d, :dvi_i][rng.below(4)])
 }
 
+// Returns adapters of two to four ends, with any of these directions that could be recorded.
+pub fn odd_adapters(edit rng: random.Rng, count: Size, directions: [Direction]) -> List<Part> {
+  var adapters = List<Part>()
+  while adapters.size < count {
+    ends = office_connectors(edit rng, 2 + rng.below(3)).map(connector => End {
+      connector,
+      gender: Gender.all[rng.below(2)],
+      direction: directions[rng.below(directions.size)],
+    })
+
+    if hardware.problem_with_ends(:adapter, ends) is none {
+      adapters.push(Part { ..part(:adapter, ends), needs_power: rng.below(3) == 0 })
+    }
+  }
+
+  adapters
+}
+
 // Returns the bin with a few of its parts doubled, and a few random ones added. Only about one
 // random bin in 5,000 needs the planner's last round, but many of those near such a bin do.
 pub fn varied(edit rng: random.Rng, bin: [Part]) -> List<Part> {
