@@ -1,7 +1,7 @@
 // A plan's desks as a flow through a network, with a path from a computer to `done` for each. It
 // counts the pictures on each link and forgets whose they are, so one change can reroute any number
 // of desks.
-import ./hardware { Kind, are_one_end }
+import ./hardware { are_one_end }
 import ./jacks { fitting, fitting_count, mates }
 import ./search { Route, Stock }
 
@@ -23,7 +23,7 @@ pub type Change = Map<(Node, Node), Int>
 
 pub type Flow {
   outlets: Size?,                      // If there's no limit, outlets aren't counted.
-  inflows: Map<Node, Map<Node, Int>>,  // by a link's end, and then its start. None is 0.
+  inflows: Map<Node, Map<Node, Int>>,  // by a link's end, and then its start, unless it's 0
   gates: Map<Size, Set<Gate>>,         // by shelf, those that have ever been used
 }
 
@@ -62,7 +62,7 @@ pub fn Flow.gate(self, stock: Stock, shelf: Size, way_in: Size?, outlets: Int) -
   if total > limit { return none }
 
   // Nothing follows a screen, so it needs only one gate.
-  Gate { shelf, exits, outlets: if exits == 0 { 0 } else { total } }
+  Gate { shelf, exits, outlets: if stock.kind_of(shelf) == :screen { 0 } else { total } }
 }
 
 // Calls `visit` with the end of each link that starts here.
@@ -70,7 +70,7 @@ pub fn Flow.follow(self, stock: Stock, node: Node, visit: fn(Node)) {
   match node {
     :entry(gate) => visit(:exit(gate))
     :exit(gate) => {
-      if gate.exits == 0 { visit(:done) }
+      if stock.kind_of(gate.shelf) == :screen { visit(:done) }
       for out in 0..fitting_count {
         if (gate.exits >> out) & 1 == 1 {
           visit(:open(OpenEnd { fitting: out, outlets: gate.outlets }))

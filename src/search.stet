@@ -54,6 +54,8 @@ pub fn Stock.new(bin: Bin, needs: Needs) -> Stock {
   }
 }
 
+pub fn Stock.kind_of(self, shelf: Size) -> Kind { @shelves[shelf].design.kind }
+
 // Leaves out those that have nothing left.
 pub fn Stock.shelves_of(self, kind: Kind) -> List<Size> {
   var found = List<Size>()
