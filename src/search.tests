@@ -67,6 +67,11 @@ test "each screen that trying every chain can reach is found, by a chain as chea
     compare_with_model(edit rng, reshaped, Needs { ..needs, min_resolution })
   }
 
+  office = samples.random_office(edit rng, desks: 2, is_plain: true)
+  odd = samples.odd_adapters(edit rng, 4, hardware.Direction.all)
+  screens = office.filter(part => part.kind == :screen)
+  compare_with_model(edit rng, numbered(office[..1] + screens + odd), modest)
+
   dead_ends = samples.dead_ends(edit rng, connector_count: 6)
   compare_with_model(edit rng, dead_ends, modest)
 }
