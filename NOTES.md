@@ -1,19 +1,9 @@
 # Notes
 
 ## Open questions about the spec
-- **What does a need for power change?** An order may say how many outlets a desk has, and each piece
-  that needs power takes one, including the computer and the screen.
-- **Which case is hardest?** The computer that can reach the fewest free screens. It's served even if
-  two easier ones could have used its adapters, so outside a plain case a plan doesn't always have
-  the most desks possible.
-- **How can one adapter complete several desks?** Donors are shown kinds of adapter, each with how
-  many are needed.
-- **Should the wishlist wait for orders to be planned?** It doesn't: it supposes that they will be
-  before a gift is recorded. If the gift comes first, an older order may take it in place of parts that
-  were here, and about 1 wish in 25 then fell short on small random bins. The alternative is to list
-  only what planned orders still lack.
-- **How is someone's access ended?** Staff give the account a new token, and throw that away. Accounts
-  can't be removed.
+- **Can an adapter have separate two-way DVI-I and DVI-D sockets?** With any third end, its record is
+  the same as an old one of a single DVI-I socket. So it's read as that, and no chain goes in by one of
+  those and out by the other. Telling them apart would take a new field, or correcting the old records.
 
 ## Rules that must always hold
 1. Every joint on my packing list is a plug and a socket that fit, and no socket gets two plugs,
@@ -32,6 +22,18 @@
 8. Only ADMIN_TOKEN signs in as account 1, even if a token was stored for it.
 
 ## Other rules that a user would notice
+The owner has decided these:
+- An order may say how many outlets a desk has. Each piece that needs power takes one, including the
+  computer and the screen.
+- The hardest computer is the one that can reach the fewest free screens. It's served even if two easier
+  ones could have used its adapters.
+- Donors are shown kinds of adapter, each with how many are needed.
+- The wishlist doesn't wait for orders to be planned, hence the condition on rule 7. If a gift comes
+  first, an older order may take it in place of parts that were here.
+- To end someone's access, staff give the account a new token, and throw that away. Accounts can't be
+  removed.
+
+The rest are as built:
 - Of two computers that reach as many screens, the one whose shortest chain is longer is served first.
   After that, it's the one with fewer ends. Computers are ranked once, when planning begins.
 - A computer gets the chain with the fewest pieces, and then the fewest outlets. Its desk may be given
