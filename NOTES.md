@@ -1,25 +1,31 @@
 # Notes
 
 ## Open questions about the spec
-- **Can an adapter have separate two-way DVI-I and DVI-D sockets?** With any third end, its record is
-  the same as an old one of a single DVI-I socket. So it's read as that, and no chain goes in by one of
-  those and out by the other. Telling them apart would take a new field, or correcting the old records.
+- **Does a repair prefer fewer pieces between two computers that are equally hard?** It does, if they
+  reach as many screens, their shortest chains are as long, and they have as many ends. A plan goes on to
+  separate those by power and by connector. A repair only does that if pieces and outlets tie too.
 
 ## Rules that must always hold
 1. Every joint on my packing list is a plug and a socket that fit, and no socket gets two plugs,
    however it was recorded.
 2. The picture gets from the computer to the screen: no converter is used backward.
-3. Every piece of a newly planned desk is as wide and as tall as the school asked. A desk's resolution
-   is that of its weakest piece, which is the one with the fewest pixels.
+3. Every piece of a newly planned or repaired desk is as wide and as tall as the school asked. A desk's
+   resolution is that of its weakest piece, which is the one with the fewest pixels.
 4. No item is on two desks, or twice on one.
 5. A school gets no more desks than it ordered, and no desk needs more outlets than it has.
-6. A computer that's hard to connect doesn't lose its parts to one that's easy. In a plain case
-   (see README.md), no other choice of chains makes more desks, or serves a harder computer in place of
-   an easier one.
+6. In a plan, a computer that's hard to connect doesn't lose its parts to one that's easy. In a plain
+   case (see README.md), no other choice of chains makes more desks, or serves a harder computer in place
+   of an easier one.
 7. If I donate the adapters that the wishlist asks for, they complete as many desks as it said,
    provided that the waiting orders were planned first, and nothing else has changed.
    Every one is used, and one fewer would complete fewer desks.
 8. Only ADMIN_TOKEN signs in as account 1, even if a token was stored for it.
+9. No desk ships unless exactly its items passed together on the bench, even when requests come at once.
+   Orders that were shipped before there were passes stay shipped.
+10. A broken item is never on a desk.
+11. A failed desk is repaired whenever its good pieces and the free items can make a chain, and no other
+    desk changes. The repair is the best by these, in order: it keeps the desk's computer, takes the
+    fewest items from the bin, has the hardest computer, has the fewest pieces, and needs the fewest outlets.
 
 ## Other rules that a user would notice
 The owner has decided these:
@@ -32,6 +38,14 @@ The owner has decided these:
   first, an older order may take it in place of parts that were here.
 - To end someone's access, staff give the account a new token, and throw that away. Accounts can't be
   removed.
+- An adapter's two-way `dvi_i` and `dvi_d` sockets count as one socket that was recorded the old way,
+  unless it has a further two-way DVI socket, or no other end. That's so even if they're really separate.
+  A saved desk isn't checked for that again.
+- A broken item isn't free, and plans and the wishlist behave as if it weren't there. Correcting it leaves
+  it broken.
+- Passing a desk again changes nothing. A desk that's taken apart or fails loses its pass, even if the same
+  items come back.
+- A repair doesn't save parts for other computers in the bin.
 
 The rest are as built:
 - Of two computers that reach as many screens, the one whose shortest chain is longer is served first.
@@ -41,13 +55,16 @@ The rest are as built:
   the spare ones could better.
 - Of parts that differ only in resolution, the weakest that's good enough is used, oldest first.
   The order in which an item's ends were recorded makes no difference.
-- A saved desk that's narrower or shorter than its order asks can still be listed and shipped.
+- A saved desk that's narrower or shorter than its order asks can still be listed, passed and shipped.
+  If it fails, the pieces that fall short go back to the bin.
 - An item with several outputs feeds only one screen, since it can't be on two desks.
-- An adapter's two-way `dvi_i` and `dvi_d` sockets count as one socket that was recorded the old way,
-  unless it has a further two-way DVI socket, or no other end. A saved desk isn't checked for that again.
 - A computer's ends are all outputs and a screen's all inputs. An adapter needs a way in and a way out.
 - Whichever order is planned first gets the parts. New desks take the lowest numbers that are free.
-- Taking a desk apart doesn't mark anything as broken, so discard the broken item before planning again.
+- Taking a desk apart doesn't mark anything as broken. Failing it does.
+- `is_free=false` lists broken items as well as those on desks.
+- A desk that has passed still answers `wrong_items` to a pass with other ids.
+- A request to pass or fail a desk is checked in this order: its list (400), the order (404, or 409 if it's
+  shipped), the desk (404), and whether the ids match (409).
 - An order can't be edited, or shipped with no desks. One that's shipped short stops waiting for the rest.
 - The wishlist supposes that waiting orders are planned oldest first, both before the donation arrives
   and after it. Its wishes are alternatives, so their desks don't add up.
