@@ -86,10 +86,12 @@ Pieces is tables.Shared { name = "piece" }
 pub fn pieces(_: SignedIn<Text>) -> sql.Rows<Pieces> { Pieces.rows().read_only() }
 pub fn pieces_to_edit(_: Technician) -> sql.Writable<Pieces, sql.Everyone> { Pieces.rows() }
 
-// What's in the bin, and on no desk.
+// What's in the bin, on no desk, and not broken.
 pub fn free_items() -> sql.Rows<Items> {
   Items.rows()
-    .where("not exists (select 1 from {Pieces.rows()} where piece.item_id = item.id)")
+    .where(
+      "not is_broken and not exists (select 1 from {Pieces.rows()} where piece.item_id = item.id)"
+    )
     .read_only()
 }
 

@@ -91,5 +91,13 @@ pub Migrations is db.Schema {
       "piece",
       "not exists (select 1 from school_order where id = new.order_id and shipped_at is not null)",
     ),
+    // An older build would put broken items on desks, so it must not start.
+    db.step("add_is_broken", "alter table item add column is_broken boolean not null default false")
+      .block_rollback(),
+    db_rules.always(
+      "no_piece_is_broken",
+      "piece",
+      "not exists (select 1 from item where id = piece.item_id and is_broken)",
+    ),
   ]
 }

@@ -16,6 +16,7 @@ pub fn add_routes(edit router: http.Router<Text>) {
   router.read("GET /items", list)
   router.query("GET /items/:id", show)
   router.change("PUT /items/:id", correct)
+  router.change("PUT /items/:id/condition", set_condition)
   router.change("DELETE /items/:id", discard)
 }
 
@@ -41,6 +42,7 @@ pub data Item is Json, Row {
   ends: json.AsText<List<End>>,
   resolution: Resolution,
   needs_power: Bool,
+  is_broken: Bool,
 }
 
 pub fn Item.part(self) -> Part {
@@ -73,12 +75,16 @@ fn located(caller: SignedIn<Text>) -> sql.Rows<Located> {
     """
 }
 
-data Filter is http.Query { kind: Kind?, is_free: Bool? }
+data Filter is http.Query { kind: Kind?, is_free: Bool?, is_broken: Bool? }
 
 fn list(caller: SignedIn<Text>, filter: Filter, paging: owned.Wanted<100>) -> Page<Located> {
   var rows = located(caller)
   if filter.kind is some(kind) { rows = rows.where("kind = {kind}") }
-  if filter.is_free is some(is_free) { rows = rows.where("(desk is null) = {is_free}") }
+  if filter.is_broken is some(is_broken) { rows = rows.where("is_broken = {is_broken}") }
+  if filter.is_free is some(is_free) {
+    rows = rows.where("(desk is null and not is_broken) = {is_free}")
+  }
+
   db.page<Located>(rows, "id", paging.page())
 }
 
@@ -87,7 +93,7 @@ fn show(caller: SignedIn<Text>, edit tx: Tx, id: Id<Items>) -> Located {
 }
 
 // A packing list has to stay true, so an item can only change while it's in the bin.
-fn insist_is_free(caller: SignedIn<Text>, edit tx: Tx, id: Id<Items>) {
+fn insist_is_on_no_desk(caller: SignedIn<Text>, edit tx: Tx, id: Id<Items>) {
   if show(caller, edit tx, id).desk is not none {
     fail error.conflict("That item is on a desk.", code: "on_a_desk")
   }
@@ -95,7 +101,7 @@ fn insist_is_free(caller: SignedIn<Text>, edit tx: Tx, id: Id<Items>) {
 
 fn correct(caller: SignedIn<Text>, edit tx: Tx, id: Id<Items>, new: NewItem) -> Item {
   new.validate()
-  insist_is_free(caller, edit tx, id)
+  insist_is_on_no_desk(caller, edit tx, id)
   row.required(tx.execute_one<Item>("""
     update {access.items(caller)}
     set kind = {new.kind}, label = {new.label}, ends = {json.AsText(new.ends)},
@@ -104,7 +110,16 @@ fn correct(caller: SignedIn<Text>, edit tx: Tx, id: Id<Items>, new: NewItem) -> 
     """))
 }
 
+data Condition is Json { is_broken: Bool }
+
+fn set_condition(caller: SignedIn<Text>, edit tx: Tx, id: Id<Items>, new: Condition) -> Item {
+  insist_is_on_no_desk(caller, edit tx, id)
+  row.required(tx.execute_one<Item>("""
+    update {access.items(caller)} set is_broken = {new.is_broken} where id = {id} returning *
+    """))
+}
+
 fn discard(caller: SignedIn<Text>, edit tx: Tx, id: Id<Items>) {
-  insist_is_free(caller, edit tx, id)
+  insist_is_on_no_desk(caller, edit tx, id)
   tx.must_change("delete from {access.items(caller)} where id = {id}")
 }

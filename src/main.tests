@@ -383,6 +383,74 @@ test "an item can be corrected or thrown away, unless it's on a desk" {
   })
 }
 
+fn mark(id: Int, is_broken: Bool, by: TestClient = admin()) -> Reply {
+  by.put("/items/{id}/condition", json.object().put("is_broken", is_broken).finish())
+}
+
+fn listed_items(filter: Str) -> List<Int> {
+  list = admin().get("/items?{filter}")
+  List.filled_by(list.int_at("items.size"), at => list.int_at("items.{at}.item.id"))
+}
+
+test "a broken item isn't free, so plans and the wishlist do without it until it's mended" {
+  with_server(() => {
+    record_vga_sets(1)
+    (id, val) = (place(order_json(1)), add_account("val", :volunteer))
+    expect val.get("/items/2").json_at("item.is_broken") == "false"
+
+    marked = mark(2, true, by: val)
+    expect marked.json_at("is_broken") == "true" and marked.text_at("label") == "VGA cable"
+    expect listed_items("is_broken=true") == [2] and listed_items("is_broken=false") == [1, 3]
+    expect listed_items("is_free=true") == [1, 3] and listed_items("is_free=false") == [2]
+    expect plan_order(id) == 0 and anonymous().get("/wishlist").int_at("desks_missing") == 1
+
+    expect mark(2, false, by: val).json_at("is_broken") == "false"
+    expect anonymous().get("/wishlist").int_at("desks_missing") == 0 and plan_order(id) == 1
+    expect mark(2, each(true, false), by: val).text_at("code") == "on_a_desk"
+  })
+}
+
+test "a broken item stays broken when it's corrected, and can be thrown away" {
+  with_server(() => {
+    id = record(vga_cable())
+    expect mark(id, true, by: anonymous()).status() == 401 and mark(id + 1, true).status() == 404
+    expect admin().put("/items/{id}/condition", `{}`).status() == 400
+    expect mark(id, true).status() == 200
+    expect admin().put("/items/{id}", vga_screen()).json_at("is_broken") == "true"
+    expect admin().delete("/items/{id}").status() == 204
+  })
+}
+
+test "an item that's marked during planning is either packed or broken, and never both" {
+  with_server(() => {
+    record_vga_sets(1)
+    id = place(order_json(1))
+    answers = simulate(only: [], () => tasks.map_index(2, at => {
+      if at == 0 { plan_order(id) } else { mark(2, true).status() }
+    }))
+
+    outcome = (answers, packed_items(id), listed_items("is_broken=true"))
+    expect outcome == ([1, 409], [1, 2, 3], []) or outcome == ([0, 200], [], [2])
+  })
+}
+
+test "the database itself refuses to have a broken item on a desk" {
+  with_server(() => {
+    record_vga_sets(2)
+    _ = (plan_order(place(order_json(1))), place(order_json(1)), mark(4, true))
+
+    with db.Pool = db.new_pool(), db.Db = test_db.of_scene() {
+      expect db.transaction(
+        tx => tx.execute("update item set is_broken = true where id = 2")
+      ) fails _
+      expect db.transaction(tx => tx.execute("insert into piece values (4, 2, 1, 1, 0, 1)")) fails _
+      expect db.transaction(
+        tx => tx.execute("insert into piece values (5, 2, 1, 1, 0, 1)")
+      ) succeeds
+    }
+  })
+}
+
 test "an item that changes during planning is either packed as it was, or not at all" {
   with_server(() => {
     record_vga_sets(1)
@@ -546,6 +614,7 @@ fn set_up_team(name: Str) -> Customer {
   _ = tom.post("/orders/{id}/plan", "")
   for person in [tom, val] {
     spare = person.post("/items", vga_screen()).int_at("id")
+    _ = (mark(spare, true, by: person), mark(spare, false, by: person))
     _ = (person.put("/items/{spare}", vga_cable()), person.delete("/items/{spare}"))
   }
 
