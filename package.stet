@@ -10,4 +10,4 @@ limits src/main.stet
   nobody may use db.unchecked
 
   // One file changes desks, so none is saved without the checks in src/assignment.
-  only src/desks may use src/access.pieces_to_edit
+  only src/desks may use src/access.pieces_to_edit, src/access.passes_to_edit

@@ -43,6 +43,10 @@ pub fn sign_in(request: http.SignInRequest, admin_token: keys.Key) -> auth.SignI
   })
 }
 
+pub fn account_id(caller: SignedIn<Text>) -> Int {
+  caller.id.to_int() else panic("sign_in names a caller by their account's id")
+}
+
 // ## Tables
 // The charity has one parts bin, so only an account has an owner.
 
@@ -85,6 +89,12 @@ Pieces is tables.Shared { name = "piece" }
 
 pub fn pieces(_: SignedIn<Text>) -> sql.Rows<Pieces> { Pieces.rows().read_only() }
 pub fn pieces_to_edit(_: Technician) -> sql.Writable<Pieces, sql.Everyone> { Pieces.rows() }
+
+pub type Passes {}
+Passes is tables.Shared { name = "desk_pass" }
+
+pub fn passes(_: SignedIn<Text>) -> sql.Rows<Passes> { Passes.rows().read_only() }
+pub fn passes_to_edit(_: Technician) -> sql.Writable<Passes, sql.Everyone> { Passes.rows() }
 
 // What's in the bin, on no desk, and not broken.
 pub fn free_items() -> sql.Rows<Items> {

@@ -99,5 +99,30 @@ pub Migrations is db.Schema {
       "piece",
       "not exists (select 1 from item where id = piece.item_id and is_broken)",
     ),
+    db.step(
+      "create_desk_pass",
+      // A pass hangs on its desk's first piece, so it goes whenever the desk is taken apart.
+      """
+        create table desk_pass (
+          order_id bigint not null,
+          desk bigint not null,
+          position bigint not null default 0 check (position = 0),
+          item_ids bigint[] not null,
+          passed_by bigint not null references account,
+          passed_at timestamptz not null,
+          primary key (order_id, desk),
+          foreign key (order_id, desk, position) references piece (order_id, desk, position)
+            on delete cascade)
+        """,
+    ),
+    db_rules.always(
+      "pass_is_for_exactly_its_desk",
+      "desk_pass",
+      """
+        item_ids = (select array_agg(item_id order by item_id) from piece
+          where order_id = desk_pass.order_id and desk = desk_pass.desk)
+        """,
+    ),
+    db_rules.on_update("pass_never_changes", "desk_pass", "false"),
   ]
 }

@@ -1,4 +1,5 @@
-// Sets parts aside for an order's desks, and tells technicians what to pack for each.
+// Sets parts aside for an order's desks, tells technicians what to pack for each, and records how
+// each does on the bench.
 import error
 import json { Json }
 import sql { Row }
@@ -16,6 +17,7 @@ pub fn add_routes(edit router: http.Router<Text>) {
   router.with(http.Options { cpu: 2s }, group => group.change("POST /orders/:id/plan", plan_order))
   router.query("GET /orders/:id/packing-list", packing_list)
   router.change("DELETE /orders/:id/desks/:number", take_apart)
+  router.change("POST /orders/:id/desks/:number/pass", pass_desk)
 }
 
 data Planned is Json { desks_added: Int, desks_missing: Int }
@@ -54,17 +56,66 @@ fn take_apart(technician: Technician, edit tx: Tx, id: Id<Orders>, number: Int) 
   )
 }
 
+fn packed_items(caller: SignedIn<Text>, id: Id<Orders>) -> sql.Rows<PackedItem> {
+  """
+    select piece.desk, piece.position, piece.way_in, piece.way_out, desk_pass.passed_by,
+      desk_pass.passed_at, item.*
+    from {access.pieces(caller)} join {access.items(caller)} on item.id = piece.item_id
+      left join {access.passes(caller)}
+        on desk_pass.order_id = piece.order_id and desk_pass.desk = piece.desk
+    where piece.order_id = {id}
+    """
+}
+
 data PackingList is Json { order: Order, desks: List<Desk> }
 
 fn packing_list(caller: SignedIn<Text>, edit tx: Tx, id: Id<Orders>) -> PackingList {
   order = error.found(tx.find<Order>(access.orders(caller), id))
-  packed = tx.all<PackedItem>("""
-    select piece.desk, piece.way_in, piece.way_out, item.*
-    from {access.pieces(caller)} join {access.items(caller)} on item.id = piece.item_id
-    where piece.order_id = {id} order by piece.desk, piece.position
-    """)
+  packed = tx.all<PackedItem>("select * from {packed_items(caller, id)} order by desk, position")
   PackingList {
     order,
     desks: packed.chunks_by(each => each.desk).map(rows => packing.describe_desk(rows)),
   }
+}
+
+// Fails with 404 if the order has no such desk.
+fn read_desk(caller: SignedIn<Text>, edit tx: Tx, id: Id<Orders>, number: Int) -> List<PackedItem> {
+  rows = tx.all<PackedItem>(
+    "select * from {packed_items(caller, id)} where desk = {number} order by position"
+  )
+  if rows.is_empty() { fail error.not_found() }
+  rows
+}
+
+// ## The bench
+
+type ItemIds = List<Int> where is_a_selection(it), "must have at least one id, and none twice"
+
+fn is_a_selection(ids: [Int]) -> Bool { not ids.is_empty() and Set.of(ids).size == ids.size }
+
+fn wrong_items() -> error.Error {
+  error.conflict("Those items don't match that desk's packing list.", code: "wrong_items")
+}
+
+data Passed is Json { items: ItemIds }
+
+// The technician names the items that they tried, since a printed list may be out of date.
+fn pass_desk(
+  technician: Technician,
+  edit tx: Tx,
+  id: Id<Orders>,
+  number: Int,
+  passed: Passed,
+) -> Desk {
+  _ = orders.lock_unshipped(technician, edit tx, id)
+  rows = read_desk(technician.caller, edit tx, id, number)
+  tried = passed.items.sorted()
+  if tried != rows.map(row => row.item.id.value).sorted() { fail wrong_items() }
+
+  tx.execute("""
+    insert into {access.passes_to_edit(technician)} (order_id, desk, item_ids, passed_by, passed_at)
+    values ({id}, {number}, {tried}::bigint[], {access.account_id(technician.caller)}, now())
+    on conflict (order_id, desk) do nothing
+    """)
+  packing.describe_desk(read_desk(technician.caller, edit tx, id, number))
 }

@@ -199,14 +199,16 @@ fn record_vga_sets(count: Int) {
   }
 }
 
-fn packed_items(order_id: Int) -> List<Int> {
-  list = json.parse(packing_list(order_id).body)
-  var ids = List<Int>()
-  for desk in list.at("desks").items() {
-    for piece in desk.at("pieces").items() { ids.push(piece.at("item_id").int()) }
-  }
+fn items_of(reply: Reply, desk: Str) -> List<Int> {
+  pieces = "{desk}.pieces"
+  List.filled_by(reply.int_at("{pieces}.size"), at => reply.int_at("{pieces}.{at}.item_id"))
+}
 
-  ids
+fn packed_items(order_id: Int) -> List<Int> {
+  list = packing_list(order_id)
+  List
+    .filled_by(list.int_at("desks.size"), at => items_of(list, "desks.{at}"))
+    .flat_map(ids => copy ids)
 }
 
 test "a packing list says what to join to what, and how good the picture is" {
@@ -229,7 +231,9 @@ test "a packing list says what to join to what, and how good the picture is" {
       `{"item_id":1,"kind":"screen","label":"Monitor","needs_power":true,"joins_previous_by":"vga socket"}`,
     ]
     expect packing_list(id).json_at("desks")
-      == `[{"number":1,"resolution":"1366x768","outlets":2,"pieces":[` + pieces.join(",") + "]}]"
+      == `[{"number":1,"resolution":"1366x768","outlets":2,"passed_by":null,"passed_at":null,"pieces":[`
+        + pieces.join(",")
+        + "]}]"
   })
 }
 
@@ -583,6 +587,84 @@ test "a canceled order's items go back in the bin, and a shipped order's never d
   })
 }
 
+fn pass_desk(order_id: Int, number: Int, items: [Int], by: TestClient = admin()) -> Reply {
+  by.post("/orders/{order_id}/desks/{number}/pass", json.object().put("items", items).finish())
+}
+
+fn refusal(reply: Reply) -> (Int, Text) { (reply.status(), reply.text_at("code")) }
+
+test "a desk passes once, with exactly its items in any order" {
+  with_server(() => {
+    record_vga_sets(3)
+    (id, ann) = (place(order_json(2)), add_account("ann", :technician))
+    _ = plan_order(id)
+    for items in [[1, 2], [1, 2, 3, 7], [1, 2, 6], [4, 5, 6], [1, 2, 99]] {
+      expect refusal(pass_desk(id, 1, items)) == (409, "wrong_items")
+    }
+
+    expect pass_desk(id, 1, []).status() == 400 and pass_desk(id, 1, [1, 2, 3, 3]).status() == 400
+    expect pass_desk(id, 9, [1, 2, 3]).status() == 404
+    expect pass_desk(id + 1, 1, [1, 2, 3]).status() == 404
+    expect pass_desk(id, 1, [1, 2, 3], by: add_account("val", :volunteer)).status() == 403
+    expect packing_list(id).json_at("desks.0.passed_by") == "null"
+
+    passed = pass_desk(id, 1, [3, 2, 1], by: ann)
+    expect passed.int_at("passed_by") == 2 and passed.text_at("passed_at").starts_with("2027-03-01")
+    wait(1h)
+    expect pass_desk(id, 1, [1, 2, 3]).body == passed.body
+    expect refusal(pass_desk(id, 1, [1, 2])) == (409, "wrong_items")
+    expect packing_list(id).json_at("desks.0") == passed.body
+    expect packing_list(id).json_at("desks.1.passed_at") == "null"
+  })
+}
+
+test "a desk that's taken apart loses its pass, even if the same items come back" {
+  with_server(() => {
+    record_vga_sets(1)
+    id = place(order_json(1))
+    expect plan_order(id) == 1 and pass_desk(id, 1, [1, 2, 3]).status() == 200
+    expect admin().delete("/orders/{id}/desks/1").status() == 204
+    expect plan_order(id) == 1 and packed_items(id) == [1, 2, 3]
+    expect packing_list(id).json_at("desks.0.passed_by") == "null"
+
+    expect pass_desk(id, 1, [1, 2, 3]).status() == 200
+    expect admin().delete("/orders/{id}").status() == 204
+    expect listed_items("is_free=true") == [1, 2, 3]
+  })
+}
+
+test "two technicians who pass a desk at once are told the same" {
+  with_server(() => {
+    record_vga_sets(1)
+    (id, people) = (place(order_json(1)), [admin(), add_account("ann", :technician)])
+    _ = plan_order(id)
+    shown = simulate(only: [], () => {
+      tasks.map_index(2, at => pass_desk(id, 1, [1, 2, 3], by: people[at]).body)
+    })
+
+    expect shown.all(desk => desk == packing_list(id).json_at("desks.0"))
+  })
+}
+
+test "the database itself refuses a pass that isn't for exactly its desk's items" {
+  with_server(() => {
+    record_vga_sets(3)
+    _ = (plan_order(place(order_json(2))), pass_desk(1, 1, [1, 2, 3]))
+
+    with db.Pool = db.new_pool(), db.Db = test_db.of_scene() {
+      expect db.transaction(tx => tx.execute("insert into piece values (8, 1, 1, 3, 0, 1)")) fails _
+      expect db.transaction(tx => tx.execute("delete from piece where item_id = 2")) fails _
+      expect db.transaction(tx => tx.execute("update desk_pass set passed_at = now()")) fails _
+      expect db.transaction(
+        tx => tx.execute("insert into desk_pass values (1, 2, 0, array[4, 5], 1, now())")
+      ) fails _
+      expect db.transaction(
+        tx => tx.execute("insert into desk_pass values (1, 2, 0, array[4, 5, 6], 1, now())")
+      ) succeeds
+    }
+  })
+}
+
 test "a volunteer can't change an order, and a stranger can't see one" {
   with_server(() => {
     record_vga_sets(1)
@@ -612,6 +694,7 @@ fn set_up_team(name: Str) -> Customer {
 
   id = tom.post("/orders", order_json(1).replace("Gulu", name)).int_at("id")
   _ = tom.post("/orders/{id}/plan", "")
+  _ = pass_desk(id, 1, packed_items(id), by: tom)
   for person in [tom, val] {
     spare = person.post("/items", vga_screen()).int_at("id")
     _ = (mark(spare, true, by: person), mark(spare, false, by: person))
@@ -625,6 +708,7 @@ fn set_up_team(name: Str) -> Customer {
     never_changes: [
       ([val], "select * from school_order"),
       ([val], "select * from piece"),
+      ([val], "select * from desk_pass"),
       ([tom, val], "select id, name, role, token_hash::text from account"),
     ],
   }

@@ -1,15 +1,26 @@
 // Writes a saved desk out for the technician who packs it.
 import json { Json }
 import sql { Row }
+import server/row_ids { Id }
+import ./access { Items }
 import ./chain { Chain, Piece }
 import ./hardware { End, Kind, Resolution }
 import ./items { Item }
 
 // The pieces are in the order that they're joined, from the computer to the screen.
-pub data Desk is Json { number: Int, resolution: Resolution, outlets: Int, pieces: List<Line> }
+pub data Desk {
+  number: Int,
+  resolution: Resolution,
+  outlets: Int,
+  passed_by: Int?,
+  passed_at: Moment?,
+  pieces: List<Line>,
+}
 
-pub data Line {
-  item_id: Int,
+pub Desk is Json { writes_null = true }
+
+pub data Line is Json {
+  item_id: Id<Items>,
   kind: Kind,
   label: Text,
   needs_power: Bool,
@@ -17,7 +28,16 @@ pub data Line {
   joins_next_by: Text?,
 }
 
-pub data PackedItem is Row { desk: Int, way_in: Size?, way_out: Size?, item: Item }
+// Each of a desk's rows has its pass, if it has one.
+pub data PackedItem is Row {
+  desk: Int,
+  position: Int,
+  way_in: Size?,
+  way_out: Size?,
+  passed_by: Int?,
+  passed_at: Moment?,
+  item: Item,
+}
 
 // Panics if the rows aren't a working chain, so a technician is never told to pack one that isn't.
 pub fn describe_desk(rows: [PackedItem]) -> Desk {
@@ -43,7 +63,7 @@ pub fn describe_desk(rows: [PackedItem]) -> Desk {
   var lines = List<Line>()
   for at, piece in chain.pieces {
     lines.push(Line {
-      item_id: piece.part.id,
+      item_id: rows[at].item.id,
       kind: piece.part.kind,
       label: rows[at].item.label,
       needs_power: piece.part.needs_power,
@@ -56,12 +76,14 @@ pub fn describe_desk(rows: [PackedItem]) -> Desk {
     number: rows[0].desk,
     resolution: chain.resolution(),
     outlets: chain.outlets(),
+    passed_by: rows[0].passed_by,
+    passed_at: rows[0].passed_at,
     pieces: lines,
   }
 }
 
 spec fn names(line: Line, item: Item) -> Bool {
-  line.item_id == item.id.value
+  line.item_id == item.id
     and line.kind == item.kind
     and line.label == item.label
     and line.needs_power == item.needs_power
