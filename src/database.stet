@@ -124,5 +124,14 @@ pub Migrations is db.Schema {
         """,
     ),
     db_rules.on_update("pass_never_changes", "desk_pass", "false"),
+    // This is a rule about the update, since orders that are already shipped have no passes.
+    db_rules.on_update(
+      "only_passed_desks_ship",
+      "school_order",
+      """
+        new.shipped_at is null or not exists (select 1 from piece where order_id = new.id
+          and not exists (select 1 from desk_pass where order_id = new.id and desk = piece.desk))
+        """,
+    ),
   ]
 }

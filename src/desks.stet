@@ -10,7 +10,7 @@ import server/verbs { Verbs }
 import ./access { Orders, Technician }
 import ./assignment
 import ./items { Item }
-import ./orders { Order }
+import ./orders { Progress }
 import ./packing { Desk, PackedItem }
 
 pub fn add_routes(edit router: http.Router<Text>) {
@@ -67,10 +67,10 @@ fn packed_items(caller: SignedIn<Text>, id: Id<Orders>) -> sql.Rows<PackedItem> 
     """
 }
 
-data PackingList is Json { order: Order, desks: List<Desk> }
+data PackingList is Json { order: Progress, desks: List<Desk> }
 
 fn packing_list(caller: SignedIn<Text>, edit tx: Tx, id: Id<Orders>) -> PackingList {
-  order = error.found(tx.find<Order>(access.orders(caller), id))
+  order = orders.show(caller, edit tx, id)
   packed = tx.all<PackedItem>("select * from {packed_items(caller, id)} order by desk, position")
   PackingList {
     order,

@@ -2,6 +2,7 @@
 import json
 import keys { FakeKeys }
 import random
+import sql
 import tasks
 import server/access_test { Customer }
 import server/db { Schema }
@@ -317,6 +318,7 @@ test "a desk that was saved with too narrow a screen is still listed and shipped
     }
 
     expect plan_order(id) == 0 and packing_list(id).text_at("desks.0.resolution") == "1280x1024"
+    pass_every_desk(id)
     expect admin().post("/orders/{id}/ship", "").status() == 200
   })
 }
@@ -498,6 +500,7 @@ test "the database itself refuses to change what an order needs, or to add to a 
     record_vga_sets(2)
     (open, shipped) = (place(order_json(1)), place(order_json(2)))
     expect plan_order(open) == 1 and plan_order(shipped) == 1
+    pass_every_desk(shipped)
     expect admin().post("/orders/{shipped}/ship", "").status() == 200
     spare = record(vga_computer())
 
@@ -523,11 +526,12 @@ test "an order that's shipped while it's changed leaves with the desks that the 
     record_vga_sets(1)
     id = place(order_json(2))
     _ = plan_order(id)
+    pass_every_desk(id)
     record_vga_sets(1)
 
     // Each rival has its outcome if it goes first, and gets a 409 if it doesn't.
     (method, path, statuses, items) = each(
-      ("POST", "/plan", [200, 200], 6),
+      ("POST", "/plan", [409, 200], 6),
       ("DELETE", "/desks/1", [409, 204], 0),
       ("DELETE", "", [404, 204], 0),
     )
@@ -567,6 +571,7 @@ test "a canceled order's items go back in the bin, and a shipped order's never d
     expect admin().post("/orders/{second}/ship", "").status() == 409
     expect admin().delete("/orders/{first}").status() == 204 and plan_order(second) == 1
 
+    pass_every_desk(second)
     expect admin().post("/orders/{second}/ship", "").text_at("shipped_at").starts_with("2027-03-01")
     for path in ["/ship", "/plan"] {
       expect admin().post("/orders/{second}{path}", "").status() == 409
@@ -589,6 +594,14 @@ test "a canceled order's items go back in the bin, and a shipped order's never d
 
 fn pass_desk(order_id: Int, number: Int, items: [Int], by: TestClient = admin()) -> Reply {
   by.post("/orders/{order_id}/desks/{number}/pass", json.object().put("items", items).finish())
+}
+
+fn pass_every_desk(order_id: Int) {
+  list = packing_list(order_id)
+  for at in 0..list.int_at("desks.size") {
+    number = list.int_at("desks.{at}.number")
+    expect pass_desk(order_id, number, items_of(list, "desks.{at}")).status() == 200
+  }
 }
 
 fn refusal(reply: Reply) -> (Int, Text) { (reply.status(), reply.text_at("code")) }
@@ -662,6 +675,71 @@ test "the database itself refuses a pass that isn't for exactly its desk's items
         tx => tx.execute("insert into desk_pass values (1, 2, 0, array[4, 5, 6], 1, now())")
       ) succeeds
     }
+  })
+}
+
+fn ship(order_id: Int) -> Reply { admin().post("/orders/{order_id}/ship", "") }
+
+// Returns `desks_planned` and `desks_passed`, which every route has to agree on.
+fn progress(order_id: Int) -> (Int, Int) {
+  order = admin().get("/orders/{order_id}")
+  expect packing_list(order_id).json_at("order") == order.body
+  expect admin().get("/orders").body.contains(order.body)
+  (order.int_at("desks_planned"), order.int_at("desks_passed"))
+}
+
+test "an order ships, even short, once every desk that it has has passed" {
+  with_server(() => {
+    record_vga_sets(2)
+    placed = admin().post("/orders", order_json(3))
+    (id, ann) = (placed.int_at("id"), add_account("ann", :technician))
+    expect placed.body == admin().get("/orders/{id}").body and progress(id) == (0, 0)
+    expect placed.json_at("shipped_at") == "null" and refusal(ship(id)) == (409, "no_desks")
+    expect plan_order(id) == 2 and progress(id) == (2, 0)
+    expect refusal(ship(id)) == (409, "untested")
+
+    passed = pass_desk(id, 1, [3, 2, 1], by: ann)
+    expect passed.int_at("passed_by") == 2 and pass_desk(id, 1, [1, 2, 3]).body == passed.body
+    expect progress(id) == (2, 1) and refusal(ship(id)) == (409, "untested")
+    with db.Pool = db.new_pool(), db.Db = test_db.of_scene() {
+      expect db.transaction(tx => tx.execute("update school_order set shipped_at = now()")) fails _
+    }
+
+    expect pass_desk(id, 2, [4, 5, 6]).status() == 200
+    expect ship(id).body == admin().get("/orders/{id}").body and progress(id) == (2, 2)
+    expect refusal(pass_desk(id, 1, [1, 2, 3])) == (409, "shipped")
+  })
+}
+
+test "desks from before there were passes haven't passed, and shipped orders stay shipped" {
+  old_rows: List<Sql> = [
+    """
+      insert into item (kind, label, ends, resolution, needs_power)
+      select kind, 'Old', jsonb_build_array(
+        jsonb_build_object('connector', 'vga', 'gender', gender, 'direction', direction)
+      ), '1920x1080', true
+      from generate_series(1, 2) as copies,
+        (values ('computer', 'plug', 'output'), ('screen', 'socket', 'input')) as kinds (kind, gender, direction)
+      order by copies, kind
+      """,
+    """
+      insert into school_order (school, desks_wanted, min_resolution)
+      values ('Gulu', 1, '1024x768'), ('Lira', 1, '1024x768')
+      """,
+    """
+      insert into piece values
+        (1, 1, 1, 0, null, 0), (2, 1, 1, 1, 0, null), (3, 2, 1, 0, null, 0), (4, 2, 1, 1, 0, null)
+      """,
+    "update school_order set shipped_at = now() where id = 1",
+  ]
+
+  // The server runs the rest of the migrations as it starts.
+  test_db.run(main, database.Migrations.steps[..15], inserts: old_rows, () => {
+    expect listed_items("is_broken=false") == [1, 2, 3, 4]
+    expect progress(1) == (1, 0) and refusal(ship(1)) == (409, "shipped")
+    expect progress(2) == (1, 0) and refusal(ship(2)) == (409, "untested")
+    pass_every_desk(2)
+    expect ship(2).status() == 200
   })
 }
 
@@ -797,6 +875,7 @@ test "an order that was shipped short no longer waits for desks" {
     record_vga_sets(1)
     id = place(order_json(5))
     expect plan_order(id) == 1 and anonymous().get("/wishlist").int_at("desks_missing") == 4
+    pass_every_desk(id)
     _ = admin().post("/orders/{id}/ship", "")
     expect anonymous().get("/wishlist").int_at("desks_missing") == 0
   })
@@ -814,7 +893,14 @@ test "one address can't ask for the wishlist without end" {
 // between it and a reply.
 
 // Each desk is at its number less one, and is none while it's missing.
-data ListedOrder { id: Int, needs: Needs, desks: List<Chain?>, is_shipped: Bool = false }
+data ListedOrder {
+  id: Int,
+  needs: Needs,
+  desks: List<Chain?>,
+  passed: Set<Int> = Set(),  // positions in `desks`
+  is_shipped: Bool = false,
+}
+
 data Lists { parts: List<Part> = [], orders: List<ListedOrder> = [] }
 
 fn Lists.free(self) -> List<Part> {
@@ -862,7 +948,14 @@ fn Lists.plan(edit self, at: Size) {
   expect reply.int_at("desks_missing") == order.desks.count(desk => desk is none)
 }
 
-type Action = donate | correct | place | plan | take_apart | ship | cancel
+fn ListedOrder.pass(edit self, gap: Size) {
+  desk = @desks[gap] else return
+  reply = pass_desk(@id, gap + 1, desk.pieces.map(piece => piece.part.id))
+  expect reply.status() == if @is_shipped { 409 } else { 200 }
+  @passed.add(gap)
+}
+
+type Action = donate | correct | place | plan | pass | take_apart | ship | cancel
 
 // Planning is drawn most often, since the other actions mostly matter once there are desks.
 const actions: [Action] = [
@@ -872,6 +965,8 @@ const actions: [Action] = [
   :plan,
   :plan,
   :plan,
+  :pass,
+  :pass,
   :take_apart,
   :take_apart,
   :ship,
@@ -894,17 +989,24 @@ fn Lists.act(edit self, edit rng: random.Rng) {
     }
     :place => @place(samples.random_needs(edit rng), 1 + rng.below(4))
     :plan => @plan(at)
+    :pass => for gap in 0..@orders[at].desks.size {
+      if rng.below(4) > 0 { @orders[at].pass(gap) }
+    }
     :take_apart => {
       edit order = @orders[at]
       gap = rng.below(order.desks.size)
       status = admin().delete("/orders/{order.id}/desks/{gap + 1}").status()
       expect status
         == if order.is_shipped { 409 } else if order.desks[gap] is none { 404 } else { 204 }
-      if status == 204 { order.desks[gap] = none }
+      if status == 204 {
+        order.desks[gap] = none
+        order.passed.swap_remove(gap)
+      }
     }
     :ship => {
       edit order = @orders[at]
-      can_ship = not order.is_shipped and order.desks.any(desk => desk is not none)
+      planned = order.desks.count(desk => desk is not none)
+      can_ship = not order.is_shipped and planned > 0 and order.passed.size == planned
       expect admin().post("/orders/{order.id}/ship", "").status()
         == if can_ship { 200 } else { 409 }
       if can_ship { order.is_shipped = true }
@@ -924,6 +1026,7 @@ data ShownDesk is json.Json {
   number: Int,
   resolution: Text,
   outlets: Int,
+  passed_by: Int?,
   pieces: List<ShownPiece>,
 }
 
@@ -943,6 +1046,7 @@ fn ListedOrder.shown_desks(self) -> List<ShownDesk> {
       number: at + 1,
       resolution: "{desk.resolution()}",
       outlets: desk.outlets(),
+      passed_by: if @passed.has(at) { access.admin_id } else { none },
       pieces,
     })
   }
@@ -952,8 +1056,10 @@ fn ListedOrder.shown_desks(self) -> List<ShownDesk> {
 
 fn Lists.compare_with_server(self) {
   for order in @orders {
-    expect json.decode<List<ShownDesk>>(packing_list(order.id).json_at("desks"))
-      == order.shown_desks()
+    (list, desks) = (packing_list(order.id), order.shown_desks())
+    expect json.decode<List<ShownDesk>>(list.json_at("desks")) == desks
+    expect list.int_at("order.desks_planned") == desks.size
+    expect list.int_at("order.desks_passed") == order.passed.size
   }
 
   waiting = @orders

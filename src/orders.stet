@@ -1,5 +1,6 @@
 // The routes for schools' orders.
 import error
+import format
 import json { Json }
 import sql { Row }
 import server/db { Page, Tx }
@@ -49,20 +50,36 @@ pub fn Order.needs(self) -> Needs {
   Needs { min_resolution: @min_resolution, outlets: @outlets_per_desk }
 }
 
-fn place(technician: Technician, edit tx: Tx, new: NewOrder) -> Created<Order> {
-  Created(row.required(tx.execute_one<Order>("""
+// An order as it's shown, with how many desks it has now, and how many of those have passed.
+pub data Progress is Row { order: format.Flat<Order>, desks_planned: Int, desks_passed: Int }
+pub Progress is Json
+
+fn with_progress(caller: SignedIn<Text>) -> sql.Rows<Progress> {
+  """
+    select school_order.*,
+      (select count(distinct desk) from {access.pieces(caller)}
+        where piece.order_id = school_order.id) as desks_planned,
+      (select count(*) from {access.passes(caller)}
+        where desk_pass.order_id = school_order.id) as desks_passed
+    from {access.orders(caller)}
+    """
+}
+
+fn place(technician: Technician, edit tx: Tx, new: NewOrder) -> Created<Progress> {
+  order = row.required(tx.execute_one<Order>("""
     insert into {access.orders_to_edit(technician)} (school, desks_wanted, min_resolution, outlets_per_desk)
     values ({new.school}, {new.desks_wanted}, {new.min_resolution}, {new.outlets_per_desk})
     returning *
-    """)))
+    """))
+  Created(Progress { order: format.Flat(order), desks_planned: 0, desks_passed: 0 })
 }
 
-fn list(caller: SignedIn<Text>, paging: owned.Wanted<100>) -> Page<Order> {
-  db.page<Order>(access.orders(caller), "id", paging.page())
+fn list(caller: SignedIn<Text>, paging: owned.Wanted<100>) -> Page<Progress> {
+  db.page<Progress>(with_progress(caller), "id", paging.page())
 }
 
-fn show(caller: SignedIn<Text>, edit tx: Tx, id: Id<Orders>) -> Order {
-  error.found(tx.find<Order>(access.orders(caller), id))
+pub fn show(caller: SignedIn<Text>, edit tx: Tx, id: Id<Orders>) -> Progress {
+  error.found(tx.find<Progress>(with_progress(caller), id))
 }
 
 // Every change to an order or its desks begins here, so that changes to one order take turns.
@@ -76,18 +93,21 @@ pub fn lock_unshipped(technician: Technician, edit tx: Tx, id: Id<Orders>) -> Or
 }
 
 // Closes the order with the desks that it has. Their items have left the building for good.
-fn ship(technician: Technician, edit tx: Tx, id: Id<Orders>) -> Order {
+fn ship(technician: Technician, edit tx: Tx, id: Id<Orders>) -> Progress {
   _ = lock_unshipped(technician, edit tx, id)
-  pieces = access.pieces(technician.caller)
-  if tx.one<Int>("select desk from {pieces} where order_id = {id} limit 1") is none {
+  progress = show(technician.caller, edit tx, id)
+  if progress.desks_planned == 0 {
     fail error.conflict("That order has no desks to ship.", code: "no_desks")
   }
 
-  row.required(
-    tx.execute_one<Order>(
-      "update {access.orders_to_edit(technician)} set shipped_at = now() where id = {id} returning *"
-    )
+  if progress.desks_passed != progress.desks_planned {
+    fail error.conflict("That order has desks that haven't passed.", code: "untested")
+  }
+
+  tx.must_change(
+    "update {access.orders_to_edit(technician)} set shipped_at = now() where id = {id}"
   )
+  show(technician.caller, edit tx, id)
 }
 
 // The order's pieces are deleted with it, which puts their items back in the bin.
