@@ -52,6 +52,9 @@ pub fn Bin.of(parts: [Part]) -> Bin {
   Bin { shelves }
 }
 
+// Puts another bin's shelves after these, and keeps them apart even where the designs are the same.
+pub fn Bin.append(edit self, take other: Bin) { @shelves.append(take other.shelves) }
+
 // Adds parts that don't exist yet, to see what they would do. They go where newly recorded ones
 // would.
 pub fn Bin.imagine(edit self, wanted: Design, resolution: Resolution, count: Size) {

@@ -139,3 +139,39 @@ pub fn passed_over(parts: [Part], needs: Needs, wanted: Int, desks: [List<Int>])
       and not every_chain(rest, parts[id], needs).is_empty()
   })
 }
+
+// A better repair has a smaller cost.
+data RepairCost {
+  changes_computer: Bool,
+  taken: Int,
+  ease: (Int, Int, Int),
+  pieces: Int,
+  outlets: Int,
+}
+
+RepairCost is Ordered
+
+fn cost_of(way: [Part], good: [Int], computer_ease: (Int, Int)) -> RepairCost {
+  RepairCost {
+    changes_computer: not good.has(way[0].id),
+    taken: way.count(part => not good.has(part.id)),
+    ease: (computer_ease.0, computer_ease.1, way[0].ends.size),
+    pieces: way.size,
+    outlets: way.count(part => part.needs_power),
+  }
+}
+
+// Returns the ids of each chain that's as good a repair as any. `parts` has the free items, and the
+// desk's good pieces, whose ids are `good`.
+pub fn best_repairs(parts: [Part], good: [Int], needs: Needs) -> List<List<Int>> {
+  var repairs = List<(RepairCost, List<Int>)>()
+  for computer in parts.filter(part => part.kind == :computer) {
+    computer_ease = ease(parts, computer, needs)
+    for way in every_chain(parts, computer, needs) {
+      repairs.push((cost_of(way, good, computer_ease), way.map(part => part.id)))
+    }
+  }
+
+  least = repairs.map(((cost, _)) => cost).min()
+  repairs.filter(((cost, _)) => cost == least).map(((_, ids)) => copy ids)
+}

@@ -4,6 +4,7 @@ import ./bin { Bin }
 import ./chain { Chain, Needs, Piece }
 import ./hardware { Part }
 import ./planner
+import ./repair
 
 // Returns the chains for up to `wanted` desks, hardest first. The parts' ids have to be unique.
 pub fn make(parts: [Part], needs: Needs, wanted: Size) -> List<Chain> {
@@ -19,7 +20,24 @@ pub fn make(parts: [Part], needs: Needs, wanted: Size) -> List<Chain> {
   }
 
   var bin = Bin.of(parts)
-  proposed = planner.fill(edit bin, needs, wanted)
+  accept(planner.fill(edit bin, needs, wanted), parts, needs, wanted)
+}
+
+// Returns a failed desk's new chain, or none if there's none. It keeps the same rules as a plan's.
+pub fn remake(good: [Part], free: [Part], needs: Needs) -> Chain? {
+  claim if result is some(desk) { suits(desk, needs) and shares_no_item([desk]) }
+  claim if result is some(desk) {
+    every piece in desk.pieces {
+      (good.has(piece.part) or free.has(piece.part)) and not joins_one_end_twice(piece)
+    }
+  }
+
+  proposed = try repair.propose(good, free, needs)
+  accept([proposed], good + free, needs, wanted: 1)[0]
+}
+
+// Panics if the proposal breaks a rule.
+fn accept(proposed: [List<Piece>], parts: [Part], needs: Needs, wanted: Size) -> List<Chain> {
   positions = Map.of_pairs(List.filled_by(parts.size, at => (parts[at].id, at)))
   desks = proposed.map(shelved => {
     pieces = shelved.map(piece => as_recorded(piece, parts[positions[piece.part.id]]))

@@ -19,21 +19,25 @@ pub fn fill(
 ) -> List<List<Piece>> {
   var desks = List<List<Piece>>()
   for route in choose_routes(bin, needs, wanted, effort) {
-    var pieces = List<Piece>()
-    for step in route.steps {
-      part = bin.take_from(step.shelf, needs.min_resolution)
-      pieces.push(Piece { part, way_in: step.way_in, way_out: step.way_out })
-    }
-
-    desks.push(pieces)
+    desks.push(take_pieces(edit bin, route, needs))
   }
 
   desks
 }
 
+pub fn take_pieces(edit bin: Bin, route: Route, needs: Needs) -> List<Piece> {
+  var pieces = List<Piece>()
+  for step in route.steps {
+    part = bin.take_from(step.shelf, needs.min_resolution)
+    pieces.push(Piece { part, way_in: step.way_in, way_out: step.way_out })
+  }
+
+  pieces
+}
+
 fn choose_routes(bin: Bin, needs: Needs, wanted: Size, effort: Int) -> List<Route> {
   var stock = Stock.new(bin, needs)
-  computers = hardest_first(stock)
+  computers = hardest_first(stock).map(case => case.computer)
   most = min(wanted, stock.shelves_of(:screen).sum(at => stock.left[at]))
 
   drafted = draft(edit stock, computers, most, effort)
@@ -163,11 +167,12 @@ fn reach_of(stock: Stock, computer: Size, edit known: Map<Jack, Reach>) -> Reach
   total
 }
 
-data Case { computer: Size, screens: Int, fewest_pieces: Int }
+// A harder computer has less ease. It reaches fewer screens, or as many by a longer chain, or else
+// it has fewer ends.
+pub data Case { computer: Size, ease: (Int, Int, Int) }
 
-// Returns the shelves of the computers that can reach a screen. The hardest reaches the fewest, and
-// of two that reach as many, the harder needs the longer chain.
-fn hardest_first(stock: Stock) -> List<Size> {
+// Returns the shelves of the computers that can reach a screen.
+pub fn hardest_first(stock: Stock) -> List<Case> {
   screens =
     stock.shelves_of(:screen).map(at => (JackSet.of(stock.shelves[at].design), stock.left[at]))
   var cases = List<Case>(), known = Map<Jack, Reach>()
@@ -175,9 +180,10 @@ fn hardest_first(stock: Stock) -> List<Size> {
     reach = reach_of(stock, computer, edit known)
     if reach.jacks == JackSet.empty() { continue }
     in_reach = screens.sum(((jacks, count)) => if reach.jacks.has_any(jacks) { count } else { 0 })
-    cases.push(Case { computer, screens: in_reach, fewest_pieces: reach.fewest_pieces })
+    ends = stock.shelves[computer].design.ends.size
+    cases.push(Case { computer, ease: (in_reach, -reach.fewest_pieces, ends) })
   }
 
-  cases.sort_by(case => (case.screens, -case.fewest_pieces))
-  cases.map(case => case.computer)
+  cases.sort_by(case => case.ease)
+  cases
 }

@@ -4,15 +4,16 @@ import ./chain { Needs }
 import ./hardware { End, Kind, are_one_end }
 import ./jacks { Jack, fitting, fitting_count, jack, jack_count, mates }
 
-// A route is a chain whose pieces are still only shelves.
+// A route is a chain whose pieces are still only shelves. `fetched` is how many of those after the
+// computer aren't at hand, which only happens in a repair.
 pub data Step { shelf: Size, way_in: Size?, way_out: Size? }
-pub data Route { steps: List<Step>, outlets: Int, arrival: Jack }
+pub data Route { steps: List<Step>, fetched: Size, outlets: Int, arrival: Jack }
 
 pub fn Route.computer(self) -> Size { @steps[0].shelf }
 pub fn Route.screen(self) -> Size { @steps[@steps.size - 1].shelf }
 
-// A lower cost is better: fewer pieces, then fewer outlets, and then a simpler screen.
-pub fn Route.cost(self) -> (Int, Int, Int) { (@steps.size, @outlets, @screen()) }
+// A lower cost is better: less to fetch, fewer pieces, fewer outlets, and then a simpler screen.
+pub fn Route.cost(self) -> (Int, Int, Int, Int) { (@fetched, @steps.size, @outlets, @screen()) }
 
 // An end that takes a picture in.
 pub data Inlet { shelf: Size, end: Size }
@@ -23,11 +24,13 @@ pub type Stock {
   pub readonly supply: List<Int>,  // how many on each shelf are strong enough
   pub readonly left: List<Int>,    // how many of those no desk has
   pub readonly outlets: Size?,
+  at_hand: Size,                      // Parts on this many of the first shelves needn't be fetched.
   adapter_inlets: List<List<Inlet>>,  // by fitting
   screen_inlets: List<List<Inlet>>,   // by jack
 }
 
-pub fn Stock.new(bin: Bin, needs: Needs) -> Stock {
+// Every shelf is at hand, unless `at_hand` says how many are.
+pub fn Stock.new(bin: Bin, needs: Needs, at_hand: Size? = none) -> Stock {
   left = bin.shelves.map(shelf => shelf.count_at_least(needs.min_resolution))
   var adapter_inlets = List.filled(fitting_count, List<Inlet>())
   var screen_inlets = List.filled(jack_count, List<Inlet>())
@@ -49,6 +52,7 @@ pub fn Stock.new(bin: Bin, needs: Needs) -> Stock {
     supply: left,
     left,
     outlets: needs.outlets,
+    at_hand: at_hand else bin.shelves.size,
     adapter_inlets,
     screen_inlets,
   }
@@ -163,26 +167,43 @@ fn Stock.fitting_of(self, inlet: Inlet) -> Size {
 }
 
 // The start of a route, as its last step and the position of the trail that it extends.
-data Trail { last: Step, previous: Size?, pieces: Int, outlets: Int }
+data Trail { last: Step, previous: Size?, fetched: Size, pieces: Int, outlets: Int }
 
-// Searches breadth first. A fitting is visited again only by a trail that needs fewer outlets.
-// With `stops_at_nearest`, it leaves out the jacks that take more pieces to reach than another.
+fn Trail.cost(self) -> (Int, Int, Int) { (@fetched, @pieces, @outlets) }
+
+// Row n has, for each fitting, the fewest outlets of a trail that got there by fetching at most n.
+type FewestOutlets = List<[Int; fitting_count]>
+
+// Searches breadth first. A fitting is visited again only by a trail that needs fewer outlets, or
+// fetches less, than each earlier one. With `stops_at_nearest`, it only has to find the cheapest
+// route of all.
 fn Stock.sweep(self, start: Step, guesses: [Guess], stops_at_nearest: Bool = false) -> List<Route> {
-  first = Trail { last: start, previous: none, pieces: 1, outlets: @outlets_for(start.shelf) }
+  first = Trail {
+    last: start,
+    previous: none,
+    fetched: 0,
+    pieces: 1,
+    outlets: @outlets_for(start.shelf),
+  }
+
   var trails: List<Trail> = [first], arrivals = Map<Jack, Trail>()
-  var fewest_outlets = [Int.max_value(); fitting_count]
-  fewest_outlets[fitting(@open_end(first))] = first.outlets
+  var fewest_outlets: FewestOutlets = [[Int.max_value(); fitting_count]]
+  fewest_outlets[0][fitting(@open_end(first))] = first.outlets
 
   var at = 0
   while at < trails.size {
     trail = trails[at]
-    if stops_at_nearest and arrivals.any((_, whole) => whole.pieces <= trail.pieces) { break }
+    if stops_at_nearest
+        and arrivals.any((_, whole) => whole.fetched == 0 and whole.pieces <= trail.pieces) {
+      break
+    }
+
     for wanted in mates[fitting(@open_end(trail))] {
       for arrival in [jack(wanted, false), jack(wanted, true)] {
         inlet = @screen_inlets[arrival].first_where(each => @left[each.shelf] > 0) else continue
         whole = @extend(trail, at, inlet) else continue
         edit best = arrivals.get_or_insert(arrival, whole)
-        if whole.pieces == best.pieces and whole.outlets < best.outlets { best = whole }
+        if whole.cost() < best.cost() { best = whole }
       }
 
       for inlet in @adapter_inlets[wanted] {
@@ -197,6 +218,7 @@ fn Stock.sweep(self, start: Step, guesses: [Guess], stops_at_nearest: Bool = fal
 
   arrivals.map((arrival, whole) => Route {
     steps: retrace(whole, trails),
+    fetched: whole.fetched,
     outlets: whole.outlets,
     arrival,
   })
@@ -213,7 +235,8 @@ fn Stock.extend(self, trail: Trail, position: Size, inlet: Inlet) -> Trail? {
   outlets = trail.outlets + @outlets_for(inlet.shelf)
   if @left[inlet.shelf] == 0 or (@outlets is some(most) and outlets > most) { return none }
   last = Step { shelf: inlet.shelf, way_in: inlet.end, way_out: none }
-  Trail { last, previous: position, pieces: trail.pieces + 1, outlets }
+  fetched = trail.fetched + if inlet.shelf < @at_hand { 0 } else { 1 }
+  Trail { last, previous: position, fetched, pieces: trail.pieces + 1, outlets }
 }
 
 pub fn Stock.outlets_for(self, shelf: Size) -> Int {
@@ -226,12 +249,16 @@ fn Stock.branch_out(
   trail: Trail,
   guesses: [Guess],
   edit trails: List<Trail>,
-  edit fewest_outlets: [Int; fitting_count],
+  edit fewest_outlets: FewestOutlets,
 ) {
+  if trail.fetched == fewest_outlets.size { fewest_outlets.push(fewest_outlets[trail.fetched - 1]) }
   for end_index, end in @shelves[trail.last.shelf].design.ends {
-    edit fewest = fewest_outlets[fitting(end)]
+    fewest = fewest_outlets[trail.fetched][fitting(end)]
     if trail.outlets < fewest and end.can_send() and @may_leave(trail.last, end_index, guesses) {
-      fewest = trail.outlets
+      for edit row in fewest_outlets[trail.fetched..] {
+        row[fitting(end)] = min(row[fitting(end)], trail.outlets)
+      }
+
       trails.push(Trail { ..trail, last: Step { ..trail.last, way_out: end_index } })
     }
   }
