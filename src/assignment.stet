@@ -1,4 +1,5 @@
-// Turns an order and the free items, as they're stored, into the rows that planning saves.
+// Turns an order and the free items, as they're stored, into the rows that planning or a repair
+// saves.
 import sql { Row }
 import server/row_ids { Id }
 import ./access { Orders }
@@ -47,6 +48,30 @@ pub fn make(order: Order, filled: [Int], free: [Item]) -> Assignment {
   desks = plan.make(free.map(item => item.part()), order.needs(), numbers.size)
   rows = rows_for(order.id, numbers, desks)
   Assignment { desks, numbers, rows }
+}
+
+// `desks` has the repaired desk, or is empty if there's no chain. The ids are lowest first.
+pub data Repair {
+  desks: List<Chain>,
+  rows: List<PieceRow>,
+  take_from_bin: List<Int>,
+  return_to_bin: List<Int>,
+}
+
+// `had` is the failed desk's items, and `broken` has the ids of those that don't work.
+pub fn repair(order: Order, number: Int, had: [Item], broken: [Int], free: [Item]) -> Repair {
+  good = had.filter(item => not broken.has(item.id.value))
+  remade = plan.remake(good.map(item => item.part()), free.map(item => item.part()), order.needs())
+  desks: List<Chain> = if remade is some(desk) { [desk] } else { [] }
+  rows = rows_for(order.id, [number], desks)
+
+  (before, after) = (good.map(item => item.id.value), rows.map(row => row.item_id))
+  Repair {
+    desks,
+    rows,
+    take_from_bin: after.filter(id => not before.has(id)).sorted(),
+    return_to_bin: before.filter(id => not after.has(id)).sorted(),
+  }
 }
 
 spec fn is_item(piece: Piece, item: Item) -> Bool {

@@ -14,7 +14,11 @@ import ./orders { Progress }
 import ./packing { Desk, PackedItem }
 
 pub fn add_routes(edit router: http.Router<Text>) {
-  router.with(http.Options { cpu: 2s }, group => group.change("POST /orders/:id/plan", plan_order))
+  router.with(http.Options { cpu: 2s }, group => {
+    group.change("POST /orders/:id/plan", plan_order)
+    group.change("POST /orders/:id/desks/:number/fail", fail_desk)
+  })
+
   router.query("GET /orders/:id/packing-list", packing_list)
   router.change("DELETE /orders/:id/desks/:number", take_apart)
   router.change("POST /orders/:id/desks/:number/pass", pass_desk)
@@ -48,7 +52,7 @@ fn plan_order(technician: Technician, edit tx: Tx, id: Id<Orders>) -> Planned {
   Planned { desks_added: added.desks.size, desks_missing: added.numbers.size - added.desks.size }
 }
 
-// Puts a desk's items back in the bin, as when one of them turns out to be broken.
+// Puts a desk's items back in the bin. Its pass goes with them.
 fn take_apart(technician: Technician, edit tx: Tx, id: Id<Orders>, number: Int) {
   _ = orders.lock_unshipped(technician, edit tx, id)
   tx.must_change(
@@ -118,4 +122,41 @@ fn pass_desk(
     on conflict (order_id, desk) do nothing
     """)
   packing.describe_desk(read_desk(technician.caller, edit tx, id, number))
+}
+
+data Failed is Json { broken: ItemIds }
+
+data Repaired { desk: Desk?, take_from_bin: List<Int>, return_to_bin: List<Int> }
+Repaired is Json { writes_null = true }
+
+// Marks the broken items, and builds the desk again without them if that can be done.
+fn fail_desk(
+  technician: Technician,
+  edit tx: Tx,
+  id: Id<Orders>,
+  number: Int,
+  failed: Failed,
+) -> Repaired {
+  caller = technician.caller
+  order = orders.lock_unshipped(technician, edit tx, id)
+  had = read_desk(caller, edit tx, id, number).map(row => row.item)
+  if not failed.broken.all(broken => had.any(item => item.id.value == broken)) {
+    fail wrong_items()
+  }
+
+  free = tx.all<Item>("select * from {access.free_items()} order by id")
+  repair = assignment.repair(order, number, had, failed.broken, free)
+
+  take_apart(technician, edit tx, id, number)
+  tx.execute("update {access.items(caller)} set is_broken = true where id = any({failed.broken})")
+  _ = tx.insert_all(access.pieces_to_edit(technician), repair.rows)
+  Repaired {
+    desk: if repair.desks.is_empty() {
+      none
+    } else {
+      packing.describe_desk(read_desk(caller, edit tx, id, number))
+    },
+    take_from_bin: repair.take_from_bin,
+    return_to_bin: repair.return_to_bin,
+  }
 }

@@ -14,7 +14,7 @@ import server/two_worlds
 import ./chain { Chain, Needs }
 import ./hardware { End, Kind, Part }
 import ./plan
-import ./samples
+import ./samples { cable, computer, converter, screen }
 import ./wishlist { Demand }
 
 with scenarios
@@ -743,6 +743,182 @@ test "desks from before there were passes haven't passed, and shipped orders sta
   })
 }
 
+fn fail_desk(order_id: Int, number: Int, broken: [Int], by: TestClient = admin()) -> Reply {
+  by.post("/orders/{order_id}/desks/{number}/fail", json.object().put("broken", broken).finish())
+}
+
+data ShownRepair { desk: List<Int>?, taken: List<Int> = [], returned: List<Int> = [] }
+
+fn ids_at(reply: Reply, path: Str) -> List<Int> {
+  List.filled_by(reply.int_at("{path}.size"), at => reply.int_at("{path}.{at}"))
+}
+
+fn repair_of(order_id: Int, broken: [Int], number: Int = 1) -> ShownRepair {
+  reply = fail_desk(order_id, number, broken)
+  ShownRepair {
+    desk: if reply.json_at("desk") == "null" { none } else { items_of(reply, "desk") },
+    taken: ids_at(reply, "take_from_bin"),
+    returned: ids_at(reply, "return_to_bin"),
+  }
+}
+
+fn record_part(part: Part) -> Int { record(part_json(part)) }
+
+// Returns the id of an order of one desk, which is made of these.
+fn plan_desk_of(parts: [Part]) -> Int {
+  for part in parts { _ = record_part(part) }
+  id = place(order_json(1))
+  expect plan_order(id) == 1
+  id
+}
+
+test "a dead cable is replaced and never planned again, until its mark is cleared" {
+  with_server(() => {
+    id = plan_desk_of([computer([:vga]), screen([:vga]), cable(:vga, :vga), cable(:vga, :vga)])
+    expect packed_items(id) == [1, 3, 2]
+    expect repair_of(id, [3]) == ShownRepair { desk: [1, 4, 2], taken: [4] }
+    expect listed_items("is_broken=true") == [3] and listed_items("is_free=true").is_empty()
+    expect refusal(fail_desk(id, 1, [3])) == (409, "wrong_items")
+
+    expect admin().delete("/orders/{id}/desks/1").status() == 204
+    expect plan_order(id) == 1 and packed_items(id) == [1, 4, 2]
+    expect repair_of(id, [4]) == ShownRepair { desk: none, returned: [1, 2] }
+
+    list = anonymous().get("/wishlist")
+    expect list.int_at("desks_missing") == 1 and list.int_at("wishes.0.quantity") == 1
+    expect list.json_at("wishes.0.ends") == json.encode(cable(:vga, :vga).ends)
+    expect mark(3, false).status() == 200 and plan_order(id) == 1 and packed_items(id) == [1, 3, 2]
+  })
+}
+
+fn converted_desk() -> List<Part> {
+  [computer([:hdmi]), converter(:hdmi, :vga), cable(:vga, :vga), screen([:vga])]
+}
+
+test "a repair keeps the desk's computer for as long as it can be connected" {
+  with_server(() => {
+    id = plan_desk_of(converted_desk())
+    (tower, spare) = (record_part(computer([:vga])), record_part(converter(:hdmi, :vga)))
+    expect repair_of(id, [2]) == ShownRepair { desk: [1, spare, 3, 4], taken: [spare] }
+    expect repair_of(id, [spare])
+      == ShownRepair { desk: [tower, 3, 4], taken: [tower], returned: [1] }
+  })
+}
+
+test "a repair takes the fewest items from the bin, even if that makes a longer chain" {
+  with_server(() => {
+    id = plan_desk_of(converted_desk())
+    (hdmi, monitor) = (record_part(cable(:hdmi, :hdmi)), record_part(screen([:hdmi])))
+    spare = record_part(cable(:vga, :vga))
+    expect repair_of(id, [3]) == ShownRepair { desk: [1, 2, spare, 4], taken: [spare] }
+    expect repair_of(id, [spare])
+      == ShownRepair { desk: [1, hdmi, monitor], taken: [hdmi, monitor], returned: [2, 4] }
+  })
+}
+
+test "a dead computer is replaced by the hardest of those that take the fewest items" {
+  with_server(() => {
+    id = plan_desk_of([computer([:vga]), cable(:vga, :vga), screen([:vga])])
+    for part in [
+      computer([:vga, :hdmi]),
+      computer([:vga]),
+      computer([:displayport]),
+      cable(:hdmi, :hdmi),
+      screen([:hdmi]),
+      converter(:displayport, :dvi_d),
+      cable(:dvi_d, :dvi_d),
+      screen([:dvi_d]),
+    ] {
+      _ = record_part(part)
+    }
+
+    if each(true, false) {
+      expect repair_of(id, [1]) == ShownRepair { desk: [5, 2, 3], taken: [5] }
+    } else {
+      expect repair_of(id, [1, 2, 3]) == ShownRepair { desk: [4, 7, 8], taken: [4, 7, 8] }
+    }
+  })
+}
+
+test "a repair keeps to the order's resolution and outlets, and leaves other desks alone" {
+  with_server(() => {
+    record_vga_sets(2)
+    outlets = each<Int?>(2, none)
+    id = place(order_json(2, "1366x768", outlets))
+    expect plan_order(id) == 2
+    other = pass_desk(id, 2, [4, 5, 6]).body
+    for part in [
+      samples.rated(screen([:vga]), samples.sxga),
+      samples.powered(converter(:vga, :hdmi)),
+      cable(:hdmi, :hdmi),
+      screen([:hdmi]),
+    ] {
+      _ = record_part(part)
+    }
+
+    expect repair_of(id, [3])
+      == if outlets is none {
+        ShownRepair { desk: [1, 8, 9, 10], taken: [8, 9, 10], returned: [2] }
+      } else {
+        ShownRepair { desk: none, returned: [1, 2] }
+      }
+
+    desks = if outlets is none { 2 } else { 1 }
+    expect progress(id) == (desks, 1) and packing_list(id).json_at("desks.{desks - 1}") == other
+  })
+}
+
+test "a repaired desk has to pass again, with its new items" {
+  with_server(() => {
+    id = plan_desk_of([computer([:vga]), cable(:vga, :vga), screen([:vga]), cable(:vga, :vga)])
+    expect pass_desk(id, 1, [1, 2, 3]).status() == 200 and progress(id) == (1, 1)
+    expect fail_desk(id, 1, [2]).json_at("desk") == packing_list(id).json_at("desks.0")
+    expect progress(id) == (1, 0) and refusal(ship(id)) == (409, "untested")
+    expect refusal(pass_desk(id, 1, [1, 2, 3])) == (409, "wrong_items")
+    expect refusal(pass_desk(id, 1, [1, 4])) == (409, "wrong_items")
+
+    expect pass_desk(id, 1, [1, 4, 3]).status() == 200 and ship(id).status() == 200
+    expect refusal(fail_desk(id, 1, [4])) == (409, "shipped") and packed_items(id) == [1, 4, 3]
+  })
+}
+
+test "a refused failure changes nothing" {
+  with_server(() => {
+    id = plan_desk_of([computer([:vga]), cable(:vga, :vga), screen([:vga]), cable(:vga, :vga)])
+    (val, passed) = (add_account("val", :volunteer), pass_desk(id, 1, [1, 2, 3]))
+    expect fail_desk(id, 1, [2], by: val).status() == 403 and mark(2, true, by: val).status() == 409
+    expect refusal(fail_desk(id, 1, [2, 4])) == (409, "wrong_items")
+    expect fail_desk(id, 1, []).status() == 400 and fail_desk(id, 1, [2, 2]).status() == 400
+    expect fail_desk(id, 9, [2]).status() == 404 and fail_desk(id + 1, 1, [2]).status() == 404
+    expect listed_items("is_broken=true").is_empty()
+    expect packing_list(id).json_at("desks.0") == passed.body
+  })
+}
+
+test "of two desks that fail at once, one gets the only spare, and the other is taken apart" {
+  with_server(() => {
+    record_vga_sets(2)
+    first = place(order_json(each(1, 2)))
+    desks = if plan_order(first) == 2 {
+      [(first, 1), (first, 2)]
+    } else {
+      [(first, 1), (plan_desk_of([]), 1)]
+    }
+
+    spare = record(vga_cable())
+    repairs = simulate(only: [], () => {
+      tasks.map_index(2, at => repair_of(desks[at].0, [2 + 3 * at], number: desks[at].1))
+    })
+
+    winner = if repairs[0].desk is none { 1 } else { 0 }
+    (kept, lost) = (3 * winner, 3 * (1 - winner))
+    expect repairs[winner] == ShownRepair { desk: [kept + 1, spare, kept + 3], taken: [spare] }
+    expect repairs[1 - winner] == ShownRepair { desk: none, returned: [lost + 1, lost + 3] }
+    expect listed_items("is_broken=true") == [2, 5]
+    expect listed_items("is_free=true") == [lost + 1, lost + 3]
+  })
+}
+
 test "a volunteer can't change an order, and a stranger can't see one" {
   with_server(() => {
     record_vga_sets(1)
@@ -772,6 +948,7 @@ fn set_up_team(name: Str) -> Customer {
 
   id = tom.post("/orders", order_json(1).replace("Gulu", name)).int_at("id")
   _ = tom.post("/orders/{id}/plan", "")
+  _ = fail_desk(id, 1, packed_items(id)[..1], by: tom)
   _ = pass_desk(id, 1, packed_items(id), by: tom)
   for person in [tom, val] {
     spare = person.post("/items", vga_screen()).int_at("id")
