@@ -919,6 +919,50 @@ test "of two desks that fail at once, one gets the only spare, and the other is 
   })
 }
 
+test "a desk that's passed, failed and shipped at once only leaves with the items that passed" {
+  with_server(() => {
+    id = plan_desk_of([computer([:vga]), cable(:vga, :vga), screen([:vga]), cable(:vga, :vga)])
+    if each(true, false) { pass_every_desk(id) }
+    answers = simulate(only: [], () => tasks.map_index(3, at => match at {
+      0 => pass_desk(id, 1, [1, 2, 3]).status()
+      1 => fail_desk(id, 1, [2]).status()
+      else => ship(id).status()
+    }))
+
+    outcome =
+      (answers[1], answers[2], packed_items(id), progress(id), listed_items("is_broken=true"))
+    expect answers[0] is 200 | 409
+    expect outcome == (409, 200, [1, 2, 3], (1, 1), [])
+      or outcome == (200, 409, [1, 4, 3], (1, 0), [2])
+  })
+}
+
+test "a spare that's marked during a repair is either packed or broken, and never both" {
+  with_server(() => {
+    id = plan_desk_of([computer([:vga]), cable(:vga, :vga), screen([:vga]), cable(:vga, :vga)])
+    answers = simulate(only: [], () => tasks.map_index(2, at => {
+      (if at == 0 { fail_desk(id, 1, [2]) } else { mark(4, true) }).status()
+    }))
+
+    outcome = (answers, packed_items(id), listed_items("is_broken=true"))
+    expect outcome == ([200, 409], [1, 4, 3], [2]) or outcome == ([200, 200], [], [2, 4])
+  })
+}
+
+test "whatever fails, a repair is saved whole or not at all, and a retry gets its answer" {
+  set_time_limit(5m)
+  with_server(() => {
+    id = plan_desk_of([computer([:vga]), cable(:vga, :vga), screen([:vga]), cable(:vga, :vga)])
+    pass_every_desk(id)
+    client = admin().with_header("idempotency-key", "k")
+    _ = simulate(() => fail_desk(id, 1, [2], by: client))
+    outcome = (packed_items(id), progress(id), listed_items("is_broken=true"))
+    expect outcome == ([1, 2, 3], (1, 1), []) or outcome == ([1, 4, 3], (1, 0), [2])
+    expect ids_at(fail_desk(id, 1, [2], by: client), "take_from_bin") == [4]
+    expect packed_items(id) == [1, 4, 3]
+  })
+}
+
 test "a volunteer can't change an order, and a stranger can't see one" {
   with_server(() => {
     record_vga_sets(1)
@@ -1078,11 +1122,15 @@ data ListedOrder {
   is_shipped: Bool = false,
 }
 
-data Lists { parts: List<Part> = [], orders: List<ListedOrder> = [] }
+data Lists { parts: List<Part> = [], broken: Set<Int> = Set(), orders: List<ListedOrder> = [] }
+
+fn Lists.is_on_a_desk(self, id: Int) -> Bool {
+  packed = @orders.flat_map(order => order.desks.filter_map(desk => copy desk))
+  packed.any(desk => desk.pieces.any(piece => piece.part.id == id))
+}
 
 fn Lists.free(self) -> List<Part> {
-  packed = @orders.flat_map(order => order.desks.filter_map(desk => copy desk))
-  @parts.filter(part => packed.all(desk => desk.pieces.all(piece => piece.part.id != part.id)))
+  @parts.filter(part => not @is_on_a_desk(part.id) and not @broken.has(part.id))
 }
 
 fn part_json(part: Part) -> Text {
@@ -1132,18 +1180,58 @@ fn ListedOrder.pass(edit self, gap: Size) {
   @passed.add(gap)
 }
 
-type Action = donate | correct | place | plan | pass | take_apart | ship | cancel
+// Sets the item's mark if it has none, and otherwise clears it.
+fn Lists.mark(edit self, id: Int) {
+  is_broken = not @broken.has(id)
+  status = mark(id, is_broken).status()
+  expect status == if @is_on_a_desk(id) { 409 } else { 200 }
+  if status != 200 { return }
+  if is_broken { @broken.add(id) } else { @broken.swap_remove(id) }
+}
+
+fn Lists.repair(edit self, edit rng: random.Rng, at: Size) {
+  free = @free()
+  edit order = @orders[at]
+  gap = order.desks.find_last_where(desk => desk is not none) else return
+  var had = (order.desks[gap] else panic("it's filled")).pieces.map(piece => piece.part)
+  rng.shuffle(edit had)
+  good = had.split_off(1 + rng.below(2))
+  broken = had.map(part => part.id)
+  if order.is_shipped {
+    expect fail_desk(order.id, gap + 1, broken).status() == 409
+    return
+  }
+
+  remade = plan.remake(good, free, order.needs)
+  ids = remade.map(desk => desk.pieces.map(piece => piece.part.id))
+  used = ids else []
+  expect repair_of(order.id, broken, number: gap + 1) == ShownRepair {
+    desk: ids,
+    taken: free.map(part => part.id).filter(id => used.has(id)),
+    returned: good.map(part => part.id).filter(id => not used.has(id)).sorted(),
+  }
+
+  order.desks[gap] = remade
+  order.passed.swap_remove(gap)
+  @broken.extend(broken)
+}
+
+type Action = donate | correct | mark | place | plan | pass | repair | take_apart | ship | cancel
 
 // Planning is drawn most often, since the other actions mostly matter once there are desks.
 const actions: [Action] = [
   :donate,
   :correct,
+  :mark,
   :place,
   :plan,
   :plan,
   :plan,
+  :plan,
   :pass,
   :pass,
+  :repair,
+  :repair,
   :take_apart,
   :take_apart,
   :ship,
@@ -1159,16 +1247,18 @@ fn Lists.act(edit self, edit rng: random.Rng) {
       which = rng.below(@parts.size)
       id = @parts[which].id
       corrected = Part { ..samples.random_parts(edit rng, 0, 0, adapters: 1)[0], id }
-      is_free = @free().any(part => part.id == id)
+      is_in_bin = not @is_on_a_desk(id)
       expect admin().put("/items/{id}", part_json(corrected)).status()
-        == if is_free { 200 } else { 409 }
-      if is_free { @parts[which] = corrected }
+        == if is_in_bin { 200 } else { 409 }
+      if is_in_bin { @parts[which] = corrected }
     }
+    :mark => @mark(@parts[rng.below(@parts.size)].id)
     :place => @place(samples.random_needs(edit rng), 1 + rng.below(4))
     :plan => @plan(at)
     :pass => for gap in 0..@orders[at].desks.size {
       if rng.below(4) > 0 { @orders[at].pass(gap) }
     }
+    :repair => @repair(edit rng, at)
     :take_apart => {
       edit order = @orders[at]
       gap = rng.below(order.desks.size)
@@ -1239,6 +1329,7 @@ fn Lists.compare_with_server(self) {
     expect list.int_at("order.desks_passed") == order.passed.size
   }
 
+  expect listed_items("is_free=true") == @free().map(part => part.id)
   waiting = @orders
     .filter(order => not order.is_shipped)
     .map(order => Demand { needs: order.needs, desks: order.desks.count(desk => desk is none) })
@@ -1257,7 +1348,7 @@ test "packing lists are the desks that were planned, and the wishlist is for wha
       lists.place(samples.random_needs(edit rng), 1 + rng.below(4))
     }
 
-    for _ in 0..12 {
+    for _ in 0..18 {
       lists.act(edit rng)
       lists.compare_with_server()
     }

@@ -1,13 +1,13 @@
 #!/usr/bin/env python3
-"""Times the built server on 10,000 items: the largest plan has 1 s, and the wishlist 3 s."""
+"""Times the built server on 10,000 items: the largest plan has 1 s, a repair 1 s, and the wishlist 3 s."""
 import time
 
 from warehouse import RESOLUTIONS, call, check_desk, main, random_item, rng
 
 
-def timed(method, path):
+def timed(method, path, body=None):
     start = time.monotonic()
-    reply = call(method, path)
+    reply = call(method, path, body)
     return time.monotonic() - start, reply
 
 
@@ -35,6 +35,22 @@ def run(pool):
             call("DELETE", f"/orders/{order['id']}")
         print(f"a plan of {len(desks)} desks took {min(times):.2f} s")
         assert min(times) < 1
+
+    # The computer has to be replaced, so every one in the bin is ranked.
+    order = place(6, "1024x768", 3)
+    call("POST", f"/orders/{order['id']}/plan")
+    desks = call("GET", f"/orders/{order['id']}/packing-list")["desks"]
+    for count, tries in [(1, desks[:3]), (None, desks[3:])]:
+        times = []
+        for desk in tries:
+            broken = [line["item_id"] for line in desk["pieces"][:count]]
+            path = f"/orders/{order['id']}/desks/{desk['number']}/fail"
+            seconds, repair = timed("POST", path, {"broken": broken})
+            times.append(seconds)
+            check_desk(repair["desk"], order, items)
+        print(f"a repair for {len(broken)} broken took {min(times):.2f} s")
+        assert min(times) < 1
+    call("DELETE", f"/orders/{order['id']}")
 
     for _ in range(20):
         place(150, rng.choice(RESOLUTIONS[:4]), rng.choice([None, 2, 3]))

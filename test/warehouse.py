@@ -2,7 +2,8 @@
 """Runs two copies of the built server on one database, with a warehouse of 6,000 items.
 
 Technicians plan orders on both at once, including one of the largest size. Each packing list is
-then checked against what was recorded, and so is the wishlist's promise to a donor.
+then checked against what was recorded, and so is the wishlist's promise to a donor. Last, they
+try three orders' desks at once, and ship those.
 """
 import json
 import os
@@ -98,6 +99,28 @@ def check_desk(desk, order, items):
     assert order["outlets_per_desk"] is None or desk["outlets"] <= order["outlets_per_desk"]
 
 
+def ids_of(desk):
+    return [line["item_id"] for line in desk["pieces"]] if desk else []
+
+
+def try_on_bench(order, desk, items):
+    """Fails a desk until it has no dead item or is taken apart, and returns the ids that passed."""
+    path, copy = f"/orders/{order['id']}/desks/{desk['number']}", desk["number"] % 2
+    while desk:
+        had = set(ids_of(desk))
+        dead = {id for id in had if id % 7 == 0}
+        if not dead:
+            return ids_of(call("POST", f"{path}/pass", {"items": list(had)}, copy))
+        repair = call("POST", f"{path}/fail", {"broken": list(dead)}, copy)
+        desk = repair["desk"]
+        assert not dead & set(ids_of(desk))
+        assert repair["take_from_bin"] == sorted(set(ids_of(desk)) - had)
+        assert repair["return_to_bin"] == sorted(had - dead - set(ids_of(desk)))
+        if desk:
+            check_desk(desk, order, items)
+    return []
+
+
 def run(pool):
     def record(bodies):
         return {item["id"]: item for item in pool.map(lambda body: call("POST", "/items", body), bodies)}
@@ -140,6 +163,17 @@ def run(pool):
             packed += [line["item_id"] for line in desk["pieces"]]
     assert desk_count == added + wish["desks"] and len(packed) == len(set(packed))
     print(f"{desk_count} desks from {len(packed)} items")
+
+    def desks_of(order):
+        return call("GET", f"/orders/{order['id']}/packing-list")["desks"]
+
+    leaving = [order for order in orders if 0 < len(desks_of(order)) <= 40][:3]
+    bench = [(order, desk, items) for order in leaving for desk in desks_of(order)]
+    passed = [ids for ids in pool.map(lambda job: try_on_bench(*job), bench) if ids]
+    shipped = [call("POST", f"/orders/{order['id']}/ship") for order in leaving]
+    assert [ids_of(desk) for order in leaving for desk in desks_of(order)] == passed
+    assert sum(order["desks_passed"] for order in shipped) == len(passed)
+    print(f"{len(passed)} of {len(bench)} desks passed")
 
 
 def main(run):
