@@ -60,18 +60,64 @@ pub data Repair {
 
 // `had` is the failed desk's items, and `broken` has the ids of those that don't work.
 pub fn repair(order: Order, number: Int, had: [Item], broken: [Int], free: [Item]) -> Repair {
+  claim saves_exactly(result.rows, order.id, [number], result.desks)
+  claim plan.shares_no_item(result.desks)
+  claim every desk in result.desks {
+    plan.suits(desk, Needs {
+      min_resolution: order.min_resolution,
+      outlets: order.outlets_per_desk,
+    })
+  }
+
+  claim every desk in result.desks {
+    every piece in desk.pieces {
+      (any item in had { is_item(piece, item) and not broken.has(item.id.value) })
+        or any item in free { is_item(piece, item) }
+    }
+  }
+
+  // Whatever the repair, no row joins another desk.
+  claim every row in result.rows { row.order_id == order.id and row.desk == number }
+
+  // A technician who follows the two lists is left holding just what the rows say, and puts nothing
+  // broken in the bin.
+  claim every id: Int {
+    result.take_from_bin.has(id) == (has_row(result.rows, id) and not is_good(id, had, broken))
+  }
+
+  claim every id: Int {
+    result.return_to_bin.has(id) == (is_good(id, had, broken) and not has_row(result.rows, id))
+  }
+
+  claim result.take_from_bin.is_sorted() and result.return_to_bin.is_sorted()
+
   good = had.filter(item => not broken.has(item.id.value))
   remade = plan.remake(good.map(item => item.part()), free.map(item => item.part()), order.needs())
   desks: List<Chain> = if remade is some(desk) { [desk] } else { [] }
   rows = rows_for(order.id, [number], desks)
 
   (before, after) = (good.map(item => item.id.value), rows.map(row => row.item_id))
+  prove every id: Int { before.has(id) == is_good(id, had, broken) }
+  prove every id: Int { after.has(id) == has_row(rows, id) }
   Repair {
     desks,
     rows,
-    take_from_bin: after.filter(id => not before.has(id)).sorted(),
-    return_to_bin: before.filter(id => not after.has(id)).sorted(),
+    take_from_bin: without(after, before),
+    return_to_bin: without(before, after),
   }
+}
+
+fn without(ids: [Int], others: [Int]) -> List<Int> {
+  claim every id: Int { result.has(id) == (ids.has(id) and not others.has(id)) }
+  claim result.is_sorted()
+
+  ids.filter(id => not others.has(id)).sorted()
+}
+
+spec fn has_row(rows: [PieceRow], id: Int) -> Bool { rows.any(row => row.item_id == id) }
+
+spec fn is_good(id: Int, had: [Item], broken: [Int]) -> Bool {
+  had.any(item => item.id.value == id) and not broken.has(id)
 }
 
 spec fn is_item(piece: Piece, item: Item) -> Bool {
@@ -126,7 +172,7 @@ spec fn saves_exactly(rows: [PieceRow], order: Id<Orders>, numbers: [Int], desks
 fn rows_for(order_id: Id<Orders>, numbers: [Int], desks: [Chain]) -> List<PieceRow> {
   require desks.size <= numbers.size
   claim saves_exactly(result, order_id, numbers, desks)
-  claim every row in result { numbers.has(row.desk) }
+  claim every row in result { row.order_id == order_id and numbers.has(row.desk) }
 
   // So two plans that want the same items can't deadlock.
   claim every at in 1..result.size { result[at - 1].item_id <= result[at].item_id }

@@ -137,6 +137,26 @@ fn fail_desk(
   number: Int,
   failed: Failed,
 ) -> Repaired {
+  // The rows that are inserted, and the lists in the reply, are those that were worked out for this
+  // desk and these broken items, once the order was locked.
+  claim before assignment.repair(order, desk, _, broken, _) {
+    desk == number
+      and broken == failed.broken
+      and any orders.lock_unshipped(_, _, asked) returned locked {
+        asked == id and identical(locked, order)
+      }
+  }
+
+  claim before db.Tx.insert_all<access.Pieces, sql.Everyone, assignment.PieceRow>(_, _, saved) {
+    any assignment.repair(_, _, _, _, _) returned made { made.rows == saved }
+  }
+
+  claim if succeeds {
+    db.Tx.insert_all returned _ and any assignment.repair(_, _, _, _, _) returned made {
+      result.take_from_bin == made.take_from_bin and result.return_to_bin == made.return_to_bin
+    }
+  }
+
   caller = technician.caller
   order = orders.lock_unshipped(technician, edit tx, id)
   had = read_desk(caller, edit tx, id, number).map(row => row.item)
