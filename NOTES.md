@@ -1,9 +1,11 @@
 # Notes
 
 ## Open questions about the spec
-- **Does a repair prefer fewer pieces between two computers that are equally hard?** It does, if they
-  reach as many screens, their shortest chains are as long, and they have as many ends. A plan goes on to
-  separate those by power and by connector. A repair only does that if pieces and outlets tie too.
+- **What should a correction do if the order's desks are too many for it, or need more outlets than it
+  gives?** The ticket keeps the desks, and rule 5 forbids that, so the correction is refused with 409,
+  `too_many_desks` or `too_few_outlets`. A technician chooses which desks to take apart, and sends it again.
+- **Should desks still ship once a correction asks for a higher resolution than they have?** They do, since
+  the ticket keeps their passes, and rule 3 is only about new and repaired desks. Nothing warns of it.
 
 ## Rules that must always hold
 1. Every joint on my packing list is a plug and a socket that fit, and no socket gets two plugs,
@@ -26,6 +28,8 @@
 11. A failed desk is repaired whenever its good pieces and the free items can make a chain, and no other
     desk changes. The repair is the best by these, in order: it keeps the desk's computer, takes the
     fewest items from the bin, has the hardest computer, has the fewest pieces, and needs the fewest outlets.
+12. Correcting an order never costs a desk its pass, and never changes another order.
+13. A refused correction changes nothing, and a shipped order never changes.
 
 ## Other rules that a user would notice
 The owner has decided these:
@@ -46,6 +50,11 @@ The owner has decided these:
 - Passing a desk again changes nothing. A desk that's taken apart or fails loses its pass, even if the same
   items come back.
 - A repair doesn't save parts for other computers in the bin.
+- Two computers are equally hard if they reach as many screens, their shortest chains are as long, and
+  they have as many ends. A plan separates those by power and by connector. A repair only does that if
+  pieces and outlets tie too.
+- A corrected order keeps its id and its place in the queue, and its desks keep their numbers and items.
+  A correction plans nothing, but later plans, repairs and the wishlist go by it.
 
 The rest are as built:
 - Of two computers that reach as many screens, the one whose shortest chain is longer is served first.
@@ -65,7 +74,11 @@ The rest are as built:
 - A desk that has passed still answers `wrong_items` to a pass with other ids.
 - A request to pass or fail a desk is checked in this order: its list (400), the order (404, or 409 if it's
   shipped), the desk (404), and whether the ids match (409).
-- An order can't be edited, or shipped with no desks. One that's shipped short stops waiting for the rest.
+- A correction is checked in this order: its body (400), the order (404, or 409 if it's shipped, even
+  when no value differs), the number of desks (409), and their outlets (409).
+- It's the number of desks that counts against an order, and not what they're numbered. One with desks 1
+  and 3 can be corrected to 2, and is then full.
+- An order can't be shipped with no desks. One that's shipped short stops waiting for the rest.
 - The wishlist supposes that waiting orders are planned oldest first, both before the donation arrives
   and after it. Its wishes are alternatives, so their desks don't add up.
 - A wish is a two-way adapter if its connectors carry the same signal, and otherwise a one-way
