@@ -20,11 +20,12 @@ pub data PieceRow is Row {
 // `numbers` are those of the order's missing desks, and the new desks take the first of them.
 pub data Assignment { desks: List<Chain>, numbers: List<Int>, rows: List<PieceRow> }
 
-// `filled` has the numbers of the desks that the order already has. These claims name the stored
-// fields, so they also cover how an order and an item are read for the planner.
+// `filled` has the number of each desk that the order already has, once. These claims name the
+// stored fields, so they also cover how an order and an item are read for the planner.
 pub fn make(order: Order, filled: [Int], free: [Item]) -> Assignment {
   claim saves_exactly(result.rows, order.id, result.numbers, result.desks)
   claim are_missing(result.numbers, order.desks_wanted, filled)
+  claim result.desks.is_empty() or filled.size + result.desks.size <= order.desks_wanted
   claim plan.shares_no_item(result.desks)
   claim every desk in result.desks {
     plan.suits(desk, Needs {
@@ -128,22 +129,26 @@ spec fn is_item(piece: Piece, item: Item) -> Bool {
     and piece.part.needs_power == item.needs_power
 }
 
-// Each missing number is there once, lowest first.
+// There's a number for each desk that's missing. They're the lowest that are free, lowest first.
 spec fn are_missing(numbers: [Int], wanted: Int, filled: [Int]) -> Bool {
-  (every number in numbers { 1 <= number <= wanted and not filled.has(number) })
-    and (every number in 1..=wanted { filled.has(number) or numbers.has(number) })
+  numbers.size == max(wanted - filled.size, 0)
+    and (every number in numbers { 1 <= number <= wanted and not filled.has(number) })
+    and (every number in numbers {
+      every lower in 1..number { filled.has(lower) or numbers.has(lower) }
+    })
     and every later in 0..numbers.size {
       every earlier in 0..later { numbers[earlier] < numbers[later] }
     }
 }
 
+// An order that was made smaller may have desks numbered above `wanted`, and those count too.
 fn missing_numbers(wanted: Size, filled: [Int]) -> List<Int> {
   claim are_missing(result, wanted, filled)
 
   taken = Set.of(filled)
   var numbers = List<Int>()
   for number in 1..wanted + 1 {
-    if not taken.has(number) { numbers.push(number) }
+    if filled.size + numbers.size < wanted and not taken.has(number) { numbers.push(number) }
   }
 
   numbers

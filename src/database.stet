@@ -133,5 +133,12 @@ pub Migrations is db.Schema {
           and not exists (select 1 from desk_pass where order_id = new.id and desk = piece.desk))
         """,
     ),
+    // Desks keep their numbers when an order is made smaller, so they have to be counted.
+    db_rules.always(
+      "no_more_desks_than_wanted",
+      "school_order",
+      "desks_wanted >= (select count(distinct desk) from piece where order_id = school_order.id)",
+    ),
+    db_rules.drop("desks_were_ordered"),
   ]
 }

@@ -212,6 +212,11 @@ fn packed_items(order_id: Int) -> List<Int> {
     .flat_map(ids => copy ids)
 }
 
+fn desk_numbers(order_id: Int) -> List<Int> {
+  list = packing_list(order_id)
+  List.filled_by(list.int_at("desks.size"), at => list.int_at("desks.{at}.number"))
+}
+
 test "a packing list says what to join to what, and how good the picture is" {
   with_server(() => {
     _ = record(vga_screen())
@@ -560,6 +565,25 @@ test "a desk with a broken part is taken apart, and planned again under its numb
 
     spare = record(vga_cable())
     expect plan_order(id) == 1 and packed_items(id) == [1, spare, 3, 4, 5, 6]
+  })
+}
+
+test "an order is full once it has as many desks as it wants, whatever their numbers" {
+  with_server(() => {
+    record_vga_sets(4)
+    id = place(order_json(4))
+    _ = plan_order(id)
+    for number in 1..=3 {
+      expect admin().delete("/orders/{id}/desks/{number}").status() == 204
+    }
+
+    with db.Pool = db.new_pool(), db.Db = test_db.of_scene() {
+      _ = db.transaction(tx => tx.execute("update school_order set desks_wanted = 2"))
+      expect admin().post("/orders/{id}/plan", "").body == `{"desks_added":1,"desks_missing":0}`
+      expect desk_numbers(id) == [1, 4] and plan_order(id) == 0
+      expect db.transaction(tx => tx.execute("update school_order set desks_wanted = 1")) fails _
+      expect db.transaction(tx => tx.execute("insert into piece values (5, 1, 2, 1, 0, 1)")) fails _
+    }
   })
 }
 
