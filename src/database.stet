@@ -140,5 +140,16 @@ pub Migrations is db.Schema {
       "desks_wanted >= (select count(distinct desk) from piece where order_id = school_order.id)",
     ),
     db_rules.drop("desks_were_ordered"),
+    // A plan or a repair checks its own desks, so this only has to look when the order changes.
+    db_rules.on_update(
+      "order_keeps_enough_outlets",
+      "school_order",
+      """
+        not exists (select 1 from piece join item on item.id = piece.item_id
+          where piece.order_id = new.id and item.needs_power
+          group by piece.desk having count(*) > new.outlets_per_desk)
+        """,
+    ),
+    db_rules.drop("order_keeps_its_needs"),
   ]
 }

@@ -500,7 +500,7 @@ test "the database itself refuses to reuse or change a packed item, or to add a 
   })
 }
 
-test "the database itself refuses to change what an order needs, or to add to a shipped one" {
+test "the database itself refuses too few outlets for a desk, and any change to a shipped order" {
   with_server(() => {
     record_vga_sets(2)
     (open, shipped) = (place(order_json(1)), place(order_json(2)))
@@ -511,11 +511,16 @@ test "the database itself refuses to change what an order needs, or to add to a 
 
     with db.Pool = db.new_pool(), db.Db = test_db.of_scene() {
       expect db.transaction(
-        tx => tx.execute("update school_order set min_resolution = '3840x2160' where id = {open}")
+        tx => tx.execute(
+          "update school_order set min_resolution = '3840x2160' where id = {shipped}"
+        )
       ) fails _
       expect db.transaction(
         tx => tx.execute("update school_order set outlets_per_desk = 1 where id = {open}")
       ) fails _
+      expect db.transaction(
+        tx => tx.execute("update school_order set outlets_per_desk = 2 where id = {open}")
+      ) succeeds
       expect db.transaction(
         tx => tx.execute("insert into piece values ({spare}, {shipped}, 2, 0, null, 0)")
       ) fails _
@@ -987,6 +992,202 @@ test "whatever fails, a repair is saved whole or not at all, and a retry gets it
   })
 }
 
+fn correct_order(id: Int, body: Str, by: TestClient = admin()) -> Reply {
+  by.put("/orders/{id}", body)
+}
+
+fn renamed(body: Str) -> Text { body.replace("Gulu Primary", "Lira Girls' School") }
+
+test "a school's name is corrected, and its desks keep their items and passes" {
+  with_server(() => {
+    record_vga_sets(2)
+    id = place(order_json(2).replace("Primary", "Primray"))
+    expect plan_order(id) == 2 and pass_desk(id, 1, [1, 2, 3]).status() == 200
+    (desks, tom) = (packing_list(id).json_at("desks"), add_account("tom", :technician))
+
+    reply = correct_order(id, order_json(2), by: tom)
+    expect reply.status() == 200 and reply.body == admin().get("/orders/{id}").body
+    expect reply.int_at("id") == id and reply.text_at("school") == "Gulu Primary"
+    expect progress(id) == (2, 1) and packing_list(id).json_at("desks") == desks
+    expect correct_order(id, order_json(2), by: tom).body == reply.body
+    expect packing_list(id).json_at("desks") == desks
+  })
+}
+
+test "an order that grows gets its new desk from the next plan, and that has to pass too" {
+  with_server(() => {
+    record_vga_sets(3)
+    id = place(order_json(2))
+    _ = plan_order(id)
+    pass_every_desk(id)
+    expect correct_order(id, order_json(3)).int_at("desks_wanted") == 3
+    expect progress(id) == (2, 2) and listed_items("is_free=true") == [7, 8, 9]
+
+    expect plan_order(id) == 1 and desk_numbers(id) == [1, 2, 3]
+    expect refusal(ship(id)) == (409, "untested")
+    expect pass_desk(id, 3, [7, 8, 9]).status() == 200 and ship(id).status() == 200
+  })
+}
+
+test "an order that shrinks waits for fewer desks" {
+  with_server(() => {
+    record_vga_sets(1)
+    id = place(order_json(5))
+    expect plan_order(id) == 1 and anonymous().get("/wishlist").int_at("desks_missing") == 4
+    expect correct_order(id, order_json(3)).status() == 200
+    expect anonymous().get("/wishlist").int_at("desks_missing") == 2
+    expect admin().post("/orders/{id}/plan", "").body == `{"desks_added":0,"desks_missing":2}`
+  })
+}
+
+test "an order can shrink to the desks that it has, whatever their numbers, but no further" {
+  with_server(() => {
+    record_vga_sets(3)
+    id = place(order_json(3))
+    _ = plan_order(id)
+    pass_every_desk(id)
+    before = packing_list(id).body
+    expect refusal(correct_order(id, renamed(order_json(2)))) == (409, "too_many_desks")
+    expect packing_list(id).body == before
+
+    expect admin().delete("/orders/{id}/desks/2").status() == 204
+    expect correct_order(id, order_json(2)).status() == 200 and progress(id) == (2, 2)
+    expect anonymous().get("/wishlist").body == `{"desks_missing":0,"wishes":[]}`
+    expect admin().post("/orders/{id}/plan", "").body == `{"desks_added":0,"desks_missing":0}`
+
+    expect repair_of(id, [8], number: 3) == ShownRepair { desk: [7, 5, 9], taken: [5] }
+    expect desk_numbers(id) == [1, 3] and pass_desk(id, 3, [7, 5, 9]).status() == 200
+    expect ship(id).status() == 200
+  })
+}
+
+// Its desk needs three outlets.
+fn record_powered_set() {
+  for part in [
+    computer([:vga]),
+    samples.powered(converter(:vga, :hdmi)),
+    cable(:hdmi, :hdmi),
+    screen([:hdmi]),
+  ] {
+    _ = record_part(part)
+  }
+}
+
+test "a correction that leaves out the outlets lifts the limit" {
+  with_server(() => {
+    record_powered_set()
+    id = place(order_json(1, outlets: 2))
+    expect plan_order(id) == 0
+
+    body = `{"school":"Gulu Primary","desks_wanted":1,"min_resolution":"1024x768"}`
+    expect correct_order(id, body).json_at("outlets_per_desk") == "null"
+    expect plan_order(id) == 1 and packing_list(id).int_at("desks.0.outlets") == 3
+  })
+}
+
+test "a correction can't leave any of its order's desks with too few outlets" {
+  with_server(() => {
+    record_vga_sets(1)
+    (id, other) = (place(order_json(2)), place(order_json(1)))
+    _ = plan_order(id)
+    record_powered_set()
+    expect plan_order(id) == 1
+    pass_every_desk(id)
+
+    before = packing_list(id).body
+    for outlets in 0..=2 {
+      body = renamed(order_json(2, outlets: outlets))
+      expect refusal(correct_order(id, body)) == (409, "too_few_outlets")
+    }
+
+    expect refusal(correct_order(id, order_json(1, outlets: 2))) == (409, "too_many_desks")
+    expect correct_order(other, order_json(1, outlets: 0)).status() == 200
+    expect packing_list(id).body == before
+
+    expect correct_order(id, order_json(2, outlets: 3)).int_at("outlets_per_desk") == 3
+    expect admin().delete("/orders/{id}/desks/2").status() == 204
+    expect correct_order(id, order_json(2, outlets: 2)).status() == 200
+    expect plan_order(id) == 0 and progress(id) == (1, 1)
+  })
+}
+
+test "a repair may use a weaker screen once the order asks for less" {
+  with_server(() => {
+    record_vga_sets(1)
+    id = place(order_json(1, "1920x1080"))
+    expect plan_order(id) == 1
+    square = record_part(samples.rated(screen([:vga]), samples.sxga))
+    expect correct_order(id, order_json(1, "1280x1024")).status() == 200
+    expect repair_of(id, [3]) == ShownRepair { desk: [1, 2, square], taken: [square] }
+    expect packing_list(id).text_at("desks.0.resolution") == "1280x1024"
+  })
+}
+
+test "desks stay once the order asks for more than they show, but new and repaired ones meet it" {
+  with_server(() => {
+    for _ in 0..3 {
+      _ = (record(vga_computer()), record(vga_cable()))
+      _ = record_part(samples.rated(screen([:vga]), samples.sxga))
+    }
+
+    id = place(order_json(2))
+    _ = plan_order(id)
+    pass_every_desk(id)
+    desks = packing_list(id).json_at("desks")
+    expect correct_order(id, order_json(3, "1920x1080")).text_at("min_resolution") == "1920x1080"
+    expect plan_order(id) == 0 and packing_list(id).json_at("desks") == desks
+
+    wide = record(vga_screen())
+    expect repair_of(id, [2]) == ShownRepair { desk: [1, 8, wide], taken: [8, wide], returned: [3] }
+    expect pass_desk(id, 1, [1, 8, wide]).status() == 200 and ship(id).int_at("desks_passed") == 2
+  })
+}
+
+test "a corrected order keeps its place among those that are waiting" {
+  with_server(() => {
+    for part in [computer([:hdmi]), cable(:vga, :vga), screen([:vga])] { _ = record_part(part) }
+    (older, newer) = (place(order_json(1)), place(order_json(1, "1366x768")))
+    (first, untouched) = (anonymous().get("/wishlist"), admin().get("/orders/{newer}").body)
+    expect first.int_at("wishes.0.quantity") == 1
+    expect first.text_at("wishes.0.resolution") == "1024x768"
+
+    expect correct_order(older, order_json(1, "1280x1024")).status() == 200
+    second = anonymous().get("/wishlist")
+    expect second.int_at("wishes.0.quantity") == 1
+    expect second.text_at("wishes.0.resolution") == "1280x1024"
+    expect admin().get("/orders").json_at("items.1") == untouched
+  })
+}
+
+test "a refused correction changes nothing, and a shipped order refuses every one" {
+  with_server(() => {
+    id = plan_desk_of([computer([:vga]), cable(:vga, :vga), screen([:vga])])
+    pass_every_desk(id)
+    (before, new_name) = (packing_list(id).body, renamed(order_json(1)))
+    expect correct_order(id, new_name, by: add_account("val", :volunteer)).status() == 403
+    expect correct_order(id, new_name, by: anonymous()).status() == 401
+    expect correct_order(999, new_name).status() == 404
+    for body in [
+      renamed(order_json(0)),
+      renamed(order_json(1001)),
+      renamed(order_json(1, "HD")),
+      renamed(order_json(1, outlets: 101)),
+      `{"desks_wanted":2,"min_resolution":"1024x768"}`,
+    ] {
+      expect correct_order(id, body).status() == 400 and correct_order(999, body).status() == 400
+    }
+
+    expect packing_list(id).body == before
+
+    shipped = ship(id).body
+    for body in [new_name, order_json(1), order_json(1, outlets: 0)] {
+      expect refusal(correct_order(id, body)) == (409, "shipped")
+    }
+
+    expect admin().get("/orders/{id}").body == shipped
+  })
+}
+
 test "a volunteer can't change an order, and a stranger can't see one" {
   with_server(() => {
     record_vga_sets(1)
@@ -1016,6 +1217,7 @@ fn set_up_team(name: Str) -> Customer {
 
   id = tom.post("/orders", order_json(1).replace("Gulu", name)).int_at("id")
   _ = tom.post("/orders/{id}/plan", "")
+  _ = correct_order(id, order_json(1, outlets: 3).replace("Gulu", name), by: tom)
   _ = fail_desk(id, 1, packed_items(id)[..1], by: tom)
   _ = pass_desk(id, 1, packed_items(id), by: tom)
   for person in [tom, val] {

@@ -17,6 +17,7 @@ pub fn add_routes(edit router: http.Router<Text>) {
   router.change("POST /orders", place)
   router.read("GET /orders", list)
   router.query("GET /orders/:id", show)
+  router.change("PUT /orders/:id", correct)
   router.change("POST /orders/:id/ship", ship)
   router.change("DELETE /orders/:id", cancel)
 }
@@ -90,6 +91,42 @@ pub fn lock_unshipped(technician: Technician, edit tx: Tx, id: Id<Orders>) -> Or
   }
 
   order
+}
+
+// The order's desks stay as they are, so the new values have to leave room for them.
+fn correct(technician: Technician, edit tx: Tx, id: Id<Orders>, new: NewOrder) -> Progress {
+  caller = technician.caller
+  _ = lock_unshipped(technician, edit tx, id)
+  if show(caller, edit tx, id).desks_planned > new.desks_wanted {
+    fail error.conflict(
+      "That order has more desks than that. Take some apart first.",
+      code: "too_many_desks",
+    )
+  }
+
+  if new.outlets_per_desk is some(outlets) and needs_more_outlets(caller, edit tx, id, outlets) {
+    fail error.conflict(
+      "That order has desks that need more outlets. Take those apart first.",
+      code: "too_few_outlets",
+    )
+  }
+
+  tx.must_change("""
+    update {access.orders_to_edit(technician)}
+    set school = {new.school}, desks_wanted = {new.desks_wanted},
+      min_resolution = {new.min_resolution}, outlets_per_desk = {new.outlets_per_desk}
+    where id = {id}
+    """)
+  show(caller, edit tx, id)
+}
+
+// Whether any one of the order's desks needs more than `outlets`.
+fn needs_more_outlets(caller: SignedIn<Text>, edit tx: Tx, id: Id<Orders>, outlets: Int) -> Bool {
+  desk = tx.one<Int>("""
+    select desk from {access.pieces(caller)} join {access.items(caller)} on item.id = piece.item_id
+    where order_id = {id} and needs_power group by desk having count(*) > {outlets} limit 1
+    """)
+  desk is not none
 }
 
 // Closes the order with the desks that it has. Their items have left the building for good.
