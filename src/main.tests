@@ -1188,6 +1188,52 @@ test "a refused correction changes nothing, and a shipped order refuses every on
   })
 }
 
+test "an order that's corrected during planning gets no more desks or outlets than it ends up with" {
+  with_server(() => {
+    record_powered_set()
+    record_powered_set()
+    id = place(order_json(2))
+    (body, desks) = each((order_json(1), 1), (order_json(2, outlets: 2), 0))
+    answers = simulate(only: [], () => tasks.map_index(2, at => {
+      if at == 0 { plan_order(id) } else { correct_order(id, body).status() }
+    }))
+
+    expect answers == [2, 409] or answers == [desks, 200]
+    expect progress(id) == (answers[0], 0)
+  })
+}
+
+test "a repair never needs an outlet that a correction takes away at the same time" {
+  with_server(() => {
+    id = plan_desk_of([computer([:vga]), cable(:vga, :vga), screen([:vga])])
+    for part in [samples.powered(converter(:vga, :hdmi)), cable(:hdmi, :hdmi), screen([:hdmi])] {
+      _ = record_part(part)
+    }
+
+    answers = simulate(only: [], () => tasks.map_index(2, at => {
+      if at == 0 { return fail_desk(id, 1, [3]).status() }
+      correct_order(id, order_json(1, outlets: 2)).status()
+    }))
+
+    outcome = (answers, packed_items(id), admin().get("/orders/{id}").json_at("outlets_per_desk"))
+    expect outcome == ([200, 409], [1, 4, 5, 6], "null") or outcome == ([200, 200], [], "2")
+  })
+}
+
+test "an order that's corrected while it's shipped stays as it was when it left" {
+  with_server(() => {
+    id = plan_desk_of([computer([:vga]), cable(:vga, :vga), screen([:vga])])
+    pass_every_desk(id)
+    replies = simulate(only: [], () => tasks.map_index(2, at => {
+      if at == 0 { ship(id) } else { correct_order(id, renamed(order_json(2))) }
+    }))
+
+    expect replies[0].body == admin().get("/orders/{id}").body and progress(id) == (1, 1)
+    outcome = (replies[1].status(), replies[0].text_at("school"), replies[0].int_at("desks_wanted"))
+    expect outcome == (200, "Lira Girls' School", 2) or outcome == (409, "Gulu Primary", 1)
+  })
+}
+
 test "a volunteer can't change an order, and a stranger can't see one" {
   with_server(() => {
     record_vga_sets(1)
@@ -1339,19 +1385,23 @@ test "one address can't ask for the wishlist without end" {
 // The lists use the real planner, which has its own model. What's compared here is all that lies
 // between it and a reply.
 
-// Each desk is at its number less one, and is none while it's missing.
+// Each desk is at its number less one. A number that has no desk is none.
 data ListedOrder {
   id: Int,
   needs: Needs,
+  wanted: Size,
   desks: List<Chain?>,
   passed: Set<Int> = Set(),  // positions in `desks`
   is_shipped: Bool = false,
 }
 
+fn ListedOrder.chains(self) -> List<Chain> { @desks.filter_map(desk => copy desk) }
+fn ListedOrder.missing(self) -> Size { @wanted - @chains().size }
+
 data Lists { parts: List<Part> = [], broken: Set<Int> = Set(), orders: List<ListedOrder> = [] }
 
 fn Lists.is_on_a_desk(self, id: Int) -> Bool {
-  packed = @orders.flat_map(order => order.desks.filter_map(desk => copy desk))
+  packed = @orders.flat_map(order => order.chains())
   packed.any(desk => desk.pieces.any(piece => piece.part.id == id))
 }
 
@@ -1377,7 +1427,23 @@ fn Lists.donate(edit self, parts: [Part]) {
 
 fn Lists.place(edit self, needs: Needs, desks: Size) {
   id = place(order_json(desks, "{needs.min_resolution}", needs.outlets))
-  @orders.push(ListedOrder { id, needs, desks: List.filled(desks, none) })
+  @orders.push(ListedOrder { id, needs, wanted: desks, desks: List.filled(desks, none) })
+}
+
+fn ListedOrder.correct(edit self, needs: Needs, wanted: Size) {
+  reply = correct_order(@id, order_json(wanted, "{needs.min_resolution}", needs.outlets))
+  if @is_shipped {
+    expect refusal(reply) == (409, "shipped")
+  } else if @chains().size > wanted {
+    expect refusal(reply) == (409, "too_many_desks")
+  } else if needs.outlets is some(most) and @chains().any(desk => desk.outlets() > most) {
+    expect refusal(reply) == (409, "too_few_outlets")
+  } else {
+    expect reply.status() == 200
+    @needs = needs
+    @wanted = wanted
+    while @desks.size < wanted { @desks.push(none) }
+  }
 }
 
 fn Lists.plan(edit self, at: Size) {
@@ -1389,14 +1455,14 @@ fn Lists.plan(edit self, at: Size) {
     return
   }
 
-  planned = plan.make(free, order.needs, order.desks.count(desk => desk is none))
+  planned = plan.make(free, order.needs, order.missing())
   for desk in planned {
     gap = order.desks.find_where(each => each is none) else panic("too many desks")
     order.desks[gap] = desk
   }
 
   expect reply.int_at("desks_added") == planned.size
-  expect reply.int_at("desks_missing") == order.desks.count(desk => desk is none)
+  expect reply.int_at("desks_missing") == order.missing()
 }
 
 fn ListedOrder.pass(edit self, gap: Size) {
@@ -1442,7 +1508,18 @@ fn Lists.repair(edit self, edit rng: random.Rng, at: Size) {
   @broken.extend(broken)
 }
 
-type Action = donate | correct | mark | place | plan | pass | repair | take_apart | ship | cancel
+type Action =
+  | donate
+  | correct
+  | mark
+  | place
+  | correct_order
+  | plan
+  | pass
+  | repair
+  | take_apart
+  | ship
+  | cancel
 
 // Planning is drawn most often, since the other actions mostly matter once there are desks.
 const actions: [Action] = [
@@ -1450,6 +1527,8 @@ const actions: [Action] = [
   :correct,
   :mark,
   :place,
+  :correct_order,
+  :correct_order,
   :plan,
   :plan,
   :plan,
@@ -1480,6 +1559,7 @@ fn Lists.act(edit self, edit rng: random.Rng) {
     }
     :mark => @mark(@parts[rng.below(@parts.size)].id)
     :place => @place(samples.random_needs(edit rng), 1 + rng.below(4))
+    :correct_order => @orders[at].correct(samples.random_needs(edit rng), 1 + rng.below(4))
     :plan => @plan(at)
     :pass => for gap in 0..@orders[at].desks.size {
       if rng.below(4) > 0 { @orders[at].pass(gap) }
@@ -1553,12 +1633,15 @@ fn Lists.compare_with_server(self) {
     expect json.decode<List<ShownDesk>>(list.json_at("desks")) == desks
     expect list.int_at("order.desks_planned") == desks.size
     expect list.int_at("order.desks_passed") == order.passed.size
+    expect list.int_at("order.desks_wanted") == order.wanted
+    expect list.text_at("order.min_resolution") == "{order.needs.min_resolution}"
+    expect list.json_at("order.outlets_per_desk") == json.encode(order.needs.outlets)
   }
 
   expect listed_items("is_free=true") == @free().map(part => part.id)
   waiting = @orders
     .filter(order => not order.is_shipped)
-    .map(order => Demand { needs: order.needs, desks: order.desks.count(desk => desk is none) })
+    .map(order => Demand { needs: order.needs, desks: order.missing() })
 
   expect anonymous().get("/wishlist").body == json.encode(wishlist.make(@free(), waiting))
 }
@@ -1574,7 +1657,7 @@ test "packing lists are the desks that were planned, and the wishlist is for wha
       lists.place(samples.random_needs(edit rng), 1 + rng.below(4))
     }
 
-    for _ in 0..18 {
+    for _ in 0..21 {
       lists.act(edit rng)
       lists.compare_with_server()
     }

@@ -1,5 +1,5 @@
 #!/usr/bin/env python3
-"""Times the built server on 10,000 items: the largest plan has 1 s, a repair 1 s, and the wishlist 3 s."""
+"""Times the built server on 10,000 items: a plan, a correction and a repair have 1 s, and the wishlist 3 s."""
 import time
 
 from warehouse import RESOLUTIONS, call, check_desk, main, random_item, rng
@@ -35,6 +35,24 @@ def run(pool):
             call("DELETE", f"/orders/{order['id']}")
         print(f"a plan of {len(desks)} desks took {min(times):.2f} s")
         assert min(times) < 1
+
+    # Each correction has to look at every desk of the largest order.
+    order = place(1000, "1024x768", None)
+    path = f"/orders/{order['id']}"
+    call("POST", f"{path}/plan")
+    desks = call("GET", f"{path}/packing-list")["desks"]
+    body = {
+        "school": "x" * 200,
+        "desks_wanted": len(desks),
+        "min_resolution": "1920x1080",
+        "outlets_per_desk": max(desk["outlets"] for desk in desks),
+    }
+    seconds = min(timed("PUT", path, body)[0] for _ in range(3))
+    after = call("GET", f"{path}/packing-list")
+    assert after["desks"] == desks and body.items() <= after["order"].items()
+    print(f"a correction with {len(desks)} desks took {seconds:.2f} s")
+    assert len(desks) > 500 and seconds < 1
+    call("DELETE", path)
 
     # The computer has to be replaced, so every one in the bin is ranked.
     order = place(6, "1024x768", 3)
