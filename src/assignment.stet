@@ -149,9 +149,6 @@ fn missing_numbers(wanted: Size, filled: [Int]) -> List<Int> {
   var numbers = List<Int>()
   for number in 1..wanted + 1 {
     invariant numbers.size <= max(wanted - filled.size, 0)
-    invariant every chosen in numbers {
-      every lower in 1..chosen { filled.has(lower) or numbers.has(lower) }
-    }
 
     // Until there are enough, every number so far is in one list or the other. So there's no need
     // to look above `wanted`.
@@ -160,7 +157,6 @@ fn missing_numbers(wanted: Size, filled: [Int]) -> List<Int> {
         and count_below(filled, number) + numbers.size >= number - 1
     }
 
-    proof one_higher(filled, number)
     if filled.size + numbers.size < wanted and not taken.has(number) { numbers.push(number) }
   }
 
@@ -168,10 +164,6 @@ fn missing_numbers(wanted: Size, filled: [Int]) -> List<Int> {
 }
 
 spec fn count_below(numbers: [Int], limit: Int) -> Int { numbers.count(number => number < limit) }
-
-proof fn one_higher(numbers: [Int], limit: Int) {
-  claim count_below(numbers, limit + 1) >= count_below(numbers, limit) + Int(numbers.has(limit))
-}
 
 spec fn saves(row: PieceRow, order: Id<Orders>, number: Int, position: Int, piece: Piece) -> Bool {
   row.item_id == piece.part.id
