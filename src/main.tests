@@ -12,7 +12,7 @@ import server/scenarios {
 import server/test_db
 import server/two_worlds
 import ./chain { Chain, Needs }
-import ./hardware { End, Kind, Part }
+import ./hardware { End, Kind, Part, Resolution }
 import ./plan
 import ./samples { cable, computer, converter, screen }
 import ./wishlist { Demand }
@@ -1140,6 +1140,62 @@ test "desks stay once the order asks for more than they show, but new and repair
     wide = record(vga_screen())
     expect repair_of(id, [2]) == ShownRepair { desk: [1, 8, wide], taken: [8, wide], returned: [3] }
     expect pass_desk(id, 1, [1, 8, wide]).status() == 200 and ship(id).int_at("desks_passed") == 2
+  })
+}
+
+fn piece_fields(order_id: Int, field: Str) -> List<Text> {
+  list = packing_list(order_id)
+  List.filled_by(list.int_at("desks.0.pieces.size"), at => {
+    list.json_at("desks.0.pieces.{at}.{field}")
+  })
+}
+
+test "a correction can't ask for more width or height than a piece on its desks has" {
+  with_server(() => {
+    id = plan_desk_of([
+      computer([:vga]),
+      samples.rated(cable(:vga, :vga), Resolution { width: 1440, height: 900 }),
+      samples.rated(screen([:vga]), samples.sxga),
+    ])
+
+    pass_every_desk(id)
+    before = packing_list(id).body
+    for asked in ["1440x900", "1280x1024"] {
+      expect refusal(correct_order(id, renamed(order_json(1, asked))))
+        == (409, "resolution_too_high")
+    }
+
+    expect refusal(correct_order(id, order_json(1, "1440x900", 1))) == (409, "too_few_outlets")
+    expect packing_list(id).body == before
+    expect piece_fields(id, "resolution") == [`"1920x1080"`, `"1440x900"`, `"1280x1024"`]
+    expect packing_list(id).text_at("desks.0.resolution") == "1440x900"
+
+    expect correct_order(id, order_json(1, "1280x900")).status() == 200 and progress(id) == (1, 1)
+    expect admin().delete("/orders/{id}/desks/1").status() == 204
+    expect correct_order(id, order_json(1, "1920x1080")).status() == 200
+  })
+}
+
+test "a desk that an earlier build left short still ships, and its order can ask for less" {
+  old_rows: List<Sql> = [
+    """
+      insert into item (kind, label, ends, resolution, needs_power)
+      select kind, 'Old', jsonb_build_array(
+        jsonb_build_object('connector', 'vga', 'gender', gender, 'direction', direction)
+      ), resolution, true
+      from (values ('computer', 'plug', 'output', '1920x1080'), ('screen', 'socket', 'input', '1024x768'))
+        as kinds (kind, gender, direction, resolution)
+      """,
+    "insert into school_order (school, desks_wanted, min_resolution) values ('Gulu', 1, '1920x1080')",
+    "insert into piece values (1, 1, 1, 0, null, 0), (2, 1, 1, 1, 0, null)",
+    "insert into desk_pass values (1, 1, 0, array[1, 2], 1, now())",
+  ]
+
+  test_db.run(main, database.Migrations.steps[..25], inserts: old_rows, () => {
+    expect correct_order(1, renamed(order_json(1, "1920x1080"))).status() == 200
+    expect correct_order(1, order_json(1, "1280x1024")).status() == 200
+    expect refusal(correct_order(1, order_json(1, "1366x768"))) == (409, "resolution_too_high")
+    expect ship(1).text_at("min_resolution") == "1280x1024"
   })
 }
 
