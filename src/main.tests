@@ -1199,6 +1199,84 @@ test "a desk that an earlier build left short still ships, and its order can ask
   })
 }
 
+// Their numbers of digits differ, so they don't sort as text.
+fn random_resolution(edit rng: random.Rng) -> Resolution {
+  sides: List<hardware.Pixels> = [999, 1000, 1001, 10_000]
+  Resolution { width: sides[rng.below(sides.size)], height: sides[rng.below(sides.size)] }
+}
+
+// How many pixels each piece lacks across, and how many down.
+fn shortfalls(pieces: [Resolution], asked: Resolution) -> List<Int> {
+  pieces.flat_map(piece => [max(asked.width - piece.width, 0), max(asked.height - piece.height, 0)])
+}
+
+test "a route or a statement can set any resolution, unless a piece would fall further short" (
+  seed: u64,
+) {
+  set_time_limit(5m)
+  with_server(() => {
+    var rng = random.new(seed), asked = random_resolution(edit rng)
+    (id, other) = (place(order_json(2, "{asked}")), place(order_json(1)))
+
+    // These go straight on desks, so they may be short from the start.
+    sizes = List.filled_by(3, _ => random_resolution(edit rng))
+    with db.Pool = db.new_pool(), db.Db = test_db.of_scene() {
+      for at, size in sizes {
+        item = record_part(samples.rated(cable(:vga, :vga), size))
+        order = if at == 2 { other } else { id }
+        _ = db.transaction(
+          tx => tx.execute("insert into piece values ({item}, {order}, {at + 1}, 1, 0, 1)")
+        )
+      }
+
+      for _ in 0..12 {
+        next = random_resolution(edit rng)
+        (was, would_be) = (shortfalls(sizes[..2], asked), shortfalls(sizes[..2], next))
+        does_harm = List.filled_by(was.size, at => would_be[at] > was[at]).has(true)
+        if rng.below(2) == 0 {
+          expect correct_order(id, order_json(2, "{next}")).status()
+            == if does_harm { 409 } else { 200 }
+        } else {
+          _ = db.transaction(
+            tx => tx.execute("update school_order set min_resolution = {next} where id = {id}")
+          ) catch _ {}
+        }
+
+        if not does_harm { asked = next }
+        expect admin().get("/orders/{id}").text_at("min_resolution") == "{asked}"
+      }
+    }
+  })
+}
+
+test "a plan or a repair never uses a screen that a correction rules out at the same time" {
+  with_server(() => {
+    id = plan_desk_of([computer([:vga]), cable(:vga, :vga), screen([:vga])])
+    _ = record_part(samples.rated(screen([:vga]), samples.xga))
+    is_repair = each(true, false)
+    if not is_repair {
+      expect admin().delete("/orders/{id}/desks/1").status() == 204
+      expect admin().delete("/items/3").status() == 204
+    }
+
+    answers = simulate(only: [], () => tasks.map_index(2, at => {
+      if at == 1 {
+        return correct_order(id, order_json(1, "1920x1080")).status()
+      }
+
+      (if is_repair {
+        fail_desk(id, 1, [3])
+      } else {
+        admin().post("/orders/{id}/plan", "")
+      }).status()
+    }))
+
+    outcome = (answers, packed_items(id), admin().get("/orders/{id}").text_at("min_resolution"))
+    expect outcome == ([200, 409], [1, 2, 4], "1024x768")
+      or outcome == ([200, 200], [], "1920x1080")
+  })
+}
+
 test "a corrected order keeps its place among those that are waiting" {
   with_server(() => {
     for part in [computer([:hdmi]), cable(:vga, :vga), screen([:vga])] { _ = record_part(part) }
@@ -1454,6 +1532,11 @@ data ListedOrder {
 fn ListedOrder.chains(self) -> List<Chain> { @desks.filter_map(desk => copy desk) }
 fn ListedOrder.missing(self) -> Size { @wanted - @chains().size }
 
+fn ListedOrder.falls_short_of(self, asked: Resolution) -> Bool {
+  sizes = @chains().flat_map(desk => desk.pieces.map(piece => piece.part.resolution))
+  shortfalls(sizes, asked).any(pixels => pixels > 0)
+}
+
 data Lists { parts: List<Part> = [], broken: Set<Int> = Set(), orders: List<ListedOrder> = [] }
 
 fn Lists.is_on_a_desk(self, id: Int) -> Bool {
@@ -1494,6 +1577,8 @@ fn ListedOrder.correct(edit self, needs: Needs, wanted: Size) {
     expect refusal(reply) == (409, "too_many_desks")
   } else if needs.outlets is some(most) and @chains().any(desk => desk.outlets() > most) {
     expect refusal(reply) == (409, "too_few_outlets")
+  } else if @falls_short_of(needs.min_resolution) {
+    expect refusal(reply) == (409, "resolution_too_high")
   } else {
     expect reply.status() == 200
     @needs = needs
@@ -1691,6 +1776,7 @@ fn Lists.compare_with_server(self) {
     expect list.int_at("order.desks_passed") == order.passed.size
     expect list.int_at("order.desks_wanted") == order.wanted
     expect list.text_at("order.min_resolution") == "{order.needs.min_resolution}"
+    expect not order.falls_short_of(order.needs.min_resolution)
     expect list.json_at("order.outlets_per_desk") == json.encode(order.needs.outlets)
   }
 
