@@ -1,11 +1,7 @@
 # Notes
 
 ## Open questions about the spec
-- **What should a correction do if the order's desks are too many for it, or need more outlets than it
-  gives?** The ticket keeps the desks, and rule 5 forbids that, so the correction is refused with 409,
-  `too_many_desks` or `too_few_outlets`. A technician chooses which desks to take apart, and sends it again.
-- **Should desks still ship once a correction asks for a higher resolution than they have?** They do, since
-  the ticket keeps their passes, and rule 3 is only about new and repaired desks. Nothing warns of it.
+None.
 
 ## Rules that must always hold
 1. Every joint on my packing list is a plug and a socket that fit, and no socket gets two plugs,
@@ -30,6 +26,7 @@
     fewest items from the bin, has the hardest computer, has the fewest pieces, and needs the fewest outlets.
 12. Correcting an order never costs a desk its pass, and never changes another order.
 13. A refused correction changes nothing, and a shipped order never changes.
+14. No correction makes a desk fall short of its order, even when requests come at once.
 
 ## Other rules that a user would notice
 The owner has decided these:
@@ -55,6 +52,8 @@ The owner has decided these:
   pieces and outlets tie too.
 - A corrected order keeps its id and its place in the queue, and its desks keep their numbers and items.
   A correction plans nothing, but later plans, repairs and the wishlist go by it.
+- A correction that the order's desks are too many for, or need too many outlets for, is refused. So is one
+  that raises the width or the height above a piece's. A technician chooses which desks to take apart.
 
 The rest are as built:
 - Of two computers that reach as many screens, the one whose shortest chain is longer is served first.
@@ -75,7 +74,7 @@ The rest are as built:
 - A request to pass or fail a desk is checked in this order: its list (400), the order (404, or 409 if it's
   shipped), the desk (404), and whether the ids match (409).
 - A correction is checked in this order: its body (400), the order (404, or 409 if it's shipped, even
-  when no value differs), the number of desks (409), and their outlets (409).
+  when no value differs), the number of desks (409), their outlets (409), and their resolution (409).
 - It's the number of desks that counts against an order, and not what they're numbered. One with desks 1
   and 3 can be corrected to 2, and is then full.
 - An order can't be shipped with no desks. One that's shipped short stops waiting for the rest.

@@ -151,5 +151,18 @@ pub Migrations is db.Schema {
         """,
     ),
     db_rules.drop("order_keeps_its_needs"),
+    // Some desks are short of their orders already, so only a side that's raised counts.
+    db_rules.on_update(
+      "order_asks_no_more_than_desks_show",
+      "school_order",
+      """
+        not exists (select 1 from piece join item on item.id = piece.item_id
+          where piece.order_id = new.id and (
+            split_part(new.min_resolution, 'x', 1)::int > greatest(
+              split_part(old.min_resolution, 'x', 1)::int, split_part(item.resolution, 'x', 1)::int)
+            or split_part(new.min_resolution, 'x', 2)::int > greatest(
+              split_part(old.min_resolution, 'x', 2)::int, split_part(item.resolution, 'x', 2)::int)))
+        """,
+    ),
   ]
 }

@@ -231,10 +231,10 @@ test "a packing list says what to join to what, and how good the picture is" {
     id = place(order_json(3, outlets: 2))
     expect admin().post("/orders/{id}/plan", "").body == `{"desks_added":1,"desks_missing":2}`
     pieces = [
-      `{"item_id":4,"kind":"computer","label":"Laptop","needs_power":true,"joins_next_by":"hdmi socket"}`,
-      `{"item_id":3,"kind":"adapter","label":"Converter","needs_power":false,"joins_previous_by":"hdmi plug","joins_next_by":"vga socket"}`,
-      `{"item_id":2,"kind":"adapter","label":"VGA cable","needs_power":false,"joins_previous_by":"vga plug","joins_next_by":"vga plug"}`,
-      `{"item_id":1,"kind":"screen","label":"Monitor","needs_power":true,"joins_previous_by":"vga socket"}`,
+      `{"item_id":4,"kind":"computer","label":"Laptop","resolution":"1920x1080","needs_power":true,"joins_next_by":"hdmi socket"}`,
+      `{"item_id":3,"kind":"adapter","label":"Converter","resolution":"1366x768","needs_power":false,"joins_previous_by":"hdmi plug","joins_next_by":"vga socket"}`,
+      `{"item_id":2,"kind":"adapter","label":"VGA cable","resolution":"1920x1080","needs_power":false,"joins_previous_by":"vga plug","joins_next_by":"vga plug"}`,
+      `{"item_id":1,"kind":"screen","label":"Monitor","resolution":"1920x1080","needs_power":true,"joins_previous_by":"vga socket"}`,
     ]
     expect packing_list(id).json_at("desks")
       == `[{"number":1,"resolution":"1366x768","outlets":2,"passed_by":null,"passed_at":null,"pieces":[`
@@ -1123,18 +1123,23 @@ test "a repair may use a weaker screen once the order asks for less" {
   })
 }
 
-test "desks stay once the order asks for more than they show, but new and repaired ones meet it" {
+test "desks that fall short of their order stay, but new and repaired ones meet it" {
   with_server(() => {
     for _ in 0..3 {
       _ = (record(vga_computer()), record(vga_cable()))
       _ = record_part(samples.rated(screen([:vga]), samples.sxga))
     }
 
-    id = place(order_json(2))
-    _ = plan_order(id)
+    id = place(order_json(3, "1920x1080"))
+    with db.Pool = db.new_pool(), db.Db = test_db.of_scene() {
+      _ = db.transaction(tx => tx.execute("""
+        insert into piece values (1, 1, 1, 0, null, 0), (2, 1, 1, 1, 0, 1), (3, 1, 1, 2, 0, null),
+          (4, 1, 2, 0, null, 0), (5, 1, 2, 1, 0, 1), (6, 1, 2, 2, 0, null)
+        """))
+    }
+
     pass_every_desk(id)
     desks = packing_list(id).json_at("desks")
-    expect correct_order(id, order_json(3, "1920x1080")).text_at("min_resolution") == "1920x1080"
     expect plan_order(id) == 0 and packing_list(id).json_at("desks") == desks
 
     wide = record(vga_screen())

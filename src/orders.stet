@@ -96,7 +96,7 @@ pub fn lock_unshipped(technician: Technician, edit tx: Tx, id: Id<Orders>) -> Or
 // The order's desks stay as they are, so the new values have to leave room for them.
 fn correct(technician: Technician, edit tx: Tx, id: Id<Orders>, new: NewOrder) -> Progress {
   caller = technician.caller
-  _ = lock_unshipped(technician, edit tx, id)
+  order = lock_unshipped(technician, edit tx, id)
   if show(caller, edit tx, id).desks_planned > new.desks_wanted {
     fail error.conflict(
       "That order has more desks than that. Take some apart first.",
@@ -108,6 +108,15 @@ fn correct(technician: Technician, edit tx: Tx, id: Id<Orders>, new: NewOrder) -
     fail error.conflict(
       "That order has desks that need more outlets. Take those apart first.",
       code: "too_few_outlets",
+    )
+  }
+
+  if resolutions_on_desks(caller, edit tx, id).any(piece => {
+    is_raised_above(piece, order.min_resolution, new.min_resolution)
+  }) {
+    fail error.conflict(
+      "That order has desks that can't show that resolution. Take those apart first.",
+      code: "resolution_too_high",
     )
   }
 
@@ -127,6 +136,23 @@ fn needs_more_outlets(caller: SignedIn<Text>, edit tx: Tx, id: Id<Orders>, outle
     where order_id = {id} and needs_power group by desk having count(*) > {outlets} limit 1
     """)
   desk is not none
+}
+
+fn resolutions_on_desks(caller: SignedIn<Text>, edit tx: Tx, id: Id<Orders>) -> List<Resolution> {
+  tx.all<Resolution>("""
+    select distinct resolution
+    from {access.pieces(caller)} join {access.items(caller)} on item.id = piece.item_id
+    where order_id = {id}
+    """)
+}
+
+// A piece may be short already, so only a side that's raised counts.
+fn is_raised_above(piece: Resolution, was: Resolution, asked: Resolution) -> Bool {
+  // A piece that was good enough is never let fall short, and never stops what it can show.
+  claim if piece.covers(was) { result == not piece.covers(asked) }
+  claim if was.covers(asked) { not result }
+
+  asked.width > max(was.width, piece.width) or asked.height > max(was.height, piece.height)
 }
 
 // Closes the order with the desks that it has. Their items have left the building for good.

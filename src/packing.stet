@@ -23,6 +23,7 @@ pub data Line is Json {
   item_id: Id<Items>,
   kind: Kind,
   label: Text,
+  resolution: Resolution,
   needs_power: Bool,
   joins_previous_by: Text?,
   joins_next_by: Text?,
@@ -66,6 +67,7 @@ pub fn describe_desk(rows: [PackedItem]) -> Desk {
       item_id: rows[at].item.id,
       kind: piece.part.kind,
       label: rows[at].item.label,
+      resolution: piece.part.resolution,
       needs_power: piece.part.needs_power,
       joins_previous_by: piece.end_in().map(end => describe_end(end)),
       joins_next_by: piece.end_out().map(end => describe_end(end)),
@@ -86,6 +88,7 @@ spec fn names(line: Line, item: Item) -> Bool {
   line.item_id == item.id
     and line.kind == item.kind
     and line.label == item.label
+    and line.resolution == item.resolution
     and line.needs_power == item.needs_power
 }
 

@@ -4,6 +4,8 @@ import time
 
 from warehouse import RESOLUTIONS, call, check_desk, main, random_item, rng
 
+RISING = ["900x600", "900x700", "1024x768"]
+
 
 def timed(method, path, body=None):
     start = time.monotonic()
@@ -37,19 +39,19 @@ def run(pool):
         assert min(times) < 1
 
     # Each correction has to look at every desk of the largest order.
-    order = place(1000, "1024x768", None)
+    order = place(1000, "800x600", None)
     path = f"/orders/{order['id']}"
     call("POST", f"{path}/plan")
     desks = call("GET", f"{path}/packing-list")["desks"]
     body = {
         "school": "x" * 200,
         "desks_wanted": len(desks),
-        "min_resolution": "1920x1080",
         "outlets_per_desk": max(desk["outlets"] for desk in desks),
     }
-    seconds = min(timed("PUT", path, body)[0] for _ in range(3))
+    seconds = min(timed("PUT", path, {**body, "min_resolution": asked})[0] for asked in RISING)
     after = call("GET", f"{path}/packing-list")
     assert after["desks"] == desks and body.items() <= after["order"].items()
+    assert after["order"]["min_resolution"] == RISING[-1]
     print(f"a correction with {len(desks)} desks took {seconds:.2f} s")
     assert len(desks) > 500 and seconds < 1
     call("DELETE", path)

@@ -91,6 +91,7 @@ def check_desk(desk, order, items):
         assert has_end(parts[at - 1], near, "output") and has_end(parts[at], far, "input")
         is_one_kind = near.split()[0] == far.split()[0] and near != far
         assert is_one_kind or {near, far} == {"dvi_d plug", "dvi_i socket"}
+    assert [line["resolution"] for line in lines] == [part["resolution"] for part in parts]
     weakest = min(pixels(part["resolution"]) for part in parts)
     assert pixels(desk["resolution"]) == weakest
     for part in parts:
