@@ -243,6 +243,15 @@ test "a packing list says what to join to what, and how good the picture is" {
   })
 }
 
+test "a packing list says which cables only work one way" {
+  with_server(() => {
+    (way_in, way_out, shown) = each(("input", "output", "true"), ("both", "both", "false"))
+    _ = record(item_json(:adapter, "HDMI cable", ["hdmi plug {way_in}", "hdmi plug {way_out}"]))
+    id = plan_desk_of([computer([:hdmi]), screen([:hdmi])])
+    expect piece_fields(id, "is_one_way") == ["false", shown, "false"]
+  })
+}
+
 fn dvi_cable(connector: Str) -> Text {
   item_json(:adapter, "DVI cable", ["{connector} plug both", "{connector} plug both"])
 }
