@@ -252,6 +252,22 @@ test "a packing list says which cables only work one way" {
   })
 }
 
+test "a piece is listed as one-way just if it would go dark when it's turned around" {
+  with_server(() => {
+    (near, far) = (each("input", "both"), each("output", "both"))
+    unused = each("input", "both")
+    _ = record(item_json(:adapter, "Hub", [
+      "usb_c plug {unused}",
+      "hdmi plug {far}",
+      "vga plug {near}",
+    ]))
+
+    id = plan_desk_of([computer([:vga]), screen([:hdmi])])
+    works_turned = far != "output" and near != "input"
+    expect piece_fields(id, "is_one_way") == ["false", "{not works_turned}", "false"]
+  })
+}
+
 fn dvi_cable(connector: Str) -> Text {
   item_json(:adapter, "DVI cable", ["{connector} plug both", "{connector} plug both"])
 }
@@ -1748,7 +1764,13 @@ fn Lists.act(edit self, edit rng: random.Rng) {
   }
 }
 
-data ShownPiece is json.Json { item_id: Int, joins_previous_by: Text?, joins_next_by: Text? }
+data ShownPiece is json.Json {
+  item_id: Int,
+  resolution: Text,
+  is_one_way: Bool,
+  joins_previous_by: Text?,
+  joins_next_by: Text?,
+}
 
 data ShownDesk is json.Json {
   number: Int,
@@ -1760,12 +1782,20 @@ data ShownDesk is json.Json {
 
 fn name_of(end: End?) -> Text? { end.map(each => "{each.connector.name} {each.gender.name}") }
 
+// A computer or a screen has one joint, so it can't be turned around.
+fn goes_dark_if_turned(piece: chain.Piece) -> Bool {
+  (piece.end_in(), piece.end_out()) is (some(near), some(far))
+    and not (far.can_receive() and near.can_send())
+}
+
 fn ListedOrder.shown_desks(self) -> List<ShownDesk> {
   var shown = List<ShownDesk>()
   for at, slot in @desks {
     desk = slot else continue
     pieces = desk.pieces.map(piece => ShownPiece {
       item_id: piece.part.id,
+      resolution: "{piece.part.resolution}",
+      is_one_way: goes_dark_if_turned(piece),
       joins_previous_by: name_of(piece.end_in()),
       joins_next_by: name_of(piece.end_out()),
     })
