@@ -9,6 +9,11 @@ pub data Piece { part: Part, way_in: Size?, way_out: Size? }
 pub fn Piece.end_in(self) -> End? { @part.ends.get(try @way_in) }
 pub fn Piece.end_out(self) -> End? { @part.ends.get(try @way_out) }
 
+// Whether it's an adapter that has to face the right way. Ends that it doesn't use don't count.
+pub fn Piece.is_one_way(self) -> Bool {
+  @part.kind == :adapter and (@end_in()?.direction != :both or @end_out()?.direction != :both)
+}
+
 // The pieces of one desk, in the order that the picture passes through them.
 pub type Chain { pub readonly pieces: List<Piece> }
   claim runs_from_computer_to_screen(@pieces)

@@ -231,10 +231,10 @@ test "a packing list says what to join to what, and how good the picture is" {
     id = place(order_json(3, outlets: 2))
     expect admin().post("/orders/{id}/plan", "").body == `{"desks_added":1,"desks_missing":2}`
     pieces = [
-      `{"item_id":4,"kind":"computer","label":"Laptop","resolution":"1920x1080","needs_power":true,"joins_next_by":"hdmi socket"}`,
-      `{"item_id":3,"kind":"adapter","label":"Converter","resolution":"1366x768","needs_power":false,"joins_previous_by":"hdmi plug","joins_next_by":"vga socket"}`,
-      `{"item_id":2,"kind":"adapter","label":"VGA cable","resolution":"1920x1080","needs_power":false,"joins_previous_by":"vga plug","joins_next_by":"vga plug"}`,
-      `{"item_id":1,"kind":"screen","label":"Monitor","resolution":"1920x1080","needs_power":true,"joins_previous_by":"vga socket"}`,
+      `{"item_id":4,"kind":"computer","label":"Laptop","resolution":"1920x1080","needs_power":true,"is_one_way":false,"joins_next_by":"hdmi socket"}`,
+      `{"item_id":3,"kind":"adapter","label":"Converter","resolution":"1366x768","needs_power":false,"is_one_way":true,"joins_previous_by":"hdmi plug","joins_next_by":"vga socket"}`,
+      `{"item_id":2,"kind":"adapter","label":"VGA cable","resolution":"1920x1080","needs_power":false,"is_one_way":false,"joins_previous_by":"vga plug","joins_next_by":"vga plug"}`,
+      `{"item_id":1,"kind":"screen","label":"Monitor","resolution":"1920x1080","needs_power":true,"is_one_way":false,"joins_previous_by":"vga socket"}`,
     ]
     expect packing_list(id).json_at("desks")
       == `[{"number":1,"resolution":"1366x768","outlets":2,"passed_by":null,"passed_at":null,"pieces":[`

@@ -25,6 +25,7 @@ pub data Line is Json {
   label: Text,
   resolution: Resolution,
   needs_power: Bool,
+  is_one_way: Bool,
   joins_previous_by: Text?,
   joins_next_by: Text?,
 }
@@ -49,6 +50,10 @@ pub fn describe_desk(rows: [PackedItem]) -> Desk {
     can_be_joined(rows[at - 1], rows[at], result.pieces[at - 1], result.pieces[at])
   }
 
+  claim every at, line in result.pieces {
+    line.is_one_way == (line.kind == :adapter and not works_turned_around(rows[at]))
+  }
+
   claim any row in rows { row.item.resolution == result.resolution }
   claim every row in rows {
     result.resolution.width * result.resolution.height
@@ -69,6 +74,7 @@ pub fn describe_desk(rows: [PackedItem]) -> Desk {
       label: rows[at].item.label,
       resolution: piece.part.resolution,
       needs_power: piece.part.needs_power,
+      is_one_way: piece.is_one_way(),
       joins_previous_by: piece.end_in().map(end => describe_end(end)),
       joins_next_by: piece.end_out().map(end => describe_end(end)),
     })
@@ -103,6 +109,15 @@ spec fn can_be_joined(from: PackedItem, to: PackedItem, above: Line, below: Line
     and (chain.goes_into(near, far) or chain.goes_into(far, near))
     and near.direction != :input
     and far.direction != :output
+}
+
+// The picture could go in by the end that it now leaves by, and leave by the other.
+spec fn works_turned_around(row: PackedItem) -> Bool {
+  way_in = row.way_in else return false
+  way_out = row.way_out else return false
+  near = row.item.ends.value.get(way_in) else return false
+  far = row.item.ends.value.get(way_out) else return false
+  far.direction != :output and near.direction != :input
 }
 
 fn describe_end(end: End) -> Text { "{end.connector.name} {end.gender.name}" }
