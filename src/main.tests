@@ -315,6 +315,53 @@ test "a DVI-I socket that's recorded as two ends takes either plug, but not both
   })
 }
 
+fn record_row(row: Str) {
+  for part in samples.row(row) { _ = record_part(part) }
+}
+
+test "plain wire isn't wished for, planned or used in a repair in place of a converter" {
+  with_server(() => {
+    record_row("hdmi* | dvi_i plug = vga plug | vga*")
+    id = place(order_json(1))
+    list = anonymous().get("/wishlist")
+    expect list.int_at("wishes.size") == 1 and list.int_at("wishes.0.quantity") == 1
+    expect list.json_at("wishes.0.ends") == json.encode(samples.row("hdmi plug > vga plug")[0].ends)
+
+    record_row("hdmi plug = dvi_i socket | vga plug = vga plug | hdmi plug > vga socket*")
+    expect plan_order(id) == 1 and packed_items(id) == [1, 6, 5, 3]
+    expect packing_list(id).int_at("desks.0.outlets") == 3
+    expect repair_of(id, [6]) == ShownRepair { desk: none, returned: [1, 3, 5] }
+  })
+}
+
+test "a dark desk that's already saved is listed, passed, shipped and failed, but not made again" {
+  with_server(() => {
+    record_row("hdmi* | hdmi plug = dvi_i socket | dvi_i plug = vga plug | vga*")
+    id = place(order_json(1))
+    with db.Pool = db.new_pool(), db.Db = test_db.of_scene() {
+      _ = db.transaction(tx => tx.execute("""
+        insert into piece values
+          (1, 1, 1, 0, null, 0), (2, 1, 1, 1, 0, 1), (3, 1, 1, 2, 0, 1), (4, 1, 1, 3, 0, null)
+        """))
+    }
+
+    expect packed_items(id) == [1, 2, 3, 4]
+    pass_every_desk(id)
+    match each(Action.ship, :repair, :take_apart) {
+      :ship => { expect ship(id).status() == 200 }
+      :repair => {
+        spare = record_part(screen([:vga]))
+        expect repair_of(id, [4]) == ShownRepair { desk: none, returned: [1, 2, 3] }
+        expect listed_items("is_free=true") == [1, 2, 3, spare]
+      }
+      else => {
+        expect admin().delete("/orders/{id}/desks/1").status() == 204
+        expect admin().post("/orders/{id}/plan", "").body == `{"desks_added":0,"desks_missing":1}`
+      }
+    }
+  })
+}
+
 test "a screen has to be as wide as the order asks, however many pixels it has" {
   with_server(() => {
     _ = (record(vga_computer()), record(vga_cable()))

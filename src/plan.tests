@@ -123,6 +123,18 @@ test "the check refuses a desk with two plugs in one DVI-I socket" {
   expect not is_sound([desk], parts, modest, 1)
 }
 
+fn has_desk(row: Str) -> Bool { not ids(samples.row(row)).is_empty() }
+
+test has_desk {
+  "dvi_d | dvi_d plug = dvi_d plug | dvi_i socket = vga plug | vga"   => false
+  "vga | vga plug = dvi_i plug | dvi_i socket = hdmi plug | hdmi"     => false
+  "hdmi | hdmi plug = dvi_i socket | dvi_i plug = dvi_i socket | dvi_i plug = vga plug | vga" => false
+  "dvi_i | dvi_i plug = vga plug | vga"                               => true
+  "dms_59 | dms_59 plug = dvi_i socket | dvi_i plug = vga plug | vga" => true
+  "hdmi | hdmi plug = dvi_i socket | dvi_i plug = dvi_i plug | dvi_i" => true
+  "hdmi | hdmi plug = dvi_i socket | dvi_i plug > vga plug | vga"     => true
+}
+
 test "an earlier desk takes another cable, so that a later one can be made" {
   both = screen([:vga, :hdmi])
   parts = [

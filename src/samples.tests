@@ -43,6 +43,37 @@ pub fn powered(part: Part) -> Part { Part { ..copy part, needs_power: true } }
 pub fn unpowered(part: Part) -> Part { Part { ..copy part, needs_power: false } }
 pub fn rated(part: Part, resolution: Resolution) -> Part { Part { ..copy part, resolution } }
 
+// Reads parts such as "hdmi* | hdmi plug > vga socket | vga plug = vga plug | vga*": a computer,
+// its adapters and a screen. `=` is two-way, `>` is one-way, and a star means that a part needs
+// power.
+pub fn row(text: Str) -> List<Part> {
+  names = text.split('|').list()
+  List.filled_by(names.size, at => {
+    words = names[at].trim().trim_suffix("*").words().list()
+    found = match words {
+      [name] if at == 0 => computer([connector_named(name)])
+      [name] => screen([connector_named(name)])
+      [from, near, link, to, far] => part(:adapter, [
+        end_named(from, near, if link == "=" { :both } else { :input }),
+        end_named(to, far, if link == "=" { :both } else { :output }),
+      ])
+      else => panic("that isn't a part")
+    }
+
+    Part { ..found, needs_power: names[at].contains("*") }
+  })
+}
+
+fn connector_named(name: Str) -> Connector { Connector.from_name(name) else panic("no such name") }
+
+fn end_named(connector: Str, gender: Str, direction: Direction) -> End {
+  End {
+    connector: connector_named(connector),
+    gender: Gender.from_name(gender) else panic("no such gender"),
+    direction,
+  }
+}
+
 // Gives each part its position as its id.
 pub fn numbered(parts: [Part]) -> List<Part> {
   List.filled_by(parts.size, id => Part { ..copy parts[id], id })
