@@ -27,6 +27,7 @@ pub fn make(order: Order, filled: [Int], free: [Item]) -> Assignment {
   claim are_missing(result.numbers, order.desks_wanted, filled)
   claim result.desks.is_empty() or filled.size + result.desks.size <= order.desks_wanted
   claim plan.shares_no_item(result.desks)
+  claim every desk in result.desks { plan.wire_converts_nothing(desk) }
   claim every desk in result.desks {
     plan.suits(desk, Needs {
       min_resolution: order.min_resolution,
@@ -63,6 +64,7 @@ pub data Repair {
 pub fn repair(order: Order, number: Int, had: [Item], broken: [Int], free: [Item]) -> Repair {
   claim saves_exactly(result.rows, order.id, [number], result.desks)
   claim plan.shares_no_item(result.desks)
+  claim every desk in result.desks { plan.wire_converts_nothing(desk) }
   claim every desk in result.desks {
     plan.suits(desk, Needs {
       min_resolution: order.min_resolution,

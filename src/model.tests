@@ -7,14 +7,16 @@ import ./hardware { End, Part }
 // Returns every working chain from the computer, as the parts that it uses.
 pub fn every_chain(parts: [Part], computer: Part, needs: Needs) -> List<List<Part>> {
   var found = List<List<Part>>()
-  extend(parts, [copy computer], none, needs, edit found)
+  extend(parts, [copy computer], none, :either, needs, edit found)
   found
 }
 
+// `signal` is what the joints so far have settled about the last one.
 fn extend(
   parts: [Part],
   so_far: List<Part>,
   way_in: Int?,
+  signal: Signal,
   needs: Needs,
   edit found: List<List<Part>>,
 ) {
@@ -26,15 +28,37 @@ fn extend(
 
   for way_out, near in last.ends {
     if way_in == way_out { continue }
+    is_wire = way_in is some(at) and is_plain_wire(last.ends[at], near)
     for next in parts {
       if next.kind == :computer or so_far.any(used => used.id == next.id) { continue }
       for next_way_in, far in next.ends {
-        if leads_to(near, far) {
-          extend(parts, so_far + [copy next], next_way_in, needs, edit found)
-        }
+        if not leads_to(near, far) { continue }
+        own = signal_of(if near.gender == :plug { near } else { far })
+        settled = (if is_wire { agreed(signal, own) } else { own }) else continue
+        extend(parts, so_far + [copy next], next_way_in, settled, needs, edit found)
       }
     }
   }
+}
+
+type Signal = analog | digital | either
+
+fn signal_of(plug: End) -> Signal {
+  match plug.connector {
+    :vga | :mini_vga => :analog
+    :dvi_i | :mini_dvi | :dms_59 => :either
+    else => :digital
+  }
+}
+
+fn agreed(one: Signal, other: Signal) -> Signal? {
+  if one == :either { other } else if other == :either or other == one { one } else { none }
+}
+
+fn is_plain_wire(way_in: End, way_out: End) -> Bool {
+  ends = [way_in, way_out]
+  ends.all(end => end.direction == :both)
+    and ends.any(end => end.connector is :dvi_i | :mini_dvi | :dms_59)
 }
 
 fn leads_to(near: End, far: End) -> Bool {

@@ -2,14 +2,14 @@
 // proposes gets past here unless it keeps them.
 import ./bin { Bin }
 import ./chain { Chain, Needs, Piece }
-import ./hardware { Part }
+import ./hardware { Connector, Part }
 import ./planner
 import ./repair
 
 // Returns the chains for up to `wanted` desks, hardest first. The parts' ids have to be unique.
 pub fn make(parts: [Part], needs: Needs, wanted: Size) -> List<Chain> {
   claim result.size <= wanted
-  claim every desk in result { suits(desk, needs) }
+  claim every desk in result { suits(desk, needs) and wire_converts_nothing(desk) }
   claim every desk in result {
     every piece in desk.pieces { parts.has(piece.part) }
   }
@@ -26,6 +26,7 @@ pub fn make(parts: [Part], needs: Needs, wanted: Size) -> List<Chain> {
 // Returns a failed desk's new chain, or none if there's none. It keeps the same rules as a plan's.
 pub fn remake(good: [Part], free: [Part], needs: Needs) -> Chain? {
   claim if result is some(desk) { suits(desk, needs) and shares_no_item([desk]) }
+  claim if result is some(desk) { wire_converts_nothing(desk) }
   claim if result is some(desk) {
     every piece in desk.pieces {
       (good.has(piece.part) or free.has(piece.part)) and not joins_one_end_twice(piece)
@@ -67,6 +68,42 @@ pub spec fn suits(desk: Chain, needs: Needs) -> Bool {
     and if needs.outlets is some(most) {
       desk.pieces.count(piece => piece.part.needs_power) <= most
     }
+}
+
+// Wherever only plain wire lies between two joints, they aren't one analog and one digital. Joint n
+// comes just before piece n.
+pub spec fn wire_converts_nothing(desk: Chain) -> Bool {
+  every later in 1..desk.pieces.size {
+    every earlier in 1..later {
+      if every between in earlier..later { is_wire(desk.pieces[between]) } {
+        not (is_analog(desk, earlier) and is_digital(desk, later))
+          and not (is_digital(desk, earlier) and is_analog(desk, later))
+      }
+    }
+  }
+}
+
+spec fn is_wire(piece: Piece) -> Bool {
+  near = piece.end_in() else return false
+  far = piece.end_out() else return false
+  near.direction == :both
+    and far.direction == :both
+    and (near.connector is :dvi_i | :mini_dvi | :dms_59
+      or far.connector is :dvi_i | :mini_dvi | :dms_59)
+}
+
+spec fn plug_at(desk: Chain, joint: Int) -> Connector? {
+  near = try (try desk.pieces.get(joint - 1)).end_out()
+  far = try (try desk.pieces.get(joint)).end_in()
+  if near.gender == :plug { near.connector } else { far.connector }
+}
+
+spec fn is_analog(desk: Chain, joint: Int) -> Bool {
+  plug_at(desk, joint) is some(:vga | :mini_vga)
+}
+
+spec fn is_digital(desk: Chain, joint: Int) -> Bool {
+  plug_at(desk, joint) is not some(:vga | :mini_vga | :dvi_i | :mini_dvi | :dms_59)
 }
 
 pub spec fn shares_no_item(desks: [Chain]) -> Bool {

@@ -318,6 +318,21 @@ test "the same goes for adapters with any ends, and DVI-I sockets recorded eithe
     == model.chosen_computers(numbered(rest + adapters), needs, 5)
 }
 
+test "the same goes for plain wire between analog and digital connectors" (seed: u64) {
+  set_time_limit(120s)
+  var rng = random.new(seed)
+  for _ in 0..15 {
+    parts = samples.mixed_signals(edit rng, rows: 4, most_adapters: 3)
+    needs = samples.random_needs(edit rng)
+    expect computers(parts, needs, 4) == model.chosen_computers(parts, needs, 4)
+  }
+}
+
+test "a DVI-I socket that's recorded as two ends doesn't turn a DVI-D signal into VGA" {
+  parts = samples.row("dvi_d | dvi_d plug = dvi_d plug | dvi_i socket = vga plug | vga")
+  expect ids(parts.map(each => samples.recorded_the_old_way(each))).is_empty()
+}
+
 test "no desk could have a cheaper chain from its own parts and the spare ones" (seed: u64) {
   var rng = random.new(seed)
   parts = samples.random_office(edit rng, desks: 10, is_plain: false)

@@ -112,6 +112,7 @@ test "a repair is found whenever one exists, and no chain would be a better one"
       office,
       numbered(office.filter(part => part.kind != :adapter) + odd),
       samples.varied(edit rng, samples.dead_ends(edit rng, connector_count: 5)),
+      samples.mixed_signals(edit rng, rows: 3, most_adapters: 3),
     ] {
       needs = if rng.below(2) == 0 { modest } else { samples.random_needs(edit rng) }
       compare_with_model(edit rng, parts, random_good(edit rng, parts), needs)

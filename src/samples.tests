@@ -184,6 +184,52 @@ pub fn odd_adapters(edit rng: random.Rng, count: Size, directions: [Direction]) 
   adapters
 }
 
+// Returns a computer, some adapters and a screen, whose joints all fit. None needs power.
+fn random_row(edit rng: random.Rng, connectors: [Connector], adapters: Size) -> List<Part> {
+  var open = connectors[rng.below(connectors.size)], gender = Gender.plug
+  var parts: List<Part> = [unpowered(computer([open]))]
+  for at in 0..adapters {
+    is_two_way = rng.below(2) == 0
+    near = End { connector: open, gender, direction: if is_two_way { :both } else { :input } }
+    far = End {
+      connector: connectors[rng.below(connectors.size)],
+      gender: if at == adapters - 1 { :plug } else { Gender.all[rng.below(2)] },
+      direction: if is_two_way { :both } else { :output },
+    }
+
+    parts.push(part(:adapter, [near, far]))
+    open = far.connector
+    gender = if far.gender == :plug { :socket } else { :plug }
+  }
+
+  parts + [unpowered(screen([open]))]
+}
+
+// Returns rows that are mostly plain wire, between analog and digital connectors and those that
+// carry both. Many would show no picture as they stand. A computer comes first.
+pub fn mixed_signals(edit rng: random.Rng, rows: Size, most_adapters: Size) -> List<Part> {
+  connectors = [
+    [Connector.vga, :mini_vga][rng.below(2)],
+    [Connector.dvi_d, :hdmi][rng.below(2)],
+    :dvi_i,
+    [Connector.dvi_i, :mini_dvi, :dms_59][rng.below(3)],
+  ]
+
+  var parts = List<Part>()
+  for _ in 0..rows {
+    parts.append(random_row(edit rng, connectors, 1 + rng.below(most_adapters)))
+  }
+
+  for edit each in parts {
+    each.needs_power = rng.below(4) == 0
+    if each.kind == :adapter and rng.below(2) == 0 {
+      for edit end in each.ends { end.direction = :both }
+    }
+  }
+
+  numbered(parts)
+}
+
 // Returns the bin with a few of its parts doubled, and a few random ones added. Only about one
 // random bin in 5,000 needs the planner's last round, but many of those near such a bin do.
 pub fn varied(edit rng: random.Rng, bin: [Part]) -> List<Part> {
@@ -236,14 +282,23 @@ pub fn recorded_the_old_way(physical: Part) -> Part {
 }
 
 // Records some parts the old way, and the rest as they are. An adapter with two-way sockets for
-// both DVI-I and DVI-D can look like an old record, so it's always recorded the old way.
+// both DVI-I and DVI-D can look like an old record, so it's always recorded the old way. Two
+// such DVI-I sockets would be taken for separate DVI-D ones, which are trusted to reach a VGA end,
+// so an adapter with those ends never is.
 pub fn recorded_either_way(edit rng: random.Rng, physical: [Part]) -> List<Part> {
   physical.map(each => {
     looks_old = each.ends.size > 2 and [Connector.dvi_i, :dvi_d].all(connector => {
       each.ends.has(End { connector, gender: :socket, direction: :both })
     })
 
-    if looks_old or rng.below(2) == 0 { recorded_the_old_way(each) } else { copy each }
+    two_way = each.ends.filter(end => end.direction == :both)
+    would_mislead = two_way.count(end => (end.connector, end.gender) == (:dvi_i, :socket)) > 1
+      and two_way.any(end => end.connector is :vga | :mini_vga)
+    if looks_old or (rng.below(2) == 0 and not would_mislead) {
+      recorded_the_old_way(each)
+    } else {
+      copy each
+    }
   })
 }
 

@@ -41,6 +41,16 @@ test "going out and back takes two cables" {
   expect ids(parts + [cable(:dvi_d, :vga), coupler(:vga), cable(:vga, :hdmi)])[0].size == 7
 }
 
+test "a desk that needs one kind of cable for each signal takes two of them" {
+  parts = samples.row(
+    "hdmi | hdmi plug = dvi_i socket | dvi_i plug = dms_59 plug | dms_59 socket > dvi_i socket"
+      + " | dms_59 socket = vga plug | vga"
+  )
+
+  expect ids(parts).is_empty()
+  expect ids(parts + [cable(:dvi_i, :dms_59)]) == [[0, 1, 2, 3, 6, 4, 5]]
+}
+
 test "a longer chain is taken when the short one needs too many outlets" {
   parts = [
     computer([:hdmi]),
@@ -74,6 +84,16 @@ test "each screen that trying every chain can reach is found, by a chain as chea
 
   dead_ends = samples.dead_ends(edit rng, connector_count: 6)
   compare_with_model(edit rng, dead_ends, modest)
+}
+
+test "the same goes for plain wire between analog and digital connectors" (seed: u64) {
+  var rng = random.new(seed)
+  for _ in 0..10 {
+    drawn = samples.mixed_signals(edit rng, rows: 2, most_adapters: 4)
+    odd = samples.odd_adapters(edit rng, rng.below(2), [:both])
+    parts = numbered(drawn[..1] + drawn.filter(part => part.kind != :computer) + odd)
+    compare_with_model(edit rng, parts, samples.random_needs(edit rng))
+  }
 }
 
 // The search is given the parts as they're recorded, and the model has them as they are.

@@ -212,6 +212,7 @@ test "each wish comes true, and asks for no more and no better than its desks ne
     samples.random_parts(edit rng, computers: 6, screens: 6, adapters: 8),
     samples.varied(edit rng, spare_coupler(1 + rng.below(3))),
     samples.random_office(edit rng, desks: 8, is_plain: false),
+    samples.mixed_signals(edit rng, rows: 5, most_adapters: 2),
   ] {
     Drawn { list, parts, demands } = draw(edit rng, bin)
     expect list.desks_missing == demands.sum(demand => demand.desks)
