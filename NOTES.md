@@ -27,6 +27,7 @@ None.
 12. Correcting an order never costs a desk its pass, and never changes another order.
 13. A refused correction changes nothing, and a shipped order never changes.
 14. No correction makes a desk fall short of its order, even when requests come at once.
+15. No new or repaired desk relies on plain wire to change between analog and digital (see README.md).
 
 ## Other rules that a user would notice
 The owner has decided these:
@@ -42,6 +43,7 @@ The owner has decided these:
 - An adapter's two-way `dvi_i` and `dvi_d` sockets count as one socket that was recorded the old way,
   unless it has a further two-way DVI socket, or no other end. That's so even if they're really separate.
   A saved desk isn't checked for that again.
+- A desk that's already saved isn't checked for rule 15, so it can still be listed, passed, failed and shipped.
 - A broken item isn't free, and plans and the wishlist behave as if it weren't there. Correcting it leaves
   it broken.
 - Passing a desk again changes nothing. A desk that's taken apart or fails loses its pass, even if the same
@@ -65,6 +67,8 @@ The rest are as built:
   The order in which an item's ends were recorded makes no difference.
 - A saved desk that's narrower or shorter than its order asks can still be listed, passed and shipped.
   If it fails, the pieces that fall short go back to the bin.
+- For rule 15, both ends of a DVI-I socket that was recorded the old way are `dvi_i`. A `dvi_d` socket that
+  counts as separate is trusted as recorded.
 - An item with several outputs feeds only one screen, since it can't be on two desks.
 - A computer's ends are all outputs and a screen's all inputs. An adapter needs a way in and a way out.
 - Whichever order is planned first gets the parts. New desks take the lowest numbers that are free.

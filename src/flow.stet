@@ -1,19 +1,20 @@
 // A plan's desks as a flow through a network, with a path from a computer to `done` for each. It
 // counts the pictures on each link and forgets whose they are, so one change can reroute any number
 // of desks.
-import ./hardware { are_one_end }
-import ./jacks { fitting, fitting_count, mates }
+import ./hardware { Signal }
+import ./jacks { lane, lane_count, mates, signal_on }
 import ./search { Route, Stock }
 
 // One way of using a shelf. Any picture that goes in may come out by any of the `exits`, which has
-// a bit for each fitting, and its desk has then taken this many outlets.
+// a bit for each lane, and its desk has then taken this many outlets.
 //
 // In a plain case each shelf has just one gate. An HDMI-to-DVI cable has one for each direction,
-// and a limit on outlets gives an adapter one for each count. A shelf's gates share its parts.
-pub data Gate { shelf: Size, exits: u32, outlets: Int }
+// a DVI-I cable may have one for each signal, and a limit on outlets gives an adapter one for each
+// count. A shelf's gates share its parts.
+pub data Gate { shelf: Size, exits: u64, outlets: Int }
 
 // An end that the picture has reached, with the outlets that it took to get there.
-pub data OpenEnd { fitting: Size, outlets: Int }
+pub data OpenEnd { lane: Size, outlets: Int }
 
 // Each picture that passes from a gate's entry to its exit takes one part.
 pub type Node = entry(Gate) | exit(Gate) | open(OpenEnd) | done
@@ -31,23 +32,25 @@ pub fn Flow.new(stock: Stock) -> Flow {
   Flow { outlets: limit_that_matters(stock), inflows: Map(), gates: Map() }
 }
 
-// A chain needn't come out by the same fitting twice, which bounds the outlets that it can need.
+// A chain needn't come out by the same lane twice, which bounds the outlets that it can need.
 fn limit_that_matters(stock: Stock) -> Size? {
   limit = try stock.outlets
-  var powered: u32 = 0
+  var powered: u64 = 0
   for shelf in stock.shelves_of(:adapter) {
-    if stock.shelves[shelf].design.needs_power { powered |= exits_of(stock, shelf, none) }
+    if stock.shelves[shelf].design.needs_power { powered |= exits_of(stock, shelf, none, :digital) }
   }
 
   if limit < 2 + powered.count_ones() { limit } else { none }
 }
 
-fn exits_of(stock: Stock, shelf: Size, way_in: Size?) -> u32 {
-  ends = stock.shelves[shelf].design.ends
-  var exits: u32 = 0
-  for way_out, end in ends {
-    if end.can_send() and not (way_in is some(at) and are_one_end(ends, at, way_out)) {
-      exits |= u32(1) << fitting(end)
+// The `given` signal only matters if there's a `way_in`.
+fn exits_of(stock: Stock, shelf: Size, way_in: Size?, given: Signal) -> u64 {
+  var exits: u64 = 0
+  for way_out, end in stock.shelves[shelf].design.ends {
+    for signal in Signal.all {
+      if stock.can_pass(shelf, way_in, given, way_out, signal) {
+        exits |= u64(1) << lane(end, signal)
+      }
     }
   }
 
@@ -55,8 +58,15 @@ fn exits_of(stock: Stock, shelf: Size, way_in: Size?) -> u32 {
 }
 
 // Returns none if a desk that has already taken `outlets` has none left for this part.
-pub fn Flow.gate(self, stock: Stock, shelf: Size, way_in: Size?, outlets: Int) -> Gate? {
-  exits = exits_of(stock, shelf, way_in)
+pub fn Flow.gate(
+  self,
+  stock: Stock,
+  shelf: Size,
+  way_in: Size?,
+  given: Signal,
+  outlets: Int,
+) -> Gate? {
+  exits = exits_of(stock, shelf, way_in, given)
   limit = @outlets else return Gate { shelf, exits, outlets: 0 }
   total = outlets + stock.outlets_for(shelf)
   if total > limit { return none }
@@ -71,15 +81,19 @@ pub fn Flow.follow(self, stock: Stock, node: Node, visit: fn(Node)) {
     :entry(gate) => visit(:exit(gate))
     :exit(gate) => {
       if stock.kind_of(gate.shelf) == :screen { visit(:done) }
-      for out in 0..fitting_count {
+      for out in 0..lane_count {
         if (gate.exits >> out) & 1 == 1 {
-          visit(:open(OpenEnd { fitting: out, outlets: gate.outlets }))
+          visit(:open(OpenEnd { lane: out, outlets: gate.outlets }))
         }
       }
     }
-    :open(end) => for wanted in mates[end.fitting] {
+    :open(end) => for wanted in mates[end.lane] {
       for inlet in stock.inlets(wanted) {
-        visit(:entry(@gate(stock, inlet.shelf, inlet.end, end.outlets) else continue))
+        visit(
+          :entry(
+            @gate(stock, inlet.shelf, inlet.end, signal_on(end.lane), end.outlets) else continue
+          )
+        )
       }
     }
     :done => {}
@@ -99,17 +113,18 @@ pub fn Flow.gates_of(self, shelf: Size) -> List<Gate> { @gates.get(shelf)?.keys(
 
 // Returns the change that adds one desk with this route.
 pub fn Flow.change_for(self, stock: Stock, route: Route) -> Change {
-  var path = List<Node>(), outlets = 0
+  var path = List<Node>(), outlets = 0, given = route.steps[0].signal
   for step in route.steps {
-    gate = @gate(stock, step.shelf, step.way_in, outlets) else panic("a route keeps to the limit")
+    gate =
+      @gate(stock, step.shelf, step.way_in, given, outlets) else panic("a route keeps to the limit")
     outlets = gate.outlets
+    given = step.signal
     path.extend([:entry(gate), :exit(gate)])
-    ends = stock.shelves[step.shelf].design.ends
     path.push(
-      if step.way_out is some(at) {
-        :open(OpenEnd { fitting: fitting(ends[at]), outlets })
-      } else {
+      if step.way_out is none {
         :done
+      } else {
+        :open(OpenEnd { lane: stock.lane_after(step), outlets })
       }
     )
   }

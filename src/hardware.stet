@@ -22,6 +22,22 @@ pub type Connector =
   | mini_dvi
   | dms_59
 
+pub type Signal = analog | digital
+
+// A joint can carry a signal if its plug and its socket both can.
+pub table carries(connector: Connector, signal: Signal) -> Bool {
+  :dvi_i or :mini_dvi or :dms_59 | _        => true
+  :vga or :mini_vga              | :analog  => true
+  :vga or :mini_vga              | :digital => false
+  _                              | :analog  => false
+  _                              | :digital => true
+}
+
+// Such a connector has separate pins for each signal.
+pub fn carries_both(connector: Connector) -> Bool {
+  carries(connector, :analog) and carries(connector, :digital)
+}
+
 pub type Gender = plug | socket
 
 // Which way the picture may pass through an end, as seen from the item that has it.
@@ -49,14 +65,25 @@ const dvi_i_socket = End { connector: :dvi_i, gender: :socket, direction: :both 
 const dvi_d_socket = End { connector: :dvi_d, gender: :socket, direction: :both }
 
 // Whether two positions in an item's ends are the same plug or socket, so that a picture can't go
-// in by one and out by the other. A DVI-I socket used to be recorded as two ends, `dvi_i` and
-// `dvi_d`. Those are separate if the item has a second DVI socket, or no other end.
+// in by one and out by the other.
 pub fn are_one_end(ends: [End], one: Size, other: Size) -> Bool {
-  if one == other { return true }
-  pair = (ends[one], ends[other])
-  (pair == (dvi_i_socket, dvi_d_socket) or pair == (dvi_d_socket, dvi_i_socket))
-    and ends.count(end => end == dvi_i_socket or end == dvi_d_socket) == 2
-    and ends.size > 2
+  one == other or (is_half_a_socket(ends, one) and is_half_a_socket(ends, other))
+}
+
+// A DVI-I socket used to be recorded as two ends, `dvi_i` and `dvi_d`. Those are separate if the
+// item has a second DVI socket, or no other end.
+fn is_half_a_socket(ends: [End], at: Size) -> Bool {
+  ends.size > 2
+    and (ends[at] == dvi_i_socket or ends[at] == dvi_d_socket)
+    and ends.count(end => end == dvi_i_socket) == 1
+    and ends.count(end => end == dvi_d_socket) == 1
+}
+
+// Whether a picture that passes between these ends of an adapter keeps its signal. Any other way
+// through an item is trusted to give whichever signal the next piece needs.
+pub fn is_plain_wire(ends: [End], way_in: Size, way_out: Size) -> Bool {
+  [way_in, way_out].all(at => ends[at].direction == :both)
+    and [way_in, way_out].any(at => carries_both(ends[at].connector) or is_half_a_socket(ends, at))
 }
 
 pub type Pixels = Int where 1 <= it <= 65_535

@@ -1,14 +1,21 @@
 // However many designs of computer and screen there are, they have only a few kinds of end. The
 // search works on those, so it does the same work for a thousand models as for ten.
 import ./bin { Design }
-import ./hardware { Connector, End, Gender }
+import ./hardware { Connector, End, Gender, Signal, carries }
 
 // A fitting is a connector of one gender, as a number.
 pub const fitting_count = Connector.all.size * 2
 
 pub fn fitting(end: End) -> Size { Int(end.connector) * 2 + Int(end.gender) }
 
-// For each fitting, those that it fits. One of its own connector comes first.
+// A lane is a fitting along with the signal on it. DVI-I has two that work, and most have one.
+pub const lane_count = fitting_count * 2
+
+pub fn lane(end: End, signal: Signal) -> Size { fitting(end) * 2 + Int(signal) }
+pub fn signal_on(lane: Size) -> Signal { Signal.all[lane % 2] }
+
+// For each lane, the fittings that it fits and that carry its signal. One of its own connector
+// comes first.
 pub const mates: List<List<Size>> = list_mates()
 
 fn list_mates() -> List<List<Size>> {
@@ -16,10 +23,10 @@ fn list_mates() -> List<List<Size>> {
     Gender.all.map(gender => End { connector, gender, direction: :both })
   })
 
-  ends.map(end => {
-    others = ends.filter(other => end.fits(other))
+  ends.flat_map(end => Signal.all.map(signal => {
+    others = ends.filter(other => end.fits(other) and carries(other.connector, signal))
     others.sorted_by(other => other.connector != end.connector).map(other => fitting(other))
-  })
+  }))
 }
 
 // A jack is a fitting on a computer or a screen, along with whether that needs power. Nothing else

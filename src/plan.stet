@@ -2,7 +2,7 @@
 // proposes gets past here unless it keeps them.
 import ./bin { Bin }
 import ./chain { Chain, Needs, Piece }
-import ./hardware { Connector, Part }
+import ./hardware { Connector, Part, Signal }
 import ./planner
 import ./repair
 
@@ -70,15 +70,17 @@ pub spec fn suits(desk: Chain, needs: Needs) -> Bool {
     }
 }
 
+pub spec fn wire_converts_nothing(desk: Chain) -> Bool {
+  every joint in 1..desk.pieces.size { agrees_with_earlier_joints(desk, joint) }
+}
+
 // Wherever only plain wire lies between two joints, they aren't one analog and one digital. Joint n
 // comes just before piece n.
-pub spec fn wire_converts_nothing(desk: Chain) -> Bool {
-  every later in 1..desk.pieces.size {
-    every earlier in 1..later {
-      if every between in earlier..later { is_wire(desk.pieces[between]) } {
-        not (is_analog(desk, earlier) and is_digital(desk, later))
-          and not (is_digital(desk, earlier) and is_analog(desk, later))
-      }
+spec fn agrees_with_earlier_joints(desk: Chain, later: Int) -> Bool {
+  every earlier in 1..later {
+    if every between in earlier..later { is_wire(desk.pieces[between]) } {
+      not (is_analog(desk, earlier) and is_digital(desk, later))
+        and not (is_digital(desk, earlier) and is_analog(desk, later))
     }
   }
 }
@@ -118,14 +120,57 @@ fn is_sound(desks: [Chain], parts: [Part], needs: Needs, wanted: Size) -> Bool {
     and desks.all(desk => meets(desk, needs))
     and desks.all(desk => desk.pieces.all(piece => parts.has(piece.part)))
     and desks.all(desk => desk.pieces.all(piece => not joins_one_end_twice(piece)))
+    and desks.all(desk => keeps_its_signals(desk))
     and uses_each_item_once(desks)
 }
 
-// This isn't one of a Chain's rules, since a desk that's already saved has to stay readable.
+// This and the next aren't among a Chain's rules, since a desk that's already saved has to stay
+// readable.
 fn joins_one_end_twice(piece: Piece) -> Bool {
   piece.way_in is some(way_in)
     and piece.way_out is some(way_out)
     and hardware.are_one_end(piece.part.ends, way_in, way_out)
+}
+
+fn keeps_its_signals(desk: Chain) -> Bool {
+  claim if result { wire_converts_nothing(desk) }
+
+  // These say what each joint can carry, since the last piece that wasn't plain wire.
+  var analog = true, digital = true
+  for at in 1..desk.pieces.size {
+    invariant every earlier in 1..at {
+      if every between in earlier..at - 1 { is_wire(desk.pieces[between]) } {
+        not (analog and is_digital(desk, earlier)) and not (digital and is_analog(desk, earlier))
+      }
+    }
+
+    invariant every later in 1..at { agrees_with_earlier_joints(desk, later) }
+
+    is_new_run = not is_plain_wire(desk.pieces[at - 1])
+    analog = (analog or is_new_run) and joint_carries(desk, at, :analog)
+    digital = (digital or is_new_run) and joint_carries(desk, at, :digital)
+    if not analog and not digital { return false }
+  }
+
+  true
+}
+
+fn is_plain_wire(piece: Piece) -> Bool {
+  claim if is_wire(piece) { result }
+
+  piece.way_in is some(way_in)
+    and piece.way_out is some(way_out)
+    and hardware.is_plain_wire(piece.part.ends, way_in, way_out)
+}
+
+fn joint_carries(desk: Chain, joint: Size, signal: Signal) -> Bool {
+  require 1 <= joint < desk.pieces.size
+  claim result
+    == not if signal == :analog { is_digital(desk, joint) } else { is_analog(desk, joint) }
+
+  near = desk.pieces[joint - 1].end_out() else panic("a chain's pieces are joined")
+  far = desk.pieces[joint].end_in() else panic("a chain's pieces are joined")
+  hardware.carries(near.connector, signal) and hardware.carries(far.connector, signal)
 }
 
 fn meets(desk: Chain, needs: Needs) -> Bool {

@@ -135,6 +135,19 @@ test has_desk {
   "hdmi | hdmi plug = dvi_i socket | dvi_i plug > vga plug | vga"     => true
 }
 
+test "the check refuses a desk whose plain wire would have to change the signal" {
+  row = samples.row("dvi_d | dvi_d plug = dvi_d plug | dvi_i socket = vga plug | vga")
+  is_old = each(false, true)
+  parts = numbered(if is_old { row.map(part => samples.recorded_the_old_way(part)) } else { row })
+  desk = Chain.of([
+    Piece { part: parts[0], way_in: none, way_out: 0 },
+    Piece { part: parts[1], way_in: 0, way_out: 1 },
+    Piece { part: parts[2], way_in: if is_old { 2 } else { 0 }, way_out: 1 },
+    Piece { part: parts[3], way_in: 0, way_out: none },
+  ]) else panic("each joint fits")
+  expect not is_sound([desk], parts, modest, 1)
+}
+
 test "an earlier desk takes another cable, so that a later one can be made" {
   both = screen([:vga, :hdmi])
   parts = [

@@ -21,7 +21,7 @@ fn Attempt.bounds_of(self, stock: Stock, gate: Gate) -> Bounds {
 // up once its attempts have visited `effort` nodes, but always finishes the first. The flow and the
 // stock are left as they were.
 pub fn make_room(edit flow: Flow, edit stock: Stock, computer: Size, effort: Int) -> Change? {
-  start = try flow.gate(stock, computer, none, 0)
+  start = try flow.gate(stock, computer, none, :digital, 0)
   first = Attempt { change: Change(), bounds: Map(), from: :entry(start), to: :done }
   var attempts = Deque.of([first]), visits = 0
   while visits <= effort {

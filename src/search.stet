@@ -1,12 +1,13 @@
 // Finds the shortest ways from a computer to the screens, through the adapters that are left.
 import ./bin { Bin, Shelf }
 import ./chain { Needs }
-import ./hardware { End, Kind, are_one_end }
-import ./jacks { Jack, fitting, fitting_count, jack, jack_count, mates }
+import ./hardware { End, Kind, Signal, are_one_end, carries, carries_both, is_plain_wire }
+import ./jacks { Jack, fitting, fitting_count, jack, jack_count, lane, lane_count, mates }
 
 // A route is a chain whose pieces are still only shelves. `fetched` is how many of those after the
-// computer aren't at hand, which only happens in a repair.
-pub data Step { shelf: Size, way_in: Size?, way_out: Size? }
+// computer aren't at hand, which only happens in a repair. A step's `signal` is the one that
+// leaves it, or that a screen is given.
+pub data Step { shelf: Size, way_in: Size?, way_out: Size?, signal: Signal }
 pub data Route { steps: List<Step>, fetched: Size, outlets: Int, arrival: Jack }
 
 pub fn Route.computer(self) -> Size { @steps[0].shelf }
@@ -24,6 +25,7 @@ pub type Stock {
   pub readonly supply: List<Int>,  // how many on each shelf are strong enough
   pub readonly left: List<Int>,    // how many of those no desk has
   pub readonly outlets: Size?,
+  has_analog_wire: Bool,
   at_hand: Size,                      // Parts on this many of the first shelves needn't be fetched.
   adapter_inlets: List<List<Inlet>>,  // by fitting
   screen_inlets: List<List<Inlet>>,   // by jack
@@ -34,8 +36,10 @@ pub fn Stock.new(bin: Bin, needs: Needs, at_hand: Size? = none) -> Stock {
   left = bin.shelves.map(shelf => shelf.count_at_least(needs.min_resolution))
   var adapter_inlets = List.filled(fitting_count, List<Inlet>())
   var screen_inlets = List.filled(jack_count, List<Inlet>())
+  var has_analog_wire = false
   for shelf_index, shelf in bin.shelves {
     if left[shelf_index] == 0 { continue }
+    if is_analog_wire(shelf.design.ends) { has_analog_wire = true }
     for end_index, end in shelf.design.ends {
       if not end.can_receive() { continue }
       inlet = Inlet { shelf: shelf_index, end: end_index }
@@ -52,10 +56,43 @@ pub fn Stock.new(bin: Bin, needs: Needs, at_hand: Size? = none) -> Stock {
     supply: left,
     left,
     outlets: needs.outlets,
+    has_analog_wire,
     at_hand: at_hand else bin.shelves.size,
     adapter_inlets,
     screen_inlets,
   }
+}
+
+// Whether it's plain wire from a VGA end.
+fn is_analog_wire(ends: [End]) -> Bool {
+  for way_in, end in ends {
+    if carries(end.connector, :digital) { continue }
+    for way_out in 0..ends.size {
+      if is_plain_wire(ends, way_in, way_out) { return true }
+    }
+  }
+
+  false
+}
+
+// Whether a picture can leave a part by this end, as this signal. It came in by `way_in`, as
+// `given`, unless the part is a computer.
+pub fn Stock.can_pass(
+  self,
+  shelf: Size,
+  way_in: Size?,
+  given: Signal,
+  way_out: Size,
+  signal: Signal,
+) -> Bool {
+  ends = @shelves[shelf].design.ends
+  connector = ends[way_out].connector
+  if not ends[way_out].can_send() or not carries(connector, signal) { return false }
+
+  // Only wire from a VGA end needs DVI-I's analog pins. Leaving them out keeps a plain case plain.
+  if signal == :analog and carries_both(connector) and not @has_analog_wire { return false }
+  at = way_in else return true
+  not are_one_end(ends, at, way_out) and (signal == given or not is_plain_wire(ends, at, way_out))
 }
 
 pub fn Stock.kind_of(self, shelf: Size) -> Kind { @shelves[shelf].design.kind }
@@ -99,16 +136,15 @@ pub fn Stock.release(edit self, route: Route) {
 
 // Returns the cheapest route from one end of a computer to each screen's jack that it can reach.
 pub fn Stock.routes_from(self, computer: Size, way_out: Size) -> List<Route> {
-  start = Step { shelf: computer, way_in: none, way_out }
-  @sweep(start, []).filter_map(route => @without_reuse(route, []))
+  @sweep(computer, way_out, []).filter_map(route => @without_reuse(route, []))
 }
 
 pub fn Stock.cheapest_route(self, computer: Size) -> Route? {
   var routes = List<Route>()
   for way_out in 0..@shelves[computer].design.ends.size {
     // The nearest screens nearly always settle it, so the rest are only searched if they don't.
-    start = Step { shelf: computer, way_in: none, way_out }
-    nearest = @sweep(start, [], stops_at_nearest: true).min_by(route => route.cost()) else continue
+    nearest = @sweep(computer, way_out, [], stops_at_nearest: true).min_by(route => route.cost())
+      else continue
     if @can_supply(nearest) {
       routes.push(nearest)
     } else {
@@ -119,22 +155,23 @@ pub fn Stock.cheapest_route(self, computer: Size) -> Route? {
   routes.min_by(route => route.cost())
 }
 
-// What a sweep is to assume about whether the picture goes in by a two-way end.
-type Guess = enters(Inlet) | avoids(Inlet)
+// What a sweep is to assume about whether a signal goes in by an end.
+data Guess { inlet: Inlet, signal: Signal, enters: Bool }
 
 // A sweep doesn't count parts, so it may go out along a cable, turn around in a coupler, and come
-// back along the same cable when there's only one. A shortest route reuses a shelf only like that,
-// leaving by the end that it first entered, since it could otherwise skip what's in between. A real
-// chain either goes in by that end or doesn't, so this tries each and misses none.
+// back along the same cable when there's only one. Or it may use one cable for each signal. A real
+// chain either goes in by such an end with that signal or doesn't, so this tries each and misses
+// none.
 fn Stock.without_reuse(self, route: Route, guesses: [Guess]) -> Route? {
   reused = @first_shortage(route) else return copy route
-  end = reused.way_in else panic("only an adapter can be reused")
-  inlet = Inlet { shelf: reused.shelf, end }
+  open = entries(route, reused.shelf).first_where(entry => not guesses.has(entry))
+    else panic("a sweep only goes in by the ends that were guessed, once those take every part")
+  way_out = route.steps[0].way_out else panic("a computer has a way out")
 
   var found = List<Route>()
-  for guess in [Guess.enters(inlet), :avoids(inlet)] {
-    narrowed = guesses + [guess]
-    routes = @sweep(route.steps[0], narrowed)
+  for enters in [true, false] {
+    narrowed = guesses + [Guess { ..open, enters }]
+    routes = @sweep(route.computer(), way_out, narrowed)
     retry = routes.first_where(other => other.arrival == route.arrival) else continue
 
     // allow(may-not-terminate): each call has a guess about another end, and those run out.
@@ -144,22 +181,34 @@ fn Stock.without_reuse(self, route: Route, guesses: [Guess]) -> Route? {
   found.min_by(candidate => candidate.cost())
 }
 
-// A shortest chain never goes in by the same fitting twice, so entering one end rules out its
-// rivals. Without that, each cable that leads nowhere would double the number of guesses.
-fn Stock.may_enter(self, inlet: Inlet, guesses: [Guess]) -> Bool {
-  guesses.all(guess => match guess {
-    :enters(other) => other == inlet or @fitting_of(other) != @fitting_of(inlet)
-    :avoids(other) => other != inlet
-  })
+// Returns each way in which the route goes into a part from this shelf.
+fn entries(route: Route, shelf: Size) -> List<Guess> {
+  var found = List<Guess>()
+  for at, step in route.steps {
+    if step.shelf == shelf and step.way_in is some(end) {
+      inlet = Inlet { shelf, end }
+      found.push(Guess { inlet, signal: route.steps[at - 1].signal, enters: true })
+    }
+  }
+
+  found
 }
 
-// The picture can't leave by an end that it goes in by, here or anywhere else in the chain.
-fn Stock.may_leave(self, step: Step, way_out: Size, guesses: [Guess]) -> Bool {
-  ends = @shelves[step.shelf].design.ends
-  if step.way_in is some(way_in) and are_one_end(ends, way_in, way_out) { return false }
-  not guesses.any(guess => {
-    guess is :enters(inlet) and inlet.shelf == step.shelf and are_one_end(ends, inlet.end, way_out)
-  })
+// A shortest chain never goes in by the same lane twice, so entering one end rules out its rivals.
+// Without that, each cable that leads nowhere would double the number of guesses. It also takes one
+// of its shelf's parts.
+fn Stock.may_enter(self, inlet: Inlet, signal: Signal, guesses: [Guess]) -> Bool {
+  var spare = @left[inlet.shelf]
+  for guess in guesses {
+    if guess.signal == signal and guess.inlet == inlet {
+      if not guess.enters { return false }
+    } else if guess.enters {
+      if guess.signal == signal and @fitting_of(guess.inlet) == @fitting_of(inlet) { return false }
+      if guess.inlet.shelf == inlet.shelf { spare -= 1 }
+    }
+  }
+
+  spare > 0
 }
 
 fn Stock.fitting_of(self, inlet: Inlet) -> Size {
@@ -171,24 +220,28 @@ data Trail { last: Step, previous: Size?, fetched: Size, pieces: Int, outlets: I
 
 fn Trail.cost(self) -> (Int, Int, Int) { (@fetched, @pieces, @outlets) }
 
-// Row n has, for each fitting, the fewest outlets of a trail that got there by fetching at most n.
-type FewestOutlets = List<[Int; fitting_count]>
+// Row n has, for each lane, the fewest outlets of a trail that got there by fetching at most n.
+type FewestOutlets = List<[Int; lane_count]>
 
-// Searches breadth first. A fitting is visited again only by a trail that needs fewer outlets, or
+// Searches breadth first. A lane is visited again only by a trail that needs fewer outlets, or
 // fetches less, than each earlier one. With `stops_at_nearest`, it only has to find the cheapest
 // route of all.
-fn Stock.sweep(self, start: Step, guesses: [Guess], stops_at_nearest: Bool = false) -> List<Route> {
-  first = Trail {
-    last: start,
-    previous: none,
-    fetched: 0,
-    pieces: 1,
-    outlets: @outlets_for(start.shelf),
+fn Stock.sweep(
+  self,
+  computer: Size,
+  way_out: Size,
+  guesses: [Guess],
+  stops_at_nearest: Bool = false,
+) -> List<Route> {
+  var trails = List<Trail>(), arrivals = Map<Jack, Trail>()
+  var fewest_outlets: FewestOutlets = [[Int.max_value(); lane_count]]
+  for signal in Signal.all {
+    if not @can_pass(computer, none, signal, way_out, signal) { continue }
+    last = Step { shelf: computer, way_in: none, way_out, signal }
+    first = Trail { last, previous: none, fetched: 0, pieces: 1, outlets: @outlets_for(computer) }
+    fewest_outlets[0][@lane_after(last)] = first.outlets
+    trails.push(first)
   }
-
-  var trails: List<Trail> = [first], arrivals = Map<Jack, Trail>()
-  var fewest_outlets: FewestOutlets = [[Int.max_value(); fitting_count]]
-  fewest_outlets[0][fitting(@open_end(first))] = first.outlets
 
   var at = 0
   while at < trails.size {
@@ -198,7 +251,7 @@ fn Stock.sweep(self, start: Step, guesses: [Guess], stops_at_nearest: Bool = fal
       break
     }
 
-    for wanted in mates[fitting(@open_end(trail))] {
+    for wanted in mates[@lane_after(trail.last)] {
       for arrival in [jack(wanted, false), jack(wanted, true)] {
         inlet = @screen_inlets[arrival].first_where(each => @left[each.shelf] > 0) else continue
         whole = @extend(trail, at, inlet) else continue
@@ -207,9 +260,9 @@ fn Stock.sweep(self, start: Step, guesses: [Guess], stops_at_nearest: Bool = fal
       }
 
       for inlet in @adapter_inlets[wanted] {
-        if not @may_enter(inlet, guesses) { continue }
+        if not @may_enter(inlet, trail.last.signal, guesses) { continue }
         entered = @extend(trail, at, inlet) else continue
-        @branch_out(entered, guesses, edit trails, edit fewest_outlets)
+        @branch_out(entered, edit trails, edit fewest_outlets)
       }
     }
 
@@ -224,17 +277,17 @@ fn Stock.sweep(self, start: Step, guesses: [Guess], stops_at_nearest: Bool = fal
   })
 }
 
-fn Stock.open_end(self, trail: Trail) -> End {
-  @shelves[trail.last.shelf].design.ends[
-    trail.last.way_out else panic("a queued trail has a way out")
-  ]
+// Returns the lane by which the picture leaves a step that isn't a screen's.
+pub fn Stock.lane_after(self, step: Step) -> Size {
+  way_out = step.way_out else panic("only a screen has no way out")
+  lane(@shelves[step.shelf].design.ends[way_out], step.signal)
 }
 
 // Returns none if there's no such part left, or no outlet for it.
 fn Stock.extend(self, trail: Trail, position: Size, inlet: Inlet) -> Trail? {
   outlets = trail.outlets + @outlets_for(inlet.shelf)
   if @left[inlet.shelf] == 0 or (@outlets is some(most) and outlets > most) { return none }
-  last = Step { shelf: inlet.shelf, way_in: inlet.end, way_out: none }
+  last = Step { shelf: inlet.shelf, way_in: inlet.end, way_out: none, signal: trail.last.signal }
   fetched = trail.fetched + if inlet.shelf < @at_hand { 0 } else { 1 }
   Trail { last, previous: position, fetched, pieces: trail.pieces + 1, outlets }
 }
@@ -243,23 +296,23 @@ pub fn Stock.outlets_for(self, shelf: Size) -> Int {
   if @shelves[shelf].design.needs_power { 1 } else { 0 }
 }
 
-// Queues a trail once for each end by which the picture could usefully leave its last piece.
+// Queues a trail once for each lane by which the picture could usefully leave its last piece.
 fn Stock.branch_out(
   self,
   trail: Trail,
-  guesses: [Guess],
   edit trails: List<Trail>,
   edit fewest_outlets: FewestOutlets,
 ) {
   if trail.fetched == fewest_outlets.size { fewest_outlets.push(fewest_outlets[trail.fetched - 1]) }
-  for end_index, end in @shelves[trail.last.shelf].design.ends {
-    fewest = fewest_outlets[trail.fetched][fitting(end)]
-    if trail.outlets < fewest and end.can_send() and @may_leave(trail.last, end_index, guesses) {
-      for edit row in fewest_outlets[trail.fetched..] {
-        row[fitting(end)] = min(row[fitting(end)], trail.outlets)
+  last = trail.last
+  for way_out, end in @shelves[last.shelf].design.ends {
+    for signal in Signal.all {
+      out = lane(end, signal)
+      if trail.outlets < fewest_outlets[trail.fetched][out]
+          and @can_pass(last.shelf, last.way_in, last.signal, way_out, signal) {
+        for edit row in fewest_outlets[trail.fetched..] { row[out] = min(row[out], trail.outlets) }
+        trails.push(Trail { ..trail, last: Step { ..last, way_out, signal } })
       }
-
-      trails.push(Trail { ..trail, last: Step { ..trail.last, way_out: end_index } })
     }
   }
 }

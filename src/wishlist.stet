@@ -65,9 +65,9 @@ fn wish_for(design: Design, bin: Bin, unmet: [Demand]) -> Wish? {
 // weaker one can complete more desks, by passing over an order that would take parts which go
 // further in another.
 fn best_outcome(design: Design, bin: Bin, unmet: [Demand]) -> Outcome? {
-  // A chain has at most two of one design.
+  // A chain has at most one of a design for each direction and signal.
   most_desks = min(min(bin.count(:computer), bin.count(:screen)), unmet.sum(demand => demand.desks))
-  plenty = 2 * most_desks
+  plenty = 4 * most_desks
   var best: Outcome? = none, untried: List<Resolution> = [try enough_for(unmet)]
   while untried.max_by(each => each.pixels()) is some(offer) {
     untried.retain(each => each != offer)
