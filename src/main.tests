@@ -411,6 +411,16 @@ test "planning again fills only the desks that are missing" {
   })
 }
 
+test "ten desks that are in the bin are all found, though they compete for parts and outlets" {
+  with_server(() => {
+    for row in samples.tangled_desks { record_row(row) }
+    id = place(order_json(10, outlets: 2))
+    expect anonymous().get("/wishlist").int_at("desks_missing") == 0
+    expect admin().post("/orders/{id}/plan", "").body
+      == `{"desks_added":10,"desks_missing":0,"gave_up":false}`
+  })
+}
+
 test "orders that are planned at once share no item, and get no extra desk" {
   with_server(() => {
     record_vga_sets(3)

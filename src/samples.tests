@@ -91,6 +91,20 @@ pub fn office_pallet() -> List<Part> {
     + List.filled(4, cable(:vga, :vga))
 }
 
+// Ten desks of two outlets, whose cheapest chains take each other's parts.
+pub const tangled_desks: [Str] = [
+  "dvi_d* | dvi_d plug > vga socket | vga plug = displayport plug | displayport socket = usb_c plug* | usb_c",
+  "displayport* | displayport plug = hdmi socket | hdmi plug > vga plug* | vga",
+  "displayport | displayport plug > mini_vga socket* | mini_vga plug > hdmi socket | hdmi plug > vga plug | vga*",
+  "dvi_d* | dvi_d plug > displayport plug* | displayport",
+  "displayport | displayport plug > micro_hdmi plug | micro_hdmi socket = hdmi socket* | hdmi plug = displayport plug | displayport*",
+  "mini_vga | mini_vga plug > dms_59 plug* | dms_59 socket = hdmi plug* | hdmi",
+  "displayport | displayport plug = usb_c socket* | usb_c plug > hdmi plug* | hdmi",
+  "usb_c | usb_c plug = hdmi plug* | hdmi socket > hdmi plug | hdmi socket > vga plug | vga*",
+  "displayport* | displayport plug > hdmi plug | hdmi socket = hdmi plug* | hdmi",
+  "dvi_d | dvi_d plug > micro_hdmi plug* | micro_hdmi socket = displayport plug | displayport socket = usb_c plug | usb_c*",
+]
+
 fn random_end(edit rng: random.Rng, direction: Direction) -> End {
   // With only three connectors, most bins have chains, and parts that several of them want.
   End { connector: Connector.all[rng.below(3)], gender: Gender.all[rng.below(2)], direction }
