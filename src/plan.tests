@@ -359,6 +359,35 @@ test "no desk could have a cheaper chain from its own parts and the spare ones" 
   }
 }
 
+// Returns the parts of working desks, each of which needs this many outlets.
+fn complete_desks(edit rng: random.Rng, desks: Size, outlets: Size) -> List<Part> {
+  var parts = List<Part>()
+  while parts.count(part => part.kind == :computer) < desks {
+    var row = numbered(samples.random_row(edit rng, hardware.Connector.all, 1 + rng.below(3)))
+    while row.count(part => part.needs_power) < outlets {
+      row[rng.below(row.size)].needs_power = true
+    }
+
+    if not model.every_chain(row, row[0], modest).is_empty() { parts.append(row) }
+  }
+
+  parts
+}
+
+// The search may give up, so these are the same bins each time.
+test "bins of 20, 40 and 100 complete desks are all filled" {
+  set_time_limit(120s)
+  var rng = random.new(1), short = 0
+  for desks in [20, 40, 100] {
+    for at in 0..60 {
+      needs = Needs { min_resolution: xga, outlets: 1 + at % 3 }
+      if ids(complete_desks(edit rng, desks, 1 + at % 3), needs, desks).size < desks { short += 1 }
+    }
+  }
+
+  expect short == 0
+}
+
 // Outside a plain case, a hard computer may take parts that two easy ones could have used. That
 // costs a desk in 14 of these bins.
 test "nearly every small bin gives as many desks as the best plan would" {

@@ -199,7 +199,7 @@ pub fn odd_adapters(edit rng: random.Rng, count: Size, directions: [Direction]) 
 }
 
 // Returns a computer, some adapters and a screen, whose joints all fit. None needs power.
-fn random_row(edit rng: random.Rng, connectors: [Connector], adapters: Size) -> List<Part> {
+pub fn random_row(edit rng: random.Rng, connectors: [Connector], adapters: Size) -> List<Part> {
   var open = connectors[rng.below(connectors.size)], gender = Gender.plug
   var parts: List<Part> = [unpowered(computer([open]))]
   for at in 0..adapters {
