@@ -18,7 +18,7 @@ pub data PieceRow is Row {
 }
 
 // `numbers` are those of the order's missing desks, and the new desks take the first of them.
-pub data Assignment { desks: List<Chain>, numbers: List<Int>, rows: List<PieceRow> }
+pub data Assignment { desks: List<Chain>, numbers: List<Int>, rows: List<PieceRow>, gave_up: Bool }
 
 // `filled` has the number of each desk that the order already has, once. These claims name the
 // stored fields, so they also cover how an order and an item are read for the planner.
@@ -47,9 +47,9 @@ pub fn make(order: Order, filled: [Int], free: [Item]) -> Assignment {
   }
 
   numbers = missing_numbers(order.desks_wanted, filled)
-  desks = plan.make(free.map(item => item.part()), order.needs(), numbers.size)
-  rows = rows_for(order.id, numbers, desks)
-  Assignment { desks, numbers, rows }
+  planned = plan.make(free.map(item => item.part()), order.needs(), numbers.size)
+  rows = rows_for(order.id, numbers, planned.desks)
+  Assignment { desks: planned.desks, numbers, rows, gave_up: planned.gave_up }
 }
 
 // `desks` has the repaired desk, or is empty if there's no chain. The ids are lowest first.

@@ -24,7 +24,7 @@ pub fn add_routes(edit router: http.Router<Text>) {
   router.change("POST /orders/:id/desks/:number/pass", pass_desk)
 }
 
-data Planned is Json { desks_added: Int, desks_missing: Int }
+data Planned is Json { desks_added: Int, desks_missing: Int, gave_up: Bool }
 
 // Fills the order's missing desks until what's left can't make another, and leaves the rest alone.
 fn plan_order(technician: Technician, edit tx: Tx, id: Id<Orders>) -> Planned {
@@ -49,7 +49,11 @@ fn plan_order(technician: Technician, edit tx: Tx, id: Id<Orders>) -> Planned {
 
   added = assignment.make(order, filled, free)
   _ = tx.insert_all(pieces, added.rows)
-  Planned { desks_added: added.desks.size, desks_missing: added.numbers.size - added.desks.size }
+  Planned {
+    desks_added: added.desks.size,
+    desks_missing: added.numbers.size - added.desks.size,
+    gave_up: added.gave_up,
+  }
 }
 
 // Puts a desk's items back in the bin. Its pass goes with them.

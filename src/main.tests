@@ -229,7 +229,8 @@ test "a packing list says what to join to what, and how good the picture is" {
     expect plan_order(place(order_json(1, outlets: 1))) == 0
 
     id = place(order_json(3, outlets: 2))
-    expect admin().post("/orders/{id}/plan", "").body == `{"desks_added":1,"desks_missing":2}`
+    expect admin().post("/orders/{id}/plan", "").body
+      == `{"desks_added":1,"desks_missing":2,"gave_up":false}`
     pieces = [
       `{"item_id":4,"kind":"computer","label":"Laptop","resolution":"1920x1080","needs_power":true,"is_one_way":false,"joins_next_by":"hdmi socket"}`,
       `{"item_id":3,"kind":"adapter","label":"Converter","resolution":"1366x768","needs_power":false,"is_one_way":true,"joins_previous_by":"hdmi plug","joins_next_by":"vga socket"}`,
@@ -356,7 +357,8 @@ test "a dark desk that's already saved is listed, passed, shipped and failed, bu
       }
       else => {
         expect admin().delete("/orders/{id}/desks/1").status() == 204
-        expect admin().post("/orders/{id}/plan", "").body == `{"desks_added":0,"desks_missing":1}`
+        expect admin().post("/orders/{id}/plan", "").body
+          == `{"desks_added":0,"desks_missing":1,"gave_up":false}`
       }
     }
   })
@@ -666,7 +668,8 @@ test "an order is full once it has as many desks as it wants, whatever their num
 
     with db.Pool = db.new_pool(), db.Db = test_db.of_scene() {
       _ = db.transaction(tx => tx.execute("update school_order set desks_wanted = 2"))
-      expect admin().post("/orders/{id}/plan", "").body == `{"desks_added":1,"desks_missing":0}`
+      expect admin().post("/orders/{id}/plan", "").body
+        == `{"desks_added":1,"desks_missing":0,"gave_up":false}`
       expect desk_numbers(id) == [1, 4] and plan_order(id) == 0
       expect db.transaction(tx => tx.execute("update school_order set desks_wanted = 1")) fails _
       expect db.transaction(tx => tx.execute("insert into piece values (5, 1, 2, 1, 0, 1)")) fails _
@@ -1118,7 +1121,8 @@ test "an order that shrinks waits for fewer desks" {
     expect plan_order(id) == 1 and anonymous().get("/wishlist").int_at("desks_missing") == 4
     expect correct_order(id, order_json(3)).status() == 200
     expect anonymous().get("/wishlist").int_at("desks_missing") == 2
-    expect admin().post("/orders/{id}/plan", "").body == `{"desks_added":0,"desks_missing":2}`
+    expect admin().post("/orders/{id}/plan", "").body
+      == `{"desks_added":0,"desks_missing":2,"gave_up":false}`
   })
 }
 
@@ -1135,7 +1139,8 @@ test "an order can shrink to the desks that it has, whatever their numbers, but 
     expect admin().delete("/orders/{id}/desks/2").status() == 204
     expect correct_order(id, order_json(2)).status() == 200 and progress(id) == (2, 2)
     expect anonymous().get("/wishlist").body == `{"desks_missing":0,"wishes":[]}`
-    expect admin().post("/orders/{id}/plan", "").body == `{"desks_added":0,"desks_missing":0}`
+    expect admin().post("/orders/{id}/plan", "").body
+      == `{"desks_added":0,"desks_missing":0,"gave_up":false}`
 
     expect repair_of(id, [8], number: 3) == ShownRepair { desk: [7, 5, 9], taken: [5] }
     expect desk_numbers(id) == [1, 3] and pass_desk(id, 3, [7, 5, 9]).status() == 200
@@ -1684,12 +1689,13 @@ fn Lists.plan(edit self, at: Size) {
   }
 
   planned = plan.make(free, order.needs, order.missing())
-  for desk in planned {
+  for desk in planned.desks {
     gap = order.desks.find_where(each => each is none) else panic("too many desks")
     order.desks[gap] = desk
   }
 
-  expect reply.int_at("desks_added") == planned.size
+  expect reply.int_at("desks_added") == planned.desks.size
+  expect reply.json_at("gave_up") == "{planned.gave_up}"
   expect reply.int_at("desks_missing") == order.missing()
 }
 

@@ -6,21 +6,25 @@ import ./hardware { Connector, Part, Signal }
 import ./planner
 import ./repair
 
+// `gave_up` says that there are fewer desks than were wanted, and the search may have missed some.
+pub data Plan { desks: List<Chain>, gave_up: Bool }
+
 // Returns the chains for up to `wanted` desks, hardest first. The parts' ids have to be unique.
-pub fn make(parts: [Part], needs: Needs, wanted: Size) -> List<Chain> {
-  claim result.size <= wanted
-  claim every desk in result { suits(desk, needs) and wire_converts_nothing(desk) }
-  claim every desk in result {
+pub fn make(parts: [Part], needs: Needs, wanted: Size) -> Plan {
+  claim result.desks.size <= wanted
+  claim every desk in result.desks { suits(desk, needs) and wire_converts_nothing(desk) }
+  claim every desk in result.desks {
     every piece in desk.pieces { parts.has(piece.part) }
   }
 
-  claim shares_no_item(result)
-  claim every desk in result {
+  claim shares_no_item(result.desks)
+  claim every desk in result.desks {
     every piece in desk.pieces { not joins_one_end_twice(piece) }
   }
 
   var bin = Bin.of(parts)
-  accept(planner.fill(edit bin, needs, wanted), parts, needs, wanted)
+  proposed = planner.fill(edit bin, needs, wanted)
+  Plan { desks: accept(proposed.desks, parts, needs, wanted), gave_up: proposed.gave_up }
 }
 
 // Returns a failed desk's new chain, or none if there's none. It keeps the same rules as a plan's.

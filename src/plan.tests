@@ -7,13 +7,17 @@ import ./samples {
 }
 
 fn ids(parts: [Part], needs: Needs = modest, wanted: Size = 9) -> List<List<Int>> {
-  make(numbered(parts), needs, wanted).map(desk => desk.pieces.map(piece => piece.part.id))
+  make(numbered(parts), needs, wanted).desks.map(desk => desk.pieces.map(piece => piece.part.id))
 }
 
 // Plans with a search that gives up as soon as it may.
-fn hasty_ids(parts: [Part], needs: Needs, wanted: Size) -> List<List<Int>> {
+fn hasty_plan(parts: [Part], needs: Needs, wanted: Size) -> planner.Proposal {
   var bin = Bin.of(numbered(parts))
-  planner.fill(edit bin, needs, wanted, effort: 0).map(desk => desk.map(piece => piece.part.id))
+  planner.fill(edit bin, needs, wanted, effort: 0)
+}
+
+fn hasty_ids(parts: [Part], needs: Needs, wanted: Size) -> List<List<Int>> {
+  hasty_plan(parts, needs, wanted).desks.map(desk => desk.map(piece => piece.part.id))
 }
 
 test "a computer with one choice of screen is served before one with two" {
@@ -76,7 +80,7 @@ test "the first desk goes to a computer that reaches the fewest screens" (seed: 
   parts = samples.random_parts(edit rng, computers: 4, screens: 4, adapters: 6)
   needs = samples.random_needs(edit rng)
   reaches = parts[..4].map(part => model.count_screens_in_reach(parts, part, needs))
-  served = make(parts, needs, 1).first().map(desk => reaches[desk.pieces[0].part.id])
+  served = make(parts, needs, 1).desks.first().map(desk => reaches[desk.pieces[0].part.id])
   expect served == reaches.filter(count => count > 0).min()
 }
 
@@ -84,14 +88,14 @@ test "no desk can be made from what a short plan leaves" (seed: u64) {
   var rng = random.new(seed)
   parts = samples.random_parts(edit rng, computers: 6, screens: 6, adapters: 8)
   needs = samples.random_needs(edit rng)
-  used = make(parts, needs, 6).flat_map(desk => desk.pieces.map(piece => piece.part.id))
+  used = make(parts, needs, 6).desks.flat_map(desk => desk.pieces.map(piece => piece.part.id))
   rest = parts.filter(part => not used.has(part.id))
   expect rest.all(part => part.kind != :computer or model.every_chain(rest, part, needs).is_empty())
 }
 
 test "the check refuses a plan that breaks any rule" {
   parts = numbered([computer([:vga]), screen([:vga]), rated(cable(:vga, :vga), xga)])
-  desks = make(parts, modest, 1)
+  desks = make(parts, modest, 1).desks
   expect is_sound(desks, parts, modest, 1)
   expect not is_sound(desks, parts, modest, 0)
   expect not is_sound(desks + desks, parts, modest, 2)
@@ -374,6 +378,44 @@ fn complete_desks(edit rng: random.Rng, desks: Size, outlets: Size) -> List<Part
   parts
 }
 
+test "a plan that misses a complete desk says that it gave up, and a full one doesn't" (seed: u64) {
+  var rng = random.new(seed)
+  for outlets in 1..=3 {
+    desks = 10 + rng.below(20)
+    needs = Needs { min_resolution: xga, outlets }
+    planned = hasty_plan(complete_desks(edit rng, desks, outlets), needs, desks)
+    expect planned.gave_up == (planned.desks.size < desks)
+  }
+}
+
+test "a short plan that didn't give up serves just the computers that it should" (seed: u64) {
+  set_time_limit(120s)
+  var rng = random.new(seed)
+  for _ in 0..5 {
+    for parts in [
+      samples.random_parts(edit rng, computers: 5, screens: 5, adapters: 6),
+      samples.varied(edit rng, contested_screen()),
+      samples.varied(edit rng, abandoned_screen()),
+    ] {
+      needs = samples.random_needs(edit rng)
+      planned = hasty_plan(parts, needs, 20)
+      expect planned.gave_up
+        or planned.desks.map(desk => desk[0].part.id) == model.chosen_computers(parts, needs, 20)
+
+      // With its usual effort, the search gets to the end of a bin this small.
+      expect not make(parts, needs, 20).gave_up
+    }
+  }
+}
+
+test "a plain case never gives up, even with cables that could carry either signal" (seed: u64) {
+  var rng = random.new(seed)
+  office = samples.random_office(edit rng, desks: 30, is_plain: true)
+  one_way = samples.odd_adapters(edit rng, 6, [:input, :output])
+  couplers = List.filled(rng.below(3), samples.coupler(:dvi_i))
+  expect not hasty_plan(office + one_way + couplers, modest, 99).gave_up
+}
+
 // The search may give up, so these are the same bins each time.
 test "bins of 20, 40 and 100 complete desks are all filled" {
   set_time_limit(120s)
@@ -396,7 +438,7 @@ test "nearly every small bin gives as many desks as the best plan would" {
   for _ in 0..1000 {
     parts = samples.random_parts(edit rng, computers: 4, screens: 4, adapters: 5)
     needs = samples.random_needs(edit rng)
-    gap = model.most_desks(parts, needs) - make(parts, needs, 4).size
+    gap = model.most_desks(parts, needs) - make(parts, needs, 4).desks.size
     expect 0 <= gap <= 1
     short += gap
   }

@@ -10,19 +10,16 @@ import ./search { Route, Stock }
 // How many nodes a search may visit to make room for one computer, unless the case is plain.
 const usual_effort = 20_000
 
-// Takes the parts for up to `wanted` desks out of the bin, and returns each desk's pieces.
-pub fn fill(
-  edit bin: Bin,
-  needs: Needs,
-  wanted: Size,
-  effort: Int = usual_effort,
-) -> List<List<Piece>> {
-  var desks = List<List<Piece>>()
-  for route in choose_routes(bin, needs, wanted, effort) {
-    desks.push(take_pieces(edit bin, route, needs))
-  }
+// `gave_up` says that the order is still short, and that a computer which got no desk might have
+// had one.
+pub data Proposal { desks: List<List<Piece>>, gave_up: Bool }
 
-  desks
+// Takes the parts for up to `wanted` desks out of the bin, and returns each desk's pieces.
+pub fn fill(edit bin: Bin, needs: Needs, wanted: Size, effort: Int = usual_effort) -> Proposal {
+  chosen = choose_routes(bin, needs, wanted, effort)
+  var desks = List<List<Piece>>()
+  for route in chosen.routes { desks.push(take_pieces(edit bin, route, needs)) }
+  Proposal { desks, gave_up: chosen.gave_up }
 }
 
 pub fn take_pieces(edit bin: Bin, route: Route, needs: Needs) -> List<Piece> {
@@ -35,20 +32,28 @@ pub fn take_pieces(edit bin: Bin, route: Route, needs: Needs) -> List<Piece> {
   pieces
 }
 
-fn choose_routes(bin: Bin, needs: Needs, wanted: Size, effort: Int) -> List<Route> {
+data Choice { routes: List<Route>, gave_up: Bool }
+
+fn choose_routes(bin: Bin, needs: Needs, wanted: Size, effort: Int) -> Choice {
   var stock = Stock.new(bin, needs)
   computers = hardest_first(stock).map(case => case.computer)
   most = min(wanted, stock.shelves_of(:screen).sum(at => stock.left[at]))
 
   drafted = draft(edit stock, computers, most, effort)
   stock.refill()
-  settle(edit stock, computers, most, drafted)
+  routes = settle(edit stock, computers, most, drafted.routes)
+  gave_up = routes.size < wanted and drafted.ruled_out.any(((at, count)) => stock.left[at] > count)
+  Choice { routes, gave_up }
 }
 
+// `ruled_out` has each shelf of computers, and how many of them were shown to have no room.
+data Draft { routes: List<Route>, ruled_out: List<(Size, Int)> }
+
 // Serves each computer in turn, by its cheapest route, or else by rerouting the earlier desks.
-fn draft(edit stock: Stock, computers: [Size], most: Int, effort: Int) -> List<Route> {
-  var flow = Flow.new(stock), direct = List<Route>(), desks = 0
-  var stuck = JackSet.empty()  // A computer that has only these needn't be tried.
+fn draft(edit stock: Stock, computers: [Size], most: Int, effort: Int) -> Draft {
+  var flow = Flow.new(stock), direct = List<Route>(), desks = 0, ruled_out = List<(Size, Int)>()
+  var stuck = JackSet.empty()     // A computer that has only these needn't be tried.
+  var hopeless = JackSet.empty()  // These are the ones that no amount of effort would help.
   for computer in computers {
     jacks = JackSet.of(stock.shelves[computer].design)
     while desks < most and stock.left[computer] > 0 and not stuck.has_all(jacks) {
@@ -56,15 +61,24 @@ fn draft(edit stock: Stock, computers: [Size], most: Int, effort: Int) -> List<R
         added = flow.repeat(edit stock, flow.change_for(stock, route), most - desks)
         direct.grow_by(added, route)
         desks += added
-      } else if reroute.make_room(edit flow, edit stock, computer, effort) is some(change) {
+        continue
+      }
+
+      room = reroute.make_room(edit flow, edit stock, computer, effort)
+      if room is :found(change) {
         desks += flow.repeat(edit stock, change, most - desks)
       } else {
         stuck.add_all(jacks)
+        if room is :impossible { hopeless.add_all(jacks) }
       }
     }
+
+    is_settled = desks == most or hopeless.has_all(jacks)
+    ruled_out.push((computer, if is_settled { stock.left[computer] } else { 0 }))
   }
 
-  if direct.size == desks { direct } else { routes_in(flow, edit stock, direct) }
+  routes = if direct.size == desks { direct } else { routes_in(flow, edit stock, direct) }
+  Draft { routes, ruled_out }
 }
 
 // A desk keeps its first route if the flow still has that. Each of the others gets the cheapest

@@ -17,15 +17,17 @@ fn Attempt.bounds_of(self, stock: Stock, gate: Gate) -> Bounds {
   @bounds.get(gate) else Bounds { least: 0, most: stock.supply[gate.shelf] }
 }
 
-// Returns a change that adds a desk for this computer, and keeps every other computer's. It gives
+pub type Room = found(Change) | impossible | gave_up
+
+// Looks for a change that adds a desk for this computer, and keeps every other computer's. It gives
 // up once its attempts have visited `effort` nodes, but always finishes the first. The flow and the
 // stock are left as they were.
-pub fn make_room(edit flow: Flow, edit stock: Stock, computer: Size, effort: Int) -> Change? {
-  start = try flow.gate(stock, computer, none, :digital, 0)
+pub fn make_room(edit flow: Flow, edit stock: Stock, computer: Size, effort: Int) -> Room {
+  start = flow.gate(stock, computer, none, :digital, 0) else return :impossible
   first = Attempt { change: Change(), bounds: Map(), from: :entry(start), to: :done }
   var attempts = Deque.of([first]), visits = 0
-  while visits <= effort {
-    attempt = try attempts.pop_front()
+  while attempts.pop_front() is some(attempt) {
+    if visits > effort { return :gave_up }
     flow.apply(edit stock, attempt.change, 1)
     found = finish(flow, stock, attempt, edit visits)
     flow.apply(edit stock, attempt.change, -1)
@@ -40,10 +42,10 @@ pub fn make_room(edit flow: Flow, edit stock: Stock, computer: Size, effort: Int
     }
 
     flow.apply(edit stock, change, -1)
-    if overdrawn is none { return change }
+    if overdrawn is none { return :found(change) }
   }
 
-  none
+  :impossible
 }
 
 // Returns an attempt for each gate that could be the first on this shelf to carry less than it

@@ -26,7 +26,7 @@ pub data Wishlist is Json { desks_missing: Int, wishes: List<Wish> }
 pub fn make(parts: [Part], demands: [Demand]) -> Wishlist {
   var bin = Bin.of(parts), unmet = List<Demand>()
   for demand in demands {
-    desks = demand.desks - planner.fill(edit bin, demand.needs, demand.desks).size
+    desks = demand.desks - planner.fill(edit bin, demand.needs, demand.desks).desks.size
     if desks > 0 { unmet.push(Demand { ..demand, desks }) }
   }
 
@@ -147,7 +147,7 @@ fn trial(
   for demand in unmet {
     if not resolution.covers(demand.needs.min_resolution) { continue }
     if short.any(needs => asks_at_least(demand.needs, needs)) { continue }
-    added = planner.fill(edit imagined, demand.needs, demand.desks)
+    added = planner.fill(edit imagined, demand.needs, demand.desks).desks
     desks += added.size
     used += added.sum(pieces => pieces.count(piece => piece.part.id == imagined_id))
     if not added.is_empty() { served.push(demand.needs.min_resolution) }

@@ -147,7 +147,7 @@ test "odd cables that lead nowhere don't keep donors from the wishlist" {
 fn serve(edit parts: List<Part>, edit demands: List<Demand>) -> List<Int> {
   var added = List<Int>()
   for edit demand in demands {
-    desks = plan.make(parts, demand.needs, demand.desks)
+    desks = plan.make(parts, demand.needs, demand.desks).desks
     parts.retain(part => desks.all(desk => desk.pieces.all(piece => piece.part.id != part.id)))
     demand.desks -= desks.size
     added.push(desks.size)
