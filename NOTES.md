@@ -63,6 +63,8 @@ The rest are as built:
 - A computer gets the chain with the fewest pieces, and then the fewest outlets. Its desk may be given
   another chain in the same plan, to make room for a later computer, but none that its own parts and
   the spare ones could better.
+- `gave_up` also counts a computer that wasn't tried because one with the same ends was given up on, or that
+  lost its desk to one that was. Planning again doesn't move saved desks, so it won't find what was missed.
 - Of parts that differ only in resolution, the weakest that's good enough is used, oldest first.
   The order in which an item's ends were recorded makes no difference.
 - A saved desk that's narrower or shorter than its order asks can still be listed, passed and shipped.

@@ -423,6 +423,21 @@ test "ten desks that are in the bin are all found, though they compete for parts
   })
 }
 
+test "a plan says so if it can't tell whether a missing desk could be made" {
+  set_time_limit(120s)
+  with_server(() => {
+    var rng = random.new(2)  // Most such bins are too tangled to settle, and this is one.
+    for part in samples.complete_desks(edit rng, desks: 40, outlets: 2) {
+      if part.kind != :adapter or rng.below(12) > 0 { _ = record_part(part) }
+    }
+
+    id = place(order_json(40, outlets: 2))
+    foreseen = anonymous().get("/wishlist").int_at("desks_missing")
+    reply = admin().post("/orders/{id}/plan", "")
+    expect reply.json_at("gave_up") == "true" and reply.int_at("desks_missing") == foreseen > 0
+  })
+}
+
 test "orders that are planned at once share no item, and get no extra desk" {
   with_server(() => {
     record_vga_sets(3)

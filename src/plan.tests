@@ -5,6 +5,7 @@ import ./samples {
   cable, computer, converter, full_hd, modest, numbered, part, powered, rated, screen, unpowered,
   xga,
 }
+import ./reroute
 
 fn ids(parts: [Part], needs: Needs = modest, wanted: Size = 9) -> List<List<Int>> {
   make(numbered(parts), needs, wanted).desks.map(desk => desk.pieces.map(piece => piece.part.id))
@@ -13,7 +14,7 @@ fn ids(parts: [Part], needs: Needs = modest, wanted: Size = 9) -> List<List<Int>
 // Plans with a search that gives up as soon as it may.
 fn hasty_plan(parts: [Part], needs: Needs, wanted: Size) -> planner.Proposal {
   var bin = Bin.of(numbered(parts))
-  planner.fill(edit bin, needs, wanted, effort: 0)
+  planner.fill(edit bin, needs, wanted, effort: reroute.Effort { each: 0, spare: 0 })
 }
 
 fn hasty_ids(parts: [Part], needs: Needs, wanted: Size) -> List<List<Int>> {
@@ -363,27 +364,12 @@ test "no desk could have a cheaper chain from its own parts and the spare ones" 
   }
 }
 
-// Returns the parts of working desks, each of which needs this many outlets.
-fn complete_desks(edit rng: random.Rng, desks: Size, outlets: Size) -> List<Part> {
-  var parts = List<Part>()
-  while parts.count(part => part.kind == :computer) < desks {
-    var row = numbered(samples.random_row(edit rng, hardware.Connector.all, 1 + rng.below(3)))
-    while row.count(part => part.needs_power) < outlets {
-      row[rng.below(row.size)].needs_power = true
-    }
-
-    if not model.every_chain(row, row[0], modest).is_empty() { parts.append(row) }
-  }
-
-  parts
-}
-
 test "a plan that misses a complete desk says that it gave up, and a full one doesn't" (seed: u64) {
   var rng = random.new(seed)
   for outlets in 1..=3 {
     desks = 10 + rng.below(20)
     needs = Needs { min_resolution: xga, outlets }
-    planned = hasty_plan(complete_desks(edit rng, desks, outlets), needs, desks)
+    planned = hasty_plan(samples.complete_desks(edit rng, desks, outlets), needs, desks)
     expect planned.gave_up == (planned.desks.size < desks)
   }
 }
@@ -423,7 +409,9 @@ test "bins of 20, 40 and 100 complete desks are all filled" {
   for desks in [20, 40, 100] {
     for at in 0..60 {
       needs = Needs { min_resolution: xga, outlets: 1 + at % 3 }
-      if ids(complete_desks(edit rng, desks, 1 + at % 3), needs, desks).size < desks { short += 1 }
+      if ids(samples.complete_desks(edit rng, desks, 1 + at % 3), needs, desks).size < desks {
+        short += 1
+      }
     }
   }
 

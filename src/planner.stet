@@ -4,18 +4,18 @@ import ./bin { Bin }
 import ./chain { Needs, Piece }
 import ./flow { Flow }
 import ./jacks { Jack, JackSet, fitting, jack }
-import ./reroute
+import ./reroute { Effort }
 import ./search { Route, Stock }
 
-// How many nodes a search may visit to make room for one computer, unless the case is plain.
-const usual_effort = 20_000
+// The wishlist has to plan 50 orders in well under 10 s, which is what limits the spare effort.
+const usual_effort = Effort { each: 20_000, spare: 1_000_000 }
 
 // `gave_up` says that the order is still short, and that a computer which got no desk might have
 // had one.
 pub data Proposal { desks: List<List<Piece>>, gave_up: Bool }
 
 // Takes the parts for up to `wanted` desks out of the bin, and returns each desk's pieces.
-pub fn fill(edit bin: Bin, needs: Needs, wanted: Size, effort: Int = usual_effort) -> Proposal {
+pub fn fill(edit bin: Bin, needs: Needs, wanted: Size, effort: Effort = usual_effort) -> Proposal {
   chosen = choose_routes(bin, needs, wanted, effort)
   var desks = List<List<Piece>>()
   for route in chosen.routes { desks.push(take_pieces(edit bin, route, needs)) }
@@ -34,7 +34,13 @@ pub fn take_pieces(edit bin: Bin, route: Route, needs: Needs) -> List<Piece> {
 
 data Choice { routes: List<Route>, gave_up: Bool }
 
-fn choose_routes(bin: Bin, needs: Needs, wanted: Size, effort: Int) -> Choice {
+// The spare effort is only spent on an order that would be short without it.
+fn choose_routes(bin: Bin, needs: Needs, wanted: Size, effort: Effort) -> Choice {
+  quick = choose_within(bin, needs, wanted, Effort { ..effort, spare: 0 })
+  if quick.gave_up { choose_within(bin, needs, wanted, effort) } else { quick }
+}
+
+fn choose_within(bin: Bin, needs: Needs, wanted: Size, effort: Effort) -> Choice {
   var stock = Stock.new(bin, needs)
   computers = hardest_first(stock).map(case => case.computer)
   most = min(wanted, stock.shelves_of(:screen).sum(at => stock.left[at]))
@@ -50,7 +56,8 @@ fn choose_routes(bin: Bin, needs: Needs, wanted: Size, effort: Int) -> Choice {
 data Draft { routes: List<Route>, ruled_out: List<(Size, Int)> }
 
 // Serves each computer in turn, by its cheapest route, or else by rerouting the earlier desks.
-fn draft(edit stock: Stock, computers: [Size], most: Int, effort: Int) -> Draft {
+fn draft(edit stock: Stock, computers: [Size], most: Int, allowed: Effort) -> Draft {
+  var effort = allowed
   var flow = Flow.new(stock), direct = List<Route>(), desks = 0, ruled_out = List<(Size, Int)>()
   var stuck = JackSet.empty()     // A computer that has only these needn't be tried.
   var hopeless = JackSet.empty()  // These are the ones that no amount of effort would help.
@@ -64,7 +71,7 @@ fn draft(edit stock: Stock, computers: [Size], most: Int, effort: Int) -> Draft 
         continue
       }
 
-      room = reroute.make_room(edit flow, edit stock, computer, effort)
+      room = reroute.make_room(edit flow, edit stock, computer, edit effort)
       if room is :found(change) {
         desks += flow.repeat(edit stock, change, most - desks)
       } else {

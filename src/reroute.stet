@@ -17,17 +17,35 @@ fn Attempt.bounds_of(self, stock: Stock, gate: Gate) -> Bounds {
   @bounds.get(gate) else Bounds { least: 0, most: stock.supply[gate.shelf] }
 }
 
+// How many nodes a plan's searches may visit. Each may also take most of what's still spare, but a
+// hopeless one has to leave some for the next.
+pub data Effort { each: Int, spare: Int }
+
 pub type Room = found(Change) | impossible | gave_up
 
 // Looks for a change that adds a desk for this computer, and keeps every other computer's. It gives
-// up once its attempts have visited `effort` nodes, but always finishes the first. The flow and the
-// stock are left as they were.
-pub fn make_room(edit flow: Flow, edit stock: Stock, computer: Size, effort: Int) -> Room {
+// up once it has used its share of the effort, but always finishes its first attempt. The flow and
+// the stock are left as they were.
+pub fn make_room(edit flow: Flow, edit stock: Stock, computer: Size, edit effort: Effort) -> Room {
+  var visits = 0
+  most_visits = effort.each + effort.spare * 3 / 4
+  room = try_attempts(edit flow, edit stock, computer, most_visits, edit visits)
+  effort.spare -= (visits - effort.each).clamp(0, effort.spare)
+  room
+}
+
+fn try_attempts(
+  edit flow: Flow,
+  edit stock: Stock,
+  computer: Size,
+  most_visits: Int,
+  edit visits: Int,
+) -> Room {
   start = flow.gate(stock, computer, none, :digital, 0) else return :impossible
   first = Attempt { change: Change(), bounds: Map(), from: :entry(start), to: :done }
-  var attempts = Deque.of([first]), visits = 0
+  var attempts = Deque.of([first])
   while attempts.pop_front() is some(attempt) {
-    if visits > effort { return :gave_up }
+    if visits > most_visits { return :gave_up }
     flow.apply(edit stock, attempt.change, 1)
     found = finish(flow, stock, attempt, edit visits)
     flow.apply(edit stock, attempt.change, -1)
@@ -37,6 +55,7 @@ pub fn make_room(edit flow: Flow, edit stock: Stock, computer: Size, effort: Int
     overdrawn = stock.left.find_where(count => count < 0)
     if overdrawn is some(shelf) {
       for next in ways_to_relieve(flow, stock, shelf, Attempt { ..attempt, change }) {
+        visits += next.change.size  // That's what it costs to keep, and to try.
         attempts.push_back(next)
       }
     }
@@ -75,16 +94,19 @@ fn gates_that_may_give(flow: Flow, stock: Stock, shelf: Size, attempt: Attempt) 
 }
 
 // Returns the attempt's change with a path for its stranded picture. The path goes through shelves
-// that have nothing left only if it has to.
+// that have nothing left only if it has to, and first through those that could trade for a part.
 fn finish(flow: Flow, stock: Stock, attempt: Attempt, edit visits: Int) -> Change? {
   var walk = Walk { steps: Map.of_pairs([(attempt.from, none)]) }
   if not walk.spread(flow, stock, attempt, edit visits) {
-    if not could_trade(copy walk, flow, stock, attempt, edit visits) { return none }
-    var forced = 0
+    var hoped = copy walk
+    if not could_trade(edit hoped, flow, stock, attempt, edit visits) { return none }
     while not walk.spread(flow, stock, attempt, edit visits) {
-      gate = try walk.blocked.get(forced)
+      soonest = try walk.blocked.find_min_by(gate => {
+        hoped.steps.position(:exit(gate)) else Int.max_value()
+      })
+
+      gate = walk.blocked.remove(soonest)
       walk.visit(:exit(gate), :along(:entry(gate)))
-      forced += 1
     }
   }
 
@@ -109,7 +131,7 @@ fn finish(flow: Flow, stock: Stock, attempt: Attempt, edit visits: Int) -> Chang
 // went in there then needs a way on, and the desk that it led to needs another picture. This
 // supposes that those don't get in each other's way, so if it fails, there's no need to try.
 fn could_trade(
-  take walk: Walk,
+  edit walk: Walk,
   flow: Flow,
   stock: Stock,
   attempt: Attempt,

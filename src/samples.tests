@@ -2,6 +2,7 @@
 import random
 import ./chain { Needs }
 import ./hardware { Connector, Direction, End, Gender, Kind, Part, Resolution }
+import ./model
 
 pub const xga = Resolution { width: 1024, height: 768 }
 pub const hd = Resolution { width: 1280, height: 720 }
@@ -199,7 +200,7 @@ pub fn odd_adapters(edit rng: random.Rng, count: Size, directions: [Direction]) 
 }
 
 // Returns a computer, some adapters and a screen, whose joints all fit. None needs power.
-pub fn random_row(edit rng: random.Rng, connectors: [Connector], adapters: Size) -> List<Part> {
+fn random_row(edit rng: random.Rng, connectors: [Connector], adapters: Size) -> List<Part> {
   var open = connectors[rng.below(connectors.size)], gender = Gender.plug
   var parts: List<Part> = [unpowered(computer([open]))]
   for at in 0..adapters {
@@ -217,6 +218,21 @@ pub fn random_row(edit rng: random.Rng, connectors: [Connector], adapters: Size)
   }
 
   parts + [unpowered(screen([open]))]
+}
+
+// Returns the parts of working desks, each of which needs this many outlets.
+pub fn complete_desks(edit rng: random.Rng, desks: Size, outlets: Size) -> List<Part> {
+  var parts = List<Part>()
+  while parts.count(part => part.kind == :computer) < desks {
+    var row = numbered(random_row(edit rng, Connector.all, 1 + rng.below(3)))
+    while row.count(part => part.needs_power) < outlets {
+      row[rng.below(row.size)].needs_power = true
+    }
+
+    if not model.every_chain(row, row[0], modest).is_empty() { parts.append(row) }
+  }
+
+  parts
 }
 
 // Returns rows that are mostly plain wire, between analog and digital connectors and those that
