@@ -1,0 +1,61 @@
+#!/usr/bin/env python3
+"""Asks the built server for the wishlist of 10,000 items of every kind, with 50 orders waiting.
+
+It has 10 s to answer, and what it says has to come true.
+"""
+import time
+
+from warehouse import INPUTS, OUTPUTS, RARE, call, end, main, rng
+
+CONNECTORS = sorted(set(INPUTS + OUTPUTS + RARE))
+COMMON = "1024x768 1280x720 1280x800 1280x1024 1366x768 1440x900 1600x900 1680x1050 1920x1080".split()
+
+
+def random_item(kind):
+    if kind == "adapter":
+        directions = rng.choice([["both", "both"], ["input", "output"]])
+        ends = [end(rng.choice(CONNECTORS), rng.choice(["plug", "socket"]), way) for way in directions]
+    else:
+        direction = "output" if kind == "computer" else "input"
+        ends = [end(rng.choice(CONNECTORS), "socket", direction) for _ in range(rng.randint(1, 2))]
+    needs_power = kind != "adapter" or rng.random() < 0.15
+    return {"kind": kind, "label": kind, "ends": ends, "resolution": rng.choice(COMMON), "needs_power": needs_power}
+
+
+def place(resolution):
+    needs = {"min_resolution": resolution, "outlets_per_desk": rng.choice([2, 3, None])}
+    return call("POST", "/orders", {"school": "A school", "desks_wanted": rng.randint(20, 120), **needs})
+
+
+def plan_all(orders):
+    return [call("POST", f"/orders/{order['id']}/plan") for order in orders]
+
+
+def check_wishlist(pool, resolutions, donated):
+    """Places an order for each resolution, and donates the wish at this position. It leaves the bin as it was."""
+    orders = [place(resolution) for resolution in resolutions]
+    start = time.monotonic()
+    wishlist = call("GET", "/wishlist")
+    seconds, wishes = time.monotonic() - start, wishlist["wishes"]
+    print(f"a wishlist of {len(wishes)} wishes took {seconds:.2f} s")
+    assert seconds < 10 and wishlist["is_complete"] in (True, False)
+    assert [wish["desks"] for wish in wishes] == sorted((wish["desks"] for wish in wishes), reverse=True)
+    assert sum(plan["desks_missing"] for plan in plan_all(orders)) == wishlist["desks_missing"]
+
+    wish = wishes[donated]
+    gift = {"kind": "adapter", "label": "A gift", **{name: wish[name] for name in ["ends", "resolution", "needs_power"]}}
+    gifts = list(pool.map(lambda body: call("POST", "/items", body), [gift] * wish["quantity"]))
+    assert sum(plan["desks_added"] for plan in plan_all(orders)) == wish["desks"]
+
+    for order in orders:
+        call("DELETE", f"/orders/{order['id']}")
+    list(pool.map(lambda item: call("DELETE", f"/items/{item['id']}"), gifts))
+
+
+def run(pool):
+    bodies = [random_item(kind) for kind in ["computer"] * 3000 + ["screen"] * 3000 + ["adapter"] * 4000]
+    list(pool.map(lambda body: call("POST", "/items", body), bodies))
+    check_wishlist(pool, [rng.choice(COMMON) for _ in range(50)], donated=0)
+
+
+main(run)
