@@ -57,5 +57,9 @@ def run(pool):
     list(pool.map(lambda body: call("POST", "/items", body), bodies))
     check_wishlist(pool, [rng.choice(COMMON) for _ in range(50)], donated=0)
 
+    # No order is as wide and as tall as another, so each adapter has hundreds of resolutions to try.
+    # However fast a plan gets, that's more work than there's time for.
+    check_wishlist(pool, [f"{1024 + 8 * at}x{900 - 3 * at}" for at in range(50)], donated=-1)
+
 
 main(run)
