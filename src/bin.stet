@@ -22,15 +22,18 @@ data Lot { resolution: Resolution, ids: Deque<Int> }
 
 pub type Shelf { pub readonly design: Design, lots: List<Lot> }
 
-// The part has to be newer than those that are here.
-fn Shelf.add(edit self, resolution: Resolution, id: Int) {
+// The parts have to be newer than those that are here.
+fn Shelf.add(edit self, resolution: Resolution, id: Int, count: Size = 1) {
+  require count > 0
+
   rank = (resolution.width, resolution.height)
   at = @lots.partition_point(lot => (lot.resolution.width, lot.resolution.height) < rank)
   if at == @lots.size or @lots[at].resolution != resolution {
     @lots.insert(at, Lot { resolution, ids: Deque() })
   }
 
-  @lots[at].ids.push_back(id)
+  edit ids = @lots[at].ids
+  for _ in 0..count { ids.push_back(id) }
 }
 
 // The order of the shelves doesn't depend on when their parts arrived, and so nor does a plan's
@@ -65,7 +68,7 @@ pub fn Bin.imagine(edit self, wanted: Design, resolution: Resolution, count: Siz
     @shelves.insert(at, Shelf { design, lots: [] })
   }
 
-  for _ in 0..count { @shelves[at].add(resolution, imagined_id) }
+  @shelves[at].add(resolution, imagined_id, count)
 }
 
 pub fn Bin.count(self, kind: Kind) -> Int {

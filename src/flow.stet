@@ -1,8 +1,6 @@
 // A plan's desks as a flow through a network, with a path from a computer to `done` for each. It
 // counts the pictures on each link and forgets whose they are, so one change can reroute any number
 // of desks.
-import ./hardware { Signal }
-import ./jacks { lane, lane_count, mates, signal_on }
 import ./search { Route, Stock }
 
 // One way of using a shelf. Any picture that goes in may come out by any of the `exits`, which has
@@ -37,36 +35,14 @@ fn limit_that_matters(stock: Stock) -> Size? {
   limit = try stock.outlets
   var powered: u64 = 0
   for shelf in stock.shelves_of(:adapter) {
-    if stock.shelves[shelf].design.needs_power { powered |= exits_of(stock, shelf, none, :digital) }
+    if stock.shelves[shelf].design.needs_power { powered |= stock.exits(shelf, none, :digital) }
   }
 
   if limit < 2 + powered.count_ones() { limit } else { none }
 }
 
-// The `given` signal only matters if there's a `way_in`.
-fn exits_of(stock: Stock, shelf: Size, way_in: Size?, given: Signal) -> u64 {
-  var exits: u64 = 0
-  for way_out, end in stock.shelves[shelf].design.ends {
-    for signal in Signal.all {
-      if stock.can_pass(shelf, way_in, given, way_out, signal) {
-        exits |= u64(1) << lane(end, signal)
-      }
-    }
-  }
-
-  exits
-}
-
 // Returns none if a desk that has already taken `outlets` has none left for this part.
-pub fn Flow.gate(
-  self,
-  stock: Stock,
-  shelf: Size,
-  way_in: Size?,
-  given: Signal,
-  outlets: Int,
-) -> Gate? {
-  exits = exits_of(stock, shelf, way_in, given)
+pub fn Flow.gate(self, stock: Stock, shelf: Size, exits: u64, outlets: Int) -> Gate? {
   limit = @outlets else return Gate { shelf, exits, outlets: 0 }
   total = outlets + stock.outlets_for(shelf)
   if total > limit { return none }
@@ -81,21 +57,15 @@ pub fn Flow.follow(self, stock: Stock, node: Node, visit: fn(Node)) {
     :entry(gate) => visit(:exit(gate))
     :exit(gate) => {
       if stock.kind_of(gate.shelf) == :screen { visit(:done) }
-      for out in 0..lane_count {
-        if (gate.exits >> out) & 1 == 1 {
-          visit(:open(OpenEnd { lane: out, outlets: gate.outlets }))
-        }
+      var exits = gate.exits
+      while exits != 0 {
+        visit(:open(OpenEnd { lane: exits.trailing_zeros(), outlets: gate.outlets }))
+        exits &= exits - 1
       }
     }
-    :open(end) => for wanted in mates[end.lane] {
-      for inlet in stock.inlets(wanted) {
-        visit(
-          :entry(
-            @gate(stock, inlet.shelf, inlet.end, signal_on(end.lane), end.outlets) else continue
-          )
-        )
-      }
-    }
+    :open(end) => stock.visit_inlets(end.lane, inlet => {
+      if @gate(stock, inlet.shelf, inlet.exits, end.outlets) is some(gate) { visit(:entry(gate)) }
+    })
     :done => {}
   }
 }
@@ -115,8 +85,8 @@ pub fn Flow.gates_of(self, shelf: Size) -> List<Gate> { @gates.get(shelf)?.keys(
 pub fn Flow.change_for(self, stock: Stock, route: Route) -> Change {
   var path = List<Node>(), outlets = 0, given = route.steps[0].signal
   for step in route.steps {
-    gate =
-      @gate(stock, step.shelf, step.way_in, given, outlets) else panic("a route keeps to the limit")
+    gate = @gate(stock, step.shelf, stock.exits(step.shelf, step.way_in, given), outlets)
+      else panic("a route keeps to the limit")
     outlets = gate.outlets
     given = step.signal
     path.extend([:entry(gate), :exit(gate)])

@@ -12,10 +12,9 @@ pub fn fitting(end: End) -> Size { Int(end.connector) * 2 + Int(end.gender) }
 pub const lane_count = fitting_count * 2
 
 pub fn lane(end: End, signal: Signal) -> Size { fitting(end) * 2 + Int(signal) }
-pub fn signal_on(lane: Size) -> Signal { Signal.all[lane % 2] }
+pub fn fitting_on(lane: Size) -> Size { lane / 2 }
 
-// For each lane, the fittings that it fits and that carry its signal. One of its own connector
-// comes first.
+// For each lane, those that it can be joined to. One of its own connector comes first.
 pub const mates: List<List<Size>> = list_mates()
 
 fn list_mates() -> List<List<Size>> {
@@ -25,7 +24,7 @@ fn list_mates() -> List<List<Size>> {
 
   ends.flat_map(end => Signal.all.map(signal => {
     others = ends.filter(other => end.fits(other) and carries(other.connector, signal))
-    others.sorted_by(other => other.connector != end.connector).map(other => fitting(other))
+    others.sorted_by(other => other.connector != end.connector).map(other => lane(other, signal))
   }))
 }
 

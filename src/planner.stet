@@ -196,11 +196,14 @@ pub data Case { computer: Size, ease: (Int, Int, Int) }
 pub fn hardest_first(stock: Stock) -> List<Case> {
   screens =
     stock.shelves_of(:screen).map(at => (JackSet.of(stock.shelves[at].design), stock.left[at]))
-  var cases = List<Case>(), known = Map<Jack, Reach>()
+  var cases = List<Case>(), known = Map<Jack, Reach>(), counted = Map<JackSet, Int>()
   for computer in stock.shelves_of(:computer) {
     reach = reach_of(stock, computer, edit known)
     if reach.jacks == JackSet.empty() { continue }
-    in_reach = screens.sum(((jacks, count)) => if reach.jacks.has_any(jacks) { count } else { 0 })
+    in_reach = counted.get_or_insert_by(reach.jacks, () => {
+      screens.sum(((jacks, count)) => if reach.jacks.has_any(jacks) { count } else { 0 })
+    })
+
     ends = stock.shelves[computer].design.ends.size
     cases.push(Case { computer, ease: (in_reach, -reach.fewest_pieces, ends) })
   }

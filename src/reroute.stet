@@ -41,7 +41,8 @@ fn try_attempts(
   most_visits: Int,
   edit visits: Int,
 ) -> Room {
-  start = flow.gate(stock, computer, none, :digital, 0) else return :impossible
+  start =
+    flow.gate(stock, computer, stock.exits(computer, none, :digital), 0) else return :impossible
   first = Attempt { change: Change(), bounds: Map(), from: :entry(start), to: :done }
   var attempts = Deque.of([first])
   while attempts.pop_front() is some(attempt) {

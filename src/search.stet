@@ -1,8 +1,8 @@
 // Finds the shortest ways from a computer to the screens, through the adapters that are left.
-import ./bin { Bin, Shelf }
+import ./bin { Bin, Design, Shelf }
 import ./chain { Needs }
 import ./hardware { End, Kind, Signal, are_one_end, carries, carries_both, is_plain_wire }
-import ./jacks { Jack, fitting, fitting_count, jack, jack_count, lane, lane_count, mates }
+import ./jacks { Jack, fitting, fitting_on, jack, jack_count, lane, lane_count, mates }
 
 // A route is a chain whose pieces are still only shelves. `fetched` is how many of those after the
 // computer aren't at hand, which only happens in a repair. A step's `signal` is the one that
@@ -16,8 +16,8 @@ pub fn Route.screen(self) -> Size { @steps[@steps.size - 1].shelf }
 // A lower cost is better: less to fetch, fewer pieces, fewer outlets, and then a simpler screen.
 pub fn Route.cost(self) -> (Int, Int, Int, Int) { (@fetched, @steps.size, @outlets, @screen()) }
 
-// An end that takes a picture in.
-pub data Inlet { shelf: Size, end: Size }
+// An end that takes a picture in. `exits` has a bit for each lane by which that can leave again.
+pub data Inlet { shelf: Size, end: Size, exits: u64 }
 
 // What one order can use of the bin.
 pub type Stock {
@@ -27,39 +27,50 @@ pub type Stock {
   pub readonly outlets: Size?,
   has_analog_wire: Bool,
   at_hand: Size,                      // Parts on this many of the first shelves needn't be fetched.
-  adapter_inlets: List<List<Inlet>>,  // by fitting
+  adapter_inlets: List<List<Inlet>>,  // by lane
   screen_inlets: List<List<Inlet>>,   // by jack
 }
 
 // Every shelf is at hand, unless `at_hand` says how many are.
 pub fn Stock.new(bin: Bin, needs: Needs, at_hand: Size? = none) -> Stock {
   left = bin.shelves.map(shelf => shelf.count_at_least(needs.min_resolution))
-  var adapter_inlets = List.filled(fitting_count, List<Inlet>())
-  var screen_inlets = List.filled(jack_count, List<Inlet>())
   var has_analog_wire = false
-  for shelf_index, shelf in bin.shelves {
-    if left[shelf_index] == 0 { continue }
-    if is_analog_wire(shelf.design.ends) { has_analog_wire = true }
-    for end_index, end in shelf.design.ends {
-      if not end.can_receive() { continue }
-      inlet = Inlet { shelf: shelf_index, end: end_index }
-      match shelf.design.kind {
-        :adapter => adapter_inlets[fitting(end)].push(inlet)
-        :screen => screen_inlets[jack(fitting(end), shelf.design.needs_power)].push(inlet)
-        :computer => {}
-      }
+  for at, shelf in bin.shelves {
+    if shelf.design.kind == :adapter and left[at] > 0 and is_analog_wire(shelf.design.ends) {
+      has_analog_wire = true
     }
   }
 
-  Stock {
+  var stock = Stock {
     shelves: bin.shelves,
     supply: left,
     left,
     outlets: needs.outlets,
     has_analog_wire,
     at_hand: at_hand else bin.shelves.size,
-    adapter_inlets,
-    screen_inlets,
+    adapter_inlets: List.filled(lane_count, List<Inlet>()),
+    screen_inlets: List.filled(jack_count, List<Inlet>()),
+  }
+
+  for at, shelf in bin.shelves {
+    if shelf.design.kind != :computer and stock.left[at] > 0 { stock.add_inlets(at, shelf.design) }
+  }
+
+  stock
+}
+
+fn Stock.add_inlets(edit self, shelf: Size, design: Design) {
+  for way_in, end in design.ends {
+    if design.kind == :screen {
+      inlet = Inlet { shelf, end: way_in, exits: 0 }
+      @screen_inlets[jack(fitting(end), design.needs_power)].push(inlet)
+    } else if end.can_receive() {
+      for signal in Signal.all {
+        if not carries(end.connector, signal) { continue }
+        inlet = Inlet { shelf, end: way_in, exits: @exits(shelf, way_in, signal) }
+        if inlet.exits != 0 { @adapter_inlets[lane(end, signal)].push(inlet) }
+      }
+    }
   }
 }
 
@@ -77,7 +88,7 @@ fn is_analog_wire(ends: [End]) -> Bool {
 
 // Whether a picture can leave a part by this end, as this signal. It came in by `way_in`, as
 // `given`, unless the part is a computer.
-pub fn Stock.can_pass(
+fn Stock.can_pass(
   self,
   shelf: Size,
   way_in: Size?,
@@ -95,6 +106,18 @@ pub fn Stock.can_pass(
   not are_one_end(ends, at, way_out) and (signal == given or not is_plain_wire(ends, at, way_out))
 }
 
+// Returns a bit for each lane by which such a picture can leave.
+pub fn Stock.exits(self, shelf: Size, way_in: Size?, given: Signal) -> u64 {
+  var exits: u64 = 0
+  for way_out, end in @shelves[shelf].design.ends {
+    for signal in Signal.all {
+      if @can_pass(shelf, way_in, given, way_out, signal) { exits |= u64(1) << lane(end, signal) }
+    }
+  }
+
+  exits
+}
+
 pub fn Stock.kind_of(self, shelf: Size) -> Kind { @shelves[shelf].design.kind }
 
 // Leaves out those that have nothing left.
@@ -107,9 +130,15 @@ pub fn Stock.shelves_of(self, kind: Kind) -> List<Size> {
   found
 }
 
-// Returns the ends of this fitting by which a screen or an adapter takes a picture in.
-pub fn Stock.inlets(self, wanted: Size) -> List<Inlet> {
-  @screen_inlets[jack(wanted, false)] + @screen_inlets[jack(wanted, true)] + @adapter_inlets[wanted]
+// Calls `visit` with each end by which a screen or an adapter can take a picture from this lane.
+pub fn Stock.visit_inlets(self, from: Size, visit: fn(Inlet)) {
+  for wanted in mates[from] {
+    for needs_power in [false, true] {
+      for inlet in @screen_inlets[jack(fitting_on(wanted), needs_power)] { visit(inlet) }
+    }
+
+    for inlet in @adapter_inlets[wanted] { visit(inlet) }
+  }
 }
 
 pub fn Stock.can_supply(self, route: Route) -> Bool { @first_shortage(route) is none }
@@ -155,16 +184,15 @@ pub fn Stock.cheapest_route(self, computer: Size) -> Route? {
   routes.min_by(route => route.cost())
 }
 
-// What a sweep is to assume about whether a signal goes in by an end.
-data Guess { inlet: Inlet, signal: Signal, enters: Bool }
+// What a sweep is to assume about whether the picture goes in by one lane of an end.
+data Guess { shelf: Size, end: Size, lane: Size, enters: Bool }
 
 // A sweep doesn't count parts, so it may go out along a cable, turn around in a coupler, and come
 // back along the same cable when there's only one. Or it may use one cable for each signal. A real
-// chain either goes in by such an end with that signal or doesn't, so this tries each and misses
-// none.
+// chain either goes in by that lane of that end or doesn't, so this tries each and misses none.
 fn Stock.without_reuse(self, route: Route, guesses: [Guess]) -> Route? {
   reused = @first_shortage(route) else return copy route
-  open = entries(route, reused.shelf).first_where(entry => not guesses.has(entry))
+  open = @entries(route, reused.shelf).first_where(entry => not guesses.has(entry))
     else panic("a sweep only goes in by the ends that were guessed, once those take every part")
   way_out = route.steps[0].way_out else panic("a computer has a way out")
 
@@ -182,12 +210,12 @@ fn Stock.without_reuse(self, route: Route, guesses: [Guess]) -> Route? {
 }
 
 // Returns each way in which the route goes into a part from this shelf.
-fn entries(route: Route, shelf: Size) -> List<Guess> {
+fn Stock.entries(self, route: Route, shelf: Size) -> List<Guess> {
   var found = List<Guess>()
   for at, step in route.steps {
     if step.shelf == shelf and step.way_in is some(end) {
-      inlet = Inlet { shelf, end }
-      found.push(Guess { inlet, signal: route.steps[at - 1].signal, enters: true })
+      way = lane(@shelves[shelf].design.ends[end], route.steps[at - 1].signal)
+      found.push(Guess { shelf, end, lane: way, enters: true })
     }
   }
 
@@ -197,22 +225,18 @@ fn entries(route: Route, shelf: Size) -> List<Guess> {
 // A shortest chain never goes in by the same lane twice, so entering one end rules out its rivals.
 // Without that, each cable that leads nowhere would double the number of guesses. It also takes one
 // of its shelf's parts.
-fn Stock.may_enter(self, inlet: Inlet, signal: Signal, guesses: [Guess]) -> Bool {
+fn Stock.may_enter(self, inlet: Inlet, way: Size, guesses: [Guess]) -> Bool {
   var spare = @left[inlet.shelf]
   for guess in guesses {
-    if guess.signal == signal and guess.inlet == inlet {
+    if (guess.shelf, guess.end, guess.lane) == (inlet.shelf, inlet.end, way) {
       if not guess.enters { return false }
     } else if guess.enters {
-      if guess.signal == signal and @fitting_of(guess.inlet) == @fitting_of(inlet) { return false }
-      if guess.inlet.shelf == inlet.shelf { spare -= 1 }
+      if guess.lane == way { return false }
+      if guess.shelf == inlet.shelf { spare -= 1 }
     }
   }
 
   spare > 0
-}
-
-fn Stock.fitting_of(self, inlet: Inlet) -> Size {
-  fitting(@shelves[inlet.shelf].design.ends[inlet.end])
 }
 
 // The start of a route, as its last step and the position of the trail that it extends.
@@ -251,8 +275,9 @@ fn Stock.sweep(
       break
     }
 
+    worth_reaching = lanes_above(fewest_outlets[trail.fetched], trail.outlets)
     for wanted in mates[@lane_after(trail.last)] {
-      for arrival in [jack(wanted, false), jack(wanted, true)] {
+      for arrival in [jack(fitting_on(wanted), false), jack(fitting_on(wanted), true)] {
         inlet = @screen_inlets[arrival].first_where(each => @left[each.shelf] > 0) else continue
         whole = @extend(trail, at, inlet) else continue
         edit best = arrivals.get_or_insert(arrival, whole)
@@ -260,7 +285,10 @@ fn Stock.sweep(
       }
 
       for inlet in @adapter_inlets[wanted] {
-        if not @may_enter(inlet, trail.last.signal, guesses) { continue }
+        if (inlet.exits & worth_reaching) == 0 or not @may_enter(inlet, wanted, guesses) {
+          continue
+        }
+
         entered = @extend(trail, at, inlet) else continue
         @branch_out(entered, edit trails, edit fewest_outlets)
       }
@@ -275,6 +303,16 @@ fn Stock.sweep(
     outlets: whole.outlets,
     arrival,
   })
+}
+
+// Returns a bit for each lane that has only been reached with more outlets than this, if at all.
+fn lanes_above(fewest_outlets: [Int; lane_count], outlets: Int) -> u64 {
+  var lanes: u64 = 0
+  for at, fewest in fewest_outlets {
+    if fewest > outlets { lanes |= u64(1) << at }
+  }
+
+  lanes
 }
 
 // Returns the lane by which the picture leaves a step that isn't a screen's.
