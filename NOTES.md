@@ -16,7 +16,7 @@ None.
    of an easier one.
 7. If I donate the adapters that the wishlist asks for, they complete as many desks as it said,
    provided that the waiting orders were planned first, and nothing else has changed.
-   Every one is used, and one fewer would complete fewer desks.
+   Every one is used, and one fewer would complete fewer desks. That holds in an incomplete list too.
 8. Only ADMIN_TOKEN signs in as account 1, even if a token was stored for it.
 9. No desk ships unless exactly its items passed together on the bench, even when requests come at once.
    Orders that were shipped before there were passes stay shipped.

@@ -1,4 +1,5 @@
 // The one public route. It shows adapters and counts, and nothing about a school or an item.
+import tasks
 import server/db
 import server/http { Anyone }
 import server/rate
@@ -6,11 +7,14 @@ import server/verbs { Verbs }
 import ./access { OpenOrder }
 import ./chain { Needs }
 import ./items { Item }
-import ./wishlist { Demand, Wishlist }
+import ./wishlist { Demand, Shortage, Wish, Wishlist }
 
 pub fn add_routes(edit router: http.Router<Text>) {
-  // With `:cut`, a long search goes on at a low priority, and gives way to signed-in callers.
-  router.with(http.Options { slow: :cut }, group => group.read("GET /wishlist", show_wishlist))
+  // The search is on helper threads, and stops by the clock. A limit on CPU time that ran out
+  // between two candidates would end the request with a 500, even on a route that's marked as slow.
+  router.with(http.Options { cpu: 60s, priority: :low }, group => {
+    group.read("GET /wishlist", show_wishlist)
+  })
 }
 
 // The list is worked out afresh each time, so each address may only ask so often.
@@ -27,7 +31,11 @@ fn demand_of(order: OpenOrder) -> Demand {
   Demand { needs, desks: order.desks_missing }
 }
 
+// A donor is answered within 10 s, and this leaves a second for the rest.
+const search_time = 9s
+
 fn show_wishlist(_: Anyone<Donors>, request: http.Request) -> Wishlist {
+  deadline = Clock.monotonic() + search_time
   (parts, demands) = db.snapshot(tx => {
     free = tx.all<Item>("select * from {access.free_items()} order by id")
     open =
@@ -35,5 +43,18 @@ fn show_wishlist(_: Anyone<Donors>, request: http.Request) -> Wishlist {
     (free.map(item => item.part()), open.map(order => demand_of(order)))
   })
 
-  request.compute(() => wishlist.make(parts, demands))
+  shortage = request.compute(() => Frozen.of(Shortage.of(parts, demands)))
+  var tried = List<Wish?>()
+  for candidate in shortage.candidates {
+    answer = tasks.limit_waits(deadline - Clock.monotonic(), () => {
+      request.compute(() => shortage.try_out(candidate))
+    }) catch e {
+      if Clock.monotonic() >= deadline { break }
+      fail e
+    }
+
+    tried.push(answer)
+  }
+
+  shortage.wishlist(tried)
 }

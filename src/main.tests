@@ -283,7 +283,7 @@ test "a DVI-D plug fits a DVI-I socket either way, and a DVI-I plug doesn't fit 
     expect plan_order(id) == 0
 
     cable = record(dvi_cable("dvi_d"))
-    expect anonymous().get("/wishlist").body == `{"desks_missing":0,"wishes":[]}`
+    expect anonymous().get("/wishlist").body == `{"desks_missing":0,"is_complete":true,"wishes":[]}`
     expect plan_order(id) == 1 and packed_items(id) == [1, cable, 2]
     list = packing_list(id)
     expect list.text_at("desks.0.pieces.0.joins_next_by") == "{from} socket"
@@ -325,6 +325,7 @@ test "plain wire isn't wished for, planned or used in a repair in place of a con
     record_row("hdmi* | dvi_i plug = vga plug | vga*")
     id = place(order_json(1))
     list = anonymous().get("/wishlist")
+    expect list.json_at("is_complete") == "true"
     expect list.int_at("wishes.size") == 1 and list.int_at("wishes.0.quantity") == 1
     expect list.json_at("wishes.0.ends") == json.encode(samples.row("hdmi plug > vga plug")[0].ends)
 
@@ -1153,7 +1154,7 @@ test "an order can shrink to the desks that it has, whatever their numbers, but 
 
     expect admin().delete("/orders/{id}/desks/2").status() == 204
     expect correct_order(id, order_json(2)).status() == 200 and progress(id) == (2, 2)
-    expect anonymous().get("/wishlist").body == `{"desks_missing":0,"wishes":[]}`
+    expect anonymous().get("/wishlist").body == `{"desks_missing":0,"is_complete":true,"wishes":[]}`
     expect admin().post("/orders/{id}/plan", "").body
       == `{"desks_added":0,"desks_missing":0,"gave_up":false}`
 
@@ -1564,7 +1565,7 @@ test "a donor sees what's missing, and giving it completes those desks" {
     }
 
     expect plan_order(id) == 2
-    expect anonymous().get("/wishlist").body == `{"desks_missing":0,"wishes":[]}`
+    expect anonymous().get("/wishlist").body == `{"desks_missing":0,"is_complete":true,"wishes":[]}`
   })
 }
 
@@ -1907,7 +1908,9 @@ fn Lists.compare_with_server(self) {
     .filter(order => not order.is_shipped)
     .map(order => Demand { needs: order.needs, desks: order.missing() })
 
-  expect anonymous().get("/wishlist").body == json.encode(wishlist.make(@free(), waiting))
+  shortage = wishlist.Shortage.of(@free(), waiting)
+  expect anonymous().get("/wishlist").body
+    == json.encode(shortage.wishlist(shortage.candidates.map(each => shortage.try_out(each))))
 }
 
 test "packing lists are the desks that were planned, and the wishlist is for what's left" (

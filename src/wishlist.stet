@@ -20,20 +20,36 @@ pub data Wish {
 }
 
 // The wishes are alternatives, best first, so their desks don't add up.
-pub data Wishlist is Json { desks_missing: Int, wishes: List<Wish> }
+pub data Wishlist is Json { desks_missing: Int, is_complete: Bool, wishes: List<Wish> }
 
-// The demands are served in order, and first from the parts that are already here.
-pub fn make(parts: [Part], demands: [Demand]) -> Wishlist {
+// What's left once the waiting orders have had what's here, and the adapters that might help.
+pub type Shortage { bin: Bin, unmet: List<Demand>, pub readonly candidates: List<Design> }
+
+// The demands are served in order.
+pub fn Shortage.of(parts: [Part], demands: [Demand]) -> Shortage {
   var bin = Bin.of(parts), unmet = List<Demand>()
   for demand in demands {
     desks = demand.desks - planner.fill(edit bin, demand.needs, demand.desks).desks.size
     if desks > 0 { unmet.push(Demand { ..demand, desks }) }
   }
 
-  useful = catalog.designs().filter(design => could_be_joined(design, bin))
-  var wishes = useful.filter_map(design => wish_for(design, bin, unmet))
+  candidates =
+    catalog.designs().filter(design => not unmet.is_empty() and could_be_joined(design, bin))
+  Shortage { bin, unmet, candidates }
+}
+
+// Each candidate is tried by itself, so a wish is as true however few of the others are.
+pub fn Shortage.try_out(self, candidate: Design) -> Wish? { wish_for(candidate, @bin, @unmet) }
+
+// `tried` has the answer for each candidate that there was time for.
+pub fn Shortage.wishlist(self, tried: [Wish?]) -> Wishlist {
+  var wishes = tried.filter_map(answer => copy answer)
   wishes.sort_by(wish => (-wish.desks, wish.quantity, wish.needs_power))
-  Wishlist { desks_missing: unmet.sum(demand => demand.desks), wishes }
+  Wishlist {
+    desks_missing: @unmet.sum(demand => demand.desks),
+    is_complete: tried.size == @candidates.size,
+    wishes,
+  }
 }
 
 // This only saves time, by ruling out an adapter that doesn't have two ends which fit something.

@@ -8,6 +8,12 @@ import ./samples {
   unpowered, wxga, xga,
 }
 
+// Returns the list once this many candidates have been tried, or all of them.
+fn make(parts: [Part], demands: [Demand], most: Size = Size.max_items()) -> Wishlist {
+  shortage = Shortage.of(parts, demands)
+  shortage.wishlist(shortage.candidates.first_items(most).map(each => shortage.try_out(each)))
+}
+
 fn wishes(parts: [Part], needs: Needs = modest) -> List<Wish> {
   make(numbered(parts), [Demand { needs, desks: 9 }]).wishes
 }
@@ -52,19 +58,19 @@ test "a converter that needs power isn't asked for if the desk has no outlet for
 
 test "nothing is asked for if no order waits, or the bin can fill it, or screens are short" {
   parts = numbered([computer([:vga]), computer([:vga]), cable(:vga, :vga), screen([:vga])])
-  expect make(parts, []) == Wishlist { desks_missing: 0, wishes: [] }
+  expect make(parts, []) == Wishlist { desks_missing: 0, is_complete: true, wishes: [] }
   expect make(parts, [Demand { needs: modest, desks: 1 }])
-    == Wishlist { desks_missing: 0, wishes: [] }
+    == Wishlist { desks_missing: 0, is_complete: true, wishes: [] }
   expect make(parts, [Demand { needs: modest, desks: 2 }])
-    == Wishlist { desks_missing: 1, wishes: [] }
+    == Wishlist { desks_missing: 1, is_complete: true, wishes: [] }
 }
 
 test "nothing is asked for if rerouting would fill the order" {
   var parts = numbered(samples.office_pallet())
   var demands: List<Demand> = [Demand { needs: modest, desks: 5 }]
-  expect make(parts, demands) == Wishlist { desks_missing: 0, wishes: [] }
+  expect make(parts, demands) == Wishlist { desks_missing: 0, is_complete: true, wishes: [] }
   expect serve(edit parts, edit demands) == [5]
-  expect make(parts, demands) == Wishlist { desks_missing: 0, wishes: [] }
+  expect make(parts, demands) == Wishlist { desks_missing: 0, is_complete: true, wishes: [] }
 }
 
 test "whatever a computer and a screen have, some adapter is asked for that joins them" {
@@ -230,6 +236,18 @@ test "each wish comes true, and asks for no more and no better than its desks ne
       expect donate(parts, demands, gift, wish.quantity - 1).desks < wish.desks
     }
   }
+}
+
+test "a list that's cut short says so, and has the whole list's count and some of its wishes" (
+  seed: u64,
+) {
+  var rng = random.new(seed)
+  parts = samples.random_office(edit rng, desks: 8, is_plain: false)
+  demands = [Demand { needs: samples.random_needs(edit rng), desks: 9 }]
+  (whole, count) = (make(parts, demands), Shortage.of(parts, demands).candidates.size)
+  list = make(parts, demands, most: rng.below(count))
+  expect whole.is_complete and not list.is_complete and list.desks_missing == whole.desks_missing
+  expect list.wishes == whole.wishes.filter(wish => list.wishes.has(wish))
 }
 
 test "each adapter that would complete a desk is listed, and none would beat the first" (

@@ -76,7 +76,13 @@ def run(pool):
         place(150, rng.choice(RESOLUTIONS[:4]), rng.choice([None, 2, 3]))
     seconds, wishlist = min((timed("GET", "/wishlist") for _ in range(3)), key=lambda pair: pair[0])
     print(f"a wishlist of {len(wishlist['wishes'])} wishes took {seconds:.2f} s")
-    assert wishlist["wishes"] and seconds < 3
+    assert wishlist["wishes"] and wishlist["is_complete"] and seconds < 3
+
+    # Donors who ask at once share the time, and each gets a true list.
+    for seconds, each in pool.map(lambda _: timed("GET", "/wishlist"), range(24)):
+        assert each == wishlist or (seconds > 8 and not each["is_complete"])
+        assert each["desks_missing"] == wishlist["desks_missing"]
+        assert all(wish in wishlist["wishes"] for wish in each["wishes"])
 
 
 main(run)

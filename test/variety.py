@@ -37,8 +37,8 @@ def check_wishlist(pool, resolutions, donated):
     start = time.monotonic()
     wishlist = call("GET", "/wishlist")
     seconds, wishes = time.monotonic() - start, wishlist["wishes"]
-    print(f"a wishlist of {len(wishes)} wishes took {seconds:.2f} s")
-    assert seconds < 10 and wishlist["is_complete"] in (True, False)
+    print(f"a wishlist of {len(wishes)} wishes took {seconds:.2f} s, and is_complete is {wishlist['is_complete']}")
+    assert seconds < 10 and (wishlist["is_complete"] or seconds > 8)
     assert [wish["desks"] for wish in wishes] == sorted((wish["desks"] for wish in wishes), reverse=True)
     assert sum(plan["desks_missing"] for plan in plan_all(orders)) == wishlist["desks_missing"]
 

@@ -149,6 +149,7 @@ def run(pool):
     added += sum(map(plan, orders))
     assert wishlist["desks_missing"] == sum(order["desks_wanted"] for order in orders) - added
 
+    assert wishlist["is_complete"]
     wish = wishlist["wishes"][0]
     gift = {name: wish[name] for name in ["ends", "resolution", "needs_power"]}
     items |= record([{"kind": "adapter", "label": "A gift", **gift}] * wish["quantity"])
