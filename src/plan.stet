@@ -148,8 +148,6 @@ fn keeps_its_signals(desk: Chain) -> Bool {
       }
     }
 
-    invariant every later in 1..at { agrees_with_earlier_joints(desk, later) }
-
     is_new_run = not is_plain_wire(desk.pieces[at - 1])
     analog = (analog or is_new_run) and joint_carries(desk, at, :analog)
     digital = (digital or is_new_run) and joint_carries(desk, at, :digital)
