@@ -1,62 +1,27 @@
 // These tests run the real server beside an empty database, on a simulated network and clock.
 import json
-import keys { FakeKeys }
 import random
 import sql
 import tasks
 import server/access_test { Customer }
-import server/db { Schema }
-import server/scenarios {
-  Reply, TestClient, anonymous, as_user, becomes_true, day, kill, start, wait,
-}
+import server/scenarios { TestClient, anonymous, start, wait }
 import server/test_db
 import server/two_worlds
 import ./chain { Chain, Needs }
-import ./hardware { End, Kind, Part, Resolution }
+import ./hardware { End, Part, Resolution }
 import ./plan
 import ./samples { cable, computer, converter, screen }
 import ./wishlist { Demand }
-
-with scenarios
-
-const admin_token: Str = "the admin's token for tests"
-
-// The test database accepts any client, so its password is empty.
-with Keys, KeyChecks =
-  FakeKeys.with_keys([("DATABASE_URL", "".bytes), ("ADMIN_TOKEN", admin_token.bytes)])
-
-fn with_server(scene: fn()) { test_db.run(main, database.Migrations.steps, scene) }
-
-fn with_token(name: Str, token: Str) -> TestClient {
-  as_user(name).with_header("authorization", "Bearer {token}")
+import ./scenes/api {
+  ShownRepair, add_account, admin, correct_order, desk_numbers, fail_desk, ids_at, item_json,
+  listed_items, mark, order_json, packed_items, packing_list, part_json, pass_desk, pass_every_desk,
+  piece_fields, place, plan_desk_of, plan_order, progress, record, record_part, record_row,
+  record_vga_sets, refusal, renamed, repair_of, ship, vga_cable, vga_computer, vga_screen,
+  with_token,
 }
+import ./scenes/server { with_server }
 
-fn admin() -> TestClient { with_token("admin", admin_token) }
-
-fn add_account(name: Str, role: Role) -> TestClient {
-  body = json.object().text("name", name).text("role", role.name).finish()
-  id = admin().post("/accounts", body).int_at("id")
-  with_token(name, admin().post("/accounts/{id}/token", "").text_at("token"))
-}
-
-// Each end is a connector, a gender and a direction, as in "vga plug both".
-fn item_json(kind: Kind, label: Str, ends: [Str], resolution: Str = "1920x1080") -> Text {
-  objects = ends.map(end => {
-    words = end.words().list()
-    json.object()
-      .text("connector", words[0])
-      .text("gender", words[1])
-      .text("direction", words[2])
-      .finish()
-  })
-
-  """
-    \{"kind":"{kind.name}","label":"{label}","ends":[{objects.join(",")}],
-    "resolution":"{resolution}","needs_power":{kind != :adapter}}
-    """
-}
-
-fn vga_computer() -> Text { item_json(:computer, "Tower", ["vga socket output"]) }
+with main
 
 test "only staff hand out tokens, and a new token ends the last one" {
   with_server(() => {
@@ -160,15 +125,6 @@ test "an item that makes no sense is refused" {
   })
 }
 
-fn order_json(desks: Int, min_resolution: Str = "1024x768", outlets: Int? = none) -> Text {
-  json.object()
-    .text("school", "Gulu Primary")
-    .int("desks_wanted", desks)
-    .text("min_resolution", min_resolution)
-    .put("outlets_per_desk", outlets)
-    .finish()
-}
-
 test "a technician places an order, and a volunteer can only read it" {
   with_server(() => {
     (tom, val) = (add_account("tom", :technician), add_account("val", :volunteer))
@@ -181,40 +137,6 @@ test "a technician places an order, and a volunteer can only read it" {
     expect val.get("/orders").text_at("items.0.school") == "Gulu Primary"
     expect val.get("/orders/{id + 1}").status() == 404
   })
-}
-
-fn record(body: Str) -> Int { admin().post("/items", body).int_at("id") }
-fn place(body: Str) -> Int { admin().post("/orders", body).int_at("id") }
-fn plan_order(id: Int) -> Int { admin().post("/orders/{id}/plan", "").int_at("desks_added") }
-fn packing_list(id: Int) -> Reply { admin().get("/orders/{id}/packing-list") }
-
-fn vga_screen() -> Text { item_json(:screen, "Monitor", ["vga socket input"]) }
-
-fn vga_cable() -> Text {
-  item_json(:adapter, "VGA cable", ["vga plug both", "vga plug both"])
-}
-
-fn record_vga_sets(count: Int) {
-  for _ in 0..count {
-    for body in [vga_computer(), vga_cable(), vga_screen()] { _ = record(body) }
-  }
-}
-
-fn items_of(reply: Reply, desk: Str) -> List<Int> {
-  pieces = "{desk}.pieces"
-  List.filled_by(reply.int_at("{pieces}.size"), at => reply.int_at("{pieces}.{at}.item_id"))
-}
-
-fn packed_items(order_id: Int) -> List<Int> {
-  list = packing_list(order_id)
-  List
-    .filled_by(list.int_at("desks.size"), at => items_of(list, "desks.{at}"))
-    .flat_map(ids => copy ids)
-}
-
-fn desk_numbers(order_id: Int) -> List<Int> {
-  list = packing_list(order_id)
-  List.filled_by(list.int_at("desks.size"), at => list.int_at("desks.{at}.number"))
 }
 
 test "a packing list says what to join to what, and how good the picture is" {
@@ -314,10 +236,6 @@ test "a DVI-I socket that's recorded as two ends takes either plug, but not both
     expect plan_order(next) == 1 and packed_items(next) == [6, 8, 7]
     expect packing_list(next).text_at("desks.0.pieces.1.joins_next_by") == "dvi_d socket"
   })
-}
-
-fn record_row(row: Str) {
-  for part in samples.row(row) { _ = record_part(part) }
 }
 
 test "plain wire isn't wished for, planned or used in a repair in place of a converter" {
@@ -492,15 +410,6 @@ test "an item can be corrected or thrown away, unless it's on a desk" {
     expect val.get("/items/5").text_at("item.kind") == "screen"
     expect val.delete("/items/5").status() == 204 and val.delete("/items/5").status() == 404
   })
-}
-
-fn mark(id: Int, is_broken: Bool, by: TestClient = admin()) -> Reply {
-  by.put("/items/{id}/condition", json.object().put("is_broken", is_broken).finish())
-}
-
-fn listed_items(filter: Str) -> List<Int> {
-  list = admin().get("/items?{filter}")
-  List.filled_by(list.int_at("items.size"), at => list.int_at("items.{at}.item.id"))
 }
 
 test "a broken item isn't free, so plans and the wishlist do without it until it's mended" {
@@ -722,20 +631,6 @@ test "a canceled order's items go back in the bin, and a shipped order's never d
   })
 }
 
-fn pass_desk(order_id: Int, number: Int, items: [Int], by: TestClient = admin()) -> Reply {
-  by.post("/orders/{order_id}/desks/{number}/pass", json.object().put("items", items).finish())
-}
-
-fn pass_every_desk(order_id: Int) {
-  list = packing_list(order_id)
-  for at in 0..list.int_at("desks.size") {
-    number = list.int_at("desks.{at}.number")
-    expect pass_desk(order_id, number, items_of(list, "desks.{at}")).status() == 200
-  }
-}
-
-fn refusal(reply: Reply) -> (Int, Text) { (reply.status(), reply.text_at("code")) }
-
 test "a desk passes once, with exactly its items in any order" {
   with_server(() => {
     record_vga_sets(3)
@@ -808,16 +703,6 @@ test "the database itself refuses a pass that isn't for exactly its desk's items
   })
 }
 
-fn ship(order_id: Int) -> Reply { admin().post("/orders/{order_id}/ship", "") }
-
-// Returns `desks_planned` and `desks_passed`, which every route has to agree on.
-fn progress(order_id: Int) -> (Int, Int) {
-  order = admin().get("/orders/{order_id}")
-  expect packing_list(order_id).json_at("order") == order.body
-  expect admin().get("/orders").body.contains(order.body)
-  (order.int_at("desks_planned"), order.int_at("desks_passed"))
-}
-
 test "an order ships, even short, once every desk that it has has passed" {
   with_server(() => {
     record_vga_sets(2)
@@ -871,35 +756,6 @@ test "desks from before there were passes haven't passed, and shipped orders sta
     pass_every_desk(2)
     expect ship(2).status() == 200
   })
-}
-
-fn fail_desk(order_id: Int, number: Int, broken: [Int], by: TestClient = admin()) -> Reply {
-  by.post("/orders/{order_id}/desks/{number}/fail", json.object().put("broken", broken).finish())
-}
-
-data ShownRepair { desk: List<Int>?, taken: List<Int> = [], returned: List<Int> = [] }
-
-fn ids_at(reply: Reply, path: Str) -> List<Int> {
-  List.filled_by(reply.int_at("{path}.size"), at => reply.int_at("{path}.{at}"))
-}
-
-fn repair_of(order_id: Int, broken: [Int], number: Int = 1) -> ShownRepair {
-  reply = fail_desk(order_id, number, broken)
-  ShownRepair {
-    desk: if reply.json_at("desk") == "null" { none } else { items_of(reply, "desk") },
-    taken: ids_at(reply, "take_from_bin"),
-    returned: ids_at(reply, "return_to_bin"),
-  }
-}
-
-fn record_part(part: Part) -> Int { record(part_json(part)) }
-
-// Returns the id of an order of one desk, which is made of these.
-fn plan_desk_of(parts: [Part]) -> Int {
-  for part in parts { _ = record_part(part) }
-  id = place(order_json(1))
-  expect plan_order(id) == 1
-  id
 }
 
 test "a dead cable is replaced and never planned again, until its mark is cleared" {
@@ -1093,12 +949,6 @@ test "whatever fails, a repair is saved whole or not at all, and a retry gets it
   })
 }
 
-fn correct_order(id: Int, body: Str, by: TestClient = admin()) -> Reply {
-  by.put("/orders/{id}", body)
-}
-
-fn renamed(body: Str) -> Text { body.replace("Gulu Primary", "Lira Girls' School") }
-
 test "a school's name is corrected, and its desks keep their items and passes" {
   with_server(() => {
     record_vga_sets(2)
@@ -1248,13 +1098,6 @@ test "desks that fall short of their order stay, but new and repaired ones meet 
     wide = record(vga_screen())
     expect repair_of(id, [2]) == ShownRepair { desk: [1, 8, wide], taken: [8, wide], returned: [3] }
     expect pass_desk(id, 1, [1, 8, wide]).status() == 200 and ship(id).int_at("desks_passed") == 2
-  })
-}
-
-fn piece_fields(order_id: Int, field: Str) -> List<Text> {
-  list = packing_list(order_id)
-  List.filled_by(list.int_at("desks.0.pieces.size"), at => {
-    list.json_at("desks.0.pieces.{at}.{field}")
   })
 }
 
@@ -1654,16 +1497,6 @@ fn Lists.is_on_a_desk(self, id: Int) -> Bool {
 
 fn Lists.free(self) -> List<Part> {
   @parts.filter(part => not @is_on_a_desk(part.id) and not @broken.has(part.id))
-}
-
-fn part_json(part: Part) -> Text {
-  json.object()
-    .text("kind", part.kind.name)
-    .text("label", "Donated")
-    .put("ends", part.ends)
-    .text("resolution", "{part.resolution}")
-    .put("needs_power", part.needs_power)
-    .finish()
 }
 
 fn Lists.donate(edit self, parts: [Part]) {

@@ -1,0 +1,7 @@
+// Runs the real server beside an empty database, on a simulated network and clock.
+import server/db { Schema }
+import server/test_db
+import ../database
+import ../main
+
+pub fn with_server(scene: fn()) { test_db.run(main.main, database.Migrations.steps, scene) }
