@@ -8,16 +8,18 @@ import server/scenarios { TestClient, anonymous, start, wait }
 import server/test_db
 import server/two_worlds
 import ./chain { Chain, Needs }
-import ./hardware { End, Part, Resolution }
+import ./hardware { Connector, Direction, End, Part, Resolution }
 import ./plan
-import ./samples { cable, computer, converter, screen }
+import ./samples {
+  adapter, cable, computer, converter, coupler, hd, one_way_cable, plug, powered, rated, screen,
+  socket, sxga, vga_set, wxga, xga,
+}
 import ./wishlist { Demand }
 import ./scenes/api {
   ShownRepair, add_account, admin, correct_order, desk_numbers, fail_desk, ids_at, item_json,
-  listed_items, mark, order_json, packed_items, packing_list, part_json, pass_desk, pass_every_desk,
-  piece_fields, place, plan_desk_of, plan_order, progress, record, record_part, record_row,
-  record_vga_sets, refusal, renamed, repair_of, ship, vga_cable, vga_computer, vga_screen,
-  with_token,
+  listed_items, mark, order_json, packed_items, packing_list, pass_desk, pass_every_desk,
+  piece_fields, place, plan_desk_of, plan_order, progress, record, record_all, record_vga_sets,
+  refusal, renamed, repair_of, ship, with_token,
 }
 import ./scenes/server { with_server }
 
@@ -26,11 +28,11 @@ with main
 test "only staff hand out tokens, and a new token ends the last one" {
   with_server(() => {
     ann = add_account("ann", :technician)
-    expect ann.post("/items", vga_computer()).status() == 201
-    expect anonymous().post("/items", vga_computer()).status() == 401
+    expect ann.post("/items", item_json(computer([:vga]))).status() == 201
+    expect anonymous().post("/items", item_json(computer([:vga]))).status() == 401
     expect ann.post("/accounts/2/token", "").status() == 403
     expect admin().post("/accounts/2/token", "").status() == 201
-    expect ann.post("/items", vga_computer()).status() == 401
+    expect ann.post("/items", item_json(computer([:vga]))).status() == 401
   })
 }
 
@@ -104,7 +106,7 @@ test "whatever tokens were asked for, new ones and a new ADMIN_TOKEN end them al
 
 test "a volunteer records an item" {
   with_server(() => {
-    body = item_json(:adapter, "Converter", ["hdmi plug input", "vga socket output"], "1280x720")
+    body = item_json(rated(converter(:hdmi, :vga), hd), "Converter")
     item = add_account("ann", :volunteer).post("/items", body)
     expect item.text_at("label") == "Converter" and item.text_at("resolution") == "1280x720"
     expect item.json_at("ends.1") == `{"connector":"vga","gender":"socket","direction":"output"}`
@@ -114,11 +116,11 @@ test "a volunteer records an item" {
 test "an item that makes no sense is refused" {
   with_server(() => {
     for body in [
-      item_json(:computer, "Backward", ["vga socket input"]),
-      item_json(:adapter, "Half a cable", ["vga plug both"]),
-      item_json(:screen, "Misspelled", ["hmdi socket input"]),
-      item_json(:screen, "Vague", ["hdmi socket input"], "HD"),
-      item_json(:screen, "", ["hdmi socket input"]),
+      item_json(samples.part(:computer, [socket(:vga, :input)])),
+      item_json(adapter([plug(:vga, :both)])),
+      item_json(screen([:hdmi])).replace("hdmi", "hmdi"),
+      item_json(screen([:hdmi])).replace("1920x1080", "HD"),
+      item_json(screen([:hdmi]), label: ""),
     ] {
       expect admin().post("/items", body).status() == 400
     }
@@ -141,12 +143,10 @@ test "a technician places an order, and a volunteer can only read it" {
 
 test "a packing list says what to join to what, and how good the picture is" {
   with_server(() => {
-    _ = record(vga_screen())
-    _ = record(vga_cable())
-    _ = record(
-      item_json(:adapter, "Converter", ["vga socket output", "hdmi plug input"], "1366x768")
-    )
-    _ = record(item_json(:computer, "Laptop", ["usb_c socket output", "hdmi socket output"]))
+    _ = record(screen([:vga]), "Monitor")
+    _ = record(cable(:vga, :vga), "VGA cable")
+    _ = record(rated(adapter([socket(:vga, :output), plug(:hdmi, :input)]), wxga), "Converter")
+    _ = record(computer([:usb_c, :hdmi]), "Laptop")
     expect plan_order(place(order_json(1, "1920x1080"))) == 0
     expect plan_order(place(order_json(1, outlets: 1))) == 0
 
@@ -168,86 +168,74 @@ test "a packing list says what to join to what, and how good the picture is" {
 
 test "a packing list says which cables only work one way" {
   with_server(() => {
-    (way_in, way_out, shown) = each(("input", "output", "true"), ("both", "both", "false"))
-    _ = record(item_json(:adapter, "HDMI cable", ["hdmi plug {way_in}", "hdmi plug {way_out}"]))
-    id = plan_desk_of([computer([:hdmi]), screen([:hdmi])])
+    (lead, shown) = each((one_way_cable(:hdmi, :hdmi), "true"), (cable(:hdmi, :hdmi), "false"))
+    id = plan_desk_of([lead, computer([:hdmi]), screen([:hdmi])])
     expect piece_fields(id, "is_one_way") == ["false", shown, "false"]
   })
 }
 
 test "a piece is listed as one-way just if it would go dark when it's turned around" {
   with_server(() => {
-    (near, far) = (each("input", "both"), each("output", "both"))
-    unused = each("input", "both")
-    _ = record(item_json(:adapter, "Hub", [
-      "usb_c plug {unused}",
-      "hdmi plug {far}",
-      "vga plug {near}",
-    ]))
+    (near, far) = (each<Direction>(:input, :both), each<Direction>(:output, :both))
+    unused = each<Direction>(:input, :both)
+    hub = adapter([plug(:usb_c, unused), plug(:hdmi, far), plug(:vga, near)])
 
-    id = plan_desk_of([computer([:vga]), screen([:hdmi])])
-    works_turned = far != "output" and near != "input"
+    id = plan_desk_of([hub, computer([:vga]), screen([:hdmi])])
+    works_turned = far != :output and near != :input
     expect piece_fields(id, "is_one_way") == ["false", "{not works_turned}", "false"]
   })
 }
 
-fn dvi_cable(connector: Str) -> Text {
-  item_json(:adapter, "DVI cable", ["{connector} plug both", "{connector} plug both"])
-}
-
 test "a DVI-D plug fits a DVI-I socket either way, and a DVI-I plug doesn't fit a DVI-D one" {
   with_server(() => {
-    (from, to) = each(("dvi_i", "dvi_d"), ("dvi_d", "dvi_i"))
-    _ = record(item_json(:computer, "Tower", ["{from} socket output"]))
-    _ = record(item_json(:screen, "Monitor", ["{to} socket input"]))
-    _ = record(dvi_cable("dvi_i"))
+    (from, to) = each<(Connector, Connector)>((:dvi_i, :dvi_d), (:dvi_d, :dvi_i))
+    record_all([computer([from]), screen([to]), cable(:dvi_i, :dvi_i)])
     id = place(order_json(1))
     expect plan_order(id) == 0
 
-    cable = record(dvi_cable("dvi_d"))
+    lead = record(cable(:dvi_d, :dvi_d))
     expect anonymous().get("/wishlist").body == `{"desks_missing":0,"is_complete":true,"wishes":[]}`
-    expect plan_order(id) == 1 and packed_items(id) == [1, cable, 2]
+    expect plan_order(id) == 1 and packed_items(id) == [1, lead, 2]
     list = packing_list(id)
-    expect list.text_at("desks.0.pieces.0.joins_next_by") == "{from} socket"
+    expect list.text_at("desks.0.pieces.0.joins_next_by") == "{from.name} socket"
     expect list.text_at("desks.0.pieces.1.joins_previous_by") == "dvi_d plug"
     expect list.text_at("desks.0.pieces.1.joins_next_by") == "dvi_d plug"
-    expect list.text_at("desks.0.pieces.2.joins_previous_by") == "{to} socket"
+    expect list.text_at("desks.0.pieces.2.joins_previous_by") == "{to.name} socket"
   })
 }
 
 test "a DVI-I socket that's recorded as two ends takes either plug, but not both at once" {
   with_server(() => {
-    _ = record(item_json(:computer, "Tower", ["dvi_i plug output"]))
-    _ = record(item_json(:screen, "Monitor", ["dvi_d plug input"]))
-    ends = ["hdmi plug both", "dvi_i socket both", "dvi_d socket both"]
-    _ = record(item_json(:adapter, "HDMI to DVI-I", ends))
+    monitor = samples.part(:screen, [plug(:dvi_d, :input)])
+    hdmi_to_dvi = adapter([plug(:hdmi, :both), socket(:dvi_i, :both), socket(:dvi_d, :both)])
+    record_all([samples.part(:computer, [plug(:dvi_i, :output)]), monitor, hdmi_to_dvi])
     id = place(order_json(1))
     expect plan_order(id) == 0
 
-    _ = record(item_json(:adapter, "Coupler", ["hdmi socket both", "hdmi socket both"]))
+    _ = record(coupler(:hdmi))
     expect plan_order(id) == 0
-    _ = record(item_json(:adapter, "HDMI to DVI-I", ends))
+    _ = record(hdmi_to_dvi)
     expect plan_order(id) == 1 and packed_items(id) == [1, 3, 4, 5, 2]
 
-    _ = record(item_json(:computer, "Laptop", ["hdmi socket output"]))
-    _ = record(item_json(:screen, "Monitor", ["dvi_d plug input"]))
-    _ = record(item_json(:adapter, "HDMI to DVI-I", ends))
+    record_all([computer([:hdmi]), monitor, hdmi_to_dvi])
     next = place(order_json(1))
     expect plan_order(next) == 1 and packed_items(next) == [6, 8, 7]
     expect packing_list(next).text_at("desks.0.pieces.1.joins_next_by") == "dvi_d socket"
   })
 }
 
+fn hdmi_to_dvi_i() -> Part { adapter([plug(:hdmi, :both), socket(:dvi_i, :both)]) }
+
 test "plain wire isn't wished for, planned or used in a repair in place of a converter" {
   with_server(() => {
-    record_row("hdmi* | dvi_i plug = vga plug | vga*")
+    record_all([computer([:hdmi]), cable(:dvi_i, :vga), screen([:vga])])
     id = place(order_json(1))
     list = anonymous().get("/wishlist")
     expect list.json_at("is_complete") == "true"
     expect list.int_at("wishes.size") == 1 and list.int_at("wishes.0.quantity") == 1
-    expect list.json_at("wishes.0.ends") == json.encode(samples.row("hdmi plug > vga plug")[0].ends)
+    expect list.json_at("wishes.0.ends") == json.encode(one_way_cable(:hdmi, :vga).ends)
 
-    record_row("hdmi plug = dvi_i socket | vga plug = vga plug | hdmi plug > vga socket*")
+    record_all([hdmi_to_dvi_i(), cable(:vga, :vga), powered(converter(:hdmi, :vga))])
     expect plan_order(id) == 1 and packed_items(id) == [1, 6, 5, 3]
     expect packing_list(id).int_at("desks.0.outlets") == 3
     expect repair_of(id, [6]) == ShownRepair { desk: none, returned: [1, 3, 5] }
@@ -256,7 +244,7 @@ test "plain wire isn't wished for, planned or used in a repair in place of a con
 
 test "a dark desk that's already saved is listed, passed, shipped and failed, but not made again" {
   with_server(() => {
-    record_row("hdmi* | hdmi plug = dvi_i socket | dvi_i plug = vga plug | vga*")
+    record_all([computer([:hdmi]), hdmi_to_dvi_i(), cable(:dvi_i, :vga), screen([:vga])])
     id = place(order_json(1))
     with db.Pool = db.new_pool(), db.Db = test_db.of_scene() {
       _ = db.transaction(tx => tx.execute("""
@@ -270,7 +258,7 @@ test "a dark desk that's already saved is listed, passed, shipped and failed, bu
     match each(Action.ship, :repair, :take_apart) {
       :ship => { expect ship(id).status() == 200 }
       :repair => {
-        spare = record_part(screen([:vga]))
+        spare = record(screen([:vga]))
         expect repair_of(id, [4]) == ShownRepair { desk: none, returned: [1, 2, 3] }
         expect listed_items("is_free=true") == [1, 2, 3, spare]
       }
@@ -283,14 +271,17 @@ test "a dark desk that's already saved is listed, passed, shipped and failed, bu
   })
 }
 
+fn wide_screen() -> Part {
+  rated(screen([:vga]), Resolution { width: 1600, height: 900 })
+}
+
 test "a screen has to be as wide as the order asks, however many pixels it has" {
   with_server(() => {
-    _ = (record(vga_computer()), record(vga_cable()))
-    _ = record(item_json(:screen, "Square", ["vga socket input"], "1280x1024"))
+    record_all([computer([:vga]), cable(:vga, :vga), rated(screen([:vga]), sxga)])
     id = place(order_json(1, "1366x768"))
     expect plan_order(id) == 0
 
-    wide = record(item_json(:screen, "Wide", ["vga socket input"], "1600x900"))
+    wide = record(wide_screen())
     expect plan_order(id) == 1 and packed_items(id) == [1, 2, wide]
     expect packing_list(id).text_at("desks.0.resolution") == "1600x900"
   })
@@ -298,16 +289,14 @@ test "a screen has to be as wide as the order asks, however many pixels it has" 
 
 test "a screen has to be as tall as the order asks, however many pixels it has" {
   with_server(() => {
-    _ = (record(vga_computer()), record(vga_cable()))
-    _ = record(item_json(:screen, "Wide", ["vga socket input"], "1600x900"))
+    record_all([computer([:vga]), cable(:vga, :vga), wide_screen()])
     expect plan_order(place(order_json(1, "1280x1024"))) == 0
   })
 }
 
 test "a desk that was saved with too narrow a screen is still listed and shipped" {
   with_server(() => {
-    _ = (record(vga_computer()), record(vga_cable()))
-    _ = record(item_json(:screen, "Square", ["vga socket input"], "1280x1024"))
+    record_all([computer([:vga]), cable(:vga, :vga), rated(screen([:vga]), sxga)])
     id = place(order_json(1, "1366x768"))
     with db.Pool = db.new_pool(), db.Db = test_db.of_scene() {
       _ = db.transaction(tx => tx.execute("""
@@ -334,7 +323,7 @@ test "planning again fills only the desks that are missing" {
 
 test "ten desks that are in the bin are all found, though they compete for parts and outlets" {
   with_server(() => {
-    for row in samples.tangled_desks { record_row(row) }
+    record_all(samples.tangled_desks())
     id = place(order_json(10, outlets: 2))
     expect anonymous().get("/wishlist").int_at("desks_missing") == 0
     expect admin().post("/orders/{id}/plan", "").body
@@ -347,7 +336,7 @@ test "a plan says so if it can't tell whether a missing desk could be made" {
   with_server(() => {
     var rng = random.new(2)  // Most such bins are too tangled to settle, and this is one.
     for part in samples.complete_desks(edit rng, desks: 40, outlets: 2) {
-      if part.kind != :adapter or rng.below(12) > 0 { _ = record_part(part) }
+      if part.kind != :adapter or rng.below(12) > 0 { _ = record(part) }
     }
 
     id = place(order_json(40, outlets: 2))
@@ -403,10 +392,10 @@ test "an item can be corrected or thrown away, unless it's on a desk" {
     _ = plan_order(place(order_json(1)))
 
     val = add_account("val", :volunteer)
-    expect val.put("/items/2", vga_screen()).status() == 409
+    expect val.put("/items/2", item_json(screen([:vga]))).status() == 409
       and val.delete("/items/2").status() == 409
-    expect val.put("/items/5", item_json(:screen, "No ends", [])).status() == 400
-    expect val.put("/items/5", vga_screen()).status() == 200
+    expect val.put("/items/5", item_json(screen([]))).status() == 400
+    expect val.put("/items/5", item_json(screen([:vga]))).status() == 200
     expect val.get("/items/5").text_at("item.kind") == "screen"
     expect val.delete("/items/5").status() == 204 and val.delete("/items/5").status() == 404
   })
@@ -414,7 +403,7 @@ test "an item can be corrected or thrown away, unless it's on a desk" {
 
 test "a broken item isn't free, so plans and the wishlist do without it until it's mended" {
   with_server(() => {
-    record_vga_sets(1)
+    _ = (record(computer([:vga])), record(cable(:vga, :vga), "VGA cable"), record(screen([:vga])))
     (id, val) = (place(order_json(1)), add_account("val", :volunteer))
     expect val.get("/items/2").json_at("item.is_broken") == "false"
 
@@ -432,11 +421,11 @@ test "a broken item isn't free, so plans and the wishlist do without it until it
 
 test "a broken item stays broken when it's corrected, and can be thrown away" {
   with_server(() => {
-    id = record(vga_cable())
+    id = record(cable(:vga, :vga))
     expect mark(id, true, by: anonymous()).status() == 401 and mark(id + 1, true).status() == 404
     expect admin().put("/items/{id}/condition", `{}`).status() == 400
     expect mark(id, true).status() == 200
-    expect admin().put("/items/{id}", vga_screen()).json_at("is_broken") == "true"
+    expect admin().put("/items/{id}", item_json(screen([:vga]))).json_at("is_broken") == "true"
     expect admin().delete("/items/{id}").status() == 204
   })
 }
@@ -480,7 +469,7 @@ test "an item that changes during planning is either packed as it was, or not at
       if is_discarded {
         admin().delete("/items/2").status()
       } else {
-        admin().put("/items/2", vga_screen()).status()
+        admin().put("/items/2", item_json(screen([:vga]))).status()
       }
     }))
 
@@ -516,7 +505,7 @@ test "the database itself refuses too few outlets for a desk, and any change to 
     expect plan_order(open) == 1 and plan_order(shipped) == 1
     pass_every_desk(shipped)
     expect admin().post("/orders/{shipped}/ship", "").status() == 200
-    spare = record(vga_computer())
+    spare = record(computer([:vga]))
 
     with db.Pool = db.new_pool(), db.Db = test_db.of_scene() {
       expect db.transaction(
@@ -577,7 +566,7 @@ test "a desk with a broken part is taken apart, and planned again under its numb
     expect admin().delete("/items/2").status() == 204
     expect plan_order(id) == 0 and packed_items(id) == [4, 5, 6]
 
-    spare = record(vga_cable())
+    spare = record(cable(:vga, :vga))
     expect plan_order(id) == 1 and packed_items(id) == [1, spare, 3, 4, 5, 6]
   })
 }
@@ -784,7 +773,7 @@ fn converted_desk() -> List<Part> {
 test "a repair keeps the desk's computer for as long as it can be connected" {
   with_server(() => {
     id = plan_desk_of(converted_desk())
-    (tower, spare) = (record_part(computer([:vga])), record_part(converter(:hdmi, :vga)))
+    (tower, spare) = (record(computer([:vga])), record(converter(:hdmi, :vga)))
     expect repair_of(id, [2]) == ShownRepair { desk: [1, spare, 3, 4], taken: [spare] }
     expect repair_of(id, [spare])
       == ShownRepair { desk: [tower, 3, 4], taken: [tower], returned: [1] }
@@ -794,8 +783,8 @@ test "a repair keeps the desk's computer for as long as it can be connected" {
 test "a repair takes the fewest items from the bin, even if that makes a longer chain" {
   with_server(() => {
     id = plan_desk_of(converted_desk())
-    (hdmi, monitor) = (record_part(cable(:hdmi, :hdmi)), record_part(screen([:hdmi])))
-    spare = record_part(cable(:vga, :vga))
+    (hdmi, monitor) = (record(cable(:hdmi, :hdmi)), record(screen([:hdmi])))
+    spare = record(cable(:vga, :vga))
     expect repair_of(id, [3]) == ShownRepair { desk: [1, 2, spare, 4], taken: [spare] }
     expect repair_of(id, [spare])
       == ShownRepair { desk: [1, hdmi, monitor], taken: [hdmi, monitor], returned: [2, 4] }
@@ -804,8 +793,8 @@ test "a repair takes the fewest items from the bin, even if that makes a longer 
 
 test "a dead computer is replaced by the hardest of those that take the fewest items" {
   with_server(() => {
-    id = plan_desk_of([computer([:vga]), cable(:vga, :vga), screen([:vga])])
-    for part in [
+    id = plan_desk_of(vga_set())
+    record_all([
       computer([:vga, :hdmi]),
       computer([:vga]),
       computer([:displayport]),
@@ -814,9 +803,7 @@ test "a dead computer is replaced by the hardest of those that take the fewest i
       converter(:displayport, :dvi_d),
       cable(:dvi_d, :dvi_d),
       screen([:dvi_d]),
-    ] {
-      _ = record_part(part)
-    }
+    ])
 
     if each(true, false) {
       expect repair_of(id, [1]) == ShownRepair { desk: [5, 2, 3], taken: [5] }
@@ -833,14 +820,12 @@ test "a repair keeps to the order's resolution and outlets, and leaves other des
     id = place(order_json(2, "1366x768", outlets))
     expect plan_order(id) == 2
     other = pass_desk(id, 2, [4, 5, 6]).body
-    for part in [
-      samples.rated(screen([:vga]), samples.sxga),
-      samples.powered(converter(:vga, :hdmi)),
+    record_all([
+      rated(screen([:vga]), sxga),
+      powered(converter(:vga, :hdmi)),
       cable(:hdmi, :hdmi),
       screen([:hdmi]),
-    ] {
-      _ = record_part(part)
-    }
+    ])
 
     expect repair_of(id, [3])
       == if outlets is none {
@@ -856,7 +841,7 @@ test "a repair keeps to the order's resolution and outlets, and leaves other des
 
 test "a repaired desk has to pass again, with its new items" {
   with_server(() => {
-    id = plan_desk_of([computer([:vga]), cable(:vga, :vga), screen([:vga]), cable(:vga, :vga)])
+    id = plan_desk_of(vga_set() + [cable(:vga, :vga)])
     expect pass_desk(id, 1, [1, 2, 3]).status() == 200 and progress(id) == (1, 1)
     expect fail_desk(id, 1, [2]).json_at("desk") == packing_list(id).json_at("desks.0")
     expect progress(id) == (1, 0) and refusal(ship(id)) == (409, "untested")
@@ -870,7 +855,7 @@ test "a repaired desk has to pass again, with its new items" {
 
 test "a refused failure changes nothing" {
   with_server(() => {
-    id = plan_desk_of([computer([:vga]), cable(:vga, :vga), screen([:vga]), cable(:vga, :vga)])
+    id = plan_desk_of(vga_set() + [cable(:vga, :vga)])
     (val, passed) = (add_account("val", :volunteer), pass_desk(id, 1, [1, 2, 3]))
     expect fail_desk(id, 1, [2], by: val).status() == 403 and mark(2, true, by: val).status() == 409
     expect refusal(fail_desk(id, 1, [2, 4])) == (409, "wrong_items")
@@ -891,7 +876,7 @@ test "of two desks that fail at once, one gets the only spare, and the other is 
       [(first, 1), (plan_desk_of([]), 1)]
     }
 
-    spare = record(vga_cable())
+    spare = record(cable(:vga, :vga))
     repairs = simulate(only: [], () => {
       tasks.map_index(2, at => repair_of(desks[at].0, [2 + 3 * at], number: desks[at].1))
     })
@@ -907,7 +892,7 @@ test "of two desks that fail at once, one gets the only spare, and the other is 
 
 test "a desk that's passed, failed and shipped at once only leaves with the items that passed" {
   with_server(() => {
-    id = plan_desk_of([computer([:vga]), cable(:vga, :vga), screen([:vga]), cable(:vga, :vga)])
+    id = plan_desk_of(vga_set() + [cable(:vga, :vga)])
     if each(true, false) { pass_every_desk(id) }
     answers = simulate(only: [], () => tasks.map_index(3, at => match at {
       0 => pass_desk(id, 1, [1, 2, 3]).status()
@@ -925,7 +910,7 @@ test "a desk that's passed, failed and shipped at once only leaves with the item
 
 test "a spare that's marked during a repair is either packed or broken, and never both" {
   with_server(() => {
-    id = plan_desk_of([computer([:vga]), cable(:vga, :vga), screen([:vga]), cable(:vga, :vga)])
+    id = plan_desk_of(vga_set() + [cable(:vga, :vga)])
     answers = simulate(only: [], () => tasks.map_index(2, at => {
       (if at == 0 { fail_desk(id, 1, [2]) } else { mark(4, true) }).status()
     }))
@@ -938,7 +923,7 @@ test "a spare that's marked during a repair is either packed or broken, and neve
 test "whatever fails, a repair is saved whole or not at all, and a retry gets its answer" {
   set_time_limit(5m)
   with_server(() => {
-    id = plan_desk_of([computer([:vga]), cable(:vga, :vga), screen([:vga]), cable(:vga, :vga)])
+    id = plan_desk_of(vga_set() + [cable(:vga, :vga)])
     pass_every_desk(id)
     client = admin().with_header("idempotency-key", "k")
     _ = simulate(() => fail_desk(id, 1, [2], by: client))
@@ -1016,14 +1001,12 @@ test "an order can shrink to the desks that it has, whatever their numbers, but 
 
 // Its desk needs three outlets.
 fn record_powered_set() {
-  for part in [
+  record_all([
     computer([:vga]),
-    samples.powered(converter(:vga, :hdmi)),
+    powered(converter(:vga, :hdmi)),
     cable(:hdmi, :hdmi),
     screen([:hdmi]),
-  ] {
-    _ = record_part(part)
-  }
+  ])
 }
 
 test "a correction that leaves out the outlets lifts the limit" {
@@ -1069,7 +1052,7 @@ test "a repair may use a weaker screen once the order asks for less" {
     record_vga_sets(1)
     id = place(order_json(1, "1920x1080"))
     expect plan_order(id) == 1
-    square = record_part(samples.rated(screen([:vga]), samples.sxga))
+    square = record(rated(screen([:vga]), sxga))
     expect correct_order(id, order_json(1, "1280x1024")).status() == 200
     expect repair_of(id, [3]) == ShownRepair { desk: [1, 2, square], taken: [square] }
     expect packing_list(id).text_at("desks.0.resolution") == "1280x1024"
@@ -1079,8 +1062,7 @@ test "a repair may use a weaker screen once the order asks for less" {
 test "desks that fall short of their order stay, but new and repaired ones meet it" {
   with_server(() => {
     for _ in 0..3 {
-      _ = (record(vga_computer()), record(vga_cable()))
-      _ = record_part(samples.rated(screen([:vga]), samples.sxga))
+      record_all([computer([:vga]), cable(:vga, :vga), rated(screen([:vga]), sxga)])
     }
 
     id = place(order_json(3, "1920x1080"))
@@ -1095,7 +1077,7 @@ test "desks that fall short of their order stay, but new and repaired ones meet 
     desks = packing_list(id).json_at("desks")
     expect plan_order(id) == 0 and packing_list(id).json_at("desks") == desks
 
-    wide = record(vga_screen())
+    wide = record(screen([:vga]))
     expect repair_of(id, [2]) == ShownRepair { desk: [1, 8, wide], taken: [8, wide], returned: [3] }
     expect pass_desk(id, 1, [1, 8, wide]).status() == 200 and ship(id).int_at("desks_passed") == 2
   })
@@ -1105,8 +1087,8 @@ test "a correction can't ask for more width or height than a piece on its desks 
   with_server(() => {
     id = plan_desk_of([
       computer([:vga]),
-      samples.rated(cable(:vga, :vga), Resolution { width: 1440, height: 900 }),
-      samples.rated(screen([:vga]), samples.sxga),
+      rated(cable(:vga, :vga), Resolution { width: 1440, height: 900 }),
+      rated(screen([:vga]), sxga),
     ])
 
     pass_every_desk(id)
@@ -1173,7 +1155,7 @@ test "a route or a statement can set any resolution, unless a piece would fall f
     sizes = List.filled_by(3, _ => random_resolution(edit rng))
     with db.Pool = db.new_pool(), db.Db = test_db.of_scene() {
       for at, size in sizes {
-        item = record_part(samples.rated(cable(:vga, :vga), size))
+        item = record(rated(cable(:vga, :vga), size))
         order = if at == 2 { other } else { id }
         _ = db.transaction(
           tx => tx.execute("insert into piece values ({item}, {order}, {at + 1}, 1, 0, 1)")
@@ -1202,8 +1184,8 @@ test "a route or a statement can set any resolution, unless a piece would fall f
 
 test "a plan or a repair never uses a screen that a correction rules out at the same time" {
   with_server(() => {
-    id = plan_desk_of([computer([:vga]), cable(:vga, :vga), screen([:vga])])
-    _ = record_part(samples.rated(screen([:vga]), samples.xga))
+    id = plan_desk_of(vga_set())
+    _ = record(rated(screen([:vga]), xga))
     is_repair = each(true, false)
     if not is_repair {
       expect admin().delete("/orders/{id}/desks/1").status() == 204
@@ -1230,7 +1212,7 @@ test "a plan or a repair never uses a screen that a correction rules out at the 
 
 test "a corrected order keeps its place among those that are waiting" {
   with_server(() => {
-    for part in [computer([:hdmi]), cable(:vga, :vga), screen([:vga])] { _ = record_part(part) }
+    record_all([computer([:hdmi]), cable(:vga, :vga), screen([:vga])])
     (older, newer) = (place(order_json(1)), place(order_json(1, "1366x768")))
     (first, untouched) = (anonymous().get("/wishlist"), admin().get("/orders/{newer}").body)
     expect first.int_at("wishes.0.quantity") == 1
@@ -1246,7 +1228,7 @@ test "a corrected order keeps its place among those that are waiting" {
 
 test "a refused correction changes nothing, and a shipped order refuses every one" {
   with_server(() => {
-    id = plan_desk_of([computer([:vga]), cable(:vga, :vga), screen([:vga])])
+    id = plan_desk_of(vga_set())
     pass_every_desk(id)
     (before, new_name) = (packing_list(id).body, renamed(order_json(1)))
     expect correct_order(id, new_name, by: add_account("val", :volunteer)).status() == 403
@@ -1290,10 +1272,8 @@ test "an order that's corrected during planning gets no more desks or outlets th
 
 test "a repair never needs an outlet that a correction takes away at the same time" {
   with_server(() => {
-    id = plan_desk_of([computer([:vga]), cable(:vga, :vga), screen([:vga])])
-    for part in [samples.powered(converter(:vga, :hdmi)), cable(:hdmi, :hdmi), screen([:hdmi])] {
-      _ = record_part(part)
-    }
+    id = plan_desk_of(vga_set())
+    record_all([powered(converter(:vga, :hdmi)), cable(:hdmi, :hdmi), screen([:hdmi])])
 
     answers = simulate(only: [], () => tasks.map_index(2, at => {
       if at == 0 { return fail_desk(id, 1, [3]).status() }
@@ -1307,7 +1287,7 @@ test "a repair never needs an outlet that a correction takes away at the same ti
 
 test "an order that's corrected while it's shipped stays as it was when it left" {
   with_server(() => {
-    id = plan_desk_of([computer([:vga]), cable(:vga, :vga), screen([:vga])])
+    id = plan_desk_of(vga_set())
     pass_every_desk(id)
     replies = simulate(only: [], () => tasks.map_index(2, at => {
       if at == 0 { ship(id) } else { correct_order(id, renamed(order_json(2))) }
@@ -1343,7 +1323,7 @@ test "by no route can a volunteer change an order or a desk, or anyone but staff
 fn set_up_team(name: Str) -> Customer {
   (tom, val) = (add_account("{name} tom", :technician), add_account("{name} val", :volunteer))
   for _ in 0..2 {
-    for body in [vga_computer(), vga_cable(), vga_screen()] { _ = val.post("/items", body) }
+    for part in vga_set() { _ = val.post("/items", item_json(part)) }
   }
 
   id = tom.post("/orders", order_json(1).replace("Gulu", name)).int_at("id")
@@ -1352,9 +1332,12 @@ fn set_up_team(name: Str) -> Customer {
   _ = fail_desk(id, 1, packed_items(id)[..1], by: tom)
   _ = pass_desk(id, 1, packed_items(id), by: tom)
   for person in [tom, val] {
-    spare = person.post("/items", vga_screen()).int_at("id")
+    spare = person.post("/items", item_json(screen([:vga]))).int_at("id")
     _ = (mark(spare, true, by: person), mark(spare, false, by: person))
-    _ = (person.put("/items/{spare}", vga_cable()), person.delete("/items/{spare}"))
+    _ = (
+      person.put("/items/{spare}", item_json(cable(:vga, :vga))),
+      person.delete("/items/{spare}"),
+    )
   }
 
   Customer {
@@ -1373,7 +1356,7 @@ fn set_up_team(name: Str) -> Customer {
 test "a stranger can't tell which school is waiting" {
   set_time_limit(5m)
   two_worlds.run(with_server, worlds => {
-    _ = (record(vga_computer()), record(vga_screen()))
+    record_all([computer([:vga]), screen([:vga])])
     _ = worlds.secretly_either(
       owner: admin(),
       outsiders: [anonymous()],
@@ -1386,9 +1369,7 @@ test "a stranger can't tell which school is waiting" {
 test "a donor sees what's missing, and giving it completes those desks" {
   with_server(() => {
     record_vga_sets(1)
-    for _ in 0..3 {
-      _ = (record(item_json(:computer, "Laptop", ["hdmi socket output"])), record(vga_screen()))
-    }
+    for _ in 0..3 { record_all([computer([:hdmi]), screen([:vga])]) }
 
     id = place(order_json(3, "1280x720"))
 
@@ -1398,15 +1379,8 @@ test "a donor sees what's missing, and giving it completes those desks" {
     expect before.text_at("wishes.0.resolution") == "1280x720"
     expect plan_order(id) == 1 and anonymous().get("/wishlist").body == before.body
 
-    ends = before.json_at("wishes.0.ends")
-    for _ in 0..2 {
-      _ = record(
-        `{"kind":"adapter","label":"Gift","resolution":"1280x720","needs_power":false,"ends":`
-          + ends
-          + "}"
-      )
-    }
-
+    ends = json.decode<List<End>>(before.json_at("wishes.0.ends"))
+    record_all(List.filled(2, rated(adapter(ends), hd)))
     expect plan_order(id) == 2
     expect anonymous().get("/wishlist").body == `{"desks_missing":0,"is_complete":true,"wishes":[]}`
   })
@@ -1414,17 +1388,16 @@ test "a donor sees what's missing, and giving it completes those desks" {
 
 test "a wish is as wide as one order asks, and as tall as another does" {
   with_server(() => {
-    for _ in 0..2 {
-      _ = (record(item_json(:computer, "Laptop", ["hdmi socket output"])), record(vga_screen()))
-    }
+    for _ in 0..2 { record_all([computer([:hdmi]), screen([:vga])]) }
 
     ids = [place(order_json(1, "1280x1024")), place(order_json(1, "1366x768"))]
-    gift = item_json(:adapter, "Gift", ["hdmi plug input", "vga plug output"], "1366x1024")
+    gift = rated(one_way_cable(:hdmi, :vga), Resolution { width: 1366, height: 1024 })
     list = anonymous().get("/wishlist")
     expect list.text_at("wishes.0.resolution") == "1366x1024"
     expect list.int_at("wishes.0.desks") == 2 and list.int_at("wishes.0.quantity") == 2
     for _ in 0..2 {
-      expect admin().post("/items", gift).json_at("ends") == list.json_at("wishes.0.ends")
+      expect admin().post("/items", item_json(gift)).json_at("ends")
+        == list.json_at("wishes.0.ends")
     }
 
     expect ids.map(id => plan_order(id)) == [1, 1]
@@ -1433,7 +1406,7 @@ test "a wish is as wide as one order asks, and as tall as another does" {
 
 test "the wishlist allows for an order's outlets, as planning does" {
   with_server(() => {
-    _ = (record(vga_computer()), record(item_json(:screen, "Monitor", ["hdmi socket input"])))
+    record_all([computer([:vga]), screen([:hdmi])])
 
     // The computer and the screen take an outlet each, and a converter from VGA needs a third.
     outlets = each<Int?>(0, 2, 3, none)
@@ -1441,8 +1414,7 @@ test "the wishlist allows for an order's outlets, as planning does" {
     desks = if outlets == 0 or outlets == 2 { 0 } else { 1 }
     expect anonymous().get("/wishlist").int_at("wishes.size") == desks
 
-    converter = item_json(:adapter, "Gift", ["vga plug input", "hdmi plug output"])
-    _ = record(converter.replace(`"needs_power":false`, `"needs_power":true`))
+    _ = record(powered(one_way_cable(:vga, :hdmi)))
     expect anonymous().get("/wishlist").int_at("desks_missing") == 1 - desks
     expect plan_order(id) == desks
   })
@@ -1500,9 +1472,7 @@ fn Lists.free(self) -> List<Part> {
 }
 
 fn Lists.donate(edit self, parts: [Part]) {
-  for part in parts {
-    @parts.push(Part { ..copy part, id: record(part_json(part)) })
-  }
+  for part in parts { @parts.push(Part { ..copy part, id: record(part) }) }
 }
 
 fn Lists.place(edit self, needs: Needs, desks: Size) {
@@ -1636,7 +1606,7 @@ fn Lists.act(edit self, edit rng: random.Rng) {
       id = @parts[which].id
       corrected = Part { ..samples.random_parts(edit rng, 0, 0, adapters: 1)[0], id }
       is_in_bin = not @is_on_a_desk(id)
-      expect admin().put("/items/{id}", part_json(corrected)).status()
+      expect admin().put("/items/{id}", item_json(corrected)).status()
         == if is_in_bin { 200 } else { 409 }
       if is_in_bin { @parts[which] = corrected }
     }

@@ -13,17 +13,27 @@ pub const wxga = Resolution { width: 1366, height: 768 }
 // Of two of these, one is often wider and the other taller.
 pub const shapes: [Resolution] = [xga, hd, wxga, sxga, full_hd]
 
+pub fn plug(connector: Connector, direction: Direction) -> End {
+  End { connector, gender: :plug, direction }
+}
+
+pub fn socket(connector: Connector, direction: Direction) -> End {
+  End { connector, gender: :socket, direction }
+}
+
 pub fn part(kind: Kind, ends: [End]) -> Part {
   Part { id: 0, kind, ends: copy ends, resolution: full_hd, needs_power: kind != :adapter }
 }
 
 pub fn computer(sockets: [Connector]) -> Part {
-  part(:computer, sockets.map(connector => End { connector, gender: :socket, direction: :output }))
+  part(:computer, sockets.map(connector => socket(connector, :output)))
 }
 
 pub fn screen(sockets: [Connector]) -> Part {
-  part(:screen, sockets.map(connector => End { connector, gender: :socket, direction: :input }))
+  part(:screen, sockets.map(connector => socket(connector, :input)))
 }
+
+pub fn adapter(ends: [End]) -> Part { part(:adapter, ends) }
 
 fn two_way(gender: Gender, connectors: [Connector]) -> Part {
   part(:adapter, connectors.map(connector => End { connector, gender, direction: :both }))
@@ -34,10 +44,11 @@ pub fn coupler(connector: Connector) -> Part { two_way(:socket, [connector, conn
 
 // It works one way, from its plug to its socket.
 pub fn converter(from: Connector, to: Connector) -> Part {
-  part(:adapter, [
-    End { connector: from, gender: :plug, direction: :input },
-    End { connector: to, gender: :socket, direction: :output },
-  ])
+  adapter([plug(from, :input), socket(to, :output)])
+}
+
+pub fn one_way_cable(from: Connector, to: Connector) -> Part {
+  adapter([plug(from, :input), plug(to, :output)])
 }
 
 pub fn powered(part: Part) -> Part { Part { ..copy part, needs_power: true } }
@@ -82,6 +93,8 @@ pub fn numbered(parts: [Part]) -> List<Part> {
 
 pub const modest = Needs { min_resolution: xga, outlets: none }
 
+pub fn vga_set() -> List<Part> { [computer([:vga]), cable(:vga, :vga), screen([:vga])] }
+
 // Five desks can be made of these, but only if an earlier desk leaves an HDMI screen for the last.
 pub fn office_pallet() -> List<Part> {
   List.filled(2, computer([:vga]))
@@ -93,7 +106,9 @@ pub fn office_pallet() -> List<Part> {
 }
 
 // Ten desks of two outlets, whose cheapest chains take each other's parts.
-pub const tangled_desks: [Str] = [
+pub fn tangled_desks() -> List<Part> { tangled_rows.flat_map(text => row(text)) }
+
+const tangled_rows: [Str] = [
   "dvi_d* | dvi_d plug > vga socket | vga plug = displayport plug | displayport socket = usb_c plug* | usb_c",
   "displayport* | displayport plug = hdmi socket | hdmi plug > vga plug* | vga",
   "displayport | displayport plug > mini_vga socket* | mini_vga plug > hdmi socket | hdmi plug > vga plug | vga*",

@@ -2,9 +2,9 @@
 import json
 import server/scenarios { Reply, TestClient, as_user }
 import ../access { Role }
-import ../hardware { Kind, Part }
+import ../hardware { Part }
 import ../main { admin_token }
-import ../samples
+import ../samples { vga_set }
 
 pub fn refusal(reply: Reply) -> (Int, Text) { (reply.status(), reply.text_at("code")) }
 
@@ -28,53 +28,33 @@ pub fn add_account(name: Str, role: Role) -> TestClient {
 
 // ## Items
 
-// Each end is a connector, a gender and a direction, as in "vga plug both".
-pub fn item_json(kind: Kind, label: Str, ends: [Str], resolution: Str = "1920x1080") -> Text {
-  objects = ends.map(end => {
-    words = end.words().list()
+// The fields are spelled out here, so that the server's own way of writing them isn't trusted.
+pub fn item_json(part: Part, label: Str = "Donated") -> Text {
+  ends = part.ends.map(end => {
     json.object()
-      .text("connector", words[0])
-      .text("gender", words[1])
-      .text("direction", words[2])
+      .text("connector", end.connector.name)
+      .text("gender", end.gender.name)
+      .text("direction", end.direction.name)
       .finish()
   })
 
   """
-    \{"kind":"{kind.name}","label":"{label}","ends":[{objects.join(",")}],
-    "resolution":"{resolution}","needs_power":{kind != :adapter}}
+    \{"kind":"{part.kind.name}","label":"{label}","ends":[{ends.join(",")}],
+    "resolution":"{part.resolution}","needs_power":{part.needs_power}}
     """
 }
 
-pub fn part_json(part: Part) -> Text {
-  json.object()
-    .text("kind", part.kind.name)
-    .text("label", "Donated")
-    .put("ends", part.ends)
-    .text("resolution", "{part.resolution}")
-    .put("needs_power", part.needs_power)
-    .finish()
+// Returns the item's id. Ids count up from 1.
+pub fn record(part: Part, label: Str = "Donated") -> Int {
+  admin().post("/items", item_json(part, label)).int_at("id")
 }
 
-pub fn vga_computer() -> Text { item_json(:computer, "Tower", ["vga socket output"]) }
-
-pub fn vga_cable() -> Text {
-  item_json(:adapter, "VGA cable", ["vga plug both", "vga plug both"])
-}
-
-pub fn vga_screen() -> Text { item_json(:screen, "Monitor", ["vga socket input"]) }
-
-pub fn record(body: Str) -> Int { admin().post("/items", body).int_at("id") }
-
-pub fn record_part(part: Part) -> Int { record(part_json(part)) }
-
-pub fn record_row(row: Str) {
-  for part in samples.row(row) { _ = record_part(part) }
+pub fn record_all(parts: [Part]) {
+  for part in parts { _ = record(part) }
 }
 
 pub fn record_vga_sets(count: Int) {
-  for _ in 0..count {
-    for body in [vga_computer(), vga_cable(), vga_screen()] { _ = record(body) }
-  }
+  for _ in 0..count { record_all(vga_set()) }
 }
 
 pub fn mark(id: Int, is_broken: Bool, by: TestClient = admin()) -> Reply {
@@ -121,7 +101,7 @@ pub fn plan_order(id: Int) -> Int { admin().post("/orders/{id}/plan", "").int_at
 
 // Returns the id of an order of one desk, which is made of these.
 pub fn plan_desk_of(parts: [Part]) -> Int {
-  for part in parts { _ = record_part(part) }
+  record_all(parts)
   id = place(order_json(1))
   expect plan_order(id) == 1
   id
