@@ -21,6 +21,7 @@ import ./scenes/api {
   piece_fields, place, plan_desk_of, plan_order, progress, record, record_all, record_vga_sets,
   refusal, renamed, repair_of, ship, with_token,
 }
+import ./scenes/rows { pass_row, piece_row, run_sql, save_desk }
 import ./scenes/server { with_server }
 
 with main
@@ -61,14 +62,8 @@ test "the admin's account can't be given a token" {
 test "a token that was stored for the admin's account doesn't work" {
   with_server(() => {
     _ = add_account("ann", :staff)
-    with db.Pool = db.new_pool(), db.Db = test_db.of_scene() {
-      _ = db.transaction(
-        tx => tx.execute("update account set token_hash = sha256('an old token') where id = 1")
-      )
-      _ = db.transaction(
-        tx => tx.execute("update account set token_hash = sha256('another old token') where id = 2")
-      )
-    }
+    run_sql("update account set token_hash = sha256('an old token') where id = 1")
+    run_sql("update account set token_hash = sha256('another old token') where id = 2")
 
     expect with_token("ann", "another old token").get("/orders").status() == 200
     expect with_token("old admin", "an old token").get("/orders").status() == 401
@@ -246,12 +241,7 @@ test "a dark desk that's already saved is listed, passed, shipped and failed, bu
   with_server(() => {
     record_all([computer([:hdmi]), hdmi_to_dvi_i(), cable(:dvi_i, :vga), screen([:vga])])
     id = place(order_json(1))
-    with db.Pool = db.new_pool(), db.Db = test_db.of_scene() {
-      _ = db.transaction(tx => tx.execute("""
-        insert into piece values
-          (1, 1, 1, 0, null, 0), (2, 1, 1, 1, 0, 1), (3, 1, 1, 2, 0, 1), (4, 1, 1, 3, 0, null)
-        """))
-    }
+    save_desk(order: id, desk: 1, items: [1, 2, 3, 4])
 
     expect packed_items(id) == [1, 2, 3, 4]
     pass_every_desk(id)
@@ -298,11 +288,7 @@ test "a desk that was saved with too narrow a screen is still listed and shipped
   with_server(() => {
     record_all([computer([:vga]), cable(:vga, :vga), rated(screen([:vga]), sxga)])
     id = place(order_json(1, "1366x768"))
-    with db.Pool = db.new_pool(), db.Db = test_db.of_scene() {
-      _ = db.transaction(tx => tx.execute("""
-        insert into piece values (1, 1, 1, 0, null, 0), (2, 1, 1, 1, 0, 1), (3, 1, 1, 2, 0, null)
-        """))
-    }
+    save_desk(order: id, desk: 1, items: [1, 2, 3])
 
     expect plan_order(id) == 0 and packing_list(id).text_at("desks.0.resolution") == "1280x1024"
     pass_every_desk(id)
@@ -448,15 +434,9 @@ test "the database itself refuses to have a broken item on a desk" {
     record_vga_sets(2)
     _ = (plan_order(place(order_json(1))), place(order_json(1)), mark(4, true))
 
-    with db.Pool = db.new_pool(), db.Db = test_db.of_scene() {
-      expect db.transaction(
-        tx => tx.execute("update item set is_broken = true where id = 2")
-      ) fails _
-      expect db.transaction(tx => tx.execute("insert into piece values (4, 2, 1, 1, 0, 1)")) fails _
-      expect db.transaction(
-        tx => tx.execute("insert into piece values (5, 2, 1, 1, 0, 1)")
-      ) succeeds
-    }
+    expect run_sql("update item set is_broken = true where id = 2") fails _
+    expect run_sql(piece_row(item: 4, order: 2, desk: 1)) fails _
+    expect run_sql(piece_row(item: 5, order: 2, desk: 1)) succeeds
   })
 }
 
@@ -484,17 +464,11 @@ test "the database itself refuses to reuse or change a packed item, or to add a 
     _ = plan_order(place(order_json(1)))
     _ = place(order_json(1))
 
-    with db.Pool = db.new_pool(), db.Db = test_db.of_scene() {
-      expect db.transaction(tx => tx.execute("insert into piece values (2, 2, 1, 1, 0, 1)")) fails _
-      expect db.transaction(tx => tx.execute("insert into piece values (5, 1, 2, 1, 0, 1)")) fails _
-      expect db.transaction(
-        tx => tx.execute("update item set resolution = '1x1' where id = 2")
-      ) fails _
-      expect db.transaction(tx => tx.execute("delete from item where id = 2")) fails _
-      expect db.transaction(
-        tx => tx.execute("insert into piece values (5, 2, 1, 1, 0, 1)")
-      ) succeeds
-    }
+    expect run_sql(piece_row(item: 2, order: 2, desk: 1)) fails _
+    expect run_sql(piece_row(item: 5, order: 1, desk: 2)) fails _
+    expect run_sql("update item set resolution = '1x1' where id = 2") fails _
+    expect run_sql("delete from item where id = 2") fails _
+    expect run_sql(piece_row(item: 5, order: 2, desk: 1)) succeeds
   })
 }
 
@@ -507,25 +481,13 @@ test "the database itself refuses too few outlets for a desk, and any change to 
     expect admin().post("/orders/{shipped}/ship", "").status() == 200
     spare = record(computer([:vga]))
 
-    with db.Pool = db.new_pool(), db.Db = test_db.of_scene() {
-      expect db.transaction(
-        tx => tx.execute(
-          "update school_order set min_resolution = '3840x2160' where id = {shipped}"
-        )
-      ) fails _
-      expect db.transaction(
-        tx => tx.execute("update school_order set outlets_per_desk = 1 where id = {open}")
-      ) fails _
-      expect db.transaction(
-        tx => tx.execute("update school_order set outlets_per_desk = 2 where id = {open}")
-      ) succeeds
-      expect db.transaction(
-        tx => tx.execute("insert into piece values ({spare}, {shipped}, 2, 0, null, 0)")
-      ) fails _
-      expect db.transaction(
-        tx => tx.execute("update school_order set school = 'Lira' where id = {open}")
-      ) succeeds
-    }
+    expect run_sql(
+      "update school_order set min_resolution = '3840x2160' where id = {shipped}"
+    ) fails _
+    expect run_sql("update school_order set outlets_per_desk = 1 where id = {open}") fails _
+    expect run_sql("update school_order set outlets_per_desk = 2 where id = {open}") succeeds
+    expect save_desk(order: shipped, desk: 2, items: [spare]) fails _
+    expect run_sql("update school_order set school = 'Lira' where id = {open}") succeeds
   })
 }
 
@@ -580,14 +542,12 @@ test "an order is full once it has as many desks as it wants, whatever their num
       expect admin().delete("/orders/{id}/desks/{number}").status() == 204
     }
 
-    with db.Pool = db.new_pool(), db.Db = test_db.of_scene() {
-      _ = db.transaction(tx => tx.execute("update school_order set desks_wanted = 2"))
-      expect admin().post("/orders/{id}/plan", "").body
-        == `{"desks_added":1,"desks_missing":0,"gave_up":false}`
-      expect desk_numbers(id) == [1, 4] and plan_order(id) == 0
-      expect db.transaction(tx => tx.execute("update school_order set desks_wanted = 1")) fails _
-      expect db.transaction(tx => tx.execute("insert into piece values (5, 1, 2, 1, 0, 1)")) fails _
-    }
+    run_sql("update school_order set desks_wanted = 2")
+    expect admin().post("/orders/{id}/plan", "").body
+      == `{"desks_added":1,"desks_missing":0,"gave_up":false}`
+    expect desk_numbers(id) == [1, 4] and plan_order(id) == 0
+    expect run_sql("update school_order set desks_wanted = 1") fails _
+    expect run_sql(piece_row(item: 5, order: 1, desk: 2)) fails _
   })
 }
 
@@ -609,12 +569,10 @@ test "a canceled order's items go back in the bin, and a shipped order's never d
       expect admin().delete("/orders/{second}{path}").status() == 409
     }
 
-    with db.Pool = db.new_pool(), db.Db = test_db.of_scene() {
-      expect db.transaction(tx => tx.execute("delete from piece")) fails _
-      expect db.transaction(tx => tx.execute("update piece set order_id = {third}")) fails _
-      expect db.transaction(tx => tx.execute("delete from school_order")) fails _
-      expect db.transaction(tx => tx.execute("update school_order set shipped_at = null")) fails _
-    }
+    expect run_sql("delete from piece") fails _
+    expect run_sql("update piece set order_id = {third}") fails _
+    expect run_sql("delete from school_order") fails _
+    expect run_sql("update school_order set shipped_at = null") fails _
 
     expect plan_order(third) == 0 and packed_items(second) == [1, 2, 3]
   })
@@ -678,17 +636,11 @@ test "the database itself refuses a pass that isn't for exactly its desk's items
     record_vga_sets(3)
     _ = (plan_order(place(order_json(2))), pass_desk(1, 1, [1, 2, 3]))
 
-    with db.Pool = db.new_pool(), db.Db = test_db.of_scene() {
-      expect db.transaction(tx => tx.execute("insert into piece values (8, 1, 1, 3, 0, 1)")) fails _
-      expect db.transaction(tx => tx.execute("delete from piece where item_id = 2")) fails _
-      expect db.transaction(tx => tx.execute("update desk_pass set passed_at = now()")) fails _
-      expect db.transaction(
-        tx => tx.execute("insert into desk_pass values (1, 2, 0, array[4, 5], 1, now())")
-      ) fails _
-      expect db.transaction(
-        tx => tx.execute("insert into desk_pass values (1, 2, 0, array[4, 5, 6], 1, now())")
-      ) succeeds
-    }
+    expect run_sql(piece_row(item: 8, order: 1, desk: 1, position: 3)) fails _
+    expect run_sql("delete from piece where item_id = 2") fails _
+    expect run_sql("update desk_pass set passed_at = now()") fails _
+    expect run_sql(pass_row(order: 1, desk: 2, items: [4, 5])) fails _
+    expect run_sql(pass_row(order: 1, desk: 2, items: [4, 5, 6])) succeeds
   })
 }
 
@@ -705,9 +657,7 @@ test "an order ships, even short, once every desk that it has has passed" {
     passed = pass_desk(id, 1, [3, 2, 1], by: ann)
     expect passed.int_at("passed_by") == 2 and pass_desk(id, 1, [1, 2, 3]).body == passed.body
     expect progress(id) == (2, 1) and refusal(ship(id)) == (409, "untested")
-    with db.Pool = db.new_pool(), db.Db = test_db.of_scene() {
-      expect db.transaction(tx => tx.execute("update school_order set shipped_at = now()")) fails _
-    }
+    expect run_sql("update school_order set shipped_at = now()") fails _
 
     expect pass_desk(id, 2, [4, 5, 6]).status() == 200
     expect ship(id).body == admin().get("/orders/{id}").body and progress(id) == (2, 2)
@@ -1066,12 +1016,8 @@ test "desks that fall short of their order stay, but new and repaired ones meet 
     }
 
     id = place(order_json(3, "1920x1080"))
-    with db.Pool = db.new_pool(), db.Db = test_db.of_scene() {
-      _ = db.transaction(tx => tx.execute("""
-        insert into piece values (1, 1, 1, 0, null, 0), (2, 1, 1, 1, 0, 1), (3, 1, 1, 2, 0, null),
-          (4, 1, 2, 0, null, 0), (5, 1, 2, 1, 0, 1), (6, 1, 2, 2, 0, null)
-        """))
-    }
+    save_desk(order: id, desk: 1, items: [1, 2, 3])
+    save_desk(order: id, desk: 2, items: [4, 5, 6])
 
     pass_every_desk(id)
     desks = packing_list(id).json_at("desks")
@@ -1153,31 +1099,25 @@ test "a route or a statement can set any resolution, unless a piece would fall f
 
     // These go straight on desks, so they may be short from the start.
     sizes = List.filled_by(3, _ => random_resolution(edit rng))
-    with db.Pool = db.new_pool(), db.Db = test_db.of_scene() {
-      for at, size in sizes {
-        item = record(rated(cable(:vga, :vga), size))
-        order = if at == 2 { other } else { id }
-        _ = db.transaction(
-          tx => tx.execute("insert into piece values ({item}, {order}, {at + 1}, 1, 0, 1)")
-        )
+    for at, size in sizes {
+      item = record(rated(cable(:vga, :vga), size))
+      order = if at == 2 { other } else { id }
+      run_sql(piece_row(item, order, desk: at + 1))
+    }
+
+    for _ in 0..12 {
+      next = random_resolution(edit rng)
+      (was, would_be) = (shortfalls(sizes[..2], asked), shortfalls(sizes[..2], next))
+      does_harm = List.filled_by(was.size, at => would_be[at] > was[at]).has(true)
+      if rng.below(2) == 0 {
+        expect correct_order(id, order_json(2, "{next}")).status()
+          == if does_harm { 409 } else { 200 }
+      } else {
+        run_sql("update school_order set min_resolution = {next} where id = {id}") catch _ {}
       }
 
-      for _ in 0..12 {
-        next = random_resolution(edit rng)
-        (was, would_be) = (shortfalls(sizes[..2], asked), shortfalls(sizes[..2], next))
-        does_harm = List.filled_by(was.size, at => would_be[at] > was[at]).has(true)
-        if rng.below(2) == 0 {
-          expect correct_order(id, order_json(2, "{next}")).status()
-            == if does_harm { 409 } else { 200 }
-        } else {
-          _ = db.transaction(
-            tx => tx.execute("update school_order set min_resolution = {next} where id = {id}")
-          ) catch _ {}
-        }
-
-        if not does_harm { asked = next }
-        expect admin().get("/orders/{id}").text_at("min_resolution") == "{asked}"
-      }
+      if not does_harm { asked = next }
+      expect admin().get("/orders/{id}").text_at("min_resolution") == "{asked}"
     }
   })
 }
