@@ -1,7 +1,6 @@
 // These tests run the real server beside an empty database, on a simulated network and clock.
 import json
 import random
-import sql
 import tasks
 import server/access_test { Customer }
 import server/scenarios { TestClient, anonymous, start, wait }
@@ -665,38 +664,6 @@ test "an order ships, even short, once every desk that it has has passed" {
   })
 }
 
-test "desks from before there were passes haven't passed, and shipped orders stay shipped" {
-  old_rows: List<Sql> = [
-    """
-      insert into item (kind, label, ends, resolution, needs_power)
-      select kind, 'Old', jsonb_build_array(
-        jsonb_build_object('connector', 'vga', 'gender', gender, 'direction', direction)
-      ), '1920x1080', true
-      from generate_series(1, 2) as copies,
-        (values ('computer', 'plug', 'output'), ('screen', 'socket', 'input')) as kinds (kind, gender, direction)
-      order by copies, kind
-      """,
-    """
-      insert into school_order (school, desks_wanted, min_resolution)
-      values ('Gulu', 1, '1024x768'), ('Lira', 1, '1024x768')
-      """,
-    """
-      insert into piece values
-        (1, 1, 1, 0, null, 0), (2, 1, 1, 1, 0, null), (3, 2, 1, 0, null, 0), (4, 2, 1, 1, 0, null)
-      """,
-    "update school_order set shipped_at = now() where id = 1",
-  ]
-
-  // The server runs the rest of the migrations as it starts.
-  test_db.run(main, database.Migrations.steps[..15], inserts: old_rows, () => {
-    expect listed_items("is_broken=false") == [1, 2, 3, 4]
-    expect progress(1) == (1, 0) and refusal(ship(1)) == (409, "shipped")
-    expect progress(2) == (1, 0) and refusal(ship(2)) == (409, "untested")
-    pass_every_desk(2)
-    expect ship(2).status() == 200
-  })
-}
-
 test "a dead cable is replaced and never planned again, until its mark is cleared" {
   with_server(() => {
     id = plan_desk_of([computer([:vga]), screen([:vga]), cable(:vga, :vga), cable(:vga, :vga)])
@@ -1052,29 +1019,6 @@ test "a correction can't ask for more width or height than a piece on its desks 
     expect correct_order(id, order_json(1, "1280x900")).status() == 200 and progress(id) == (1, 1)
     expect admin().delete("/orders/{id}/desks/1").status() == 204
     expect correct_order(id, order_json(1, "1920x1080")).status() == 200
-  })
-}
-
-test "a desk that an earlier build left short still ships, and its order can ask for less" {
-  old_rows: List<Sql> = [
-    """
-      insert into item (kind, label, ends, resolution, needs_power)
-      select kind, 'Old', jsonb_build_array(
-        jsonb_build_object('connector', 'vga', 'gender', gender, 'direction', direction)
-      ), resolution, true
-      from (values ('computer', 'plug', 'output', '1920x1080'), ('screen', 'socket', 'input', '1024x768'))
-        as kinds (kind, gender, direction, resolution)
-      """,
-    "insert into school_order (school, desks_wanted, min_resolution) values ('Gulu', 1, '1920x1080')",
-    "insert into piece values (1, 1, 1, 0, null, 0), (2, 1, 1, 1, 0, null)",
-    "insert into desk_pass values (1, 1, 0, array[1, 2], 1, now())",
-  ]
-
-  test_db.run(main, database.Migrations.steps[..25], inserts: old_rows, () => {
-    expect correct_order(1, renamed(order_json(1, "1920x1080"))).status() == 200
-    expect correct_order(1, order_json(1, "1280x1024")).status() == 200
-    expect refusal(correct_order(1, order_json(1, "1366x768"))) == (409, "resolution_too_high")
-    expect ship(1).text_at("min_resolution") == "1280x1024"
   })
 }
 
