@@ -1,7 +1,6 @@
 // These tests run the real server beside an empty database, on a simulated network and clock.
 import json
 import random
-import tasks
 import server/access_test { Customer }
 import server/scenarios { TestClient, anonymous, start, wait }
 import server/test_db
@@ -21,7 +20,7 @@ import ./scenes/api {
   refusal, renamed, repair_of, ship, with_token,
 }
 import ./scenes/rows { pass_row, piece_row, run_sql, save_desk }
-import ./scenes/server { with_server }
+import ./scenes/server { race, race_all, with_server }
 
 with main
 
@@ -335,7 +334,7 @@ test "orders that are planned at once share no item, and get no extra desk" {
   with_server(() => {
     record_vga_sets(3)
     ids = [place(order_json(2)), place(order_json(2))]
-    added = simulate(only: [], () => tasks.map_index(3, at => plan_order(ids[at % 2])))
+    added = race_all(3, at => plan_order(ids[at % 2]))
     expect added.sorted() == [0, 1, 2]
     expect ids.flat_map(id => packed_items(id)).sorted() == [1, 2, 3, 4, 5, 6, 7, 8, 9]
   })
@@ -419,9 +418,7 @@ test "an item that's marked during planning is either packed or broken, and neve
   with_server(() => {
     record_vga_sets(1)
     id = place(order_json(1))
-    answers = simulate(only: [], () => tasks.map_index(2, at => {
-      if at == 0 { plan_order(id) } else { mark(2, true).status() }
-    }))
+    answers = race(() => plan_order(id), () => mark(2, true).status())
 
     outcome = (answers, packed_items(id), listed_items("is_broken=true"))
     expect outcome == ([1, 409], [1, 2, 3], []) or outcome == ([0, 200], [], [2])
@@ -443,14 +440,13 @@ test "an item that changes during planning is either packed as it was, or not at
   with_server(() => {
     record_vga_sets(1)
     (id, is_discarded) = (place(order_json(1)), each(true, false))
-    answers = simulate(only: [], () => tasks.map_index(2, at => {
-      if at == 0 { return plan_order(id) }
-      if is_discarded {
-        admin().delete("/items/2").status()
-      } else {
+    answers = race(
+      () => plan_order(id),
+      () => {
+        if is_discarded { return admin().delete("/items/2").status() }
         admin().put("/items/2", item_json(screen([:vga]))).status()
-      }
-    }))
+      },
+    )
 
     expect answers == [1, 409] or answers == [0, if is_discarded { 204 } else { 200 }]
     expect packed_items(id).size == 3 * answers[0]
@@ -505,11 +501,13 @@ test "an order that's shipped while it's changed leaves with the desks that the 
       ("DELETE", "", [404, 204], 0),
     )
 
-    answers = simulate(only: [], () => tasks.map_index(2, at => {
-      if at == 0 { return admin().post("/orders/{id}/ship", "").status() }
-      rival = "/orders/{id}{path}"
-      (if method == "POST" { admin().post(rival, "") } else { admin().delete(rival) }).status()
-    }))
+    answers = race(
+      () => ship(id).status(),
+      () => {
+        rival = "/orders/{id}{path}"
+        (if method == "POST" { admin().post(rival, "") } else { admin().delete(rival) }).status()
+      },
+    )
 
     packed = admin().get("/items?is_free=false").int_at("items.size")
     expect (answers == statuses and packed == items) or (answers == [200, 409] and packed == 3)
@@ -622,10 +620,7 @@ test "two technicians who pass a desk at once are told the same" {
     record_vga_sets(1)
     (id, people) = (place(order_json(1)), [admin(), add_account("ann", :technician)])
     _ = plan_order(id)
-    shown = simulate(only: [], () => {
-      tasks.map_index(2, at => pass_desk(id, 1, [1, 2, 3], by: people[at]).body)
-    })
-
+    shown = race_all(2, at => pass_desk(id, 1, [1, 2, 3], by: people[at]).body)
     expect shown.all(desk => desk == packing_list(id).json_at("desks.0"))
   })
 }
@@ -794,9 +789,7 @@ test "of two desks that fail at once, one gets the only spare, and the other is 
     }
 
     spare = record(cable(:vga, :vga))
-    repairs = simulate(only: [], () => {
-      tasks.map_index(2, at => repair_of(desks[at].0, [2 + 3 * at], number: desks[at].1))
-    })
+    repairs = race_all(2, at => repair_of(desks[at].0, [2 + 3 * at], number: desks[at].1))
 
     winner = if repairs[0].desk is none { 1 } else { 0 }
     (kept, lost) = (3 * winner, 3 * (1 - winner))
@@ -811,11 +804,11 @@ test "a desk that's passed, failed and shipped at once only leaves with the item
   with_server(() => {
     id = plan_desk_of(vga_set() + [cable(:vga, :vga)])
     if each(true, false) { pass_every_desk(id) }
-    answers = simulate(only: [], () => tasks.map_index(3, at => match at {
+    answers = race_all(3, at => match at {
       0 => pass_desk(id, 1, [1, 2, 3]).status()
       1 => fail_desk(id, 1, [2]).status()
       else => ship(id).status()
-    }))
+    })
 
     outcome =
       (answers[1], answers[2], packed_items(id), progress(id), listed_items("is_broken=true"))
@@ -828,9 +821,7 @@ test "a desk that's passed, failed and shipped at once only leaves with the item
 test "a spare that's marked during a repair is either packed or broken, and never both" {
   with_server(() => {
     id = plan_desk_of(vga_set() + [cable(:vga, :vga)])
-    answers = simulate(only: [], () => tasks.map_index(2, at => {
-      (if at == 0 { fail_desk(id, 1, [2]) } else { mark(4, true) }).status()
-    }))
+    answers = race(() => fail_desk(id, 1, [2]).status(), () => mark(4, true).status())
 
     outcome = (answers, packed_items(id), listed_items("is_broken=true"))
     expect outcome == ([200, 409], [1, 4, 3], [2]) or outcome == ([200, 200], [], [2, 4])
@@ -1076,17 +1067,14 @@ test "a plan or a repair never uses a screen that a correction rules out at the 
       expect admin().delete("/items/3").status() == 204
     }
 
-    answers = simulate(only: [], () => tasks.map_index(2, at => {
-      if at == 1 {
-        return correct_order(id, order_json(1, "1920x1080")).status()
-      }
-
-      (if is_repair {
+    answers = race(
+      () => (if is_repair {
         fail_desk(id, 1, [3])
       } else {
         admin().post("/orders/{id}/plan", "")
-      }).status()
-    }))
+      }).status(),
+      () => correct_order(id, order_json(1, "1920x1080")).status(),
+    )
 
     outcome = (answers, packed_items(id), admin().get("/orders/{id}").text_at("min_resolution"))
     expect outcome == ([200, 409], [1, 2, 4], "1024x768")
@@ -1145,9 +1133,7 @@ test "an order that's corrected during planning gets no more desks or outlets th
     record_powered_set()
     id = place(order_json(2))
     (body, desks) = each((order_json(1), 1), (order_json(2, outlets: 2), 0))
-    answers = simulate(only: [], () => tasks.map_index(2, at => {
-      if at == 0 { plan_order(id) } else { correct_order(id, body).status() }
-    }))
+    answers = race(() => plan_order(id), () => correct_order(id, body).status())
 
     expect answers == [2, 409] or answers == [desks, 200]
     expect progress(id) == (answers[0], 0)
@@ -1159,10 +1145,10 @@ test "a repair never needs an outlet that a correction takes away at the same ti
     id = plan_desk_of(vga_set())
     record_all([powered(converter(:vga, :hdmi)), cable(:hdmi, :hdmi), screen([:hdmi])])
 
-    answers = simulate(only: [], () => tasks.map_index(2, at => {
-      if at == 0 { return fail_desk(id, 1, [3]).status() }
-      correct_order(id, order_json(1, outlets: 2)).status()
-    }))
+    answers = race(
+      () => fail_desk(id, 1, [3]).status(),
+      () => correct_order(id, order_json(1, outlets: 2)).status(),
+    )
 
     outcome = (answers, packed_items(id), admin().get("/orders/{id}").json_at("outlets_per_desk"))
     expect outcome == ([200, 409], [1, 4, 5, 6], "null") or outcome == ([200, 200], [], "2")
@@ -1173,9 +1159,7 @@ test "an order that's corrected while it's shipped stays as it was when it left"
   with_server(() => {
     id = plan_desk_of(vga_set())
     pass_every_desk(id)
-    replies = simulate(only: [], () => tasks.map_index(2, at => {
-      if at == 0 { ship(id) } else { correct_order(id, renamed(order_json(2))) }
-    }))
+    replies = race(() => ship(id), () => correct_order(id, renamed(order_json(2))))
 
     expect replies[0].body == admin().get("/orders/{id}").body and progress(id) == (1, 1)
     outcome = (replies[1].status(), replies[0].text_at("school"), replies[0].int_at("desks_wanted"))
