@@ -14,10 +14,10 @@ import ./samples {
 }
 import ./wishlist { Demand }
 import ./scenes/api {
-  ShownRepair, add_account, admin, correct_order, desk_numbers, fail_desk, ids_at, item_json,
-  listed_items, mark, order_json, packed_items, packing_list, pass_desk, pass_every_desk,
-  piece_fields, place, plan_desk_of, plan_order, progress, record, record_all, record_vga_sets,
-  refusal, renamed, repair_of, ship, with_token,
+  ShownRepair, add_account, admin, ask_for_plan, ask_for_wishlist, cancel, correct_order,
+  desk_numbers, fail_desk, ids_at, item_json, listed_items, mark, order_json, packed_items,
+  packing_list, pass_desk, pass_every_desk, piece_fields, place, plan_desk_of, plan_order, progress,
+  record, record_all, record_vga_sets, refusal, renamed, repair_of, ship, take_apart, with_token,
 }
 import ./scenes/rows { pass_row, piece_row, run_sql, save_desk }
 import ./scenes/server { race, race_all, with_server }
@@ -144,8 +144,7 @@ test "a packing list says what to join to what, and how good the picture is" {
     expect plan_order(place(order_json(1, outlets: 1))) == 0
 
     id = place(order_json(3, outlets: 2))
-    expect admin().post("/orders/{id}/plan", "").body
-      == `{"desks_added":1,"desks_missing":2,"gave_up":false}`
+    expect ask_for_plan(id).body == `{"desks_added":1,"desks_missing":2,"gave_up":false}`
     pieces = [
       `{"item_id":4,"kind":"computer","label":"Laptop","resolution":"1920x1080","needs_power":true,"is_one_way":false,"joins_next_by":"hdmi socket"}`,
       `{"item_id":3,"kind":"adapter","label":"Converter","resolution":"1366x768","needs_power":false,"is_one_way":true,"joins_previous_by":"hdmi plug","joins_next_by":"vga socket"}`,
@@ -187,7 +186,7 @@ test "a DVI-D plug fits a DVI-I socket either way, and a DVI-I plug doesn't fit 
     expect plan_order(id) == 0
 
     lead = record(cable(:dvi_d, :dvi_d))
-    expect anonymous().get("/wishlist").body == `{"desks_missing":0,"is_complete":true,"wishes":[]}`
+    expect ask_for_wishlist().body == `{"desks_missing":0,"is_complete":true,"wishes":[]}`
     expect plan_order(id) == 1 and packed_items(id) == [1, lead, 2]
     list = packing_list(id)
     expect list.text_at("desks.0.pieces.0.joins_next_by") == "{from.name} socket"
@@ -223,7 +222,7 @@ test "plain wire isn't wished for, planned or used in a repair in place of a con
   with_server(() => {
     record_all([computer([:hdmi]), cable(:dvi_i, :vga), screen([:vga])])
     id = place(order_json(1))
-    list = anonymous().get("/wishlist")
+    list = ask_for_wishlist()
     expect list.json_at("is_complete") == "true"
     expect list.int_at("wishes.size") == 1 and list.int_at("wishes.0.quantity") == 1
     expect list.json_at("wishes.0.ends") == json.encode(one_way_cable(:hdmi, :vga).ends)
@@ -235,27 +234,35 @@ test "plain wire isn't wished for, planned or used in a repair in place of a con
   })
 }
 
-test "a dark desk that's already saved is listed, passed, shipped and failed, but not made again" {
-  with_server(() => {
-    record_all([computer([:hdmi]), hdmi_to_dvi_i(), cable(:dvi_i, :vga), screen([:vga])])
-    id = place(order_json(1))
-    save_desk(order: id, desk: 1, items: [1, 2, 3, 4])
+// Returns the id of an order whose one desk has passed, though its plain wire would have to turn
+// HDMI into VGA.
+fn save_dark_desk() -> Int {
+  record_all([computer([:hdmi]), hdmi_to_dvi_i(), cable(:dvi_i, :vga), screen([:vga])])
+  id = place(order_json(1))
+  save_desk(order: id, desk: 1, items: [1, 2, 3, 4])
+  expect packed_items(id) == [1, 2, 3, 4]
+  pass_every_desk(id)
+  id
+}
 
-    expect packed_items(id) == [1, 2, 3, 4]
-    pass_every_desk(id)
-    match each(Action.ship, :repair, :take_apart) {
-      :ship => { expect ship(id).status() == 200 }
-      :repair => {
-        spare = record(screen([:vga]))
-        expect repair_of(id, [4]) == ShownRepair { desk: none, returned: [1, 2, 3] }
-        expect listed_items("is_free=true") == [1, 2, 3, spare]
-      }
-      else => {
-        expect admin().delete("/orders/{id}/desks/1").status() == 204
-        expect admin().post("/orders/{id}/plan", "").body
-          == `{"desks_added":0,"desks_missing":1,"gave_up":false}`
-      }
-    }
+test "a dark desk that's already saved is listed, passed and shipped" {
+  with_server(() => { expect ship(save_dark_desk()).status() == 200 })
+}
+
+test "a dark desk that fails isn't made again by its repair" {
+  with_server(() => {
+    id = save_dark_desk()
+    spare = record(screen([:vga]))
+    expect repair_of(id, [4]) == ShownRepair { desk: none, returned: [1, 2, 3] }
+    expect listed_items("is_free=true") == [1, 2, 3, spare]
+  })
+}
+
+test "a dark desk that's taken apart isn't planned again" {
+  with_server(() => {
+    id = save_dark_desk()
+    expect take_apart(id, 1).status() == 204
+    expect ask_for_plan(id).body == `{"desks_added":0,"desks_missing":1,"gave_up":false}`
   })
 }
 
@@ -290,7 +297,7 @@ test "a desk that was saved with too narrow a screen is still listed and shipped
 
     expect plan_order(id) == 0 and packing_list(id).text_at("desks.0.resolution") == "1280x1024"
     pass_every_desk(id)
-    expect admin().post("/orders/{id}/ship", "").status() == 200
+    expect ship(id).status() == 200
   })
 }
 
@@ -309,9 +316,8 @@ test "ten desks that are in the bin are all found, though they compete for parts
   with_server(() => {
     record_all(samples.tangled_desks())
     id = place(order_json(10, outlets: 2))
-    expect anonymous().get("/wishlist").int_at("desks_missing") == 0
-    expect admin().post("/orders/{id}/plan", "").body
-      == `{"desks_added":10,"desks_missing":0,"gave_up":false}`
+    expect ask_for_wishlist().int_at("desks_missing") == 0
+    expect ask_for_plan(id).body == `{"desks_added":10,"desks_missing":0,"gave_up":false}`
   })
 }
 
@@ -324,8 +330,8 @@ test "a plan says so if it can't tell whether a missing desk could be made" {
     }
 
     id = place(order_json(40, outlets: 2))
-    foreseen = anonymous().get("/wishlist").int_at("desks_missing")
-    reply = admin().post("/orders/{id}/plan", "")
+    foreseen = ask_for_wishlist().int_at("desks_missing")
+    reply = ask_for_plan(id)
     expect reply.json_at("gave_up") == "true" and reply.int_at("desks_missing") == foreseen > 0
   })
 }
@@ -345,9 +351,9 @@ test "whatever fails, a plan is saved whole or not at all, and a retry gets its 
   with_server(() => {
     record_vga_sets(3)
     (id, client) = (place(order_json(2)), admin().with_header("idempotency-key", "k"))
-    _ = simulate(() => client.post("/orders/{id}/plan", ""))
+    _ = simulate(() => ask_for_plan(id, by: client))
     expect packed_items(id).size is 0 | 6
-    expect client.post("/orders/{id}/plan", "").int_at("desks_added") == 2
+    expect ask_for_plan(id, by: client).int_at("desks_added") == 2
     expect packed_items(id) == [1, 2, 3, 4, 5, 6]
   })
 }
@@ -395,10 +401,10 @@ test "a broken item isn't free, so plans and the wishlist do without it until it
     expect marked.json_at("is_broken") == "true" and marked.text_at("label") == "VGA cable"
     expect listed_items("is_broken=true") == [2] and listed_items("is_broken=false") == [1, 3]
     expect listed_items("is_free=true") == [1, 3] and listed_items("is_free=false") == [2]
-    expect plan_order(id) == 0 and anonymous().get("/wishlist").int_at("desks_missing") == 1
+    expect plan_order(id) == 0 and ask_for_wishlist().int_at("desks_missing") == 1
 
     expect mark(2, false, by: val).json_at("is_broken") == "false"
-    expect anonymous().get("/wishlist").int_at("desks_missing") == 0 and plan_order(id) == 1
+    expect ask_for_wishlist().int_at("desks_missing") == 0 and plan_order(id) == 1
     expect mark(2, each(true, false), by: val).text_at("code") == "on_a_desk"
   })
 }
@@ -473,7 +479,7 @@ test "the database itself refuses too few outlets for a desk, and any change to 
     (open, shipped) = (place(order_json(1)), place(order_json(2)))
     expect plan_order(open) == 1 and plan_order(shipped) == 1
     pass_every_desk(shipped)
-    expect admin().post("/orders/{shipped}/ship", "").status() == 200
+    expect ship(shipped).status() == 200
     spare = record(computer([:vga]))
 
     expect run_sql(
@@ -486,6 +492,8 @@ test "the database itself refuses too few outlets for a desk, and any change to 
   })
 }
 
+type Rival = plan | take_apart | cancel
+
 test "an order that's shipped while it's changed leaves with the desks that the answers say" {
   with_server(() => {
     record_vga_sets(1)
@@ -495,17 +503,18 @@ test "an order that's shipped while it's changed leaves with the desks that the 
     record_vga_sets(1)
 
     // Each rival has its outcome if it goes first, and gets a 409 if it doesn't.
-    (method, path, statuses, items) = each(
-      ("POST", "/plan", [409, 200], 6),
-      ("DELETE", "/desks/1", [409, 204], 0),
-      ("DELETE", "", [404, 204], 0),
+    (rival, statuses, items) = each(
+      (Rival.plan, [409, 200], 6),
+      (Rival.take_apart, [409, 204], 0),
+      (Rival.cancel, [404, 204], 0),
     )
 
     answers = race(
       () => ship(id).status(),
-      () => {
-        rival = "/orders/{id}{path}"
-        (if method == "POST" { admin().post(rival, "") } else { admin().delete(rival) }).status()
+      () => match rival {
+        :plan => ask_for_plan(id).status()
+        :take_apart => take_apart(id, 1).status()
+        :cancel => cancel(id).status()
       },
     )
 
@@ -520,8 +529,8 @@ test "a desk with a broken part is taken apart, and planned again under its numb
     id = place(order_json(2))
     _ = plan_order(id)
 
-    expect admin().delete("/orders/{id}/desks/1").status() == 204
-    expect admin().delete("/orders/{id}/desks/1").status() == 404
+    expect take_apart(id, 1).status() == 204
+    expect take_apart(id, 1).status() == 404
     expect admin().delete("/items/2").status() == 204
     expect plan_order(id) == 0 and packed_items(id) == [4, 5, 6]
 
@@ -535,13 +544,10 @@ test "an order is full once it has as many desks as it wants, whatever their num
     record_vga_sets(4)
     id = place(order_json(4))
     _ = plan_order(id)
-    for number in 1..=3 {
-      expect admin().delete("/orders/{id}/desks/{number}").status() == 204
-    }
+    for number in 1..=3 { expect take_apart(id, number).status() == 204 }
 
     run_sql("update school_order set desks_wanted = 2")
-    expect admin().post("/orders/{id}/plan", "").body
-      == `{"desks_added":1,"desks_missing":0,"gave_up":false}`
+    expect ask_for_plan(id).body == `{"desks_added":1,"desks_missing":0,"gave_up":false}`
     expect desk_numbers(id) == [1, 4] and plan_order(id) == 0
     expect run_sql("update school_order set desks_wanted = 1") fails _
     expect run_sql(piece_row(item: 5, order: 1, desk: 2)) fails _
@@ -553,18 +559,13 @@ test "a canceled order's items go back in the bin, and a shipped order's never d
     record_vga_sets(1)
     (first, second, third) = (place(order_json(1)), place(order_json(2)), place(order_json(1)))
     expect plan_order(first) == 1 and plan_order(second) == 0
-    expect admin().post("/orders/{second}/ship", "").status() == 409
-    expect admin().delete("/orders/{first}").status() == 204 and plan_order(second) == 1
+    expect ship(second).status() == 409
+    expect cancel(first).status() == 204 and plan_order(second) == 1
 
     pass_every_desk(second)
-    expect admin().post("/orders/{second}/ship", "").text_at("shipped_at").starts_with("2027-03-01")
-    for path in ["/ship", "/plan"] {
-      expect admin().post("/orders/{second}{path}", "").status() == 409
-    }
-
-    for path in ["", "/desks/1"] {
-      expect admin().delete("/orders/{second}{path}").status() == 409
-    }
+    expect ship(second).text_at("shipped_at").starts_with("2027-03-01")
+    expect ship(second).status() == 409 and ask_for_plan(second).status() == 409
+    expect cancel(second).status() == 409 and take_apart(second, 1).status() == 409
 
     expect run_sql("delete from piece") fails _
     expect run_sql("update piece set order_id = {third}") fails _
@@ -605,12 +606,12 @@ test "a desk that's taken apart loses its pass, even if the same items come back
     record_vga_sets(1)
     id = place(order_json(1))
     expect plan_order(id) == 1 and pass_desk(id, 1, [1, 2, 3]).status() == 200
-    expect admin().delete("/orders/{id}/desks/1").status() == 204
+    expect take_apart(id, 1).status() == 204
     expect plan_order(id) == 1 and packed_items(id) == [1, 2, 3]
     expect packing_list(id).json_at("desks.0.passed_by") == "null"
 
     expect pass_desk(id, 1, [1, 2, 3]).status() == 200
-    expect admin().delete("/orders/{id}").status() == 204
+    expect cancel(id).status() == 204
     expect listed_items("is_free=true") == [1, 2, 3]
   })
 }
@@ -667,11 +668,11 @@ test "a dead cable is replaced and never planned again, until its mark is cleare
     expect listed_items("is_broken=true") == [3] and listed_items("is_free=true").is_empty()
     expect refusal(fail_desk(id, 1, [3])) == (409, "wrong_items")
 
-    expect admin().delete("/orders/{id}/desks/1").status() == 204
+    expect take_apart(id, 1).status() == 204
     expect plan_order(id) == 1 and packed_items(id) == [1, 4, 2]
     expect repair_of(id, [4]) == ShownRepair { desk: none, returned: [1, 2] }
 
-    list = anonymous().get("/wishlist")
+    list = ask_for_wishlist()
     expect list.int_at("desks_missing") == 1 and list.int_at("wishes.0.quantity") == 1
     expect list.json_at("wishes.0.ends") == json.encode(cable(:vga, :vga).ends)
     expect mark(3, false).status() == 200 and plan_order(id) == 1 and packed_items(id) == [1, 3, 2]
@@ -877,11 +878,10 @@ test "an order that shrinks waits for fewer desks" {
   with_server(() => {
     record_vga_sets(1)
     id = place(order_json(5))
-    expect plan_order(id) == 1 and anonymous().get("/wishlist").int_at("desks_missing") == 4
+    expect plan_order(id) == 1 and ask_for_wishlist().int_at("desks_missing") == 4
     expect correct_order(id, order_json(3)).status() == 200
-    expect anonymous().get("/wishlist").int_at("desks_missing") == 2
-    expect admin().post("/orders/{id}/plan", "").body
-      == `{"desks_added":0,"desks_missing":2,"gave_up":false}`
+    expect ask_for_wishlist().int_at("desks_missing") == 2
+    expect ask_for_plan(id).body == `{"desks_added":0,"desks_missing":2,"gave_up":false}`
   })
 }
 
@@ -895,11 +895,10 @@ test "an order can shrink to the desks that it has, whatever their numbers, but 
     expect refusal(correct_order(id, renamed(order_json(2)))) == (409, "too_many_desks")
     expect packing_list(id).body == before
 
-    expect admin().delete("/orders/{id}/desks/2").status() == 204
+    expect take_apart(id, 2).status() == 204
     expect correct_order(id, order_json(2)).status() == 200 and progress(id) == (2, 2)
-    expect anonymous().get("/wishlist").body == `{"desks_missing":0,"is_complete":true,"wishes":[]}`
-    expect admin().post("/orders/{id}/plan", "").body
-      == `{"desks_added":0,"desks_missing":0,"gave_up":false}`
+    expect ask_for_wishlist().body == `{"desks_missing":0,"is_complete":true,"wishes":[]}`
+    expect ask_for_plan(id).body == `{"desks_added":0,"desks_missing":0,"gave_up":false}`
 
     expect repair_of(id, [8], number: 3) == ShownRepair { desk: [7, 5, 9], taken: [5] }
     expect desk_numbers(id) == [1, 3] and pass_desk(id, 3, [7, 5, 9]).status() == 200
@@ -949,7 +948,7 @@ test "a correction can't leave any of its order's desks with too few outlets" {
     expect packing_list(id).body == before
 
     expect correct_order(id, order_json(2, outlets: 3)).int_at("outlets_per_desk") == 3
-    expect admin().delete("/orders/{id}/desks/2").status() == 204
+    expect take_apart(id, 2).status() == 204
     expect correct_order(id, order_json(2, outlets: 2)).status() == 200
     expect plan_order(id) == 0 and progress(id) == (1, 1)
   })
@@ -1008,7 +1007,7 @@ test "a correction can't ask for more width or height than a piece on its desks 
     expect packing_list(id).text_at("desks.0.resolution") == "1440x900"
 
     expect correct_order(id, order_json(1, "1280x900")).status() == 200 and progress(id) == (1, 1)
-    expect admin().delete("/orders/{id}/desks/1").status() == 204
+    expect take_apart(id, 1).status() == 204
     expect correct_order(id, order_json(1, "1920x1080")).status() == 200
   })
 }
@@ -1063,16 +1062,12 @@ test "a plan or a repair never uses a screen that a correction rules out at the 
     _ = record(rated(screen([:vga]), xga))
     is_repair = each(true, false)
     if not is_repair {
-      expect admin().delete("/orders/{id}/desks/1").status() == 204
+      expect take_apart(id, 1).status() == 204
       expect admin().delete("/items/3").status() == 204
     }
 
     answers = race(
-      () => (if is_repair {
-        fail_desk(id, 1, [3])
-      } else {
-        admin().post("/orders/{id}/plan", "")
-      }).status(),
+      () => (if is_repair { fail_desk(id, 1, [3]) } else { ask_for_plan(id) }).status(),
       () => correct_order(id, order_json(1, "1920x1080")).status(),
     )
 
@@ -1086,12 +1081,12 @@ test "a corrected order keeps its place among those that are waiting" {
   with_server(() => {
     record_all([computer([:hdmi]), cable(:vga, :vga), screen([:vga])])
     (older, newer) = (place(order_json(1)), place(order_json(1, "1366x768")))
-    (first, untouched) = (anonymous().get("/wishlist"), admin().get("/orders/{newer}").body)
+    (first, untouched) = (ask_for_wishlist(), admin().get("/orders/{newer}").body)
     expect first.int_at("wishes.0.quantity") == 1
     expect first.text_at("wishes.0.resolution") == "1024x768"
 
     expect correct_order(older, order_json(1, "1280x1024")).status() == 200
-    second = anonymous().get("/wishlist")
+    second = ask_for_wishlist()
     expect second.int_at("wishes.0.quantity") == 1
     expect second.text_at("wishes.0.resolution") == "1280x1024"
     expect admin().get("/orders").json_at("items.1") == untouched
@@ -1173,8 +1168,8 @@ test "a volunteer can't change an order, and a stranger can't see one" {
     _ = plan_order(place(order_json(1)))
 
     val = add_account("val", :volunteer)
-    for path in ["/orders/1/plan", "/orders/1/ship"] { expect val.post(path, "").status() == 403 }
-    for path in ["/orders/1", "/orders/1/desks/1"] { expect val.delete(path).status() == 403 }
+    expect ask_for_plan(1, by: val).status() == 403 and ship(1, by: val).status() == 403
+    expect cancel(1, by: val).status() == 403 and take_apart(1, 1, by: val).status() == 403
     for path in ["/items", "/items/1", "/orders", "/orders/1", "/orders/1/packing-list"] {
       expect val.get(path).status() == 200 and anonymous().get(path).status() == 401
     }
@@ -1195,7 +1190,7 @@ fn set_up_team(name: Str) -> Customer {
   }
 
   id = tom.post("/orders", order_json(1).replace("Gulu", name)).int_at("id")
-  _ = tom.post("/orders/{id}/plan", "")
+  _ = ask_for_plan(id, by: tom)
   _ = correct_order(id, order_json(1, outlets: 3).replace("Gulu", name), by: tom)
   _ = fail_desk(id, 1, packed_items(id)[..1], by: tom)
   _ = pass_desk(id, 1, packed_items(id), by: tom)
@@ -1241,16 +1236,16 @@ test "a donor sees what's missing, and giving it completes those desks" {
 
     id = place(order_json(3, "1280x720"))
 
-    before = anonymous().get("/wishlist")
+    before = ask_for_wishlist()
     expect before.int_at("desks_missing") == 2 and not before.contains("Gulu")
     expect before.int_at("wishes.0.desks") == 2 and before.int_at("wishes.0.quantity") == 2
     expect before.text_at("wishes.0.resolution") == "1280x720"
-    expect plan_order(id) == 1 and anonymous().get("/wishlist").body == before.body
+    expect plan_order(id) == 1 and ask_for_wishlist().body == before.body
 
     ends = json.decode<List<End>>(before.json_at("wishes.0.ends"))
     record_all(List.filled(2, rated(adapter(ends), hd)))
     expect plan_order(id) == 2
-    expect anonymous().get("/wishlist").body == `{"desks_missing":0,"is_complete":true,"wishes":[]}`
+    expect ask_for_wishlist().body == `{"desks_missing":0,"is_complete":true,"wishes":[]}`
   })
 }
 
@@ -1260,7 +1255,7 @@ test "a wish is as wide as one order asks, and as tall as another does" {
 
     ids = [place(order_json(1, "1280x1024")), place(order_json(1, "1366x768"))]
     gift = rated(one_way_cable(:hdmi, :vga), Resolution { width: 1366, height: 1024 })
-    list = anonymous().get("/wishlist")
+    list = ask_for_wishlist()
     expect list.text_at("wishes.0.resolution") == "1366x1024"
     expect list.int_at("wishes.0.desks") == 2 and list.int_at("wishes.0.quantity") == 2
     for _ in 0..2 {
@@ -1280,10 +1275,10 @@ test "the wishlist allows for an order's outlets, as planning does" {
     outlets = each<Int?>(0, 2, 3, none)
     id = place(order_json(1, outlets: outlets))
     desks = if outlets == 0 or outlets == 2 { 0 } else { 1 }
-    expect anonymous().get("/wishlist").int_at("wishes.size") == desks
+    expect ask_for_wishlist().int_at("wishes.size") == desks
 
     _ = record(powered(one_way_cable(:vga, :hdmi)))
-    expect anonymous().get("/wishlist").int_at("desks_missing") == 1 - desks
+    expect ask_for_wishlist().int_at("desks_missing") == 1 - desks
     expect plan_order(id) == desks
   })
 }
@@ -1292,16 +1287,16 @@ test "an order that was shipped short no longer waits for desks" {
   with_server(() => {
     record_vga_sets(1)
     id = place(order_json(5))
-    expect plan_order(id) == 1 and anonymous().get("/wishlist").int_at("desks_missing") == 4
+    expect plan_order(id) == 1 and ask_for_wishlist().int_at("desks_missing") == 4
     pass_every_desk(id)
-    _ = admin().post("/orders/{id}/ship", "")
-    expect anonymous().get("/wishlist").int_at("desks_missing") == 0
+    _ = ship(id)
+    expect ask_for_wishlist().int_at("desks_missing") == 0
   })
 }
 
 test "one address can't ask for the wishlist without end" {
   with_server(() => {
-    statuses = List.filled_by(40, _ => anonymous().get("/wishlist").status())
+    statuses = List.filled_by(40, _ => ask_for_wishlist().status())
     expect statuses[..30].all(status => status == 200) and statuses[39] == 429
   })
 }
@@ -1369,7 +1364,7 @@ fn ListedOrder.correct(edit self, needs: Needs, wanted: Size) {
 fn Lists.plan(edit self, at: Size) {
   free = @free()
   edit order = @orders[at]
-  reply = admin().post("/orders/{order.id}/plan", "")
+  reply = ask_for_plan(order.id)
   if order.is_shipped {
     expect reply.status() == 409
     return
@@ -1489,7 +1484,7 @@ fn Lists.act(edit self, edit rng: random.Rng) {
     :take_apart => {
       edit order = @orders[at]
       gap = rng.below(order.desks.size)
-      status = admin().delete("/orders/{order.id}/desks/{gap + 1}").status()
+      status = take_apart(order.id, gap + 1).status()
       expect status
         == if order.is_shipped { 409 } else if order.desks[gap] is none { 404 } else { 204 }
       if status == 204 {
@@ -1501,14 +1496,12 @@ fn Lists.act(edit self, edit rng: random.Rng) {
       edit order = @orders[at]
       planned = order.desks.count(desk => desk is not none)
       can_ship = not order.is_shipped and planned > 0 and order.passed.size == planned
-      expect admin().post("/orders/{order.id}/ship", "").status()
-        == if can_ship { 200 } else { 409 }
+      expect ship(order.id).status() == if can_ship { 200 } else { 409 }
       if can_ship { order.is_shipped = true }
     }
     :cancel => {
       is_shipped = @orders[at].is_shipped
-      expect admin().delete("/orders/{@orders[at].id}").status()
-        == if is_shipped { 409 } else { 204 }
+      expect cancel(@orders[at].id).status() == if is_shipped { 409 } else { 204 }
       if not is_shipped { _ = @orders.remove(at) }
     }
   }
@@ -1580,7 +1573,7 @@ fn Lists.compare_with_server(self) {
     .map(order => Demand { needs: order.needs, desks: order.missing() })
 
   shortage = wishlist.Shortage.of(@free(), waiting)
-  expect anonymous().get("/wishlist").body
+  expect ask_for_wishlist().body
     == json.encode(shortage.wishlist(shortage.candidates.map(each => shortage.try_out(each))))
 }
 

@@ -1,6 +1,6 @@
 // Calls the server's routes for the scenes, as the admin unless a call says who it's by.
 import json
-import server/scenarios { Reply, TestClient, as_user }
+import server/scenarios { Reply, TestClient, anonymous, as_user }
 import ../access { Role }
 import ../hardware { Part }
 import ../main { admin_token }
@@ -85,7 +85,11 @@ pub fn correct_order(id: Int, body: Str, by: TestClient = admin()) -> Reply {
   by.put("/orders/{id}", body)
 }
 
-pub fn ship(order_id: Int) -> Reply { admin().post("/orders/{order_id}/ship", "") }
+pub fn ship(order_id: Int, by: TestClient = admin()) -> Reply {
+  by.post("/orders/{order_id}/ship", "")
+}
+
+pub fn cancel(order_id: Int, by: TestClient = admin()) -> Reply { by.delete("/orders/{order_id}") }
 
 // Returns `desks_planned` and `desks_passed`, which every route has to agree on.
 pub fn progress(order_id: Int) -> (Int, Int) {
@@ -97,7 +101,12 @@ pub fn progress(order_id: Int) -> (Int, Int) {
 
 // ## Desks
 
-pub fn plan_order(id: Int) -> Int { admin().post("/orders/{id}/plan", "").int_at("desks_added") }
+pub fn ask_for_plan(order_id: Int, by: TestClient = admin()) -> Reply {
+  by.post("/orders/{order_id}/plan", "")
+}
+
+// Returns how many desks were added.
+pub fn plan_order(id: Int) -> Int { ask_for_plan(id).int_at("desks_added") }
 
 // Returns the id of an order of one desk, which is made of these.
 pub fn plan_desk_of(parts: [Part]) -> Int {
@@ -133,6 +142,10 @@ pub fn piece_fields(order_id: Int, field: Str) -> List<Text> {
   })
 }
 
+pub fn take_apart(order_id: Int, number: Int, by: TestClient = admin()) -> Reply {
+  by.delete("/orders/{order_id}/desks/{number}")
+}
+
 // ## The bench
 
 pub fn pass_desk(order_id: Int, number: Int, items: [Int], by: TestClient = admin()) -> Reply {
@@ -161,3 +174,7 @@ pub fn repair_of(order_id: Int, broken: [Int], number: Int = 1) -> ShownRepair {
     returned: ids_at(reply, "return_to_bin"),
   }
 }
+
+// ## Donors
+
+pub fn ask_for_wishlist() -> Reply { anonymous().get("/wishlist") }
