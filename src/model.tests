@@ -2,7 +2,7 @@
 // Each end here is one physical plug or socket, however volunteers would record it.
 import graph
 import ./chain { Needs }
-import ./hardware { End, Part }
+import ./hardware { End, Part, Resolution }
 
 // Returns every working chain from the computer, as the parts that it uses.
 pub fn every_chain(parts: [Part], computer: Part, needs: Needs) -> List<List<Part>> {
@@ -198,4 +198,9 @@ pub fn best_repairs(parts: [Part], good: [Int], needs: Needs) -> List<List<Int>>
 
   least = repairs.map(((cost, _)) => cost).min()
   repairs.filter(((cost, _)) => cost == least).map(((_, ids)) => copy ids)
+}
+
+// How many pixels each piece lacks across, and how many down.
+pub fn shortfalls(pieces: [Resolution], asked: Resolution) -> List<Int> {
+  pieces.flat_map(piece => [max(asked.width - piece.width, 0), max(asked.height - piece.height, 0)])
 }
