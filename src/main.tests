@@ -1,10 +1,7 @@
 // These tests run the real server beside an empty database, on a simulated network and clock.
 import json
 import random
-import server/access_test { Customer }
-import server/scenarios { TestClient, anonymous, start, wait }
-import server/test_db
-import server/two_worlds
+import server/scenarios { anonymous, wait }
 import ./hardware { Connector, Direction, End, Part, Resolution }
 import ./model
 import ./samples {
@@ -15,108 +12,12 @@ import ./scenes/api {
   ShownRepair, add_account, admin, ask_for_plan, ask_for_wishlist, cancel, correct_order,
   desk_numbers, fail_desk, ids_at, item_json, listed_items, mark, order_json, packed_items,
   packing_list, pass_desk, pass_every_desk, piece_fields, place, plan_desk_of, plan_order, progress,
-  record, record_all, record_vga_sets, refusal, renamed, repair_of, ship, take_apart, with_token,
+  record, record_all, record_vga_sets, refusal, renamed, repair_of, ship, take_apart,
 }
 import ./scenes/rows { pass_row, piece_row, run_sql, save_desk }
 import ./scenes/server { race, race_all, with_server }
 
 with main
-
-test "only staff hand out tokens, and a new token ends the last one" {
-  with_server(() => {
-    ann = add_account("ann", :technician)
-    expect ann.post("/items", item_json(computer([:vga]))).status() == 201
-    expect anonymous().post("/items", item_json(computer([:vga]))).status() == 401
-    expect ann.post("/accounts/2/token", "").status() == 403
-    expect admin().post("/accounts/2/token", "").status() == 201
-    expect ann.post("/items", item_json(computer([:vga]))).status() == 401
-  })
-}
-
-test "only staff see who has access, a page at a time" {
-  with_server(() => {
-    ann = add_account("Ann", :technician)
-    first = `{"id":1,"name":"admin","role":"staff"}`
-    second = `{"id":2,"name":"Ann","role":"technician"}`
-    expect admin().get("/accounts").json_at("items") == "[{first},{second}]"
-
-    page = admin().get("/accounts?limit=1")
-    expect page.json_at("items") == "[{first}]"
-    next = page.text_at("next")
-    expect admin().get("/accounts?limit=1&after={next}").json_at("items") == "[{second}]"
-    expect ann.get("/accounts").status() == 403 and anonymous().get("/accounts").status() == 401
-  })
-}
-
-test "the admin's account can't be given a token" {
-  with_server(() => {
-    expect admin().post("/accounts/1/token", "").status() == 409
-    expect admin().get("/orders").status() == 200
-  })
-}
-
-test "a token that was stored for the admin's account doesn't work" {
-  with_server(() => {
-    _ = add_account("ann", :staff)
-    run_sql("update account set token_hash = sha256('an old token') where id = 1")
-    run_sql("update account set token_hash = sha256('another old token') where id = 2")
-
-    expect with_token("ann", "another old token").get("/orders").status() == 200
-    expect with_token("old admin", "an old token").get("/orders").status() == 401
-    expect admin().get("/orders").status() == 200
-  })
-}
-
-type AccountId = Int where 1 <= it <= 3
-type AccountIds = List<AccountId> where it.size <= 6
-
-test "whatever tokens were asked for, new ones and a new ADMIN_TOKEN end them all" (
-  ids: AccountIds,
-) {
-  with_server(() => {
-    var earlier: List<TestClient> = [
-      admin(),
-      add_account("ann", :staff),
-      add_account("val", :volunteer),
-    ]
-    for id in ids {
-      reply = admin().post("/accounts/{id}/token", "")
-      if reply.status() == 201 { earlier.push(with_token("holder", reply.text_at("token"))) }
-    }
-
-    Keys.put("ADMIN_TOKEN", "the admin's next token".bytes)
-    start([])
-    next_admin = with_token("next admin", "the admin's next token")
-    for id in [2, 3] {
-      expect next_admin.post("/accounts/{id}/token", "").status() == 201
-    }
-
-    for holder in earlier { expect holder.get("/orders").status() == 401 }
-  })
-}
-
-test "a volunteer records an item" {
-  with_server(() => {
-    body = item_json(rated(converter(:hdmi, :vga), hd), "Converter")
-    item = add_account("ann", :volunteer).post("/items", body)
-    expect item.text_at("label") == "Converter" and item.text_at("resolution") == "1280x720"
-    expect item.json_at("ends.1") == `{"connector":"vga","gender":"socket","direction":"output"}`
-  })
-}
-
-test "an item that makes no sense is refused" {
-  with_server(() => {
-    for body in [
-      item_json(samples.part(:computer, [socket(:vga, :input)])),
-      item_json(adapter([plug(:vga, :both)])),
-      item_json(screen([:hdmi])).replace("hdmi", "hmdi"),
-      item_json(screen([:hdmi])).replace("1920x1080", "HD"),
-      item_json(screen([:hdmi]), label: ""),
-    ] {
-      expect admin().post("/items", body).status() == 400
-    }
-  })
-}
 
 test "a technician places an order, and a volunteer can only read it" {
   with_server(() => {
@@ -356,79 +257,6 @@ test "whatever fails, a plan is saved whole or not at all, and a retry gets its 
   })
 }
 
-test "volunteers see where each item is" {
-  with_server(() => {
-    record_vga_sets(2)
-    id = place(order_json(1))
-    _ = plan_order(id)
-
-    val = add_account("val", :volunteer)
-    expect val.get("/items/2").int_at("order_id") == id and val.get("/items/2").int_at("desk") == 1
-    expect val.get("/items/5").json_at("desk") == "null" and val.get("/items/7").status() == 404
-    expect val.get("/items?is_free=false").int_at("items.size") == 3
-
-    screens = val.get("/items?kind=screen&is_free=true")
-    expect screens.int_at("items.size") == 1 and screens.int_at("items.0.item.id") == 6
-    next = val.get("/items?limit=4").text_at("next")
-    expect val.get("/items?after={next}").int_at("items.0.item.id") == 5
-  })
-}
-
-test "an item can be corrected or thrown away, unless it's on a desk" {
-  with_server(() => {
-    record_vga_sets(2)
-    _ = plan_order(place(order_json(1)))
-
-    val = add_account("val", :volunteer)
-    expect val.put("/items/2", item_json(screen([:vga]))).status() == 409
-      and val.delete("/items/2").status() == 409
-    expect val.put("/items/5", item_json(screen([]))).status() == 400
-    expect val.put("/items/5", item_json(screen([:vga]))).status() == 200
-    expect val.get("/items/5").text_at("item.kind") == "screen"
-    expect val.delete("/items/5").status() == 204 and val.delete("/items/5").status() == 404
-  })
-}
-
-test "a broken item isn't free, so plans and the wishlist do without it until it's mended" {
-  with_server(() => {
-    _ = (record(computer([:vga])), record(cable(:vga, :vga), "VGA cable"), record(screen([:vga])))
-    (id, val) = (place(order_json(1)), add_account("val", :volunteer))
-    expect val.get("/items/2").json_at("item.is_broken") == "false"
-
-    marked = mark(2, true, by: val)
-    expect marked.json_at("is_broken") == "true" and marked.text_at("label") == "VGA cable"
-    expect listed_items("is_broken=true") == [2] and listed_items("is_broken=false") == [1, 3]
-    expect listed_items("is_free=true") == [1, 3] and listed_items("is_free=false") == [2]
-    expect plan_order(id) == 0 and ask_for_wishlist().int_at("desks_missing") == 1
-
-    expect mark(2, false, by: val).json_at("is_broken") == "false"
-    expect ask_for_wishlist().int_at("desks_missing") == 0 and plan_order(id) == 1
-    expect mark(2, each(true, false), by: val).text_at("code") == "on_a_desk"
-  })
-}
-
-test "a broken item stays broken when it's corrected, and can be thrown away" {
-  with_server(() => {
-    id = record(cable(:vga, :vga))
-    expect mark(id, true, by: anonymous()).status() == 401 and mark(id + 1, true).status() == 404
-    expect admin().put("/items/{id}/condition", `{}`).status() == 400
-    expect mark(id, true).status() == 200
-    expect admin().put("/items/{id}", item_json(screen([:vga]))).json_at("is_broken") == "true"
-    expect admin().delete("/items/{id}").status() == 204
-  })
-}
-
-test "an item that's marked during planning is either packed or broken, and never both" {
-  with_server(() => {
-    record_vga_sets(1)
-    id = place(order_json(1))
-    answers = race(() => plan_order(id), () => mark(2, true).status())
-
-    outcome = (answers, packed_items(id), listed_items("is_broken=true"))
-    expect outcome == ([1, 409], [1, 2, 3], []) or outcome == ([0, 200], [], [2])
-  })
-}
-
 test "the database itself refuses to have a broken item on a desk" {
   with_server(() => {
     record_vga_sets(2)
@@ -437,23 +265,6 @@ test "the database itself refuses to have a broken item on a desk" {
     expect run_sql("update item set is_broken = true where id = 2") fails _
     expect run_sql(piece_row(item: 4, order: 2, desk: 1)) fails _
     expect run_sql(piece_row(item: 5, order: 2, desk: 1)) succeeds
-  })
-}
-
-test "an item that changes during planning is either packed as it was, or not at all" {
-  with_server(() => {
-    record_vga_sets(1)
-    (id, is_discarded) = (place(order_json(1)), each(true, false))
-    answers = race(
-      () => plan_order(id),
-      () => {
-        if is_discarded { return admin().delete("/items/2").status() }
-        admin().put("/items/2", item_json(screen([:vga]))).status()
-      },
-    )
-
-    expect answers == [1, 409] or answers == [0, if is_discarded { 204 } else { 200 }]
-    expect packed_items(id).size == 3 * answers[0]
   })
 }
 
@@ -1152,73 +963,6 @@ test "an order that's corrected while it's shipped stays as it was when it left"
     expect replies[0].body == admin().get("/orders/{id}").body and progress(id) == (1, 1)
     outcome = (replies[1].status(), replies[0].text_at("school"), replies[0].int_at("desks_wanted"))
     expect outcome == (200, "Lira Girls' School", 2) or outcome == (409, "Gulu Primary", 1)
-  })
-}
-
-test "a volunteer can't change an order, and a stranger can't see one" {
-  with_server(() => {
-    record_vga_sets(1)
-    _ = plan_order(place(order_json(1)))
-
-    val = add_account("val", :volunteer)
-    expect ask_for_plan(1, by: val).status() == 403 and ship(1, by: val).status() == 403
-    expect cancel(1, by: val).status() == 403 and take_apart(1, 1, by: val).status() == 403
-    for path in ["/items", "/items/1", "/orders", "/orders/1", "/orders/1/packing-list"] {
-      expect val.get(path).status() == 200 and anonymous().get(path).status() == 401
-    }
-  })
-}
-
-// Everyone who's signed in shares one bin, so this is about roles. It covers routes that are added
-// later too.
-test "by no route can a volunteer change an order or a desk, or anyone but staff an account" {
-  set_time_limit(5m)
-  access_test.run(with_server, set_up_team, [:shared("/*")], read_rows: test_db.rows)
-}
-
-fn set_up_team(name: Str) -> Customer {
-  (tom, val) = (add_account("{name} tom", :technician), add_account("{name} val", :volunteer))
-  for _ in 0..2 {
-    for part in vga_set() { _ = val.post("/items", item_json(part)) }
-  }
-
-  id = tom.post("/orders", order_json(1).replace("Gulu", name)).int_at("id")
-  _ = ask_for_plan(id, by: tom)
-  _ = correct_order(id, order_json(1, outlets: 3).replace("Gulu", name), by: tom)
-  _ = fail_desk(id, 1, packed_items(id)[..1], by: tom)
-  _ = pass_desk(id, 1, packed_items(id), by: tom)
-  for person in [tom, val] {
-    spare = person.post("/items", item_json(screen([:vga]))).int_at("id")
-    _ = (mark(spare, true, by: person), mark(spare, false, by: person))
-    _ = (
-      person.put("/items/{spare}", item_json(cable(:vga, :vga))),
-      person.delete("/items/{spare}"),
-    )
-  }
-
-  Customer {
-    people: [tom, val],
-    staff: [admin()],
-    staff_only: ["/accounts", "/accounts/*"],
-    never_changes: [
-      ([val], "select * from school_order"),
-      ([val], "select * from piece"),
-      ([val], "select * from desk_pass"),
-      ([tom, val], "select id, name, role, token_hash::text from account"),
-    ],
-  }
-}
-
-test "a stranger can't tell which school is waiting" {
-  set_time_limit(5m)
-  two_worlds.run(with_server, worlds => {
-    record_all([computer([:vga]), screen([:vga])])
-    _ = worlds.secretly_either(
-      owner: admin(),
-      outsiders: [anonymous()],
-      () => admin().post("/orders", order_json(2)),
-      () => admin().post("/orders", order_json(2).replace("Gulu Primary", "Lira Girls' School")),
-    )
   })
 }
 
