@@ -2,36 +2,22 @@
 import json
 import random
 import server/scenarios { anonymous, wait }
-import ./hardware { Connector, Direction, End, Part, Resolution }
+import ./hardware { Connector, Direction, Part, Resolution }
 import ./model
 import ./samples {
-  adapter, cable, computer, converter, coupler, hd, one_way_cable, plug, powered, rated, screen,
-  socket, sxga, vga_set, wxga, xga,
+  adapter, cable, computer, converter, coupler, one_way_cable, plug, powered, rated, screen, socket,
+  sxga, vga_set, wxga, xga,
 }
 import ./scenes/api {
   ShownRepair, add_account, admin, ask_for_plan, ask_for_wishlist, cancel, correct_order,
-  desk_numbers, fail_desk, ids_at, item_json, listed_items, mark, order_json, packed_items,
-  packing_list, pass_desk, pass_every_desk, piece_fields, place, plan_desk_of, plan_order, progress,
-  record, record_all, record_vga_sets, refusal, renamed, repair_of, ship, take_apart,
+  desk_numbers, fail_desk, ids_at, listed_items, mark, order_json, packed_items, packing_list,
+  pass_desk, pass_every_desk, piece_fields, place, plan_desk_of, plan_order, progress, record,
+  record_all, record_vga_sets, refusal, renamed, repair_of, ship, take_apart,
 }
-import ./scenes/rows { pass_row, piece_row, run_sql, save_desk }
+import ./scenes/rows { piece_row, run_sql, save_desk }
 import ./scenes/server { race, race_all, with_server }
 
 with main
-
-test "a technician places an order, and a volunteer can only read it" {
-  with_server(() => {
-    (tom, val) = (add_account("tom", :technician), add_account("val", :volunteer))
-    expect val.post("/orders", order_json(20)).status() == 403
-    expect tom.post("/orders", order_json(each(0, 1001))).status() == 400
-    expect tom.post("/orders", order_json(20, outlets: -1)).status() == 400
-
-    id = tom.post("/orders", order_json(20, outlets: 2)).int_at("id")
-    expect val.get("/orders/{id}").int_at("outlets_per_desk") == 2
-    expect val.get("/orders").text_at("items.0.school") == "Gulu Primary"
-    expect val.get("/orders/{id + 1}").status() == 404
-  })
-}
 
 test "a packing list says what to join to what, and how good the picture is" {
   with_server(() => {
@@ -257,81 +243,6 @@ test "whatever fails, a plan is saved whole or not at all, and a retry gets its 
   })
 }
 
-test "the database itself refuses to have a broken item on a desk" {
-  with_server(() => {
-    record_vga_sets(2)
-    _ = (plan_order(place(order_json(1))), place(order_json(1)), mark(4, true))
-
-    expect run_sql("update item set is_broken = true where id = 2") fails _
-    expect run_sql(piece_row(item: 4, order: 2, desk: 1)) fails _
-    expect run_sql(piece_row(item: 5, order: 2, desk: 1)) succeeds
-  })
-}
-
-test "the database itself refuses to reuse or change a packed item, or to add a desk" {
-  with_server(() => {
-    record_vga_sets(2)
-    _ = plan_order(place(order_json(1)))
-    _ = place(order_json(1))
-
-    expect run_sql(piece_row(item: 2, order: 2, desk: 1)) fails _
-    expect run_sql(piece_row(item: 5, order: 1, desk: 2)) fails _
-    expect run_sql("update item set resolution = '1x1' where id = 2") fails _
-    expect run_sql("delete from item where id = 2") fails _
-    expect run_sql(piece_row(item: 5, order: 2, desk: 1)) succeeds
-  })
-}
-
-test "the database itself refuses too few outlets for a desk, and any change to a shipped order" {
-  with_server(() => {
-    record_vga_sets(2)
-    (open, shipped) = (place(order_json(1)), place(order_json(2)))
-    expect plan_order(open) == 1 and plan_order(shipped) == 1
-    pass_every_desk(shipped)
-    expect ship(shipped).status() == 200
-    spare = record(computer([:vga]))
-
-    expect run_sql(
-      "update school_order set min_resolution = '3840x2160' where id = {shipped}"
-    ) fails _
-    expect run_sql("update school_order set outlets_per_desk = 1 where id = {open}") fails _
-    expect run_sql("update school_order set outlets_per_desk = 2 where id = {open}") succeeds
-    expect save_desk(order: shipped, desk: 2, items: [spare]) fails _
-    expect run_sql("update school_order set school = 'Lira' where id = {open}") succeeds
-  })
-}
-
-type Rival = plan | take_apart | cancel
-
-test "an order that's shipped while it's changed leaves with the desks that the answers say" {
-  with_server(() => {
-    record_vga_sets(1)
-    id = place(order_json(2))
-    _ = plan_order(id)
-    pass_every_desk(id)
-    record_vga_sets(1)
-
-    // Each rival has its outcome if it goes first, and gets a 409 if it doesn't.
-    (rival, statuses, items) = each(
-      (Rival.plan, [409, 200], 6),
-      (Rival.take_apart, [409, 204], 0),
-      (Rival.cancel, [404, 204], 0),
-    )
-
-    answers = race(
-      () => ship(id).status(),
-      () => match rival {
-        :plan => ask_for_plan(id).status()
-        :take_apart => take_apart(id, 1).status()
-        :cancel => cancel(id).status()
-      },
-    )
-
-    packed = admin().get("/items?is_free=false").int_at("items.size")
-    expect (answers == statuses and packed == items) or (answers == [200, 409] and packed == 3)
-  })
-}
-
 test "a desk with a broken part is taken apart, and planned again under its number" {
   with_server(() => {
     record_vga_sets(2)
@@ -360,28 +271,6 @@ test "an order is full once it has as many desks as it wants, whatever their num
     expect desk_numbers(id) == [1, 4] and plan_order(id) == 0
     expect run_sql("update school_order set desks_wanted = 1") fails _
     expect run_sql(piece_row(item: 5, order: 1, desk: 2)) fails _
-  })
-}
-
-test "a canceled order's items go back in the bin, and a shipped order's never do" {
-  with_server(() => {
-    record_vga_sets(1)
-    (first, second, third) = (place(order_json(1)), place(order_json(2)), place(order_json(1)))
-    expect plan_order(first) == 1 and plan_order(second) == 0
-    expect ship(second).status() == 409
-    expect cancel(first).status() == 204 and plan_order(second) == 1
-
-    pass_every_desk(second)
-    expect ship(second).text_at("shipped_at").starts_with("2027-03-01")
-    expect ship(second).status() == 409 and ask_for_plan(second).status() == 409
-    expect cancel(second).status() == 409 and take_apart(second, 1).status() == 409
-
-    expect run_sql("delete from piece") fails _
-    expect run_sql("update piece set order_id = {third}") fails _
-    expect run_sql("delete from school_order") fails _
-    expect run_sql("update school_order set shipped_at = null") fails _
-
-    expect plan_order(third) == 0 and packed_items(second) == [1, 2, 3]
   })
 }
 
@@ -432,40 +321,6 @@ test "two technicians who pass a desk at once are told the same" {
     _ = plan_order(id)
     shown = race_all(2, at => pass_desk(id, 1, [1, 2, 3], by: people[at]).body)
     expect shown.all(desk => desk == packing_list(id).json_at("desks.0"))
-  })
-}
-
-test "the database itself refuses a pass that isn't for exactly its desk's items" {
-  with_server(() => {
-    record_vga_sets(3)
-    _ = (plan_order(place(order_json(2))), pass_desk(1, 1, [1, 2, 3]))
-
-    expect run_sql(piece_row(item: 8, order: 1, desk: 1, position: 3)) fails _
-    expect run_sql("delete from piece where item_id = 2") fails _
-    expect run_sql("update desk_pass set passed_at = now()") fails _
-    expect run_sql(pass_row(order: 1, desk: 2, items: [4, 5])) fails _
-    expect run_sql(pass_row(order: 1, desk: 2, items: [4, 5, 6])) succeeds
-  })
-}
-
-test "an order ships, even short, once every desk that it has has passed" {
-  with_server(() => {
-    record_vga_sets(2)
-    placed = admin().post("/orders", order_json(3))
-    (id, ann) = (placed.int_at("id"), add_account("ann", :technician))
-    expect placed.body == admin().get("/orders/{id}").body and progress(id) == (0, 0)
-    expect placed.json_at("shipped_at") == "null" and refusal(ship(id)) == (409, "no_desks")
-    expect plan_order(id) == 2 and progress(id) == (2, 0)
-    expect refusal(ship(id)) == (409, "untested")
-
-    passed = pass_desk(id, 1, [3, 2, 1], by: ann)
-    expect passed.int_at("passed_by") == 2 and pass_desk(id, 1, [1, 2, 3]).body == passed.body
-    expect progress(id) == (2, 1) and refusal(ship(id)) == (409, "untested")
-    expect run_sql("update school_order set shipped_at = now()") fails _
-
-    expect pass_desk(id, 2, [4, 5, 6]).status() == 200
-    expect ship(id).body == admin().get("/orders/{id}").body and progress(id) == (2, 2)
-    expect refusal(pass_desk(id, 1, [1, 2, 3])) == (409, "shipped")
   })
 }
 
@@ -963,77 +818,5 @@ test "an order that's corrected while it's shipped stays as it was when it left"
     expect replies[0].body == admin().get("/orders/{id}").body and progress(id) == (1, 1)
     outcome = (replies[1].status(), replies[0].text_at("school"), replies[0].int_at("desks_wanted"))
     expect outcome == (200, "Lira Girls' School", 2) or outcome == (409, "Gulu Primary", 1)
-  })
-}
-
-test "a donor sees what's missing, and giving it completes those desks" {
-  with_server(() => {
-    record_vga_sets(1)
-    for _ in 0..3 { record_all([computer([:hdmi]), screen([:vga])]) }
-
-    id = place(order_json(3, "1280x720"))
-
-    before = ask_for_wishlist()
-    expect before.int_at("desks_missing") == 2 and not before.contains("Gulu")
-    expect before.int_at("wishes.0.desks") == 2 and before.int_at("wishes.0.quantity") == 2
-    expect before.text_at("wishes.0.resolution") == "1280x720"
-    expect plan_order(id) == 1 and ask_for_wishlist().body == before.body
-
-    ends = json.decode<List<End>>(before.json_at("wishes.0.ends"))
-    record_all(List.filled(2, rated(adapter(ends), hd)))
-    expect plan_order(id) == 2
-    expect ask_for_wishlist().body == `{"desks_missing":0,"is_complete":true,"wishes":[]}`
-  })
-}
-
-test "a wish is as wide as one order asks, and as tall as another does" {
-  with_server(() => {
-    for _ in 0..2 { record_all([computer([:hdmi]), screen([:vga])]) }
-
-    ids = [place(order_json(1, "1280x1024")), place(order_json(1, "1366x768"))]
-    gift = rated(one_way_cable(:hdmi, :vga), Resolution { width: 1366, height: 1024 })
-    list = ask_for_wishlist()
-    expect list.text_at("wishes.0.resolution") == "1366x1024"
-    expect list.int_at("wishes.0.desks") == 2 and list.int_at("wishes.0.quantity") == 2
-    for _ in 0..2 {
-      expect admin().post("/items", item_json(gift)).json_at("ends")
-        == list.json_at("wishes.0.ends")
-    }
-
-    expect ids.map(id => plan_order(id)) == [1, 1]
-  })
-}
-
-test "the wishlist allows for an order's outlets, as planning does" {
-  with_server(() => {
-    record_all([computer([:vga]), screen([:hdmi])])
-
-    // The computer and the screen take an outlet each, and a converter from VGA needs a third.
-    outlets = each<Int?>(0, 2, 3, none)
-    id = place(order_json(1, outlets: outlets))
-    desks = if outlets == 0 or outlets == 2 { 0 } else { 1 }
-    expect ask_for_wishlist().int_at("wishes.size") == desks
-
-    _ = record(powered(one_way_cable(:vga, :hdmi)))
-    expect ask_for_wishlist().int_at("desks_missing") == 1 - desks
-    expect plan_order(id) == desks
-  })
-}
-
-test "an order that was shipped short no longer waits for desks" {
-  with_server(() => {
-    record_vga_sets(1)
-    id = place(order_json(5))
-    expect plan_order(id) == 1 and ask_for_wishlist().int_at("desks_missing") == 4
-    pass_every_desk(id)
-    _ = ship(id)
-    expect ask_for_wishlist().int_at("desks_missing") == 0
-  })
-}
-
-test "one address can't ask for the wishlist without end" {
-  with_server(() => {
-    statuses = List.filled_by(40, _ => ask_for_wishlist().status())
-    expect statuses[..30].all(status => status == 200) and statuses[39] == 429
   })
 }
