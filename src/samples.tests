@@ -51,6 +51,8 @@ pub fn one_way_cable(from: Connector, to: Connector) -> Part {
   adapter([plug(from, :input), plug(to, :output)])
 }
 
+pub fn hdmi_to_dvi_i() -> Part { adapter([plug(:hdmi, :both), socket(:dvi_i, :both)]) }
+
 pub fn powered(part: Part) -> Part { Part { ..copy part, needs_power: true } }
 pub fn unpowered(part: Part) -> Part { Part { ..copy part, needs_power: false } }
 pub fn rated(part: Part, resolution: Resolution) -> Part { Part { ..copy part, resolution } }
