@@ -1,17 +1,18 @@
-// These tests run the real server beside an empty database, on a simulated network and clock.
+// PUT /orders/:id.
 import random
 import server/scenarios { anonymous }
-import ./hardware { Resolution }
-import ./model
-import ./samples { cable, computer, converter, powered, rated, screen, sxga, vga_set, xga }
-import ./scenes/api {
+import ../hardware { Resolution }
+import ../main
+import ../model
+import ../samples { cable, computer, converter, powered, rated, screen, sxga, vga_set, xga }
+import ./api {
   ShownRepair, add_account, admin, ask_for_plan, ask_for_wishlist, correct_order, desk_numbers,
   fail_desk, listed_items, order_json, packed_items, packing_list, pass_desk, pass_every_desk,
   piece_fields, place, plan_desk_of, plan_order, progress, record, record_all, record_vga_sets,
   refusal, renamed, repair_of, ship, take_apart,
 }
-import ./scenes/rows { piece_row, run_sql }
-import ./scenes/server { race, with_server }
+import ./rows { piece_row, run_sql }
+import ./server { race, with_server }
 
 with main
 
@@ -30,6 +31,53 @@ test "a school's name is corrected, and its desks keep their items and passes" {
     expect packing_list(id).json_at("desks") == desks
   })
 }
+
+test "a corrected order keeps its place among those that are waiting" {
+  with_server(() => {
+    record_all([computer([:hdmi]), cable(:vga, :vga), screen([:vga])])
+    (older, newer) = (place(order_json(1)), place(order_json(1, "1366x768")))
+    (first, untouched) = (ask_for_wishlist(), admin().get("/orders/{newer}").body)
+    expect first.int_at("wishes.0.quantity") == 1
+    expect first.text_at("wishes.0.resolution") == "1024x768"
+
+    expect correct_order(older, order_json(1, "1280x1024")).status() == 200
+    second = ask_for_wishlist()
+    expect second.int_at("wishes.0.quantity") == 1
+    expect second.text_at("wishes.0.resolution") == "1280x1024"
+    expect admin().get("/orders").json_at("items.1") == untouched
+  })
+}
+
+test "a refused correction changes nothing, and a shipped order refuses every one" {
+  with_server(() => {
+    id = plan_desk_of(vga_set())
+    pass_every_desk(id)
+    (before, new_name) = (packing_list(id).body, renamed(order_json(1)))
+    expect correct_order(id, new_name, by: add_account("val", :volunteer)).status() == 403
+    expect correct_order(id, new_name, by: anonymous()).status() == 401
+    expect correct_order(999, new_name).status() == 404
+    for body in [
+      renamed(order_json(0)),
+      renamed(order_json(1001)),
+      renamed(order_json(1, "HD")),
+      renamed(order_json(1, outlets: 101)),
+      `{"desks_wanted":2,"min_resolution":"1024x768"}`,
+    ] {
+      expect correct_order(id, body).status() == 400 and correct_order(999, body).status() == 400
+    }
+
+    expect packing_list(id).body == before
+
+    shipped = ship(id).body
+    for body in [new_name, order_json(1), order_json(1, outlets: 0)] {
+      expect refusal(correct_order(id, body)) == (409, "shipped")
+    }
+
+    expect admin().get("/orders/{id}").body == shipped
+  })
+}
+
+// ## The number of desks
 
 test "an order that grows gets its new desk from the next plan, and that has to pass too" {
   with_server(() => {
@@ -78,6 +126,8 @@ test "an order can shrink to the desks that it has, whatever their numbers, but 
   })
 }
 
+// ## Outlets
+
 // Its desk needs three outlets.
 fn record_powered_set() {
   record_all([
@@ -125,6 +175,8 @@ test "a correction can't leave any of its order's desks with too few outlets" {
     expect plan_order(id) == 0 and progress(id) == (1, 1)
   })
 }
+
+// ## Resolution
 
 test "a repair may use a weaker screen once the order asks for less" {
   with_server(() => {
@@ -203,6 +255,8 @@ test "a route or a statement can set any resolution, unless a piece would fall f
   })
 }
 
+// ## Races
+
 test "a plan or a repair never uses a screen that a correction rules out at the same time" {
   with_server(() => {
     id = plan_desk_of(vga_set())
@@ -221,51 +275,6 @@ test "a plan or a repair never uses a screen that a correction rules out at the 
     outcome = (answers, packed_items(id), admin().get("/orders/{id}").text_at("min_resolution"))
     expect outcome == ([200, 409], [1, 2, 4], "1024x768")
       or outcome == ([200, 200], [], "1920x1080")
-  })
-}
-
-test "a corrected order keeps its place among those that are waiting" {
-  with_server(() => {
-    record_all([computer([:hdmi]), cable(:vga, :vga), screen([:vga])])
-    (older, newer) = (place(order_json(1)), place(order_json(1, "1366x768")))
-    (first, untouched) = (ask_for_wishlist(), admin().get("/orders/{newer}").body)
-    expect first.int_at("wishes.0.quantity") == 1
-    expect first.text_at("wishes.0.resolution") == "1024x768"
-
-    expect correct_order(older, order_json(1, "1280x1024")).status() == 200
-    second = ask_for_wishlist()
-    expect second.int_at("wishes.0.quantity") == 1
-    expect second.text_at("wishes.0.resolution") == "1280x1024"
-    expect admin().get("/orders").json_at("items.1") == untouched
-  })
-}
-
-test "a refused correction changes nothing, and a shipped order refuses every one" {
-  with_server(() => {
-    id = plan_desk_of(vga_set())
-    pass_every_desk(id)
-    (before, new_name) = (packing_list(id).body, renamed(order_json(1)))
-    expect correct_order(id, new_name, by: add_account("val", :volunteer)).status() == 403
-    expect correct_order(id, new_name, by: anonymous()).status() == 401
-    expect correct_order(999, new_name).status() == 404
-    for body in [
-      renamed(order_json(0)),
-      renamed(order_json(1001)),
-      renamed(order_json(1, "HD")),
-      renamed(order_json(1, outlets: 101)),
-      `{"desks_wanted":2,"min_resolution":"1024x768"}`,
-    ] {
-      expect correct_order(id, body).status() == 400 and correct_order(999, body).status() == 400
-    }
-
-    expect packing_list(id).body == before
-
-    shipped = ship(id).body
-    for body in [new_name, order_json(1), order_json(1, outlets: 0)] {
-      expect refusal(correct_order(id, body)) == (409, "shipped")
-    }
-
-    expect admin().get("/orders/{id}").body == shipped
   })
 }
 
