@@ -27,6 +27,10 @@ test "a volunteer can't change an order, and a stranger can't see one" {
   })
 }
 
+test "anyone can ask whether the server is running" {
+  with_server(() => { expect anonymous().get("/healthz").status() == 200 })
+}
+
 // Everyone who's signed in shares one bin, so this is about roles. It covers routes that are added
 // later too.
 test "by no route can a volunteer change an order or a desk, or anyone but staff an account" {

@@ -1,4 +1,5 @@
 // The routes under /accounts, and the tokens that they hand out.
+import json
 import server/scenarios { TestClient, anonymous, start }
 import ../main
 import ../samples { computer }
@@ -16,6 +17,25 @@ test "only staff hand out tokens, and a new token ends the last one" {
     expect ann.post("/accounts/2/token", "").status() == 403
     expect admin().post("/accounts/2/token", "").status() == 201
     expect ann.post("/items", item_json(computer([:vga]))).status() == 401
+  })
+}
+
+test "a token that's asked for twice under one key is a new one, which ends the first" {
+  with_server(() => {
+    _ = add_account("ann", :volunteer)
+    client = admin().with_header("idempotency-key", "k")
+    first = client.post("/accounts/2/token", "").text_at("token")
+    second = client.post("/accounts/2/token", "").text_at("token")
+    expect with_token("ann", first).get("/items").status() == 401
+    expect with_token("ann", second).get("/items").status() == 200
+  })
+}
+
+test "an account's name has up to 100 characters" {
+  with_server(() => {
+    (size, status) = each((100, 201), (101, 400))
+    body = json.object().text("name", "é".repeat(size)).text("role", "volunteer").finish()
+    expect admin().post("/accounts", body).status() == status
   })
 }
 

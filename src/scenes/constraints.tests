@@ -1,4 +1,4 @@
-// The database refuses what breaks its rules, even if no route is there to.
+// The database's own rules, tried with statements that no route would send.
 import ../main
 import ../samples { computer }
 import ./api {

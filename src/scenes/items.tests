@@ -33,6 +33,25 @@ test "an item that makes no sense is refused" {
   })
 }
 
+test "an item has up to 12 ends, and its label up to 200 characters" {
+  with_server(() => {
+    (extra, status) = each((0, 201), (1, 400))
+    many_ends = computer(List.filled(12 + extra, :vga))
+    expect admin().post("/items", item_json(many_ends)).status() == status
+    expect admin().post("/items", item_json(computer([:vga]), "é".repeat(200 + extra))).status()
+      == status
+  })
+}
+
+test "an item that's posted twice under one key is recorded once" {
+  with_server(() => {
+    (client, body) = (admin().with_header("idempotency-key", "k"), item_json(computer([:vga])))
+    (first, second) = (client.post("/items", body), client.post("/items", body))
+    expect first.status() == 201 and second.status() == 201 and second.body == first.body
+    expect admin().get("/items").int_at("items.size") == 1
+  })
+}
+
 test "volunteers see where each item is" {
   with_server(() => {
     record_vga_sets(2)

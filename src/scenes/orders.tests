@@ -23,6 +23,14 @@ test "a technician places an order, and a volunteer can only read it" {
   })
 }
 
+test "a school's name has up to 200 characters" {
+  with_server(() => {
+    (size, status) = each((200, 201), (201, 400))
+    body = order_json(1).replace("Gulu Primary", "é".repeat(size))
+    expect admin().post("/orders", body).status() == status
+  })
+}
+
 test "an order ships, even short, once every desk that it has has passed" {
   with_server(() => {
     record_vga_sets(2)

@@ -1,9 +1,11 @@
 // POST /orders/:id/desks/:number/pass.
 import server/scenarios { wait }
 import ../main
+import ../samples { vga_set }
 import ./api {
-  add_account, admin, cancel, listed_items, order_json, packed_items, packing_list, pass_desk,
-  place, plan_order, record_vga_sets, refusal, take_apart,
+  add_account, admin, cancel, fail_desk, listed_items, order_json, packed_items, packing_list,
+  pass_desk, pass_every_desk, place, plan_desk_of, plan_order, record_vga_sets, refusal, ship,
+  take_apart,
 }
 import ./server { race_all, with_server }
 
@@ -31,6 +33,20 @@ test "a desk passes once, with exactly its items in any order" {
     expect refusal(pass_desk(id, 1, [1, 2])) == (409, "wrong_items")
     expect packing_list(id).json_at("desks.0") == passed.body
     expect packing_list(id).json_at("desks.1.passed_at") == "null"
+  })
+}
+
+test "a pass or a failure is checked for its list, then its order, and then its desk" {
+  with_server(() => {
+    id = plan_desk_of(vga_set())
+    pass_every_desk(id)
+    expect ship(id).status() == 200
+    for order in [id, 999] {
+      expect pass_desk(order, 1, []).status() == 400 and fail_desk(order, 1, []).status() == 400
+    }
+
+    expect refusal(pass_desk(id, 9, [1, 2, 3])) == (409, "shipped")
+    expect refusal(fail_desk(id, 9, [1, 2, 3])) == (409, "shipped")
   })
 }
 

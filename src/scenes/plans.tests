@@ -27,6 +27,15 @@ test "planning again fills only the desks that are missing" {
   })
 }
 
+test "a splitter feeds only one screen" {
+  with_server(() => {
+    splitter = adapter([plug(:vga, :input), plug(:vga, :output), plug(:vga, :output)])
+    record_all(List.filled(2, computer([:vga])) + List.filled(2, screen([:vga])) + [splitter])
+    expect ask_for_plan(place(order_json(2))).body
+      == `{"desks_added":1,"desks_missing":1,"gave_up":false}`
+  })
+}
+
 test "ten desks that are in the bin are all found, though they compete for parts and outlets" {
   with_server(() => {
     record_all(samples.tangled_desks())

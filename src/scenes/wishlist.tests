@@ -1,11 +1,12 @@
 // GET /wishlist.
 import json
-import ../hardware { End, Resolution }
+import ../hardware { End, Part, Resolution }
 import ../main
-import ../samples { adapter, computer, hd, one_way_cable, powered, rated, screen }
+import ../samples { adapter, cable, computer, hd, one_way_cable, powered, rated, screen, xga }
+import ../wishlist { Wish, Wishlist }
 import ./api {
-  admin, ask_for_wishlist, item_json, order_json, pass_every_desk, place, plan_order, record,
-  record_all, record_vga_sets, ship,
+  admin, ask_for_wishlist, correct_order, item_json, order_json, packed_items, pass_every_desk,
+  piece_fields, place, plan_order, record, record_all, record_vga_sets, ship,
 }
 import ./server { with_server }
 
@@ -62,6 +63,46 @@ test "the wishlist allows for an order's outlets, as planning does" {
     _ = record(powered(one_way_cable(:vga, :hdmi)))
     expect ask_for_wishlist().int_at("desks_missing") == 1 - desks
     expect plan_order(id) == desks
+  })
+}
+
+// Returns the whole reply that offers each of these for the one desk that's missing.
+fn wishes_for_one(gifts: [Part]) -> Text {
+  wishes = gifts.map(gift => Wish {
+    desks: 1,
+    quantity: 1,
+    ends: gift.ends,
+    resolution: xga,
+    needs_power: gift.needs_power,
+  })
+
+  json.encode(Wishlist { desks_missing: 1, is_complete: true, wishes })
+}
+
+test "from DVI-I to VGA, only converters are wished for, though a two-way cable will do" {
+  with_server(() => {
+    record_all([computer([:dvi_i]), screen([:vga])])
+    id = place(order_json(1))
+    expect ask_for_wishlist().body
+      == wishes_for_one([one_way_cable(:dvi_d, :vga), one_way_cable(:dvi_i, :vga)])
+
+    lead = record(cable(:dvi_i, :vga))
+    expect plan_order(id) == 1 and packed_items(id) == [1, lead, 2]
+    expect piece_fields(id, "is_one_way") == ["false", "false", "false"]
+  })
+}
+
+test "from VGA to DVI-I, only powered converters are wished for, though a two-way cable will do" {
+  with_server(() => {
+    record_all([computer([:vga]), screen([:dvi_i])])
+    id = place(order_json(1))
+    converters = [one_way_cable(:vga, :dvi_d), one_way_cable(:vga, :dvi_i)]
+    expect ask_for_wishlist().body == wishes_for_one(converters.map(gift => powered(gift)))
+
+    expect correct_order(id, order_json(1, outlets: 2)).status() == 200
+    expect ask_for_wishlist().body == `{"desks_missing":1,"is_complete":true,"wishes":[]}`
+    lead = record(cable(:dvi_i, :vga))
+    expect plan_order(id) == 1 and packed_items(id) == [1, lead, 2]
   })
 }
 
