@@ -1,18 +1,19 @@
 // A plan's desks as a flow through a network, with a path from a computer to `done` for each. It
 // counts the pictures on each link and forgets whose they are, so one change can reroute any number
 // of desks.
+import ./lanes { Lane, LaneSet }
 import ./search { Route, Stock }
 
-// One way of using a shelf. Any picture that goes in may come out by any of the `exits`, which has
-// a bit for each lane, and its desk has then taken this many outlets.
+// One way of using a shelf. Any picture that goes in may come out by any of the `exits`, and its
+// desk has then taken this many outlets.
 //
 // In a plain case each shelf has just one gate. An HDMI-to-DVI cable has one for each direction,
 // a DVI-I cable may have one for each signal, and a limit on outlets gives an adapter one for each
 // count. A shelf's gates share its parts.
-pub data Gate { shelf: Size, exits: u64, outlets: Int }
+pub data Gate { shelf: Size, exits: LaneSet, outlets: Int }
 
 // An end that the picture has reached, with the outlets that it took to get there.
-pub data OpenEnd { lane: Size, outlets: Int }
+pub data OpenEnd { lane: Lane, outlets: Int }
 
 // Each picture that passes from a gate's entry to its exit takes one part.
 pub type Node = entry(Gate) | exit(Gate) | open(OpenEnd) | done
@@ -33,16 +34,18 @@ pub fn Flow.new(stock: Stock) -> Flow {
 // A chain needn't come out by the same lane twice, which bounds the outlets that it can need.
 fn limit_that_matters(stock: Stock) -> Size? {
   limit = try stock.outlets
-  var powered: u64 = 0
+  var powered = LaneSet.empty()
   for shelf in stock.shelves_of(:adapter) {
-    if stock.shelves[shelf].design.needs_power { powered |= stock.exits(shelf, none, :digital) }
+    if stock.shelves[shelf].design.needs_power {
+      powered.add_all(stock.exits(shelf, none, :digital))
+    }
   }
 
-  if limit < 2 + powered.count_ones() { limit } else { none }
+  if limit < 2 + powered.size() { limit } else { none }
 }
 
 // Returns none if a desk that has already taken `outlets` has none left for this part.
-pub fn Flow.gate(self, stock: Stock, shelf: Size, exits: u64, outlets: Int) -> Gate? {
+pub fn Flow.gate(self, stock: Stock, shelf: Size, exits: LaneSet, outlets: Int) -> Gate? {
   limit = @outlets else return Gate { shelf, exits, outlets: 0 }
   total = outlets + stock.outlets_for(shelf)
   if total > limit { return none }
@@ -57,11 +60,7 @@ pub fn Flow.follow(self, stock: Stock, node: Node, visit: fn(Node)) {
     :entry(gate) => visit(:exit(gate))
     :exit(gate) => {
       if stock.kind_of(gate.shelf) == :screen { visit(:done) }
-      var exits = gate.exits
-      while exits != 0 {
-        visit(:open(OpenEnd { lane: exits.trailing_zeros(), outlets: gate.outlets }))
-        exits &= exits - 1
-      }
+      gate.exits.for_each(lane => visit(:open(OpenEnd { lane, outlets: gate.outlets })))
     }
     :open(end) => stock.visit_inlets(end.lane, inlet => {
       if @gate(stock, inlet.shelf, inlet.exits, end.outlets) is some(gate) { visit(:entry(gate)) }

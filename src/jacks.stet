@@ -1,35 +1,18 @@
 // However many designs of computer and screen there are, they have only a few kinds of end. The
 // search works on those, so it does the same work for a thousand models as for ten.
+//
+// It has three words for kinds of end. A fitting is a connector of one gender. A jack is a fitting
+// on a computer or a screen, where a chain starts or stops. A lane (lanes.stet) is a fitting with a
+// signal on it, at any joint along the way.
 import ./bin { Design }
-import ./hardware { Connector, End, Gender, Signal, carries }
+import ./hardware { Connector, End }
 
-// A fitting is a connector of one gender, as a number.
 pub const fitting_count = Connector.all.size * 2
 
 pub fn fitting(end: End) -> Size { Int(end.connector) * 2 + Int(end.gender) }
 
-// A lane is a fitting along with the signal on it. DVI-I has two that work, and most have one.
-pub const lane_count = fitting_count * 2
-
-pub fn lane(end: End, signal: Signal) -> Size { fitting(end) * 2 + Int(signal) }
-pub fn fitting_on(lane: Size) -> Size { lane / 2 }
-
-// For each lane, those that it can be joined to. One of its own connector comes first.
-pub const mates: List<List<Size>> = list_mates()
-
-fn list_mates() -> List<List<Size>> {
-  ends = Connector.all.flat_map(connector => {
-    Gender.all.map(gender => End { connector, gender, direction: :both })
-  })
-
-  ends.flat_map(end => Signal.all.map(signal => {
-    others = ends.filter(other => end.fits(other) and carries(other.connector, signal))
-    others.sorted_by(other => other.connector != end.connector).map(other => lane(other, signal))
-  }))
-}
-
-// A jack is a fitting on a computer or a screen, along with whether that needs power. Nothing else
-// about either affects which adapters can join them.
+// A jack also says whether its computer or screen needs power. Nothing else about either affects
+// which adapters can join them.
 pub const jack_count = fitting_count * 2
 pub type Jack = Int where 0 <= it < jack_count
 

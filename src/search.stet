@@ -2,7 +2,8 @@
 import ./bin { Bin, Design, Shelf }
 import ./chain { Needs }
 import ./hardware { End, Kind, Signal, are_one_end, carries, carries_both, is_plain_wire }
-import ./jacks { Jack, fitting, fitting_on, jack, jack_count, lane, lane_count, mates }
+import ./jacks { Jack, fitting, jack, jack_count }
+import ./lanes { Lane, LaneSet, fitting_on, lane_count, lane_of, mates }
 
 // A route is a chain whose pieces are still only shelves. `fetched` is how many of those after the
 // computer aren't at hand, which only happens in a repair. A step's `signal` is the one that
@@ -16,8 +17,8 @@ pub fn Route.screen(self) -> Size { @steps[@steps.size - 1].shelf }
 // A lower cost is better: less to fetch, fewer pieces, fewer outlets, and then a simpler screen.
 pub fn Route.cost(self) -> (Int, Int, Int, Int) { (@fetched, @steps.size, @outlets, @screen()) }
 
-// An end that takes a picture in. `exits` has a bit for each lane by which that can leave again.
-pub data Inlet { shelf: Size, end: Size, exits: u64 }
+// An end that takes a picture in. `exits` are the lanes by which that can leave again.
+pub data Inlet { shelf: Size, way_in: Size, exits: LaneSet }
 
 // What one order can use of the bin.
 pub type Stock {
@@ -62,13 +63,13 @@ pub fn Stock.new(bin: Bin, needs: Needs, at_hand: Size? = none) -> Stock {
 fn Stock.add_inlets(edit self, shelf: Size, design: Design) {
   for way_in, end in design.ends {
     if design.kind == :screen {
-      inlet = Inlet { shelf, end: way_in, exits: 0 }
+      inlet = Inlet { shelf, way_in, exits: LaneSet.empty() }
       @screen_inlets[jack(fitting(end), design.needs_power)].push(inlet)
     } else if end.can_receive() {
       for signal in Signal.all {
         if not carries(end.connector, signal) { continue }
-        inlet = Inlet { shelf, end: way_in, exits: @exits(shelf, way_in, signal) }
-        if inlet.exits != 0 { @adapter_inlets[lane(end, signal)].push(inlet) }
+        inlet = Inlet { shelf, way_in, exits: @exits(shelf, way_in, signal) }
+        if not inlet.exits.is_empty() { @adapter_inlets[lane_of(end, signal)].push(inlet) }
       }
     }
   }
@@ -106,12 +107,12 @@ fn Stock.can_pass(
   not are_one_end(ends, at, way_out) and (signal == given or not is_plain_wire(ends, at, way_out))
 }
 
-// Returns a bit for each lane by which such a picture can leave.
-pub fn Stock.exits(self, shelf: Size, way_in: Size?, given: Signal) -> u64 {
-  var exits: u64 = 0
+// Returns the lanes by which such a picture can leave.
+pub fn Stock.exits(self, shelf: Size, way_in: Size?, given: Signal) -> LaneSet {
+  var exits = LaneSet.empty()
   for way_out, end in @shelves[shelf].design.ends {
     for signal in Signal.all {
-      if @can_pass(shelf, way_in, given, way_out, signal) { exits |= u64(1) << lane(end, signal) }
+      if @can_pass(shelf, way_in, given, way_out, signal) { exits.add(lane_of(end, signal)) }
     }
   }
 
@@ -131,13 +132,13 @@ pub fn Stock.shelves_of(self, kind: Kind) -> List<Size> {
 }
 
 // Calls `visit` with each end by which a screen or an adapter can take a picture from this lane.
-pub fn Stock.visit_inlets(self, from: Size, visit: fn(Inlet)) {
-  for wanted in mates[from] {
+pub fn Stock.visit_inlets(self, lane_out: Lane, visit: fn(Inlet)) {
+  for lane_in in mates[lane_out] {
     for needs_power in [false, true] {
-      for inlet in @screen_inlets[jack(fitting_on(wanted), needs_power)] { visit(inlet) }
+      for inlet in @screen_inlets[jack(fitting_on(lane_in), needs_power)] { visit(inlet) }
     }
 
-    for inlet in @adapter_inlets[wanted] { visit(inlet) }
+    for inlet in @adapter_inlets[lane_in] { visit(inlet) }
   }
 }
 
@@ -185,7 +186,7 @@ pub fn Stock.cheapest_route(self, computer: Size) -> Route? {
 }
 
 // What a sweep is to assume about whether the picture goes in by one lane of an end.
-data Guess { shelf: Size, end: Size, lane: Size, enters: Bool }
+data Guess { shelf: Size, way_in: Size, lane: Lane, enters: Bool }
 
 // A sweep doesn't count parts, so it may go out along a cable, turn around in a coupler, and come
 // back along the same cable when there's only one. Or it may use one cable for each signal. A real
@@ -213,9 +214,9 @@ fn Stock.without_reuse(self, route: Route, guesses: [Guess]) -> Route? {
 fn Stock.entries(self, route: Route, shelf: Size) -> List<Guess> {
   var found = List<Guess>()
   for at, step in route.steps {
-    if step.shelf == shelf and step.way_in is some(end) {
-      way = lane(@shelves[shelf].design.ends[end], route.steps[at - 1].signal)
-      found.push(Guess { shelf, end, lane: way, enters: true })
+    if step.shelf == shelf and step.way_in is some(way_in) {
+      lane = lane_of(@shelves[shelf].design.ends[way_in], route.steps[at - 1].signal)
+      found.push(Guess { shelf, way_in, lane, enters: true })
     }
   }
 
@@ -225,13 +226,13 @@ fn Stock.entries(self, route: Route, shelf: Size) -> List<Guess> {
 // A shortest chain never goes in by the same lane twice, so entering one end rules out its rivals.
 // Without that, each cable that leads nowhere would double the number of guesses. It also takes one
 // of its shelf's parts.
-fn Stock.may_enter(self, inlet: Inlet, way: Size, guesses: [Guess]) -> Bool {
+fn Stock.may_enter(self, inlet: Inlet, lane: Lane, guesses: [Guess]) -> Bool {
   var spare = @left[inlet.shelf]
   for guess in guesses {
-    if (guess.shelf, guess.end, guess.lane) == (inlet.shelf, inlet.end, way) {
+    if (guess.shelf, guess.way_in, guess.lane) == (inlet.shelf, inlet.way_in, lane) {
       if not guess.enters { return false }
     } else if guess.enters {
-      if guess.lane == way { return false }
+      if guess.lane == lane { return false }
       if guess.shelf == inlet.shelf { spare -= 1 }
     }
   }
@@ -276,16 +277,16 @@ fn Stock.sweep(
     }
 
     worth_reaching = lanes_above(fewest_outlets[trail.fetched], trail.outlets)
-    for wanted in mates[@lane_after(trail.last)] {
-      for arrival in [jack(fitting_on(wanted), false), jack(fitting_on(wanted), true)] {
+    for lane_in in mates[@lane_after(trail.last)] {
+      for arrival in [jack(fitting_on(lane_in), false), jack(fitting_on(lane_in), true)] {
         inlet = @screen_inlets[arrival].first_where(each => @left[each.shelf] > 0) else continue
         whole = @extend(trail, at, inlet) else continue
         edit best = arrivals.get_or_insert(arrival, whole)
         if whole.cost() < best.cost() { best = whole }
       }
 
-      for inlet in @adapter_inlets[wanted] {
-        if (inlet.exits & worth_reaching) == 0 or not @may_enter(inlet, wanted, guesses) {
+      for inlet in @adapter_inlets[lane_in] {
+        if not inlet.exits.has_any(worth_reaching) or not @may_enter(inlet, lane_in, guesses) {
           continue
         }
 
@@ -305,27 +306,27 @@ fn Stock.sweep(
   })
 }
 
-// Returns a bit for each lane that has only been reached with more outlets than this, if at all.
-fn lanes_above(fewest_outlets: [Int; lane_count], outlets: Int) -> u64 {
-  var lanes: u64 = 0
-  for at, fewest in fewest_outlets {
-    if fewest > outlets { lanes |= u64(1) << at }
+// Returns the lanes that have only been reached with more outlets than this, if at all.
+fn lanes_above(fewest_outlets: [Int; lane_count], outlets: Int) -> LaneSet {
+  var found = LaneSet.empty()
+  for lane, fewest in fewest_outlets {
+    if fewest > outlets { found.add(lane) }
   }
 
-  lanes
+  found
 }
 
 // Returns the lane by which the picture leaves a step that isn't a screen's.
-pub fn Stock.lane_after(self, step: Step) -> Size {
+pub fn Stock.lane_after(self, step: Step) -> Lane {
   way_out = step.way_out else panic("only a screen has no way out")
-  lane(@shelves[step.shelf].design.ends[way_out], step.signal)
+  lane_of(@shelves[step.shelf].design.ends[way_out], step.signal)
 }
 
 // Returns none if there's no such part left, or no outlet for it.
 fn Stock.extend(self, trail: Trail, position: Size, inlet: Inlet) -> Trail? {
   outlets = trail.outlets + @outlets_for(inlet.shelf)
   if @left[inlet.shelf] == 0 or (@outlets is some(most) and outlets > most) { return none }
-  last = Step { shelf: inlet.shelf, way_in: inlet.end, way_out: none, signal: trail.last.signal }
+  last = Step { shelf: inlet.shelf, way_in: inlet.way_in, way_out: none, signal: trail.last.signal }
   fetched = trail.fetched + if inlet.shelf < @at_hand { 0 } else { 1 }
   Trail { last, previous: position, fetched, pieces: trail.pieces + 1, outlets }
 }
@@ -345,10 +346,13 @@ fn Stock.branch_out(
   last = trail.last
   for way_out, end in @shelves[last.shelf].design.ends {
     for signal in Signal.all {
-      out = lane(end, signal)
-      if trail.outlets < fewest_outlets[trail.fetched][out]
+      lane = lane_of(end, signal)
+      if trail.outlets < fewest_outlets[trail.fetched][lane]
           and @can_pass(last.shelf, last.way_in, last.signal, way_out, signal) {
-        for edit row in fewest_outlets[trail.fetched..] { row[out] = min(row[out], trail.outlets) }
+        for edit row in fewest_outlets[trail.fetched..] {
+          row[lane] = min(row[lane], trail.outlets)
+        }
+
         trails.push(Trail { ..trail, last: Step { ..last, way_out, signal } })
       }
     }
