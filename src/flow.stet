@@ -36,9 +36,7 @@ fn limit_that_matters(stock: Stock) -> Size? {
   limit = try stock.outlets
   var powered = LaneSet.empty()
   for shelf in stock.shelves_of(:adapter) {
-    if stock.shelves[shelf].design.needs_power {
-      powered.add_all(stock.exits(shelf, none, :digital))
-    }
+    if stock.shelves[shelf].design.needs_power { powered.add_all(stock.outputs_of(shelf)) }
   }
 
   if limit < 2 + powered.size() { limit } else { none }
@@ -82,12 +80,16 @@ pub fn Flow.gates_of(self, shelf: Size) -> List<Gate> { @gates.get(shelf)?.keys(
 
 // Returns the change that adds one desk with this route.
 pub fn Flow.change_for(self, stock: Stock, route: Route) -> Change {
-  var path = List<Node>(), outlets = 0, given = route.steps[0].signal
-  for step in route.steps {
-    gate = @gate(stock, step.shelf, stock.exits(step.shelf, step.way_in, given), outlets)
-      else panic("a route keeps to the limit")
+  var path = List<Node>(), outlets = 0
+  for at, step in route.steps {
+    exits = if step.way_in is some(way_in) {
+      stock.signals.exits(stock.ends_of(step.shelf), way_in, route.steps[at - 1].signal)
+    } else {
+      stock.outputs_of(step.shelf)
+    }
+
+    gate = @gate(stock, step.shelf, exits, outlets) else panic("a route keeps to the limit")
     outlets = gate.outlets
-    given = step.signal
     path.extend([:entry(gate), :exit(gate)])
     path.push(
       if step.way_out is none {

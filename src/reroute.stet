@@ -41,8 +41,7 @@ fn try_attempts(
   most_visits: Int,
   edit visits: Int,
 ) -> Room {
-  start =
-    flow.gate(stock, computer, stock.exits(computer, none, :digital), 0) else return :impossible
+  start = flow.gate(stock, computer, stock.outputs_of(computer), 0) else return :impossible
   first = Attempt { change: Change(), bounds: Map(), from: :entry(start), to: :done }
   var attempts = Deque.of([first])
   while attempts.pop_front() is some(attempt) {

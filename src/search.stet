@@ -1,9 +1,10 @@
 // Finds the shortest ways from a computer to the screens, through the adapters that are left.
 import ./bin { Bin, Design, Shelf }
 import ./chain { Needs }
-import ./hardware { End, Kind, Signal, are_one_end, carries, carries_both, is_plain_wire }
+import ./hardware { End, Kind, Signal, carries }
 import ./jacks { Jack, fitting, jack, jack_count }
 import ./lanes { Lane, LaneSet, fitting_on, lane_count, lane_of, mates }
+import ./signals { SignalRules }
 
 // A route is a chain whose pieces are still only shelves. `fetched` is how many of those after the
 // computer aren't at hand, which only happens in a repair. A step's `signal` is the one that
@@ -26,7 +27,7 @@ pub type Stock {
   pub readonly supply: List<Int>,  // how many on each shelf are strong enough
   pub readonly left: List<Int>,    // how many of those no desk has
   pub readonly outlets: Size?,
-  has_analog_wire: Bool,
+  pub readonly signals: SignalRules,
   at_hand: Size,                      // Parts on this many of the first shelves needn't be fetched.
   adapter_inlets: List<List<Inlet>>,  // by lane
   screen_inlets: List<List<Inlet>>,   // by jack
@@ -35,19 +36,12 @@ pub type Stock {
 // Every shelf is at hand, unless `at_hand` says how many are.
 pub fn Stock.new(bin: Bin, needs: Needs, at_hand: Size? = none) -> Stock {
   left = bin.shelves.map(shelf => shelf.count_at_least(needs.min_resolution))
-  var has_analog_wire = false
-  for at, shelf in bin.shelves {
-    if shelf.design.kind == :adapter and left[at] > 0 and is_analog_wire(shelf.design.ends) {
-      has_analog_wire = true
-    }
-  }
-
   var stock = Stock {
     shelves: bin.shelves,
+    signals: SignalRules.new(bin.shelves, left),
     supply: left,
     left,
     outlets: needs.outlets,
-    has_analog_wire,
     at_hand: at_hand else bin.shelves.size,
     adapter_inlets: List.filled(lane_count, List<Inlet>()),
     screen_inlets: List.filled(jack_count, List<Inlet>()),
@@ -68,57 +62,15 @@ fn Stock.add_inlets(edit self, shelf: Size, design: Design) {
     } else if end.can_receive() {
       for signal in Signal.all {
         if not carries(end.connector, signal) { continue }
-        inlet = Inlet { shelf, way_in, exits: @exits(shelf, way_in, signal) }
+        inlet = Inlet { shelf, way_in, exits: @signals.exits(design.ends, way_in, signal) }
         if not inlet.exits.is_empty() { @adapter_inlets[lane_of(end, signal)].push(inlet) }
       }
     }
   }
 }
 
-// Whether it's plain wire from a VGA end.
-fn is_analog_wire(ends: [End]) -> Bool {
-  for way_in, end in ends {
-    if carries(end.connector, :digital) { continue }
-    for way_out in 0..ends.size {
-      if is_plain_wire(ends, way_in, way_out) { return true }
-    }
-  }
-
-  false
-}
-
-// Whether a picture can leave a part by this end, as this signal. It came in by `way_in`, as
-// `given`, unless the part is a computer.
-fn Stock.can_pass(
-  self,
-  shelf: Size,
-  way_in: Size?,
-  given: Signal,
-  way_out: Size,
-  signal: Signal,
-) -> Bool {
-  ends = @shelves[shelf].design.ends
-  connector = ends[way_out].connector
-  if not ends[way_out].can_send() or not carries(connector, signal) { return false }
-
-  // Only wire from a VGA end needs DVI-I's analog pins. Leaving them out keeps a plain case plain.
-  if signal == :analog and carries_both(connector) and not @has_analog_wire { return false }
-  at = way_in else return true
-  not are_one_end(ends, at, way_out) and (signal == given or not is_plain_wire(ends, at, way_out))
-}
-
-// Returns the lanes by which such a picture can leave.
-pub fn Stock.exits(self, shelf: Size, way_in: Size?, given: Signal) -> LaneSet {
-  var exits = LaneSet.empty()
-  for way_out, end in @shelves[shelf].design.ends {
-    for signal in Signal.all {
-      if @can_pass(shelf, way_in, given, way_out, signal) { exits.add(lane_of(end, signal)) }
-    }
-  }
-
-  exits
-}
-
+pub fn Stock.ends_of(self, shelf: Size) -> [End] { @shelves[shelf].design.ends }
+pub fn Stock.outputs_of(self, shelf: Size) -> LaneSet { @signals.outputs(@ends_of(shelf)) }
 pub fn Stock.kind_of(self, shelf: Size) -> Kind { @shelves[shelf].design.kind }
 
 // Leaves out those that have nothing left.
@@ -171,7 +123,7 @@ pub fn Stock.routes_from(self, computer: Size, way_out: Size) -> List<Route> {
 
 pub fn Stock.cheapest_route(self, computer: Size) -> Route? {
   var routes = List<Route>()
-  for way_out in 0..@shelves[computer].design.ends.size {
+  for way_out in 0..@ends_of(computer).size {
     // The nearest screens nearly always settle it, so the rest are only searched if they don't.
     nearest = @sweep(computer, way_out, [], stops_at_nearest: true).min_by(route => route.cost())
       else continue
@@ -215,7 +167,7 @@ fn Stock.entries(self, route: Route, shelf: Size) -> List<Guess> {
   var found = List<Guess>()
   for at, step in route.steps {
     if step.shelf == shelf and step.way_in is some(way_in) {
-      lane = lane_of(@shelves[shelf].design.ends[way_in], route.steps[at - 1].signal)
+      lane = lane_of(@ends_of(shelf)[way_in], route.steps[at - 1].signal)
       found.push(Guess { shelf, way_in, lane, enters: true })
     }
   }
@@ -261,7 +213,7 @@ fn Stock.sweep(
   var trails = List<Trail>(), arrivals = Map<Jack, Trail>()
   var fewest_outlets: FewestOutlets = [[Int.max_value(); lane_count]]
   for signal in Signal.all {
-    if not @can_pass(computer, none, signal, way_out, signal) { continue }
+    if not @signals.can_send(@ends_of(computer)[way_out], signal) { continue }
     last = Step { shelf: computer, way_in: none, way_out, signal }
     first = Trail { last, previous: none, fetched: 0, pieces: 1, outlets: @outlets_for(computer) }
     fewest_outlets[0][@lane_after(last)] = first.outlets
@@ -319,7 +271,7 @@ fn lanes_above(fewest_outlets: [Int; lane_count], outlets: Int) -> LaneSet {
 // Returns the lane by which the picture leaves a step that isn't a screen's.
 pub fn Stock.lane_after(self, step: Step) -> Lane {
   way_out = step.way_out else panic("only a screen has no way out")
-  lane_of(@shelves[step.shelf].design.ends[way_out], step.signal)
+  lane_of(@ends_of(step.shelf)[way_out], step.signal)
 }
 
 // Returns none if there's no such part left, or no outlet for it.
@@ -344,11 +296,13 @@ fn Stock.branch_out(
 ) {
   if trail.fetched == fewest_outlets.size { fewest_outlets.push(fewest_outlets[trail.fetched - 1]) }
   last = trail.last
-  for way_out, end in @shelves[last.shelf].design.ends {
+  way_in = last.way_in else panic("only a computer has no way in")
+  ends = @ends_of(last.shelf)
+  for way_out, end in ends {
     for signal in Signal.all {
       lane = lane_of(end, signal)
       if trail.outlets < fewest_outlets[trail.fetched][lane]
-          and @can_pass(last.shelf, last.way_in, last.signal, way_out, signal) {
+          and @signals.can_pass(ends, way_in, last.signal, way_out, signal) {
         for edit row in fewest_outlets[trail.fetched..] {
           row[lane] = min(row[lane], trail.outlets)
         }
