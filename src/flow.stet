@@ -2,7 +2,8 @@
 // counts the pictures on each link and forgets whose they are, so one change can reroute any number
 // of desks.
 import ./lanes { Lane, LaneSet }
-import ./search { Route, Stock }
+import ./route { Route }
+import ./stock { Stock }
 
 // One way of using a shelf. Any picture that goes in may come out by any of the `exits`, and its
 // desk has then taken this many outlets.

@@ -5,7 +5,9 @@ import ./chain { Needs, Piece }
 import ./flow { Flow }
 import ./jacks { Jack, JackSet, fitting, jack }
 import ./reroute { Effort }
-import ./search { Route, Stock }
+import ./route { Route }
+import ./search
+import ./stock { Stock }
 
 // The wishlist has to plan 50 orders in well under 10 s, which is what limits the spare effort.
 const usual_effort = Effort { each: 20_000, spare: 1_000_000 }
@@ -64,7 +66,7 @@ fn draft(edit stock: Stock, computers: [Size], most: Int, allowed: Effort) -> Dr
   for computer in computers {
     jacks = JackSet.of(stock.shelves[computer].design)
     while desks < most and stock.left[computer] > 0 and not stuck.has_all(jacks) {
-      if stock.cheapest_route(computer) is some(route) {
+      if search.cheapest_route(stock, computer) is some(route) {
         added = flow.repeat(edit stock, flow.change_for(stock, route), most - desks)
         direct.grow_by(added, route)
         desks += added
@@ -116,7 +118,8 @@ fn shorten(edit stock: Stock, edit routes: List<Route>) -> Bool {
   for edit route in routes {
     if kept.has(route) { continue }
     stock.release(route)
-    cheapest = stock.cheapest_route(route.computer()) else panic("its own parts make a chain")
+    cheapest =
+      search.cheapest_route(stock, route.computer()) else panic("its own parts make a chain")
     if cheapest.cost() < route.cost() {
       route = cheapest
       has_changed = true
@@ -158,7 +161,7 @@ fn settle(edit stock: Stock, computers: [Size], most: Int, drafted: [Route]) -> 
 }
 
 fn reserve_cheapest(edit stock: Stock, computer: Size) -> Route? {
-  route = try stock.cheapest_route(computer)
+  route = try search.cheapest_route(stock, computer)
   stock.reserve(route)
   route
 }
@@ -173,7 +176,7 @@ fn reach_of(stock: Stock, computer: Size, edit known: Map<Jack, Reach>) -> Reach
   for way_out, end in design.ends {
     reach = known.get_or_insert_by(jack(fitting(end), design.needs_power), () => {
       var found = Reach {}
-      for route in stock.routes_from(computer, way_out) {
+      for route in search.routes_from(stock, computer, way_out) {
         found.jacks.add(route.arrival)
         found.fewest_pieces = min(found.fewest_pieces, route.steps.size)
       }

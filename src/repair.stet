@@ -4,7 +4,9 @@ import ./chain { Needs, Piece }
 import ./hardware { Part }
 import ./jacks { JackSet }
 import ./planner
-import ./search { Route, Stock }
+import ./route { Route }
+import ./search
+import ./stock { Stock }
 
 // `good` has the desk's pieces that aren't broken. Returns none if there's no chain.
 pub fn propose(good: [Part], free: [Part], needs: Needs) -> List<Piece>? {
@@ -20,7 +22,7 @@ pub fn propose(good: [Part], free: [Part], needs: Needs) -> List<Piece>? {
 fn best_route(bin: Bin, at_hand: Size, needs: Needs) -> Route? {
   stock = Stock.new(bin, needs, at_hand)
   own_computer = stock.shelves_of(:computer).first_where(shelf => shelf < at_hand)
-  if own_computer is some(computer) and stock.cheapest_route(computer) is some(route) {
+  if own_computer is some(computer) and search.cheapest_route(stock, computer) is some(route) {
     return route
   }
 
@@ -30,7 +32,9 @@ fn best_route(bin: Bin, at_hand: Size, needs: Needs) -> Route? {
     jacks = JackSet.of(bin.shelves[case.computer].design)
     if tried.has_all(jacks) { continue }
     tried.add_all(jacks)
-    choices.push((case, stock.cheapest_route(case.computer) else panic("it reaches a screen")))
+    choices.push(
+      (case, search.cheapest_route(stock, case.computer) else panic("it reaches a screen"))
+    )
   }
 
   (_, best) = try choices.min_by(((case, route)) => {

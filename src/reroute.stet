@@ -5,7 +5,7 @@
 // them then has to carry less, so each is tried in turn, with another path for the picture that it
 // gives up. That misses nothing, but it can take exponential time, so the effort is limited.
 import ./flow { Change, Flow, Gate, Node }
-import ./search { Stock }
+import ./stock { Stock }
 
 // What an attempt has decided that a gate may carry.
 data Bounds { least: Int, most: Int }

@@ -1,6 +1,7 @@
 import random
 import tasks
-import ./chain { Chain, Piece }
+import ./bin { Bin }
+import ./chain { Chain, Needs, Piece }
 import ./hardware { Part }
 import ./model
 import ./samples { cable, computer, converter, coupler, modest, numbered, powered, screen, xga }
@@ -13,7 +14,7 @@ fn chains(parts: [Part], needs: Needs) -> List<Chain> {
   if stock.left[start] == 0 { return [] }
 
   ways_out = List.filled_by(bin.shelves[start].design.ends.size, way_out => way_out)
-  ways_out.flat_map(way_out => stock.routes_from(start, way_out)).map(route => {
+  ways_out.flat_map(way_out => routes_from(stock, start, way_out)).map(route => {
     var rest = copy bin, pieces = List<Piece>()
     for step in route.steps {
       part = rest.take_from(step.shelf, needs.min_resolution)
@@ -114,7 +115,7 @@ fn compare_with_model(edit rng: random.Rng, physical: [Part], needs: Needs) {
 
   bin = Bin.of(parts)
   stock = Stock.new(bin, needs)
-  cheapest = stock.shelves_of(:computer).filter_map(at => stock.cheapest_route(at)).first()
+  cheapest = stock.shelves_of(:computer).filter_map(at => cheapest_route(stock, at)).first()
   expect cheapest.map(route => (route.steps.size, route.outlets))
     == expected.map(way => (way.size, way.count(part => part.needs_power))).min()
 }

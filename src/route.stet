@@ -1,0 +1,17 @@
+// A route is a chain whose pieces are still only shelves.
+import ./hardware { Signal }
+import ./jacks { Jack }
+
+// One piece of a route. `way_in` and `way_out` are positions in its ends, and `signal` is the one
+// that leaves it, or that a screen is given.
+pub data Step { shelf: Size, way_in: Size?, way_out: Size?, signal: Signal }
+
+// `fetched` is how many of the pieces after the computer aren't at hand, which only happens in a
+// repair.
+pub data Route { steps: List<Step>, fetched: Size, outlets: Int, arrival: Jack }
+
+pub fn Route.computer(self) -> Size { @steps[0].shelf }
+pub fn Route.screen(self) -> Size { @steps[@steps.size - 1].shelf }
+
+// A lower cost is better: less to fetch, fewer pieces, fewer outlets, and then a simpler screen.
+pub fn Route.cost(self) -> (Int, Int, Int, Int) { (@fetched, @steps.size, @outlets, @screen()) }
