@@ -1,9 +1,8 @@
 // Finds the shortest ways from a computer to the screens, through the adapters that are left.
-import ./hardware { Signal }
-import ./jacks { Jack, jack }
-import ./lanes { Lane, LaneSet, fitting_on, lane_count, lane_of, mates }
-import ./route { Route, Step }
-import ./stock { Inlet, Stock }
+import ./guesses { Guess, entries }
+import ./route { Route }
+import ./stock { Stock }
+import ./sweep { sweep }
 
 // Returns the cheapest route from one end of a computer to each screen's jack that it can reach.
 pub fn routes_from(stock: Stock, computer: Size, way_out: Size) -> List<Route> {
@@ -14,9 +13,8 @@ pub fn cheapest_route(stock: Stock, computer: Size) -> Route? {
   var routes = List<Route>()
   for way_out in 0..stock.ends_of(computer).size {
     // The nearest screens nearly always settle it, so the rest are only searched if they don't.
-    nearest = sweep(stock, computer, way_out, [], stops_at_nearest: true)
-        .min_by(route => route.cost())
-      else continue
+    near = sweep(stock, computer, way_out, [], stops_at_nearest: true)
+    nearest = near.min_by(route => route.cost()) else continue
     if stock.can_supply(nearest) {
       routes.push(nearest)
     } else {
@@ -27,12 +25,9 @@ pub fn cheapest_route(stock: Stock, computer: Size) -> Route? {
   routes.min_by(route => route.cost())
 }
 
-// What a sweep is to assume about whether the picture goes in by one lane of an end.
-data Guess { shelf: Size, way_in: Size, lane: Lane, enters: Bool }
-
-// A sweep doesn't count parts, so it may go out along a cable, turn around in a coupler, and come
-// back along the same cable when there's only one. Or it may use one cable for each signal. A real
-// chain either goes in by that lane of that end or doesn't, so this tries each and misses none.
+// Returns the cheapest route to the same jack that takes no more parts than there are. Where this
+// one goes into a part that has run out, a real chain either does too or doesn't, so this tries
+// each guess and misses none.
 fn without_reuse(stock: Stock, route: Route, guesses: [Guess]) -> Route? {
   reused = stock.first_shortage(route) else return copy route
   open = entries(stock, route, reused.shelf).first_where(entry => not guesses.has(entry))
@@ -50,167 +45,4 @@ fn without_reuse(stock: Stock, route: Route, guesses: [Guess]) -> Route? {
   }
 
   found.min_by(candidate => candidate.cost())
-}
-
-// Returns each way in which the route goes into a part from this shelf.
-fn entries(stock: Stock, route: Route, shelf: Size) -> List<Guess> {
-  var found = List<Guess>()
-  for at, step in route.steps {
-    if step.shelf == shelf and step.way_in is some(way_in) {
-      lane = lane_of(stock.ends_of(shelf)[way_in], route.steps[at - 1].signal)
-      found.push(Guess { shelf, way_in, lane, enters: true })
-    }
-  }
-
-  found
-}
-
-// A shortest chain never goes in by the same lane twice, so entering one end rules out its rivals.
-// Without that, each cable that leads nowhere would double the number of guesses. It also takes one
-// of its shelf's parts.
-fn may_enter(stock: Stock, inlet: Inlet, lane: Lane, guesses: [Guess]) -> Bool {
-  var spare = stock.left[inlet.shelf]
-  for guess in guesses {
-    if (guess.shelf, guess.way_in, guess.lane) == (inlet.shelf, inlet.way_in, lane) {
-      if not guess.enters { return false }
-    } else if guess.enters {
-      if guess.lane == lane { return false }
-      if guess.shelf == inlet.shelf { spare -= 1 }
-    }
-  }
-
-  spare > 0
-}
-
-// The start of a route, as its last step and the position of the trail that it extends.
-data Trail { last: Step, previous: Size?, fetched: Size, pieces: Int, outlets: Int }
-
-fn Trail.cost(self) -> (Int, Int, Int) { (@fetched, @pieces, @outlets) }
-
-// Row n has, for each lane, the fewest outlets of a trail that got there by fetching at most n.
-type FewestOutlets = List<[Int; lane_count]>
-
-// Searches breadth first. A lane is visited again only by a trail that needs fewer outlets, or
-// fetches less, than each earlier one. With `stops_at_nearest`, it only has to find the cheapest
-// route of all.
-fn sweep(
-  stock: Stock,
-  computer: Size,
-  way_out: Size,
-  guesses: [Guess],
-  stops_at_nearest: Bool = false,
-) -> List<Route> {
-  var trails = List<Trail>(), arrivals = Map<Jack, Trail>()
-  var fewest_outlets: FewestOutlets = [[Int.max_value(); lane_count]]
-  for signal in Signal.all {
-    if not stock.signals.can_send(stock.ends_of(computer)[way_out], signal) { continue }
-    last = Step { shelf: computer, way_in: none, way_out, signal }
-    first = Trail {
-      last,
-      previous: none,
-      fetched: 0,
-      pieces: 1,
-      outlets: stock.outlets_for(computer),
-    }
-
-    fewest_outlets[0][stock.lane_after(last)] = first.outlets
-    trails.push(first)
-  }
-
-  var at = 0
-  while at < trails.size {
-    trail = trails[at]
-    if stops_at_nearest
-        and arrivals.any((_, whole) => whole.fetched == 0 and whole.pieces <= trail.pieces) {
-      break
-    }
-
-    worth_reaching = lanes_above(fewest_outlets[trail.fetched], trail.outlets)
-    for lane_in in mates[stock.lane_after(trail.last)] {
-      for arrival in [jack(fitting_on(lane_in), false), jack(fitting_on(lane_in), true)] {
-        inlet =
-          stock.screen_inlets[arrival].first_where(each => stock.left[each.shelf] > 0) else continue
-        whole = extend(stock, trail, at, inlet) else continue
-        edit best = arrivals.get_or_insert(arrival, whole)
-        if whole.cost() < best.cost() { best = whole }
-      }
-
-      for inlet in stock.adapter_inlets[lane_in] {
-        if not inlet.exits.has_any(worth_reaching)
-            or not may_enter(stock, inlet, lane_in, guesses) {
-          continue
-        }
-
-        entered = extend(stock, trail, at, inlet) else continue
-        branch_out(stock, entered, edit trails, edit fewest_outlets)
-      }
-    }
-
-    at += 1
-  }
-
-  arrivals.map((arrival, whole) => Route {
-    steps: retrace(whole, trails),
-    fetched: whole.fetched,
-    outlets: whole.outlets,
-    arrival,
-  })
-}
-
-// Returns the lanes that have only been reached with more outlets than this, if at all.
-fn lanes_above(fewest_outlets: [Int; lane_count], outlets: Int) -> LaneSet {
-  var found = LaneSet.empty()
-  for lane, fewest in fewest_outlets {
-    if fewest > outlets { found.add(lane) }
-  }
-
-  found
-}
-
-// Returns none if there's no such part left, or no outlet for it.
-fn extend(stock: Stock, trail: Trail, position: Size, inlet: Inlet) -> Trail? {
-  outlets = trail.outlets + stock.outlets_for(inlet.shelf)
-  if stock.left[inlet.shelf] == 0 or (stock.outlets is some(most) and outlets > most) {
-    return none
-  }
-
-  last = Step { shelf: inlet.shelf, way_in: inlet.way_in, way_out: none, signal: trail.last.signal }
-  fetched = trail.fetched + if inlet.shelf < stock.at_hand { 0 } else { 1 }
-  Trail { last, previous: position, fetched, pieces: trail.pieces + 1, outlets }
-}
-
-// Queues a trail once for each lane by which the picture could usefully leave its last piece.
-fn branch_out(
-  stock: Stock,
-  trail: Trail,
-  edit trails: List<Trail>,
-  edit fewest_outlets: FewestOutlets,
-) {
-  if trail.fetched == fewest_outlets.size { fewest_outlets.push(fewest_outlets[trail.fetched - 1]) }
-  last = trail.last
-  way_in = last.way_in else panic("only a computer has no way in")
-  ends = stock.ends_of(last.shelf)
-  for way_out, end in ends {
-    for signal in Signal.all {
-      lane = lane_of(end, signal)
-      if trail.outlets < fewest_outlets[trail.fetched][lane]
-          and stock.signals.can_pass(ends, way_in, last.signal, way_out, signal) {
-        for edit row in fewest_outlets[trail.fetched..] {
-          row[lane] = min(row[lane], trail.outlets)
-        }
-
-        trails.push(Trail { ..trail, last: Step { ..last, way_out, signal } })
-      }
-    }
-  }
-}
-
-fn retrace(whole: Trail, trails: [Trail]) -> List<Step> {
-  var steps = List.filled(whole.pieces, whole.last), trail = whole
-  while trail.previous is some(at) {
-    trail = trails[at]
-    steps[trail.pieces - 1] = trail.last
-  }
-
-  steps
 }
