@@ -3,7 +3,8 @@
 import ./bin { Bin }
 import ./chain { Needs, Piece }
 import ./flow { Flow }
-import ./jacks { Jack, JackSet, fitting, jack }
+import ./hardness
+import ./jacks { JackSet }
 import ./reroute { Effort }
 import ./route { Route }
 import ./search
@@ -20,18 +21,8 @@ pub data Proposal { desks: List<List<Piece>>, gave_up: Bool }
 pub fn fill(edit bin: Bin, needs: Needs, wanted: Size, effort: Effort = usual_effort) -> Proposal {
   chosen = choose_routes(bin, needs, wanted, effort)
   var desks = List<List<Piece>>()
-  for route in chosen.routes { desks.push(take_pieces(edit bin, route, needs)) }
+  for route in chosen.routes { desks.push(route.take_pieces(edit bin, needs)) }
   Proposal { desks, gave_up: chosen.gave_up }
-}
-
-pub fn take_pieces(edit bin: Bin, route: Route, needs: Needs) -> List<Piece> {
-  var pieces = List<Piece>()
-  for step in route.steps {
-    part = bin.take_from(step.shelf, needs.min_resolution)
-    pieces.push(Piece { part, way_in: step.way_in, way_out: step.way_out })
-  }
-
-  pieces
 }
 
 data Choice { routes: List<Route>, gave_up: Bool }
@@ -44,7 +35,7 @@ fn choose_routes(bin: Bin, needs: Needs, wanted: Size, effort: Effort) -> Choice
 
 fn choose_within(bin: Bin, needs: Needs, wanted: Size, effort: Effort) -> Choice {
   var stock = Stock.new(bin, needs)
-  computers = hardest_first(stock).map(case => case.computer)
+  computers = hardness.hardest_first(stock).map(case => case.computer)
   most = min(wanted, stock.shelves_of(:screen).sum(at => stock.left[at]))
 
   drafted = draft(edit stock, computers, most, effort)
@@ -164,53 +155,4 @@ fn reserve_cheapest(edit stock: Stock, computer: Size) -> Route? {
   route = try search.cheapest_route(stock, computer)
   stock.reserve(route)
   route
-}
-
-// The screens' jacks that can be reached, and the length of the shortest chain to any of them.
-data Reach { jacks: JackSet = JackSet.empty(), fewest_pieces: Int = Int.max_value() }
-
-// `known` keeps the answer for each jack, since most computers have the same few.
-fn reach_of(stock: Stock, computer: Size, edit known: Map<Jack, Reach>) -> Reach {
-  design = stock.shelves[computer].design
-  var total = Reach {}
-  for way_out, end in design.ends {
-    reach = known.get_or_insert_by(jack(fitting(end), design.needs_power), () => {
-      var found = Reach {}
-      for route in search.routes_from(stock, computer, way_out) {
-        found.jacks.add(route.arrival)
-        found.fewest_pieces = min(found.fewest_pieces, route.steps.size)
-      }
-
-      found
-    })
-
-    total.jacks.add_all(reach.jacks)
-    total.fewest_pieces = min(total.fewest_pieces, reach.fewest_pieces)
-  }
-
-  total
-}
-
-// A harder computer has less ease. It reaches fewer screens, or as many by a longer chain, or else
-// it has fewer ends.
-pub data Case { computer: Size, ease: (Int, Int, Int) }
-
-// Returns the shelves of the computers that can reach a screen.
-pub fn hardest_first(stock: Stock) -> List<Case> {
-  screens =
-    stock.shelves_of(:screen).map(at => (JackSet.of(stock.shelves[at].design), stock.left[at]))
-  var cases = List<Case>(), known = Map<Jack, Reach>(), counted = Map<JackSet, Int>()
-  for computer in stock.shelves_of(:computer) {
-    reach = reach_of(stock, computer, edit known)
-    if reach.jacks == JackSet.empty() { continue }
-    in_reach = counted.get_or_insert_by(reach.jacks, () => {
-      screens.sum(((jacks, count)) => if reach.jacks.has_any(jacks) { count } else { 0 })
-    })
-
-    ends = stock.shelves[computer].design.ends.size
-    cases.push(Case { computer, ease: (in_reach, -reach.fewest_pieces, ends) })
-  }
-
-  cases.sort_by(case => case.ease)
-  cases
 }

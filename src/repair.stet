@@ -1,9 +1,9 @@
 // Chooses a new chain for a desk that failed. It only proposes: plan.stet checks the answer.
 import ./bin { Bin }
 import ./chain { Needs, Piece }
+import ./hardness
 import ./hardware { Part }
 import ./jacks { JackSet }
-import ./planner
 import ./route { Route }
 import ./search
 import ./stock { Stock }
@@ -16,7 +16,7 @@ pub fn propose(good: [Part], free: [Part], needs: Needs) -> List<Piece>? {
   bin.append(Bin.of(free))
 
   route = try best_route(bin, at_hand, needs)
-  planner.take_pieces(edit bin, route, needs)
+  route.take_pieces(edit bin, needs)
 }
 
 fn best_route(bin: Bin, at_hand: Size, needs: Needs) -> Route? {
@@ -27,8 +27,8 @@ fn best_route(bin: Bin, at_hand: Size, needs: Needs) -> Route? {
   }
 
   // A computer can't win if harder ones have all of its jacks, so only a few are searched.
-  var choices = List<(planner.Case, Route)>(), tried = JackSet.empty()
-  for case in planner.hardest_first(Stock.new(bin, needs)) {
+  var choices = List<(hardness.Case, Route)>(), tried = JackSet.empty()
+  for case in hardness.hardest_first(Stock.new(bin, needs)) {
     jacks = JackSet.of(bin.shelves[case.computer].design)
     if tried.has_all(jacks) { continue }
     tried.add_all(jacks)

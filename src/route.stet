@@ -1,4 +1,6 @@
 // A route is a chain whose pieces are still only shelves.
+import ./bin { Bin }
+import ./chain { Needs, Piece }
 import ./hardware { Signal }
 import ./jacks { Jack }
 
@@ -15,3 +17,14 @@ pub fn Route.screen(self) -> Size { @steps[@steps.size - 1].shelf }
 
 // A lower cost is better: less to fetch, fewer pieces, fewer outlets, and then a simpler screen.
 pub fn Route.cost(self) -> (Int, Int, Int, Int) { (@fetched, @steps.size, @outlets, @screen()) }
+
+// Takes a part for each step out of the bin.
+pub fn Route.take_pieces(self, edit bin: Bin, needs: Needs) -> List<Piece> {
+  var pieces = List<Piece>()
+  for step in @steps {
+    part = bin.take_from(step.shelf, needs.min_resolution)
+    pieces.push(Piece { part, way_in: step.way_in, way_out: step.way_out })
+  }
+
+  pieces
+}
