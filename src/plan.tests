@@ -1,11 +1,11 @@
 import random
+import ./effort { Effort }
 import ./hardware { End, Resolution }
 import ./model
 import ./samples {
   cable, computer, converter, full_hd, modest, numbered, part, powered, rated, screen, unpowered,
   xga,
 }
-import ./reroute
 
 fn ids(parts: [Part], needs: Needs = modest, wanted: Size = 9) -> List<List<Int>> {
   make(numbered(parts), needs, wanted).desks.map(desk => desk.pieces.map(piece => piece.part.id))
@@ -14,7 +14,7 @@ fn ids(parts: [Part], needs: Needs = modest, wanted: Size = 9) -> List<List<Int>
 // Plans with a search that gives up as soon as it may.
 fn hasty_plan(parts: [Part], needs: Needs, wanted: Size) -> planner.Proposal {
   var bin = Bin.of(numbered(parts))
-  planner.fill(edit bin, needs, wanted, effort: reroute.Effort { each: 0, spare: 0 })
+  planner.fill(edit bin, needs, wanted, effort: Effort(each: 0, extra: 0))
 }
 
 fn hasty_ids(parts: [Part], needs: Needs, wanted: Size) -> List<List<Int>> {

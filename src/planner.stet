@@ -2,16 +2,17 @@
 // answer.
 import ./bin { Bin }
 import ./chain { Needs, Piece }
+import ./effort { Effort }
 import ./flow { Flow }
 import ./hardness
 import ./jacks { JackSet }
-import ./reroute { Effort }
+import ./reroute
 import ./route { Route }
 import ./search
 import ./stock { Stock }
 
-// The wishlist has to plan 50 orders in well under 10 s, which is what limits the spare effort.
-const usual_effort = Effort { each: 20_000, spare: 1_000_000 }
+// The wishlist has to plan 50 orders in well under 10 s, which is what limits the extra effort.
+const usual_effort = Effort(each: 20_000, extra: 1_000_000)
 
 // `gave_up` says that the order is still short, and that a computer which got no desk might have
 // had one.
@@ -27,9 +28,9 @@ pub fn fill(edit bin: Bin, needs: Needs, wanted: Size, effort: Effort = usual_ef
 
 data Choice { routes: List<Route>, gave_up: Bool }
 
-// The spare effort is only spent on an order that would be short without it.
+// The extra effort is only spent on an order that would be short without it.
 fn choose_routes(bin: Bin, needs: Needs, wanted: Size, effort: Effort) -> Choice {
-  quick = choose_within(bin, needs, wanted, Effort { ..effort, spare: 0 })
+  quick = choose_within(bin, needs, wanted, effort.without_extra())
   if quick.gave_up { choose_within(bin, needs, wanted, effort) } else { quick }
 }
 

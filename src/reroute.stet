@@ -4,6 +4,7 @@
 // it. Otherwise the path may take more from a shelf's gates together than the shelf has. One of
 // them then has to carry less, so each is tried in turn, with another path for the picture that it
 // gives up. That misses nothing, but it can take exponential time, so the effort is limited.
+import ./effort { Effort }
 import ./flow { Change, Flow, Gate, Node }
 import ./stock { Stock }
 
@@ -17,37 +18,25 @@ fn Attempt.bounds_of(self, stock: Stock, gate: Gate) -> Bounds {
   @bounds.get(gate) else Bounds { least: 0, most: stock.supply[gate.shelf] }
 }
 
-// How many nodes a plan's searches may visit. Each may also take most of what's still spare, but a
-// hopeless one has to leave some for the next.
-pub data Effort { each: Int, spare: Int }
-
 pub type Room = found(Change) | impossible | gave_up
 
 // Looks for a change that adds a desk for this computer, and keeps every other computer's. It gives
 // up once it has used its share of the effort, but always finishes its first attempt. The flow and
 // the stock are left as they were.
 pub fn make_room(edit flow: Flow, edit stock: Stock, computer: Size, edit effort: Effort) -> Room {
-  var visits = 0
-  most_visits = effort.each + effort.spare * 3 / 4
-  room = try_attempts(edit flow, edit stock, computer, most_visits, edit visits)
-  effort.spare -= (visits - effort.each).clamp(0, effort.spare)
+  room = try_attempts(edit flow, edit stock, computer, edit effort)
+  effort.end_search()
   room
 }
 
-fn try_attempts(
-  edit flow: Flow,
-  edit stock: Stock,
-  computer: Size,
-  most_visits: Int,
-  edit visits: Int,
-) -> Room {
+fn try_attempts(edit flow: Flow, edit stock: Stock, computer: Size, edit effort: Effort) -> Room {
   start = flow.gate(stock, computer, stock.outputs_of(computer), 0) else return :impossible
   first = Attempt { change: Change(), bounds: Map(), from: :entry(start), to: :done }
   var attempts = Deque.of([first])
   while attempts.pop_front() is some(attempt) {
-    if visits > most_visits { return :gave_up }
+    if effort.is_used_up() { return :gave_up }
     flow.apply(edit stock, attempt.change, 1)
-    found = finish(flow, stock, attempt, edit visits)
+    found = finish(flow, stock, attempt, edit effort)
     flow.apply(edit stock, attempt.change, -1)
     change = found else continue
 
@@ -55,7 +44,7 @@ fn try_attempts(
     overdrawn = stock.left.find_where(count => count < 0)
     if overdrawn is some(shelf) {
       for next in ways_to_relieve(flow, stock, shelf, Attempt { ..attempt, change }) {
-        visits += next.change.size  // That's what it costs to keep, and to try.
+        effort.spend(next.change.size)  // That's what it costs to keep, and to try.
         attempts.push_back(next)
       }
     }
@@ -95,12 +84,12 @@ fn gates_that_may_give(flow: Flow, stock: Stock, shelf: Size, attempt: Attempt) 
 
 // Returns the attempt's change with a path for its stranded picture. The path goes through shelves
 // that have nothing left only if it has to, and first through those that could trade for a part.
-fn finish(flow: Flow, stock: Stock, attempt: Attempt, edit visits: Int) -> Change? {
+fn finish(flow: Flow, stock: Stock, attempt: Attempt, edit effort: Effort) -> Change? {
   var walk = Walk { steps: Map.of_pairs([(attempt.from, none)]) }
-  if not walk.spread(flow, stock, attempt, edit visits) {
+  if not walk.spread(flow, stock, attempt, edit effort) {
     var hoped = copy walk
-    if not could_trade(edit hoped, flow, stock, attempt, edit visits) { return none }
-    while not walk.spread(flow, stock, attempt, edit visits) {
+    if not could_trade(edit hoped, flow, stock, attempt, edit effort) { return none }
+    while not walk.spread(flow, stock, attempt, edit effort) {
       soonest = try walk.blocked.find_min_by(gate => {
         hoped.steps.position(:exit(gate)) else Int.max_value()
       })
@@ -135,7 +124,7 @@ fn could_trade(
   flow: Flow,
   stock: Stock,
   attempt: Attempt,
-  edit visits: Int,
+  edit effort: Effort,
 ) -> Bool {
   loop {
     for gate in copy walk.blocked {
@@ -146,7 +135,7 @@ fn could_trade(
     }
 
     if walk.explored == walk.steps.size { return false }
-    if walk.spread(flow, stock, attempt, edit visits) { return true }
+    if walk.spread(flow, stock, attempt, edit effort) { return true }
   }
 }
 
@@ -160,12 +149,12 @@ fn Walk.visit(edit self, node: Node, step: Step?) { _ = @steps.position_or_inser
 
 // Goes on until it reaches the attempt's goal, or returns false. It notes each gate that it could
 // have passed if its shelf had a part left.
-fn Walk.spread(edit self, flow: Flow, stock: Stock, attempt: Attempt, edit visits: Int) -> Bool {
+fn Walk.spread(edit self, flow: Flow, stock: Stock, attempt: Attempt, edit effort: Effort) -> Bool {
   while not @steps.has(attempt.to) {
     if @explored == @steps.size { return false }
     node = copy @steps.key_at(@explored)
     @explored += 1
-    visits += 1
+    effort.spend(1)
 
     flow.follow(stock, node, next => {
       if node is :entry(gate) {
