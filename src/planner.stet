@@ -10,6 +10,7 @@ import ./reroute
 import ./route { Route }
 import ./search
 import ./stock { Stock }
+import ./verdicts { Verdicts }
 
 // The wishlist has to plan 50 orders in well under 10 s, which is what limits the extra effort.
 const usual_effort = Effort(each: 20_000, extra: 1_000_000)
@@ -39,25 +40,27 @@ fn choose_within(bin: Bin, needs: Needs, wanted: Size, effort: Effort) -> Choice
   computers = hardness.hardest_first(stock).map(case => case.computer)
   most = min(wanted, stock.shelves_of(:screen).sum(at => stock.left[at]))
 
-  drafted = draft(edit stock, computers, most, effort)
+  var verdicts = Verdicts()
+  drafted = draft(edit stock, computers, most, effort, edit verdicts)
   stock.refill()
-  routes = settle(edit stock, computers, most, drafted.routes)
-  gave_up = routes.size < wanted and drafted.ruled_out.any(((at, count)) => stock.left[at] > count)
+  routes = settle(edit stock, computers, most, drafted)
+  gave_up = routes.size < wanted and verdicts.may_have_missed_a_desk(stock)
   Choice { routes, gave_up }
 }
 
-// `ruled_out` has each shelf of computers, and how many of them were shown to have no room.
-data Draft { routes: List<Route>, ruled_out: List<(Size, Int)> }
-
 // Serves each computer in turn, by its cheapest route, or else by rerouting the earlier desks.
-fn draft(edit stock: Stock, computers: [Size], most: Int, allowed: Effort) -> Draft {
+fn draft(
+  edit stock: Stock,
+  computers: [Size],
+  most: Int,
+  allowed: Effort,
+  edit verdicts: Verdicts,
+) -> List<Route> {
   var effort = allowed
-  var flow = Flow.new(stock), direct = List<Route>(), desks = 0, ruled_out = List<(Size, Int)>()
-  var stuck = JackSet.empty()     // A computer that has only these needn't be tried.
-  var hopeless = JackSet.empty()  // These are the ones that no amount of effort would help.
+  var flow = Flow.new(stock), direct = List<Route>(), desks = 0
   for computer in computers {
     jacks = JackSet.of(stock.shelves[computer].design)
-    while desks < most and stock.left[computer] > 0 and not stuck.has_all(jacks) {
+    while desks < most and stock.left[computer] > 0 and verdicts.is_worth_trying(jacks) {
       if search.cheapest_route(stock, computer) is some(route) {
         added = flow.repeat(edit stock, flow.change_for(stock, route), most - desks)
         direct.grow_by(added, route)
@@ -65,21 +68,17 @@ fn draft(edit stock: Stock, computers: [Size], most: Int, allowed: Effort) -> Dr
         continue
       }
 
-      room = reroute.make_room(edit flow, edit stock, computer, edit effort)
-      if room is :found(change) {
-        desks += flow.repeat(edit stock, change, most - desks)
-      } else {
-        stuck.add_all(jacks)
-        if room is :impossible { hopeless.add_all(jacks) }
+      match reroute.make_room(edit flow, edit stock, computer, edit effort) {
+        :found(change) => desks += flow.repeat(edit stock, change, most - desks)
+        :impossible => verdicts.note_impossible(jacks)
+        :gave_up => verdicts.note_gave_up(jacks)
       }
     }
 
-    is_settled = desks == most or hopeless.has_all(jacks)
-    ruled_out.push((computer, if is_settled { stock.left[computer] } else { 0 }))
+    verdicts.end_turn(stock, computer, jacks, is_full: desks == most)
   }
 
-  routes = if direct.size == desks { direct } else { routes_in(flow, edit stock, direct) }
-  Draft { routes, ruled_out }
+  if direct.size == desks { direct } else { routes_in(flow, edit stock, direct) }
 }
 
 // A desk keeps its first route if the flow still has that. Each of the others gets the cheapest
@@ -131,7 +130,7 @@ fn shorten(edit stock: Stock, edit routes: List<Route>) -> Bool {
 // computer is then only left out if what the harder desks finally leave can't connect it.
 fn settle(edit stock: Stock, computers: [Size], most: Int, drafted: [Route]) -> List<Route> {
   drafts = drafted.group_by(route => route.computer())
-  var chosen = List<Route>(), stuck = JackSet.empty()
+  var chosen = List<Route>(), unconnectable = JackSet.empty()
   for computer in computers {
     if drafts.get(computer) is some(routes) {
       for route in routes {
@@ -143,9 +142,9 @@ fn settle(edit stock: Stock, computers: [Size], most: Int, drafted: [Route]) -> 
     }
 
     jacks = JackSet.of(stock.shelves[computer].design)
-    while chosen.size < most and stock.left[computer] > 0 and not stuck.has_all(jacks) {
+    while chosen.size < most and stock.left[computer] > 0 and not unconnectable.has_all(jacks) {
       route = reserve_cheapest(edit stock, computer)
-      if route is some(found) { chosen.push(found) } else { stuck.add_all(jacks) }
+      if route is some(found) { chosen.push(found) } else { unconnectable.add_all(jacks) }
     }
   }
 
