@@ -23,8 +23,9 @@ pub fn make(parts: [Part], needs: Needs, wanted: Size) -> Plan {
   }
 
   var bin = Bin.of(parts)
-  proposed = planner.fill(edit bin, needs, wanted)
-  Plan { desks: accept(proposed.desks, parts, needs, wanted), gave_up: proposed.gave_up }
+  proposed = planner.propose(bin, needs, wanted)
+  pieces = proposed.take_desks(edit bin, needs)
+  Plan { desks: accept(pieces, parts, needs, wanted), gave_up: proposed.gave_up }
 }
 
 // Returns a failed desk's new chain, or none if there's none. It keeps the same rules as a plan's.

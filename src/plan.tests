@@ -13,12 +13,13 @@ fn ids(parts: [Part], needs: Needs = modest, wanted: Size = 9) -> List<List<Int>
 
 // Plans with a search that gives up as soon as it may.
 fn hasty_plan(parts: [Part], needs: Needs, wanted: Size) -> planner.Proposal {
-  var bin = Bin.of(numbered(parts))
-  planner.fill(edit bin, needs, wanted, effort: Effort(each: 0, extra: 0))
+  planner.propose(Bin.of(numbered(parts)), needs, wanted, effort: Effort(each: 0, extra: 0))
 }
 
 fn hasty_ids(parts: [Part], needs: Needs, wanted: Size) -> List<List<Int>> {
-  hasty_plan(parts, needs, wanted).desks.map(desk => desk.map(piece => piece.part.id))
+  var bin = Bin.of(numbered(parts))
+  desks = hasty_plan(parts, needs, wanted).take_desks(edit bin, needs)
+  desks.map(desk => desk.map(piece => piece.part.id))
 }
 
 test "a computer with one choice of screen is served before one with two" {
@@ -370,7 +371,7 @@ test "a plan that misses a complete desk says that it gave up, and a full one do
     desks = 10 + rng.below(20)
     needs = Needs { min_resolution: xga, outlets }
     planned = hasty_plan(samples.complete_desks(edit rng, desks, outlets), needs, desks)
-    expect planned.gave_up == (planned.desks.size < desks)
+    expect planned.gave_up == (planned.routes.size < desks)
   }
 }
 
@@ -384,9 +385,9 @@ test "a short plan that didn't give up serves just the computers that it should"
       samples.varied(edit rng, abandoned_screen()),
     ] {
       needs = samples.random_needs(edit rng)
-      planned = hasty_plan(parts, needs, 20)
-      expect planned.gave_up
-        or planned.desks.map(desk => desk[0].part.id) == model.chosen_computers(parts, needs, 20)
+      served = hasty_ids(parts, needs, 20).map(desk => desk[0])
+      expect hasty_plan(parts, needs, 20).gave_up
+        or served == model.chosen_computers(parts, needs, 20)
 
       // With its usual effort, the search gets to the end of a bin this small.
       expect not make(parts, needs, 20).gave_up

@@ -1,5 +1,15 @@
 // Chooses the desks for an order, hardest cases first. It only proposes: plan.stet checks the
 // answer.
+//
+// A run has three stages:
+// 1. `draft` gives each computer in turn its cheapest route. If none is left, it has reroute.stet
+//    look for room among the earlier desks, which may give up. The desks are kept as a flow.
+// 2. `routes_in` turns that flow back into a route for each desk, if any were rerouted.
+// 3. `settle` hands the parts out again, so that no computer that was given up on loses to an
+//    easier one.
+//
+// The first run has little effort to spend. If it gave up, as verdicts.stet defines that, a second
+// run starts afresh with extra effort, and its answer stands.
 import ./bin { Bin }
 import ./chain { Needs, Piece }
 import ./effort { Effort }
@@ -15,27 +25,24 @@ import ./verdicts { Verdicts }
 // The wishlist has to plan 50 orders in well under 10 s, which is what limits the extra effort.
 const usual_effort = Effort(each: 20_000, extra: 1_000_000)
 
-// `gave_up` says that the order is still short, and that a computer which got no desk might have
-// had one.
-pub data Proposal { desks: List<List<Piece>>, gave_up: Bool }
+// A route for each desk. `gave_up` says that the order is still short, and that a computer which
+// got no desk might have had one.
+pub data Proposal { routes: List<Route>, gave_up: Bool }
 
-// Takes the parts for up to `wanted` desks out of the bin, and returns each desk's pieces.
-pub fn fill(edit bin: Bin, needs: Needs, wanted: Size, effort: Effort = usual_effort) -> Proposal {
-  chosen = choose_routes(bin, needs, wanted, effort)
+// Takes the parts out of the bin, and returns each desk's pieces.
+pub fn Proposal.take_desks(self, edit bin: Bin, needs: Needs) -> List<List<Piece>> {
   var desks = List<List<Piece>>()
-  for route in chosen.routes { desks.push(route.take_pieces(edit bin, needs)) }
-  Proposal { desks, gave_up: chosen.gave_up }
+  for route in @routes { desks.push(route.take_pieces(edit bin, needs)) }
+  desks
 }
 
-data Choice { routes: List<Route>, gave_up: Bool }
-
-// The extra effort is only spent on an order that would be short without it.
-fn choose_routes(bin: Bin, needs: Needs, wanted: Size, effort: Effort) -> Choice {
-  quick = choose_within(bin, needs, wanted, effort.without_extra())
-  if quick.gave_up { choose_within(bin, needs, wanted, effort) } else { quick }
+// Chooses up to `wanted` desks.
+pub fn propose(bin: Bin, needs: Needs, wanted: Size, effort: Effort = usual_effort) -> Proposal {
+  first = run(bin, needs, wanted, effort.without_extra())
+  if first.gave_up { run(bin, needs, wanted, effort) } else { first }
 }
 
-fn choose_within(bin: Bin, needs: Needs, wanted: Size, effort: Effort) -> Choice {
+fn run(bin: Bin, needs: Needs, wanted: Size, effort: Effort) -> Proposal {
   var stock = Stock.new(bin, needs)
   computers = hardness.hardest_first(stock).map(case => case.computer)
   most = min(wanted, stock.shelves_of(:screen).sum(at => stock.left[at]))
@@ -45,7 +52,7 @@ fn choose_within(bin: Bin, needs: Needs, wanted: Size, effort: Effort) -> Choice
   stock.refill()
   routes = settle(edit stock, computers, most, drafted)
   gave_up = routes.size < wanted and verdicts.may_have_missed_a_desk(stock)
-  Choice { routes, gave_up }
+  Proposal { routes, gave_up }
 }
 
 // Serves each computer in turn, by its cheapest route, or else by rerouting the earlier desks.

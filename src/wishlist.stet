@@ -3,7 +3,7 @@
 import json { Json }
 import ./bin { Bin, Design, imagined_id }
 import ./catalog
-import ./chain { Needs }
+import ./chain { Needs, Piece }
 import ./hardware { End, Part, Resolution }
 import ./planner
 
@@ -29,13 +29,19 @@ pub type Shortage { bin: Bin, unmet: List<Demand>, pub readonly candidates: List
 pub fn Shortage.of(parts: [Part], demands: [Demand]) -> Shortage {
   var bin = Bin.of(parts), unmet = List<Demand>()
   for demand in demands {
-    desks = demand.desks - planner.fill(edit bin, demand.needs, demand.desks).desks.size
+    desks = demand.desks - foresee_plan(edit bin, demand).size
     if desks > 0 { unmet.push(Demand { ..demand, desks }) }
   }
 
   candidates =
     catalog.designs().filter(design => not unmet.is_empty() and could_be_joined(design, bin))
   Shortage { bin, unmet, candidates }
+}
+
+// Takes out of the bin what the order's plan would, and returns each desk's pieces.
+fn foresee_plan(edit bin: Bin, demand: Demand) -> List<List<Piece>> {
+  proposed = planner.propose(bin, demand.needs, demand.desks)
+  proposed.take_desks(edit bin, demand.needs)
 }
 
 // Each candidate is tried by itself, so a wish is as true however few of the others are.
@@ -163,7 +169,7 @@ fn trial(
   for demand in unmet {
     if not resolution.covers(demand.needs.min_resolution) { continue }
     if short.any(needs => asks_at_least(demand.needs, needs)) { continue }
-    added = planner.fill(edit imagined, demand.needs, demand.desks).desks
+    added = foresee_plan(edit imagined, demand)
     desks += added.size
     used += added.sum(pieces => pieces.count(piece => piece.part.id == imagined_id))
     if not added.is_empty() { served.push(demand.needs.min_resolution) }
