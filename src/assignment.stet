@@ -3,8 +3,9 @@
 import sql { Row }
 import server/row_ids { Id }
 import ./access { Orders }
-import ./chain { Chain, Needs, Piece }
+import ./chain { Chain, Piece }
 import ./items { Item }
+import ./needs { Needs }
 import ./orders { Order }
 import ./plan
 

@@ -97,6 +97,3 @@ pub fn Chain.resolution(self) -> Resolution {
 }
 
 pub fn Chain.outlets(self) -> Int { @pieces.count(piece => piece.part.needs_power) }
-
-// What a school needs of each desk. If `outlets` is none, a desk has as many as it takes.
-pub data Needs { min_resolution: Resolution, outlets: Size? }

@@ -5,9 +5,9 @@ import server/http { Anyone }
 import server/rate
 import server/verbs { Verbs }
 import ./access { OpenOrder }
-import ./chain { Needs }
 import ./items { Item }
-import ./wishlist { Demand, Shortage, Wish, Wishlist }
+import ./needs { Demand, Needs }
+import ./wishlist { Shortage, Wish, Wishlist }
 
 pub fn add_routes(edit router: http.Router<Text>) {
   // The search is on helper threads, and stops by the clock. A limit on CPU time that ran out

@@ -1,8 +1,8 @@
 // A slow and obvious search, written from the spec's words. It shares no code with the real one.
 // Each end here is one physical plug or socket, however volunteers would record it.
 import graph
-import ./chain { Needs }
 import ./hardware { End, Part, Resolution }
+import ./needs { Needs }
 
 // Returns every working chain from the computer, as the parts that it uses.
 pub fn every_chain(parts: [Part], computer: Part, needs: Needs) -> List<List<Part>> {

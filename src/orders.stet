@@ -10,8 +10,8 @@ import server/row
 import server/row_ids { Id }
 import server/verbs { Verbs }
 import ./access { Orders, Technician }
-import ./chain { Needs }
 import ./hardware { Resolution }
+import ./needs { Needs }
 
 pub fn add_routes(edit router: http.Router<Text>) {
   router.change("POST /orders", place)

@@ -1,8 +1,9 @@
 // The rules for a plan as a whole. The planner may be as clever as it likes, since nothing that it
 // proposes gets past here unless it keeps them.
 import ./bin { Bin }
-import ./chain { Chain, Needs, Piece }
+import ./chain { Chain, Piece }
 import ./hardware { Connector, Part, Signal }
+import ./needs { Needs }
 import ./planner
 import ./repair
 

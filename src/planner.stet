@@ -11,11 +11,12 @@
 // The first run has little effort to spend. If it gave up, as verdicts.stet defines that, a second
 // run starts afresh with extra effort, and its answer stands.
 import ./bin { Bin }
-import ./chain { Needs, Piece }
+import ./chain { Piece }
 import ./effort { Effort }
 import ./flow { Flow }
 import ./hardness
 import ./jacks { JackSet }
+import ./needs { Needs }
 import ./reroute
 import ./route { Route }
 import ./search

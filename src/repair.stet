@@ -1,9 +1,10 @@
 // Chooses a new chain for a desk that failed. It only proposes: plan.stet checks the answer.
 import ./bin { Bin }
-import ./chain { Needs, Piece }
+import ./chain { Piece }
 import ./hardness
 import ./hardware { Part }
 import ./jacks { JackSet }
+import ./needs { Needs }
 import ./route { Route }
 import ./search
 import ./stock { Stock }

@@ -1,8 +1,9 @@
 // A route is a chain whose pieces are still only shelves.
 import ./bin { Bin }
-import ./chain { Needs, Piece }
+import ./chain { Piece }
 import ./hardware { Signal }
 import ./jacks { Jack }
+import ./needs { Needs }
 
 // One piece of a route. `way_in` and `way_out` are positions in its ends, and `signal` is the one
 // that leaves it, or that a screen is given.

@@ -1,8 +1,8 @@
 // Parts for the other tests to use.
 import random
-import ./chain { Needs }
 import ./hardware { Connector, Direction, End, Gender, Kind, Part, Resolution }
 import ./model
+import ./needs { Needs }
 
 pub const xga = Resolution { width: 1024, height: 768 }
 pub const hd = Resolution { width: 1280, height: 720 }

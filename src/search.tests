@@ -1,9 +1,10 @@
 import random
 import tasks
 import ./bin { Bin }
-import ./chain { Chain, Needs, Piece }
+import ./chain { Chain, Piece }
 import ./hardware { Part }
 import ./model
+import ./needs { Needs }
 import ./samples { cable, computer, converter, coupler, modest, numbered, powered, screen, xga }
 
 // Returns the cheapest chain from each end of the computer to each screen's jack.

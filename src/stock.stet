@@ -1,9 +1,9 @@
 // Counts the parts that one order can use, and says which of them can follow a lane.
 import ./bin { Bin, Design, Shelf }
-import ./chain { Needs }
 import ./hardware { End, Kind, Signal, carries }
 import ./jacks { fitting, jack, jack_count }
 import ./lanes { Lane, LaneSet, fitting_on, lane_count, lane_of, mates }
+import ./needs { Needs }
 import ./route { Route, Step }
 import ./signals { SignalRules }
 

@@ -3,12 +3,10 @@
 import json { Json }
 import ./bin { Bin, Design, imagined_id }
 import ./catalog
-import ./chain { Needs, Piece }
+import ./chain { Piece }
 import ./hardware { End, Part, Resolution }
+import ./needs { Demand, Needs }
 import ./planner
-
-// An order that's waiting for desks.
-pub data Demand { needs: Needs, desks: Size }
 
 // `quantity` adapters like this would complete `desks` more desks.
 pub data Wish {

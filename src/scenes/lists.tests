@@ -3,13 +3,14 @@
 import json
 import random
 import ../access
-import ../chain { Chain, Needs }
+import ../chain { Chain }
 import ../hardware { End, Part, Resolution }
 import ../main
 import ../model
+import ../needs { Demand, Needs }
 import ../plan
 import ../samples
-import ../wishlist { Demand }
+import ../wishlist
 import ./api {
   ShownRepair, admin, ask_for_plan, ask_for_wishlist, cancel, correct_order, fail_desk, item_json,
   listed_items, mark, order_json, packing_list, pass_desk, place, record, refusal, repair_of, ship,
