@@ -9,7 +9,7 @@ import server/http { SignedIn, Staff }
 import server/row_ids
 import server/tables
 import server/verbs
-import ./hardware { Resolution }
+import ./needs { Demand }
 
 // ## Callers
 
@@ -106,12 +106,7 @@ pub fn free_items() -> sql.Rows<Items> {
 }
 
 // What the public wishlist may know of an order.
-pub data OpenOrder is Row {
-  id: Int,
-  min_resolution: Resolution,
-  outlets_per_desk: Size?,
-  desks_missing: Size,
-}
+pub data OpenOrder is Row { id: Int, demand: Demand }
 
 pub fn open_orders() -> sql.Rows<OpenOrder> {
   """

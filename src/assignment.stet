@@ -5,7 +5,6 @@ import server/row_ids { Id }
 import ./access { Orders }
 import ./chain { Chain, Piece }
 import ./items { Item }
-import ./needs { Needs }
 import ./orders { Order }
 import ./plan
 
@@ -22,19 +21,14 @@ pub data PieceRow is Row {
 pub data Assignment { desks: List<Chain>, numbers: List<Int>, rows: List<PieceRow>, gave_up: Bool }
 
 // `filled` has the number of each desk that the order already has, once. These claims name the
-// stored fields, so they also cover how an order and an item are read for the planner.
+// stored fields, so they also cover how an item is read for the planner.
 pub fn make(order: Order, filled: [Int], free: [Item]) -> Assignment {
   claim saves_exactly(result.rows, order.id, result.numbers, result.desks)
   claim are_missing(result.numbers, order.desks_wanted, filled)
   claim result.desks.is_empty() or filled.size + result.desks.size <= order.desks_wanted
   claim plan.shares_no_item(result.desks)
   claim every desk in result.desks { plan.wire_converts_nothing(desk) }
-  claim every desk in result.desks {
-    plan.suits(desk, Needs {
-      min_resolution: order.min_resolution,
-      outlets: order.outlets_per_desk,
-    })
-  }
+  claim every desk in result.desks { plan.suits(desk, order.needs.value) }
 
   claim every desk in result.desks {
     every piece in desk.pieces {
@@ -47,8 +41,11 @@ pub fn make(order: Order, filled: [Int], free: [Item]) -> Assignment {
     1 <= row.desk <= order.desks_wanted and not filled.has(row.desk)
   }
 
+  // The planner is asked for no more than the school needs, which would cost it desks.
+  claim before plan.make(_, needs, _) { needs == order.needs.value }
+
   numbers = missing_numbers(order.desks_wanted, filled)
-  planned = plan.make(free.map(item => item.part()), order.needs(), numbers.size)
+  planned = plan.make(free.map(item => item.part()), order.needs.value, numbers.size)
   rows = rows_for(order.id, numbers, planned.desks)
   Assignment { desks: planned.desks, numbers, rows, gave_up: planned.gave_up }
 }
@@ -66,12 +63,7 @@ pub fn repair(order: Order, number: Int, had: [Item], broken: [Int], free: [Item
   claim saves_exactly(result.rows, order.id, [number], result.desks)
   claim plan.shares_no_item(result.desks)
   claim every desk in result.desks { plan.wire_converts_nothing(desk) }
-  claim every desk in result.desks {
-    plan.suits(desk, Needs {
-      min_resolution: order.min_resolution,
-      outlets: order.outlets_per_desk,
-    })
-  }
+  claim every desk in result.desks { plan.suits(desk, order.needs.value) }
 
   claim every desk in result.desks {
     every piece in desk.pieces {
@@ -95,8 +87,11 @@ pub fn repair(order: Order, number: Int, had: [Item], broken: [Int], free: [Item
 
   claim result.take_from_bin.is_sorted() and result.return_to_bin.is_sorted()
 
+  claim before plan.remake(_, _, needs) { needs == order.needs.value }
+
   good = had.filter(item => not broken.has(item.id.value))
-  remade = plan.remake(good.map(item => item.part()), free.map(item => item.part()), order.needs())
+  remade =
+    plan.remake(good.map(item => item.part()), free.map(item => item.part()), order.needs.value)
   desks: List<Chain> = if remade is some(desk) { [desk] } else { [] }
   rows = rows_for(order.id, [number], desks)
 

@@ -4,9 +4,9 @@ import server/db
 import server/http { Anyone }
 import server/rate
 import server/verbs { Verbs }
-import ./access { OpenOrder }
+import ./access
 import ./items { Item }
-import ./needs { Demand, Needs }
+import ./needs { Demand }
 import ./wishlist { Shortage, Wish, Wishlist }
 
 pub fn add_routes(edit router: http.Router<Text>) {
@@ -21,16 +21,6 @@ pub fn add_routes(edit router: http.Router<Text>) {
 type Donors {}
 Donors is http.Limit { rate = rate.Rate { name: "wishlist", n: 30, per: 1m } }
 
-fn demand_of(order: OpenOrder) -> Demand {
-  // These are the needs that assignment.make claims of the desks that are saved.
-  claim result.needs
-    == Needs { min_resolution: order.min_resolution, outlets: order.outlets_per_desk }
-  claim result.desks == order.desks_missing
-
-  needs = Needs { min_resolution: order.min_resolution, outlets: order.outlets_per_desk }
-  Demand { needs, desks: order.desks_missing }
-}
-
 // A donor is answered within 10 s, and this leaves a second for the rest.
 const search_time = 9s
 
@@ -38,9 +28,9 @@ fn show_wishlist(_: Anyone<Donors>, request: http.Request) -> Wishlist {
   deadline = Clock.monotonic() + search_time
   (parts, demands) = db.snapshot(tx => {
     free = tx.all<Item>("select * from {access.free_items()} order by id")
-    open =
-      tx.all<OpenOrder>("select * from {access.open_orders()} where desks_missing > 0 order by id")
-    (free.map(item => item.part()), open.map(order => demand_of(order)))
+    waiting =
+      tx.all<Demand>("select * from {access.open_orders()} where desks_missing > 0 order by id")
+    (free.map(item => item.part()), waiting)
   })
 
   shortage = request.compute(() => Frozen.of(Shortage.of(parts, demands)))

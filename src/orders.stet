@@ -37,19 +37,11 @@ pub data Order is Row {
   id: Id<Orders>,
   school: Text,
   desks_wanted: Size,
-  min_resolution: Resolution,
-  outlets_per_desk: Size?,
+  needs: format.Flat<Needs>,
   shipped_at: Moment?,
 }
 
 pub Order is Json { writes_null = true }
-
-pub fn Order.needs(self) -> Needs {
-  // No less than the school asked for, and no more, which would cost it desks.
-  claim result.min_resolution == @min_resolution and result.outlets == @outlets_per_desk
-
-  Needs { min_resolution: @min_resolution, outlets: @outlets_per_desk }
-}
 
 // An order as it's shown, with how many desks it has now, and how many of those have passed.
 pub data Progress is Row { order: format.Flat<Order>, desks_planned: Int, desks_passed: Int }
@@ -112,7 +104,7 @@ fn correct(technician: Technician, edit tx: Tx, id: Id<Orders>, new: NewOrder) -
   }
 
   if resolutions_on_desks(caller, edit tx, id).any(piece => {
-    is_raised_above(piece, order.min_resolution, new.min_resolution)
+    is_raised_above(piece, order.needs.value.min_resolution, new.min_resolution)
   }) {
     fail error.conflict(
       "That order has desks that can't show that resolution. Take those apart first.",
