@@ -9,7 +9,7 @@ import server/row_ids { Id }
 import server/verbs { Verbs }
 import ./access { Orders, Technician }
 import ./assignment
-import ./items { Item }
+import ./items
 import ./orders { Progress }
 import ./packing { Desk, PackedItem }
 
@@ -45,7 +45,7 @@ fn plan_order(technician: Technician, edit tx: Tx, id: Id<Orders>) -> Planned {
   order = orders.lock_unshipped(technician, edit tx, id)
   pieces = access.pieces_to_edit(technician)
   filled = tx.all<Int>("select distinct desk from {pieces} where order_id = {id}")
-  free = tx.all<Item>("select * from {access.free_items()} order by id")
+  free = items.read_free(edit tx)
 
   added = assignment.make(order, filled, free)
   _ = tx.insert_all(pieces, added.rows)
@@ -168,7 +168,7 @@ fn fail_desk(
     fail wrong_items()
   }
 
-  free = tx.all<Item>("select * from {access.free_items()} order by id")
+  free = items.read_free(edit tx)
   repair = assignment.repair(order, number, had, failed.broken, free)
 
   take_apart(technician, edit tx, id, number)

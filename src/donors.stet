@@ -5,7 +5,7 @@ import server/http { Anyone }
 import server/rate
 import server/verbs { Verbs }
 import ./access
-import ./items { Item }
+import ./items
 import ./needs { Demand }
 import ./wishlist { Shortage, Wish, Wishlist }
 
@@ -27,7 +27,7 @@ const search_time = 9s
 fn show_wishlist(_: Anyone<Donors>, request: http.Request) -> Wishlist {
   deadline = Clock.monotonic() + search_time
   (parts, demands) = db.snapshot(tx => {
-    free = tx.all<Item>("select * from {access.free_items()} order by id")
+    free = items.read_free(edit tx)
     waiting =
       tx.all<Demand>("select * from {access.open_orders()} where desks_missing > 0 order by id")
     (free.map(item => item.part()), waiting)

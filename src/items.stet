@@ -55,6 +55,11 @@ pub fn Item.part(self) -> Part {
   }
 }
 
+// Returns the items that a plan may use, oldest first.
+pub fn read_free(edit tx: Tx) -> List<Item> {
+  tx.all<Item>("select * from {access.free_items()} order by id")
+}
+
 fn record(caller: SignedIn<Text>, edit tx: Tx, new: NewItem) -> Created<Item> {
   new.validate()
   Created(row.required(tx.execute_one<Item>("""
