@@ -89,23 +89,21 @@ pub fn lock_unshipped(technician: Technician, edit tx: Tx, id: Id<Orders>) -> Or
 fn correct(technician: Technician, edit tx: Tx, id: Id<Orders>, new: NewOrder) -> Progress {
   caller = technician.caller
   order = lock_unshipped(technician, edit tx, id)
-  if show(caller, edit tx, id).desks_planned > new.desks_wanted {
+  if has_too_many_desks(caller, edit tx, order, new) {
     fail error.conflict(
       "That order has more desks than that. Take some apart first.",
       code: "too_many_desks",
     )
   }
 
-  if new.outlets_per_desk is some(outlets) and needs_more_outlets(caller, edit tx, id, outlets) {
+  if has_too_few_outlets(caller, edit tx, order, new) {
     fail error.conflict(
       "That order has desks that need more outlets. Take those apart first.",
       code: "too_few_outlets",
     )
   }
 
-  if resolutions_on_desks(caller, edit tx, id).any(piece => {
-    is_raised_above(piece, order.needs.value.min_resolution, new.min_resolution)
-  }) {
+  if has_too_weak_a_piece(caller, edit tx, order, new) {
     fail error.conflict(
       "That order has desks that can't show that resolution. Take those apart first.",
       code: "resolution_too_high",
@@ -121,21 +119,30 @@ fn correct(technician: Technician, edit tx: Tx, id: Id<Orders>, new: NewOrder) -
   show(caller, edit tx, id)
 }
 
-// Whether any one of the order's desks needs more than `outlets`.
-fn needs_more_outlets(caller: SignedIn<Text>, edit tx: Tx, id: Id<Orders>, outlets: Int) -> Bool {
+// These three each say whether the order's desks would break one of the new values. They read
+// separately, so that a refusal doesn't have to fetch every piece.
+fn has_too_many_desks(caller: SignedIn<Text>, edit tx: Tx, order: Order, new: NewOrder) -> Bool {
+  desks =
+    tx.all<Int>("select distinct desk from {access.pieces(caller)} where order_id = {order.id}")
+  desks.size > new.desks_wanted
+}
+
+fn has_too_few_outlets(caller: SignedIn<Text>, edit tx: Tx, order: Order, new: NewOrder) -> Bool {
+  outlets = new.outlets_per_desk else return false
   desk = tx.one<Int>("""
     select desk from {access.pieces(caller)} join {access.items(caller)} on item.id = piece.item_id
-    where order_id = {id} and needs_power group by desk having count(*) > {outlets} limit 1
+    where order_id = {order.id} and needs_power group by desk having count(*) > {outlets} limit 1
     """)
   desk is not none
 }
 
-fn resolutions_on_desks(caller: SignedIn<Text>, edit tx: Tx, id: Id<Orders>) -> List<Resolution> {
-  tx.all<Resolution>("""
+fn has_too_weak_a_piece(caller: SignedIn<Text>, edit tx: Tx, order: Order, new: NewOrder) -> Bool {
+  pieces = tx.all<Resolution>("""
     select distinct resolution
     from {access.pieces(caller)} join {access.items(caller)} on item.id = piece.item_id
-    where order_id = {id}
+    where order_id = {order.id}
     """)
+  pieces.any(piece => is_raised_above(piece, order.needs.value.min_resolution, new.min_resolution))
 }
 
 // A piece may be short already, so only a side that's raised counts.
