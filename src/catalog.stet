@@ -2,11 +2,13 @@
 import ./bin { Design }
 import ./hardware { Connector, Direction, End, Gender }
 
-type Signal = analog | hdmi | displayport | usb_c
+// Connectors of one family can be joined without a converter.
+type Family = vga | hdmi | displayport | usb_c
 
-// DVI's digital signal is the same as HDMI's.
-table signal(connector: Connector) -> Signal {
-  :vga or :mini_vga                        => :analog
+// DVI's digital signal is the same as HDMI's. Its analog pins aren't counted on, so a donor is
+// asked for a converter between DVI-I and VGA.
+table family(connector: Connector) -> Family {
+  :vga or :mini_vga                        => :vga
   :hdmi or :mini_hdmi or :micro_hdmi       => :hdmi
   :dvi_d or :dvi_i or :mini_dvi or :dms_59 => :hdmi
   :displayport or :mini_displayport        => :displayport
@@ -14,14 +16,13 @@ table signal(connector: Connector) -> Signal {
 }
 
 // Whether the converters that are usually sold need a supply of their own.
-table conversion_needs_power(from: Signal, to: Signal) -> Bool {
-  :analog | _                      => true
-  :hdmi   | :displayport or :usb_c => true
-  _       | _                      => false
+table conversion_needs_power(from: Family, to: Family) -> Bool {
+  :vga  | _                      => true
+  :hdmi | :displayport or :usb_c => true
+  _     | _                      => false
 }
 
-// Between connectors that carry the same signal, an adapter is plain wire and works both ways. Any
-// other is a one-way converter.
+// An adapter within one family works both ways. Any other is a one-way converter.
 pub fn designs() -> List<Design> {
   var fittings = List<(Connector, Gender)>()
   for connector in Connector.all {
@@ -31,8 +32,8 @@ pub fn designs() -> List<Design> {
   var found = List<Design>()
   for i, from in fittings {
     for j, to in fittings {
-      if signal(from.0) != signal(to.0) {
-        needs_power = conversion_needs_power(signal(from.0), signal(to.0))
+      if family(from.0) != family(to.0) {
+        needs_power = conversion_needs_power(family(from.0), family(to.0))
         found.push(Design {
           kind: :adapter,
           ends: [end(from, :input), end(to, :output)],

@@ -325,7 +325,9 @@ test "in any small bin, a computer gets a desk if it and the harder ones can all
   }
 }
 
-test "the same goes for adapters with any ends, and DVI-I sockets recorded either way" (seed: u64) {
+test "the right computers get desks with odd adapters, and DVI-I sockets recorded either way" (
+  seed: u64,
+) {
   set_time_limit(120s)
   var rng = random.new(seed)
   office = samples.random_office(edit rng, desks: 5, is_plain: false)
@@ -337,7 +339,7 @@ test "the same goes for adapters with any ends, and DVI-I sockets recorded eithe
     == model.chosen_computers(numbered(rest + adapters), needs, 5)
 }
 
-test "the same goes for plain wire between analog and digital connectors" (seed: u64) {
+test "the right computers get desks where plain wire meets analog and digital ends" (seed: u64) {
   set_time_limit(120s)
   var rng = random.new(seed)
   for _ in 0..15 {

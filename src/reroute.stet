@@ -85,13 +85,13 @@ fn gates_that_may_give(flow: Flow, stock: Stock, shelf: Size, attempt: Attempt) 
 // Returns the attempt's change with a path for its stranded picture. The path goes through shelves
 // that have nothing left only if it has to, and first through those that could trade for a part.
 fn finish(flow: Flow, stock: Stock, attempt: Attempt, edit effort: Effort) -> Change? {
-  var walk = Walk { steps: Map.of_pairs([(attempt.from, none)]) }
+  var walk = Walk { moves: Map.of_pairs([(attempt.from, none)]) }
   if not walk.spread(flow, stock, attempt, edit effort) {
     var hoped = copy walk
     if not could_trade(edit hoped, flow, stock, attempt, edit effort) { return none }
     while not walk.spread(flow, stock, attempt, edit effort) {
       soonest = try walk.blocked.find_min_by(gate => {
-        hoped.steps.position(:exit(gate)) else Int.max_value()
+        hoped.moves.position(:exit(gate)) else Int.max_value()
       })
 
       gate = walk.blocked.remove(soonest)
@@ -100,8 +100,8 @@ fn finish(flow: Flow, stock: Stock, attempt: Attempt, edit effort: Effort) -> Ch
   }
 
   var change = copy attempt.change, node = attempt.to
-  while walk.steps[node] is some(step) {
-    match step {
+  while walk.moves[node] is some(move) {
+    match move {
       :along(previous) => {
         change.get_or_insert((previous, node), 0) += 1
         node = previous
@@ -130,29 +130,29 @@ fn could_trade(
     for gate in copy walk.blocked {
       for rival in gates_that_may_give(flow, stock, gate.shelf, attempt) {
         walk.visit(:entry(rival), none)
-        if walk.steps.has(:exit(rival)) { walk.visit(:exit(gate), none) }
+        if walk.moves.has(:exit(rival)) { walk.visit(:exit(gate), none) }
       }
     }
 
-    if walk.explored == walk.steps.size { return false }
+    if walk.explored == walk.moves.size { return false }
     if walk.spread(flow, stock, attempt, edit effort) { return true }
   }
 }
 
 // How a walk came from the node before. To go against a link takes a picture off it.
-type Step = along(Node) | against(Node)
+type Move = along(Node) | against(Node)
 
 // A breadth-first search. It has yet to go on from the nodes after the first `explored`.
-data Walk { steps: Map<Node, Step?>, explored: Size = 0, blocked: List<Gate> = [] }
+data Walk { moves: Map<Node, Move?>, explored: Size = 0, blocked: List<Gate> = [] }
 
-fn Walk.visit(edit self, node: Node, step: Step?) { _ = @steps.position_or_insert(node, step) }
+fn Walk.visit(edit self, node: Node, move: Move?) { _ = @moves.position_or_insert(node, move) }
 
 // Goes on until it reaches the attempt's goal, or returns false. It notes each gate that it could
 // have passed if its shelf had a part left.
 fn Walk.spread(edit self, flow: Flow, stock: Stock, attempt: Attempt, edit effort: Effort) -> Bool {
-  while not @steps.has(attempt.to) {
-    if @explored == @steps.size { return false }
-    node = copy @steps.key_at(@explored)
+  while not @moves.has(attempt.to) {
+    if @explored == @moves.size { return false }
+    node = copy @moves.key_at(@explored)
     @explored += 1
     effort.spend(1)
 

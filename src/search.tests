@@ -88,7 +88,9 @@ test "each screen that trying every chain can reach is found, by a chain as chea
   compare_with_model(edit rng, dead_ends, modest)
 }
 
-test "the same goes for plain wire between analog and digital connectors" (seed: u64) {
+test "where plain wire meets analog and digital ends, each screen in reach is found as cheaply" (
+  seed: u64,
+) {
   var rng = random.new(seed)
   for _ in 0..10 {
     drawn = samples.mixed_signals(edit rng, rows: 2, most_adapters: 4)
@@ -121,7 +123,7 @@ fn compare_with_model(edit rng: random.Rng, physical: [Part], needs: Needs) {
     == expected.map(way => (way.size, way.count(part => part.needs_power))).min()
 }
 
-// A wishlist takes thousands of searches, and has 30 s for them.
+// A wishlist takes thousands of searches, and has 9 s for them.
 test "however many adapters lead nowhere, a search takes under 5 ms" (seed: u64) {
   var rng = random.new(seed)
   parts = samples.dead_ends(edit rng, connector_count: 12)

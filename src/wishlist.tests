@@ -300,7 +300,7 @@ test "no resolution or quantity of an adapter completes more desks than its wish
   }
 }
 
-// These gifts don't come from the catalog. HDMI and DVI carry one signal, so each is plain wire.
+// These gifts don't come from the catalog. HDMI and DVI carry one signal, so each is two-way.
 test "no real adapter, once it's recorded, completes more desks than the first wish" (seed: u64) {
   var rng = random.new(seed)
   physical =
