@@ -1,27 +1,15 @@
 #!/usr/bin/env python3
 """Times the built server on 10,000 items: a plan, a correction and a repair have 1 s, and the wishlist 3 s."""
-import time
+from harness import RESOLUTIONS, call, check_desk, desks_of, place, random_item, record, rng, timed, with_servers
 
-from warehouse import RESOLUTIONS, call, check_desk, main, random_item, rng
-
+# Three corrections to time. Each raises the width or the height, since only a raised side has to be
+# compared with the pieces. None is above 1024x768, the weakest item's resolution, so none is refused.
 RISING = ["900x600", "900x700", "1024x768"]
-
-
-def timed(method, path, body=None):
-    start = time.monotonic()
-    reply = call(method, path, body)
-    return time.monotonic() - start, reply
-
-
-def place(desks, resolution, outlets):
-    body = {"desks_wanted": desks, "min_resolution": resolution, "outlets_per_desk": outlets}
-    return call("POST", "/orders", {"school": "A school", **body})
 
 
 def run(pool):
     kinds = ["computer"] * 4000 + ["screen"] * 4000 + ["adapter"] * 2000
-    bodies = [random_item(kind) for kind in kinds]
-    items = {item["id"]: item for item in pool.map(lambda body: call("POST", "/items", body), bodies)}
+    items = record(pool, [random_item(kind) for kind in kinds])
 
     # Each time is the best of three, since other tests share the machine.
     for outlets in [None, 3]:
@@ -30,7 +18,7 @@ def run(pool):
             order = place(1000, "1366x768", outlets)
             seconds, planned = timed("POST", f"/orders/{order['id']}/plan")
             times.append(seconds)
-            desks = call("GET", f"/orders/{order['id']}/packing-list")["desks"]
+            desks = desks_of(order)
             assert len(desks) == planned["desks_added"] > 500
             for desk in desks:
                 check_desk(desk, order, items)
@@ -42,7 +30,7 @@ def run(pool):
     order = place(1000, "800x600", None)
     path = f"/orders/{order['id']}"
     call("POST", f"{path}/plan")
-    desks = call("GET", f"{path}/packing-list")["desks"]
+    desks = desks_of(order)
     body = {
         "school": "x" * 200,
         "desks_wanted": len(desks),
@@ -59,7 +47,7 @@ def run(pool):
     # The computer has to be replaced, so every one in the bin is ranked.
     order = place(6, "1024x768", 3)
     call("POST", f"/orders/{order['id']}/plan")
-    desks = call("GET", f"/orders/{order['id']}/packing-list")["desks"]
+    desks = desks_of(order)
     for count, tries in [(1, desks[:3]), (None, desks[3:])]:
         times = []
         for desk in tries:
@@ -85,4 +73,4 @@ def run(pool):
         assert all(wish in wishlist["wishes"] for wish in each["wishes"])
 
 
-main(run)
+with_servers(run)

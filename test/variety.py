@@ -3,15 +3,13 @@
 
 It has 10 s to answer, and what it says has to come true.
 """
-import time
-
-from warehouse import INPUTS, OUTPUTS, RARE, call, end, main, rng
+from harness import INPUTS, OUTPUTS, RARE, call, donate, end, place, record, rng, timed, with_servers
 
 CONNECTORS = sorted(set(INPUTS + OUTPUTS + RARE))
 COMMON = "1024x768 1280x720 1280x800 1280x1024 1366x768 1440x900 1600x900 1680x1050 1920x1080".split()
 
 
-def random_item(kind):
+def varied_item(kind):
     if kind == "adapter":
         directions = rng.choice([["both", "both"], ["input", "output"]])
         ends = [end(rng.choice(CONNECTORS), rng.choice(["plug", "socket"]), way) for way in directions]
@@ -22,9 +20,8 @@ def random_item(kind):
     return {"kind": kind, "label": kind, "ends": ends, "resolution": rng.choice(COMMON), "needs_power": needs_power}
 
 
-def place(resolution):
-    needs = {"min_resolution": resolution, "outlets_per_desk": rng.choice([2, 3, None])}
-    return call("POST", "/orders", {"school": "A school", "desks_wanted": rng.randint(20, 120), **needs})
+def random_order(resolution):
+    return place(outlets=rng.choice([2, 3, None]), desks=rng.randint(20, 120), resolution=resolution)
 
 
 def plan_all(orders):
@@ -33,28 +30,26 @@ def plan_all(orders):
 
 def check_wishlist(pool, resolutions, donated):
     """Places an order for each resolution, and donates the wish at this position. It leaves the bin as it was."""
-    orders = [place(resolution) for resolution in resolutions]
-    start = time.monotonic()
-    wishlist = call("GET", "/wishlist")
-    seconds, wishes = time.monotonic() - start, wishlist["wishes"]
+    orders = [random_order(resolution) for resolution in resolutions]
+    seconds, wishlist = timed("GET", "/wishlist")
+    wishes = wishlist["wishes"]
     print(f"a wishlist of {len(wishes)} wishes took {seconds:.2f} s, and is_complete is {wishlist['is_complete']}")
     assert seconds < 10 and (wishlist["is_complete"] or seconds > 8)
     assert [wish["desks"] for wish in wishes] == sorted((wish["desks"] for wish in wishes), reverse=True)
     assert sum(plan["desks_missing"] for plan in plan_all(orders)) == wishlist["desks_missing"]
 
     wish = wishes[donated]
-    gift = {"kind": "adapter", "label": "A gift", **{name: wish[name] for name in ["ends", "resolution", "needs_power"]}}
-    gifts = list(pool.map(lambda body: call("POST", "/items", body), [gift] * wish["quantity"]))
+    gifts = donate(pool, wish)
     assert sum(plan["desks_added"] for plan in plan_all(orders)) == wish["desks"]
 
     for order in orders:
         call("DELETE", f"/orders/{order['id']}")
-    list(pool.map(lambda item: call("DELETE", f"/items/{item['id']}"), gifts))
+    list(pool.map(lambda id: call("DELETE", f"/items/{id}"), gifts))
 
 
 def run(pool):
-    bodies = [random_item(kind) for kind in ["computer"] * 3000 + ["screen"] * 3000 + ["adapter"] * 4000]
-    list(pool.map(lambda body: call("POST", "/items", body), bodies))
+    bodies = [varied_item(kind) for kind in ["computer"] * 3000 + ["screen"] * 3000 + ["adapter"] * 4000]
+    record(pool, bodies)
     check_wishlist(pool, [rng.choice(COMMON) for _ in range(50)], donated=0)
 
     # No order is as wide and as tall as another, so each adapter has hundreds of resolutions to try.
@@ -62,4 +57,4 @@ def run(pool):
     check_wishlist(pool, [f"{1024 + 8 * at}x{900 - 3 * at}" for at in range(50)], donated=-1)
 
 
-main(run)
+with_servers(run)
