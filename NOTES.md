@@ -33,30 +33,31 @@ The owner decided those that are marked (owner).
   (owner).
 
 ### Items
-- A computer's ends are all outputs and a screen's all inputs. An adapter needs a way in and a way out.
 - An item with several outputs, such as a splitter, feeds only one screen.
 - The order in which an item's ends were recorded makes no difference.
 - The wishlist does without a broken item, as a plan does. Correcting the item leaves it broken (owner).
 - `is_free=false` lists broken items as well as those on desks.
-- An adapter's two-way `dvi_i` and `dvi_d` sockets count as one DVI-I socket, even if they're really separate,
-  unless it has a further two-way DVI socket, or no other end (owner). For plain wire, both of those ends are
-  `dvi_i`, while a `dvi_d` socket that counts as separate is trusted as recorded.
+- A DVI-I socket that was recorded as two ends, `dvi_i` and `dvi_d`, works too. So an adapter's two-way `dvi_i` and
+  `dvi_d` sockets count as one, even if they're really separate, unless it has a further two-way DVI socket, or no
+  other end (owner). For plain wire, both of those ends are `dvi_i`, while a `dvi_d` socket that counts as separate
+  is trusted as recorded.
 
 ### Orders
-- An order may say how many outlets a desk has. Each piece that needs power takes one, including the computer and
-  the screen (owner).
 - An order can't be shipped with no desks. One that's shipped short stops waiting for the rest.
+- It's the number of desks that counts against an order, and not what they're numbered. One with desks 1 and 3 can
+  be corrected to 2, and is then full.
 - A correction is checked in this order: its body (400), the order (404, or 409 if it's shipped, even when no value
   differs), the number of desks (409), their outlets (409), and their resolution (409).
 
 ### Plans
-- Whichever order is planned first gets the parts. New desks take the lowest numbers that are free.
-- The hardest computer is the one that can reach the fewest free screens (owner).
 - Of two computers that reach as many screens, the harder has the longer shortest chain, and then the fewer ends.
   A plan separates equally hard ones by power and by connector (owner). It ranks them once, when it begins.
 - A computer gets the chain with the fewest pieces, and then the fewest outlets. Its desk may be given another chain
   in the same plan, to make room for a later computer, but none that its own parts and the spare ones could better.
 - Of parts that differ only in resolution, the weakest that's good enough is used, oldest first.
+- The search for room for a computer gives up after a fixed amount of work. If that leaves the order short, the plan
+  starts again with about 0.1 s more. A computer that's still given up on gets a desk only if the harder ones leave
+  it the parts.
 - `gave_up` also counts a computer that wasn't tried because one with the same ends was given up on, or that lost
   its desk to one that was. Planning again doesn't move saved desks, so it won't find what was missed.
 
@@ -65,6 +66,7 @@ The owner decided those that are marked (owner).
   shipped), the desk (404), and whether the ids match (409), even if the desk has passed.
 - Passing a desk again changes nothing. A desk that's taken apart or fails loses its pass, even if the same items
   come back (owner).
+- A repair ranks computers as a plan would, with the desk's good pieces back in the bin.
 - A repair doesn't save parts for other computers in the bin. It separates equally hard computers by power and by
   connector only if pieces and outlets tie too (owner).
 - If a failed desk has good pieces that are narrower or shorter than its order asks, they go back to the bin.
@@ -72,9 +74,8 @@ The owner decided those that are marked (owner).
 ### Wishes
 - Each wish is one kind of adapter, with how many are needed (owner). Wishes are alternatives, so their desks don't
   add up.
-- The wishlist supposes that waiting orders are planned oldest first, both before the donation arrives and after it.
-- It doesn't wait for them to be planned, so if a gift comes first, an older order may take it in place of parts
-  that were here (owner).
+- The wishlist doesn't wait for orders to be planned (owner). It supposes that a gift goes to them oldest first.
+- It tries the commonest connectors first, so those are the wishes that a list has if it's cut short.
 - A wish is a two-way adapter if its connectors are of one family, and otherwise a one-way converter. The families
   are VGA, DisplayPort, USB-C, and HDMI with every kind of DVI, including `dvi_i` and `dms_59`. A converter is taken
   to need power if it's from VGA, or from HDMI or DVI to DisplayPort or USB-C.
@@ -82,7 +83,3 @@ The owner decided those that are marked (owner).
   between them is never wished for, though a plan uses one in either direction, and it takes no outlet.
 - A wish's resolution is the greatest width and the greatest height that the orders it would serve ask for. It's
   for a weaker adapter only if that completes more desks, which it may do by passing over an older order.
-
-### Limits
-- An item has up to 12 ends, an order up to 1,000 desks of up to 100 outlets, and a label or a school's name up to
-  200 characters. An address may ask for the wishlist 30 times a minute.
